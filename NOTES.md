@@ -1,0 +1,23 @@
+# Notes
+
+## Open questions about the spec
+- **How far do "neighboring letters" reach?** Taken as the one letter on each side. So a table can't
+  say "in a back-vowel word" or "in the first syllable", which some fonts use for a final g or a
+  medial ü. Such a table has to give one shape for the plain letter and the other for a variant mark.
+- **What if the table has no shape for part of a word?** Taken as a word with no key: it's refused,
+  with the reason. A guessed key could join words that look different. That includes a variant mark
+  that no rule mentions, which a font would ignore. A table that wants that has to say so.
+- **Which spellings should a shortened list keep?** Taken as those with the fewest characters, so
+  that plain spellings come before ones padded with marks. The library has no dictionary, so most
+  alternatives aren't real words.
+
+## Rules that must always hold
+1. **Same look, same key.** Two words share a key exactly when the table gives them the same
+   sequence of shapes.
+2. **No guessing.** A word that the table can't shape gets no key, and every other word gets one.
+3. **Only true look-alikes.** Every alternative that's listed has the word's key.
+4. **Nothing is left out silently.** A list is never longer than my limit, and unless it says that
+   it's shortened, it has every other spelling with that key.
+5. **My spelling is never replaced.** The library changes no text that I give it, and doesn't offer
+   a word as its own alternative.
+6. **Bad input doesn't stop my indexer.** A damaged table or word is refused with a reason.
