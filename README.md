@@ -1,0 +1,3 @@
+# lookalike
+
+A library for C that finds differently typed Mongolian words that look the same on the page.

@@ -1,0 +1,1 @@
+// Finds differently typed Mongolian words that look the same on the page.

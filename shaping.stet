@@ -1,0 +1,89 @@
+// Compiles rules into a machine that reads a word one character at a time, and writes its key.
+
+import ./rules { Position, Rule, Rules, Setting, key_for }
+
+// Why a word has no key.
+pub type BadWord =
+  | empty
+  // The table has neither a rule for this character nor a mark by it.
+  | unknown_character(Char)
+  // This mark begins the word, or follows another mark.
+  | stray_mark(Char)
+  | no_rule(Setting)
+
+pub type Shaper { marks: List<Char>, separators: List<Char>, by_letter: Map<Char, List<Compiled>> }
+
+// A rule, and the piece of a key that it writes.
+type Compiled { rule: Rule, piece: Text }
+
+// The last letter that was read. Its shapes aren't known until the next letter is, or the word
+// ends.
+pub data Pending { previous: Char?, letter: Char, mark: Char? }
+
+// What reading one character adds to the key, and the state that it leads to.
+pub data Step { piece: Str, pending: Pending }
+
+pub fn Shaper.new(rules: Rules) -> Shaper {
+  var by_letter = Map<Char, List<Compiled>>()
+  for rule in rules.in_order {
+    by_letter.get_or_insert(rule.letter, []).push(Compiled { rule, piece: key_for(rule.shapes) })
+  }
+
+  Shaper { marks: rules.marks, separators: rules.separators, by_letter }
+}
+
+pub fn Shaper.key(self, word: [Char]) -> Text fails BadWord {
+  var key = "", pending: Pending? = none
+  for char in word {
+    step = @step(pending, char)
+    key.add(step.piece)
+    pending = step.pending
+  }
+
+  key.add(@finish(pending))
+  key
+}
+
+// Reads one character. Nothing is pending at the start of a word.
+pub fn Shaper.step(self, pending: Pending?, char: Char) -> Step fails BadWord {
+  if @marks.has(char) {
+    last = pending else fail :stray_mark(char)
+    if last.mark is not none { fail :stray_mark(char) }
+    return Step { piece: "", pending: Pending { ..last, mark: char } }
+  }
+
+  if not @by_letter.has(char) { fail :unknown_character(char) }
+  piece = if pending is some(last) { @piece_for(last, char) } else { "" }
+  Step { piece, pending: Pending { previous: pending?.letter, letter: char, mark: none } }
+}
+
+// Ends a word, and returns the last piece of its key.
+pub fn Shaper.finish(self, pending: Pending?) -> Str fails BadWord {
+  last = pending else fail :empty
+  @piece_for(last, none)
+}
+
+fn Shaper.piece_for(self, pending: Pending, next: Char?) -> Str fails BadWord {
+  Pending { previous, letter, mark } = pending
+  position = position_of(@are_joined(previous, letter), @are_joined(letter, next))
+  setting = Setting { letter, mark, position, previous, next }
+  found = @rules_for(letter).first_where(each => each.rule.applies_to(setting))
+    else fail :no_rule(setting)
+
+  found.piece
+}
+
+fn Shaper.rules_for(self, letter: Char) -> [Compiled] {
+  if @by_letter.get(letter) is some(compiled) { compiled } else { [] }
+}
+
+fn Shaper.are_joined(self, first: Char?, second: Char?) -> Bool {
+  first is some(a) and second is some(b) and not @separators.has(a) and not @separators.has(b)
+}
+
+table position_of(joins_previous: Bool, joins_next: Bool) -> Position {
+  false | false => :isolated
+  false | true  => :initial
+  true  | true  => :medial
+  true  | false => :final
+}
