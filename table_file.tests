@@ -1,0 +1,99 @@
+const declarations = """
+  letter a a
+  letter n U+1828
+  separator gap -
+  mark one 1
+  group letters a n
+  shapes tooth dot
+  """
+
+fn rules_from(line: Str) -> List<Rule> { parse("{declarations}\n{line}").in_order }
+
+// Returns the message for a line that follows the declarations.
+fn refusal(line: Str) -> Text {
+  _ = rules_from(line) catch problem { return "{problem}".trim_prefix("line 7: ") }
+  "accepted"
+}
+
+test "marks and separators are declared" {
+  expect parse(declarations) == Rules { marks: ['1'], separators: ['-'], in_order: [] }
+}
+
+test "a rule has its conditions, in any order" {
+  expected = Rule {
+    letter: 'ᠨ',
+    marks: [none, '1'],
+    positions: [:medial, :final],
+    previous: :among(Set<Char?>.of(['a', 'ᠨ'])),
+    next: :among(Set<Char?>.of(['-', none])),
+    shapes: ["dot", "tooth"],
+  }
+
+  expect rules_from(
+    "rule n at medial final after letters before gap none with none one -> dot tooth"
+  ) == [expected]
+  expect rules_from("rule n with none one before gap none after a n at medial final -> dot tooth")
+    == [expected]
+}
+
+test "a rule for several letters is a rule for each" {
+  expect rules_from("rule letters a -> tooth\nrule gap -> none") == [
+    Rule { letter: 'a', shapes: ["tooth"] },
+    Rule { letter: 'ᠨ', shapes: ["tooth"] },
+    Rule { letter: '-', shapes: [] },
+  ]
+}
+
+test "comments, blank lines, CR LF and a byte order mark are ignored" {
+  expect parse("\u{feff}# A table\r\n\r\nletter a a\r\n\trule a -> none# unseen\r\n").in_order
+    == [Rule { letter: 'a', shapes: [] }]
+}
+
+test "a line that isn't UTF-8 is named" {
+  expect parse(concat(["\n\nletter a ", [0xe1, 0xa0]])) fails BadTable {
+    line: 3,
+    problem: :not_utf8,
+  }
+}
+
+test refusal {
+  "lettre b b"                      => "expected `letter`, `separator`, `mark`, `group`, `shapes` or `rule`, but found `lettre`"
+  "letter b"                        => "expected a name and one character, but found `b`"
+  "letter b bb"                     => "expected one character, or U+ and its code, but found `bb`"
+  "letter b U+D800"                 => "expected one character, or U+ and its code, but found `U+D800`"
+  "letter b U+100000062"            => "expected one character, or U+ and its code, but found `U+100000062`"
+  "letter a b"                      => "`a` is already declared"
+  "mark two U+0061"                 => "`U+0061` is already declared"
+  "letter none b"                   => "expected a name that isn't a reserved word, but found `none`"
+  "group vowels"                    => "expected a name and the group's members, but found `vowels`"
+  "group vowels a vowels"           => "expected a declared name, but found `vowels`"
+  "shapes"                          => "expected a shape's name"
+  "shapes dot"                      => "`dot` is already declared"
+  "shapes with"                     => "expected a name that isn't a reserved word, but found `with`"
+  "shapes tooth.dot"                => "expected a name with no `.` in it, but found `tooth.dot`"
+  "rule a tooth"                    => "expected `->` and the rule's shapes"
+  "rule a ->"                       => "expected a declared shape, or `none`"
+  "rule a -> toth"                  => "expected a declared shape, but found `toth`"
+  "rule a -> none tooth"            => "expected a declared shape, but found `none`"
+  "rule -> tooth"                   => "expected a letter"
+  "rule none -> tooth"              => "expected a letter, but found `none`"
+  "rule one -> tooth"               => "expected a letter, but found `one`"
+  "rule a at -> tooth"              => "expected `isolated`, `initial`, `medial` or `final`"
+  "rule a at end -> tooth"          => "expected `isolated`, `initial`, `medial` or `final`, but found `end`"
+  "rule a after one -> tooth"       => "expected a letter, but found `one`"
+  "rule a before -> tooth"          => "expected a letter"
+  "rule a with letters -> tooth"    => "expected a mark, but found `letters`"
+  "rule a after a after n -> tooth" => "the rule has `after` twice"
+}
+
+const vocabulary: List<Text> = [
+  "\nletter", "\nseparator", "\nmark", "\ngroup", "\nshapes", "\nrule", "at", "after", "before",
+  "with", "->", "none", "medial", "a", "b", "gap", "one", "letters", "tooth", "U+", "#",
+]
+
+test "a jumble of the format's words is read, or refused at one of its lines" (choices: List<u8>) {
+  jumble = choices.map(choice => vocabulary[Int(choice) % vocabulary.size]).join(" ")
+  _ = rules_from("rule {jumble}") catch problem {
+    expect 7 <= problem.line <= 7 + jumble.count("\n")
+  }
+}
