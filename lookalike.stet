@@ -1,1 +1,29 @@
 // Finds differently typed Mongolian words that look the same on the page.
+//
+// Tables and words come in as bytes, so that damaged text is a failure that the caller can handle,
+// and doesn't stop the process.
+
+import ./shaping { BadWord, Shaper }
+import ./table_file { BadTable }
+
+// A compiled table. No call changes it, so threads can share one.
+pub type Table { shaper: Shaper }
+
+// Compiles the UTF-8 text of a table. The result doesn't refer to `source`.
+export fn Table.compile(source: [u8]) -> Table fails BadTable {
+  Table { shaper: Shaper(table_file.parse(source)) }
+}
+
+// Returns the key of a UTF-8 word, which is the name of each of its shapes followed by a period.
+export fn Table.key(self, word: [u8]) -> Text fails BadWord { @shaper.key(characters_of(word)) }
+
+// Says in English why a table was refused.
+export fn bad_table_message(failure: BadTable) -> Text { "{failure}" }
+
+// Says in English why a word has no key.
+export fn bad_word_message(failure: BadWord) -> Text { "{failure}" }
+
+fn characters_of(word: [u8]) -> List<Char> fails BadWord {
+  text = word.utf8() else fail :not_utf8
+  text.char_list()
+}
