@@ -1,0 +1,45 @@
+// Each state is whether it's final, and where `a` and `b` lead.
+fn automaton(rows: [(Bool, Size?, Size?)]) -> Automaton {
+  states = rows.map(((is_final, on_a, on_b)) => {
+    var edges = List<Edge>()
+    if on_a is some(target) { edges.push(Edge { char: 'a', target }) }
+    if on_b is some(target) { edges.push(Edge { char: 'b', target }) }
+    State { is_final, edges }
+  })
+
+  Automaton { states }
+}
+
+fn shown(listing: Listing) -> Text {
+  words = listing.words.map(word => Text.from_chars(word)).join(" ")
+  if listing.is_shortened { "{words} ..." } else { words }
+}
+
+test "words come shortest first, and then in order" {
+  endless = automaton([(false, 1, 1), (true, 1, 1)])
+  expect shown(endless.list(7, [])) == "a b aa ab ba bb aaa ..."
+}
+
+test "a list is shortened only if a word is left out" {
+  two_words = automaton([(false, 1, 1), (true, none, none)])
+  expect shown(two_words.list(0, [])) == " ..."
+  expect shown(two_words.list(1, [])) == "a ..."
+  expect shown(two_words.list(2, [])) == "a b"
+  expect shown(two_words.list(u64.max_value(), [])) == "a b"
+}
+
+test "the skipped word takes no room, and doesn't count as left out" {
+  two_words = automaton([(false, 1, 1), (true, none, none)])
+  expect shown(two_words.list(1, ['a'])) == "b"
+  expect shown(two_words.list(1, ['b'])) == "a"
+}
+
+test "a cycle that never finishes a word isn't followed" {
+  expect shown(automaton([(false, 1, 2), (false, 1, 1), (true, none, none)]).list(9, [])) == "b"
+  expect shown(automaton([(false, 0, 0)]).list(9, [])) == ""
+}
+
+test "lengths that have no words are passed over" {
+  every_third = automaton([(false, 1, none), (true, 2, none), (false, 0, none)])
+  expect shown(every_third.list(3, [])) == "a aaaa aaaaaaa ..."
+}
