@@ -3,11 +3,15 @@
 // Tables and words come in as bytes, so that damaged text is a failure that the caller can handle,
 // and doesn't stop the process.
 
+import ./reversing
 import ./shaping { BadWord, Shaper }
 import ./table_file { BadTable }
 
 // A compiled table. No call changes it, so threads can share one.
 pub type Table { shaper: Shaper }
+
+// Other ways to type a word. `is_shortened` says that there are more than these.
+pub data Alternatives { spellings: List<Text>, is_shortened: Bool }
 
 // Compiles the UTF-8 text of a table. The result doesn't refer to `source`.
 export fn Table.compile(source: [u8]) -> Table fails BadTable {
@@ -16,6 +20,15 @@ export fn Table.compile(source: [u8]) -> Table fails BadTable {
 
 // Returns the key of a UTF-8 word, which is the name of each of its shapes followed by a period.
 export fn Table.key(self, word: [u8]) -> Text fails BadWord { @shaper.key(characters_of(word)) }
+
+// Lists at most `limit` other spellings that have the same key as a UTF-8 word. Those with the
+// fewest characters come first, and equally long ones are in code point order.
+export fn Table.alternatives(self, word: [u8], limit: u64) -> Alternatives fails BadWord {
+  original = characters_of(word)
+  listing = reversing.spellings_of(@shaper, @shaper.key(original)).list(limit, original)
+  spellings = listing.words.map(spelling => Text.from_chars(spelling))
+  Alternatives { spellings, is_shortened: listing.is_shortened }
+}
 
 // Says in English why a table was refused.
 export fn bad_table_message(failure: BadTable) -> Text { "{failure}" }

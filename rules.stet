@@ -57,3 +57,6 @@ pub fn key_for(shapes: [Shape]) -> Text {
 
   key
 }
+
+// Returns the name of a key's first shape, which is empty if it has no shapes.
+pub fn first_shape(key: [u8]) -> [u8] { key[..key.find_or_end(shape_end)] }

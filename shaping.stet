@@ -1,6 +1,6 @@
 // Compiles rules into a machine that reads a word one character at a time, and writes its key.
 
-import ./rules { Position, Rule, Rules, Setting, key_for }
+import ./rules { Position, Rule, Rules, Setting, first_shape, key_for }
 
 // Why a word has no key.
 pub type BadWord =
@@ -34,7 +34,13 @@ BadWord is Shown {
 // Messages give a character's code, since it may be invisible or look just like another.
 fn code_of(char: Char) -> Text { "U+{Int(char).hex(4).upper_ascii()}" }
 
-pub type Shaper { marks: List<Char>, separators: List<Char>, by_letter: Map<Char, List<Compiled>> }
+pub type Shaper {
+  marks: List<Char>,
+  separators: List<Char>,
+  by_letter: Map<Char, List<Compiled>>,
+  // The letters that can begin with each shape. Those that can be invisible are under "".
+  by_first_shape: Map<List<u8>, List<Char>>,
+}
 
 // A rule, and the piece of a key that it writes.
 type Compiled { rule: Rule, piece: Text }
@@ -47,12 +53,14 @@ pub data Pending { previous: Char?, letter: Char, mark: Char? }
 pub data Step { piece: Str, pending: Pending }
 
 pub fn Shaper.new(rules: Rules) -> Shaper {
-  var by_letter = Map<Char, List<Compiled>>()
+  var by_letter = Map<Char, List<Compiled>>(), by_first_shape = Map<List<u8>, List<Char>>()
   for rule in rules.in_order {
-    by_letter.get_or_insert(rule.letter, []).push(Compiled { rule, piece: key_for(rule.shapes) })
+    piece = key_for(rule.shapes)
+    by_first_shape.get_or_insert(first_shape(piece), []).push_unique(rule.letter)
+    by_letter.get_or_insert(rule.letter, []).push(Compiled { rule, piece })
   }
 
-  Shaper { marks: rules.marks, separators: rules.separators, by_letter }
+  Shaper { marks: rules.marks, separators: rules.separators, by_letter, by_first_shape }
 }
 
 pub fn Shaper.key(self, word: [Char]) -> Text fails BadWord {
@@ -84,6 +92,31 @@ pub fn Shaper.step(self, pending: Pending?, char: Char) -> Step fails BadWord {
 pub fn Shaper.finish(self, pending: Pending?) -> Str fails BadWord {
   last = pending else fail :empty
   @piece_for(last, none)
+}
+
+// Returns the characters that are worth trying next, if the rest of the key has to be `rest`.
+// They're in code point order, and some may lead nowhere.
+pub fn Shaper.candidates(self, pending: Pending?, rest: [u8]) -> List<Char> {
+  var chars = List<Char>()
+  if pending is some(last) {
+    for each in @rules_for(last.letter) {
+      after = rest.strip_prefix(each.piece) else continue
+      if last.mark is none { chars.append(each.rule.marks.filter_map(mark => mark)) }
+      if each.rule.marks.has(last.mark) { @add_first_letters(edit chars, after) }
+    }
+  } else {
+    @add_first_letters(edit chars, rest)
+  }
+
+  chars.sort()
+  chars.dedup()
+  chars
+}
+
+// Adds the letters that a word with this key might begin with.
+fn Shaper.add_first_letters(self, edit chars: List<Char>, key: [u8]) {
+  if @by_first_shape.get(first_shape(key)) is some(letters) { chars.extend(letters) }
+  if @by_first_shape.get("") is some(invisible) { chars.extend(invisible) }
 }
 
 fn Shaper.piece_for(self, pending: Pending, next: Char?) -> Str fails BadWord {

@@ -56,9 +56,28 @@ static void test_key(const lookalike_Table *table) {
   lookalike_drop_Text(&key.ok);
 }
 
+static void test_alternatives(const lookalike_Table *table) {
+  static const char *const expected[] = {"w", "oo", "uo", "uu"};
+  char word[] = "ou";
+  for (uint64_t limit = 0; limit <= 5; limit++) {
+    lookalike_AlternativesOrBadWord found = lookalike_Table_alternatives(table, bytes_of(word), limit);
+    EXPECT(found.kind == lookalike_AlternativesOrBadWord_ok);
+    EXPECT(found.ok.is_shortened == (limit < 4));
+    EXPECT(found.ok.spellings.size == (limit < 4 ? limit : 4));
+    for (size_t i = 0; i < found.ok.spellings.size; i++) {
+      EXPECT(equals(found.ok.spellings.data[i], expected[i]));
+    }
+    lookalike_drop_Alternatives(&found.ok);
+  }
+  EXPECT(strcmp(word, "ou") == 0);
+}
+
 static void expect_refusal(const lookalike_Table *table, lookalike_Bytes word, const char *reason) {
   lookalike_TextOrBadWord key = lookalike_Table_key(table, word);
   EXPECT(key.kind == lookalike_TextOrBadWord_failed);
+
+  lookalike_AlternativesOrBadWord found = lookalike_Table_alternatives(table, word, 1);
+  EXPECT(found.kind == lookalike_AlternativesOrBadWord_failed && found.failed.kind == key.failed.kind);
 
   lookalike_Text message = lookalike_bad_word_message(&key.failed);
   EXPECT(equals(message, reason));
@@ -74,6 +93,7 @@ static void test_bad_words(const lookalike_Table *table) {
 static void *use_table(void *table) {
   for (int round = 0; round < 2000; round++) {
     test_key(table);
+    test_alternatives(table);
     test_bad_words(table);
   }
   return NULL;
@@ -91,6 +111,7 @@ int main(void) {
 
   lookalike_Table table = compile_loops();
   test_key(&table);
+  test_alternatives(&table);
   test_bad_words(&table);
   test_threads_share_a_table(&table);
   lookalike_drop_Table(&table);
