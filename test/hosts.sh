@@ -12,3 +12,6 @@ compile() {
 
 compile api_test
 dist/api_test
+
+compile indexer
+INDEXER=dist/indexer python3 -B hosts/c/indexer_test.py

@@ -1,0 +1,200 @@
+// A small indexer. It keeps a text as it was typed, and finds the words in it that look like a query.
+//
+//     indexer TABLE TEXT LIMIT WORD...
+//
+// It exits with 1 if a file, the table or a query is refused, and with 2 if it's called wrongly.
+#include <errno.h>
+#include <inttypes.h>
+#include <stdio.h>
+#include <stdlib.h>
+#include <string.h>
+
+#include "lookalike.h"
+
+// The word points into the text, which is never changed. The key is only for searching.
+typedef struct {
+  lookalike_Text key;
+  lookalike_Bytes word;
+  size_t line;
+} Entry;
+
+// The entries are in order of key, and then of place in the text.
+typedef struct {
+  Entry *entries;
+  size_t size, capacity;
+} Index;
+
+static void give_up(const char *what) {
+  perror(what);
+  exit(1);
+}
+
+static void *grow(void *items, size_t *capacity, size_t item_size) {
+  *capacity = *capacity * 2 + 1024;
+  items = realloc(items, *capacity * item_size);
+  if (!items) give_up("indexer");
+  return items;
+}
+
+static lookalike_Bytes read_file(const char *path) {
+  FILE *file = fopen(path, "rb");
+  if (!file) give_up(path);
+
+  uint8_t *data = NULL;
+  size_t size = 0, capacity = 0;
+  while (size == capacity) {
+    data = grow(data, &capacity, 1);
+    size += fread(data + size, 1, capacity - size, file);
+  }
+  if (ferror(file)) give_up(path);
+  fclose(file);
+  return (lookalike_Bytes){data, size};
+}
+
+// Finishes a line on standard error, and frees the message.
+static void report(lookalike_Text message) {
+  fwrite(message.data, 1, message.size, stderr);
+  fputc('\n', stderr);
+  lookalike_drop_Text(&message);
+}
+
+// Returns the size of the ASCII space, byte order mark or Mongolian punctuation (U+1800 to U+1809)
+// at `at`, or 0 if there's none.
+static size_t break_size(lookalike_Bytes text, size_t at) {
+  const uint8_t *next = text.data + at;
+  if (next[0] == ' ' || ('\t' <= next[0] && next[0] <= '\r')) return 1;
+  if (text.size - at < 3) return 0;
+  if (memcmp(next, "\xef\xbb\xbf", 3) == 0) return 3;
+  return next[0] == 0xe1 && next[1] == 0xa0 && 0x80 <= next[2] && next[2] <= 0x89 ? 3 : 0;
+}
+
+static int compare_keys(lookalike_Text a, lookalike_Text b) {
+  if (a.size != b.size) return a.size < b.size ? -1 : 1;
+  return a.size == 0 ? 0 : memcmp(a.data, b.data, a.size);
+}
+
+static int compare_entries(const void *first, const void *second) {
+  const Entry *a = first, *b = second;
+  int order = compare_keys(a->key, b->key);
+  return order != 0 ? order : (a->word.data > b->word.data) - (a->word.data < b->word.data);
+}
+
+static void add_word(Index *index, const lookalike_Table *table, lookalike_Bytes word, size_t line) {
+  lookalike_TextOrBadWord key = lookalike_Table_key(table, word);
+  if (key.kind == lookalike_TextOrBadWord_failed) {
+    fprintf(stderr, "line %zu: a word isn't indexed: ", line);
+    report(lookalike_bad_word_message(&key.failed));
+    return;
+  }
+
+  if (index->size == index->capacity) index->entries = grow(index->entries, &index->capacity, sizeof(Entry));
+  index->entries[index->size++] = (Entry){key.ok, word, line};
+}
+
+static Index index_text(const lookalike_Table *table, lookalike_Bytes text) {
+  Index index = {0};
+  for (size_t at = 0, line = 1; at < text.size;) {
+    size_t start = at;
+    while (at < text.size && break_size(text, at) == 0) at++;
+    if (at > start) add_word(&index, table, (lookalike_Bytes){text.data + start, at - start}, line);
+    if (at == text.size) break;
+    if (text.data[at] == '\n') line++;
+    at += break_size(text, at);
+  }
+
+  if (index.size > 0) qsort(index.entries, index.size, sizeof(Entry), compare_entries);
+  return index;
+}
+
+// Returns the position of the first entry whose key isn't less than this one.
+static size_t first_entry(const Index *index, lookalike_Text key) {
+  size_t low = 0, high = index->size;
+  while (low < high) {
+    size_t middle = low + (high - low) / 2;
+    if (compare_keys(index->entries[middle].key, key) < 0) low = middle + 1;
+    else high = middle;
+  }
+  return low;
+}
+
+// Prints a word of valid UTF-8 and then its code points, since only those tell look-alikes apart.
+static void print_word(const void *word, size_t size) {
+  const uint8_t *bytes = word;
+  fwrite(bytes, 1, size, stdout);
+  for (size_t at = 0; at < size;) {
+    int following = (bytes[at] >= 0xc0) + (bytes[at] >= 0xe0) + (bytes[at] >= 0xf0);
+    uint32_t code = bytes[at++] & (0x7f >> following);
+    while (following-- > 0) code = code << 6 | (bytes[at++] & 0x3f);
+    printf(" %04" PRIX32, code);
+  }
+  putchar('\n');
+}
+
+static bool search(const lookalike_Table *table, const Index *index, const char *query, uint64_t limit) {
+  lookalike_Bytes word = {(const uint8_t *)query, strlen(query)};
+  lookalike_TextOrBadWord key = lookalike_Table_key(table, word);
+  if (key.kind == lookalike_TextOrBadWord_failed) {
+    fprintf(stderr, "can't search for %s: ", query);
+    report(lookalike_bad_word_message(&key.failed));
+    return false;
+  }
+
+  print_word(word.data, word.size);
+  printf("  key: %.*s\n", (int)key.ok.size, key.ok.data);
+  for (size_t at = first_entry(index, key.ok); at < index->size; at++) {
+    const Entry *entry = &index->entries[at];
+    if (compare_keys(entry->key, key.ok) != 0) break;
+    printf("  found on line %zu: ", entry->line);
+    print_word(entry->word.data, entry->word.size);
+  }
+  lookalike_drop_Text(&key.ok);
+
+  lookalike_AlternativesOrBadWord others = lookalike_Table_alternatives(table, word, limit);
+  if (others.kind != lookalike_AlternativesOrBadWord_ok) abort();  // A word with a key has a list.
+  for (size_t i = 0; i < others.ok.spellings.size; i++) {
+    printf("  also typed: ");
+    print_word(others.ok.spellings.data[i].data, others.ok.spellings.data[i].size);
+  }
+  if (others.ok.is_shortened) puts("  (shortened: there are more spellings)");
+  lookalike_drop_Alternatives(&others.ok);
+  return true;
+}
+
+static bool parse_limit(const char *text, uint64_t *limit) {
+  char *end;
+  errno = 0;
+  *limit = strtoull(text, &end, 10);
+  return '0' <= text[0] && text[0] <= '9' && *end == '\0' && errno == 0;
+}
+
+int main(int argc, char **argv) {
+  uint64_t limit;
+  if (argc < 5 || !parse_limit(argv[3], &limit)) {
+    fputs("usage: indexer TABLE TEXT LIMIT WORD...\n", stderr);
+    return 2;
+  }
+
+  lookalike_Bytes source = read_file(argv[1]);
+  lookalike_TableOrBadTable table = lookalike_Table_compile(source);
+  free((void *)source.data);
+  if (table.kind == lookalike_TableOrBadTable_failed) {
+    fprintf(stderr, "%s: ", argv[1]);
+    report(lookalike_bad_table_message(&table.failed));
+    lookalike_drop_BadTable(&table.failed);
+    return 1;
+  }
+
+  lookalike_Bytes text = read_file(argv[2]);
+  Index index = index_text(&table.ok, text);
+  int status = 0;
+  for (int i = 4; i < argc; i++) {
+    if (!search(&table.ok, &index, argv[i], limit)) status = 1;
+  }
+  if (fflush(stdout) != 0 || ferror(stdout)) give_up("standard output");
+
+  for (size_t i = 0; i < index.size; i++) lookalike_drop_Text(&index.entries[i].key);
+  free(index.entries);
+  free((void *)text.data);
+  lookalike_drop_Table(&table.ok);
+  return status;
+}

@@ -1,0 +1,3 @@
+ᠮᠣᠩᠭᠣᠯ ᠬᠠᠭᠠᠨ ᠤ ᠣᠷᠳᠤ ᠡᠨᠳᠡ ᠪᠠᠢᠨ᠎ᠠ᠃
+ᠤᠷᠲᠤ ᠵᠠᠮ᠂ ᠰᠠᠶᠢᠨ ᠮᠣᠷᠢ᠃
+ᠮᠤᠨᠭ᠌ᠭᠤᠯ ᠭᠡᠷ᠂ ᠰᠠᠢᠨ ᠣᠷᠳᠣ᠃
