@@ -49,6 +49,8 @@ fn Neighbors.allows(self, neighbor: Char?) -> Bool {
 
 // Returns the key for a sequence of shapes, such as "crown.tooth.".
 pub fn key_for(shapes: [Shape]) -> Text {
+  claim result.bytes == written(shapes)
+
   var key = ""
   for shape in shapes {
     key.add(shape)
@@ -60,3 +62,72 @@ pub fn key_for(shapes: [Shape]) -> Text {
 
 // Returns the name of a key's first shape, which is empty if it has no shapes.
 pub fn first_shape(key: [u8]) -> [u8] { key[..key.find_or_end(shape_end)] }
+
+// ---- What the rules mean, for claims ----
+
+// The shapes that the table gives a word, or none if it can't shape it.
+pub spec fn Rules.shapes_of(self, word: [Char]) -> List<Shape>? {
+  if word.size == 0 { none } else { @shapes_after(none, word) }
+}
+
+// The shapes of the part of a word that follows the letter `previous`.
+pub spec fn Rules.shapes_after(self, previous: Char?, word: [Char]) -> List<Shape>? {
+  if word.size == 0 { return some([]) }
+  letter = word[0]
+  if @marks.has(letter) { return none }
+
+  has_mark = word.size > 1 and @marks.has(word[1])
+  mark: Char? = if has_mark { word[1] } else { none }
+  rest = if has_mark { word[2..] } else { word[1..] }
+  rule = try @deciding_rule(previous, letter, mark, rest.first())
+  rule.shapes + try @shapes_after(letter, rest)
+}
+
+// The first rule whose conditions all hold.
+pub spec fn Rules.deciding_rule(
+  self,
+  previous: Char?,
+  letter: Char,
+  mark: Char?,
+  next: Char?,
+) -> Rule? {
+  stands_apart = @separators.has(letter)
+  begins = stands_apart or not (previous is some(a) and not @separators.has(a))
+  ends = stands_apart or not (next is some(b) and not @separators.has(b))
+  position: Position = if begins and ends {
+    :isolated
+  } else if begins {
+    :initial
+  } else if ends {
+    :final
+  } else {
+    :medial
+  }
+
+  @in_order.first_where(rule => {
+    rule.letter == letter
+      and rule.marks.has(mark)
+      and rule.positions.has(position)
+      and not (rule.previous is :among(before) and not before.has(previous))
+      and not (rule.next is :among(after) and not after.has(next))
+  })
+}
+
+// The bytes of the key for a sequence of shapes.
+pub spec fn written(shapes: [Shape]) -> [u8] { shapes.flat_map(shape => shape.bytes + [shape_end]) }
+
+// Different sequences of shapes never have the same key.
+pub proof fn keys_differ(a: [Shape], b: [Shape]) {
+  claim (written(a) == written(b)) == (a == b)
+
+  if a.size > 0 { first_is_written_first(a) }
+  if b.size > 0 { first_is_written_first(b) }
+  if a.size > 0 and b.size > 0 { keys_differ(a[1..], b[1..]) }
+}
+
+pub proof fn first_is_written_first(shapes: [Shape]) {
+  require shapes.size > 0
+
+  claim written(shapes) == shapes[0].bytes + [shape_end] + written(shapes[1..])
+  claim written(shapes).find_where(byte => byte == shape_end) == shapes[0].size
+}

@@ -1,6 +1,8 @@
 // Compiles rules into a machine that reads a word one character at a time, and writes its key.
 
-import ./rules { Position, Rule, Rules, Setting, first_shape, key_for }
+import ./rules { Position, Rule, Rules, Setting, first_shape, key_for, written }
+
+part proofs/shaping
 
 // Why a word has no key.
 pub type BadWord =
@@ -35,15 +37,19 @@ BadWord is Shown {
 fn code_of(char: Char) -> Text { "U+{Int(char).hex(4).upper_ascii()}" }
 
 pub type Shaper {
+  pub readonly rules: ProofOnly<Rules>,
   marks: List<Char>,
   separators: List<Char>,
   by_letter: Map<Char, List<Compiled>>,
   // The letters that can begin with each shape. Those that can be invisible are under "".
   by_first_shape: Map<List<u8>, List<Char>>,
 }
+  claim @marks == @rules.marks and @separators == @rules.separators
+  claim is_grouped(@by_letter, @rules.in_order)
 
 // A rule, and the piece of a key that it writes.
 type Compiled { rule: Rule, piece: Text }
+  claim @piece.bytes == written(@rule.shapes)
 
 // The last letter that was read. Its shapes aren't known until the next letter is, or the word
 // ends.
@@ -53,19 +59,37 @@ pub data Pending { previous: Char?, letter: Char, mark: Char? }
 pub data Step { piece: Str, pending: Pending }
 
 pub fn Shaper.new(rules: Rules) -> Shaper {
+  claim identical(result.rules, rules)
+
   var by_letter = Map<Char, List<Compiled>>(), by_first_shape = Map<List<u8>, List<Char>>()
-  for rule in rules.in_order {
+  for at, rule in rules.in_order {
+    invariant is_grouped(by_letter, rules.in_order[..at])
+
     piece = key_for(rule.shapes)
     by_first_shape.get_or_insert(first_shape(piece), []).push_unique(rule.letter)
     by_letter.get_or_insert(rule.letter, []).push(Compiled { rule, piece })
   }
 
-  Shaper { marks: rules.marks, separators: rules.separators, by_letter, by_first_shape }
+  Shaper {
+    rules: proof_only(rules),
+    marks: rules.marks,
+    separators: rules.separators,
+    by_letter,
+    by_first_shape,
+  }
 }
 
 pub fn Shaper.key(self, word: [Char]) -> Text fails BadWord {
+  claim succeeds == (@rules.shapes_of(word) is not none)
+  claim if succeeds {
+    @rules.shapes_of(word) is some(shapes) and result.bytes == written(shapes)
+  }
+
+  proof machine_follows_rules(self, word)
   var key = "", pending: Pending? = none
-  for char in word {
+  for at, char in word {
+    invariant @key_from(none, word) == joined(key, @key_from(pending, word[at..]))
+
     step = @step(pending, char)
     key.add(step.piece)
     pending = step.pending
@@ -77,6 +101,8 @@ pub fn Shaper.key(self, word: [Char]) -> Text fails BadWord {
 
 // Reads one character. Nothing is pending at the start of a word.
 pub fn Shaper.step(self, pending: Pending?, char: Char) -> Step fails BadWord {
+  claim never panics
+
   if @marks.has(char) {
     last = pending else fail :stray_mark(char)
     if last.mark is not none { fail :stray_mark(char) }
@@ -90,6 +116,8 @@ pub fn Shaper.step(self, pending: Pending?, char: Char) -> Step fails BadWord {
 
 // Ends a word, and returns the last piece of its key.
 pub fn Shaper.finish(self, pending: Pending?) -> Str fails BadWord {
+  claim never panics
+
   last = pending else fail :empty
   @piece_for(last, none)
 }
@@ -120,6 +148,13 @@ fn Shaper.add_first_letters(self, edit chars: List<Char>, key: [u8]) {
 }
 
 fn Shaper.piece_for(self, pending: Pending, next: Char?) -> Str fails BadWord {
+  spec deciding = @rules.deciding_rule(pending.previous, pending.letter, pending.mark, next)
+
+  claim succeeds == (deciding is not none)
+  claim if succeeds {
+    deciding is some(rule) and result.bytes == written(rule.shapes)
+  }
+
   Pending { previous, letter, mark } = pending
   position = position_of(@are_joined(previous, letter), @are_joined(letter, next))
   setting = Setting { letter, mark, position, previous, next }
@@ -142,4 +177,29 @@ table position_of(joins_previous: Bool, joins_next: Bool) -> Position {
   false | true  => :initial
   true  | true  => :medial
   true  | false => :final
+}
+
+// What the machine writes if it goes on from `pending` to read `rest`, or none if it fails.
+pub spec fn Shaper.key_from(self, pending: Pending?, rest: [Char]) -> [u8]? {
+  if rest.size == 0 {
+    piece = @finish(pending) catch _ { return none }
+    return piece.bytes
+  }
+
+  step = @step(pending, rest[0]) catch _ { return none }
+  joined(step.piece, @key_from(step.pending, rest[1..]))
+}
+
+pub spec fn joined(start: [u8], rest: [u8]?) -> [u8]? { start + try rest }
+
+// Each letter has its own rules, in the table's order.
+spec fn is_grouped(by_letter: Map<Char, List<Compiled>>, rules: [Rule]) -> Bool {
+  every letter: Char {
+    own = rules.filter(rule => rule.letter == letter)
+    if by_letter.get(letter) is some(compiled) {
+      identical(compiled.map(each => each.rule), own)
+    } else {
+      own.size == 0
+    }
+  }
 }
