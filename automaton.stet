@@ -3,6 +3,8 @@
 // There may be exponentially many, or no end of them. So the search first finds how far each state
 // is from the end of a word, and then only takes an edge that leads to a word that's short enough.
 
+part proofs/automaton
+
 // A word starts at state 0.
 pub data Automaton { states: List<State> }
 
@@ -18,9 +20,31 @@ type Branch { depth: Size, edge: Edge }
 
 // Lists at most `limit` words other than `skipped`. Those of one length are in code point order.
 pub fn Automaton.list(self, limit: u64, skipped: [Char]) -> Listing {
+  proved require @is_valid()
+
+  claim result.words.size <= limit
+  claim if result.is_shortened { result.words.size == limit }
+  claim every word in result.words { @accepts(word) and word != skipped }
+  claim if not result.is_shortened {
+    every word: List<Char> {
+      if @accepts(word) and word != skipped { result.words.has(word) }
+    }
+  }
+
   distances = @distances()
   var listing = Listing { words: [], is_shortened: false }, next_length = distances[0]
+  prove every word: List<Char> {
+    if @accepts(word) { not is_below(word.size, next_length) }
+  } by {
+    distance_is_least(self, distances, 0, word)
+  }
+
   while next_length is some(length) and not listing.is_shortened {
+    invariant listing.words.size <= limit
+    invariant if listing.is_shortened { listing.words.size == limit }
+    invariant every word in listing.words { @accepts(word) and word != skipped }
+    invariant if not listing.is_shortened { @has_all_below(listing.words, next_length, skipped) }
+
     next_length = @list_length(edit listing, length, distances, limit, skipped)
   }
 
@@ -36,8 +60,33 @@ fn Automaton.list_length(
   limit: u64,
   skipped: [Char],
 ) -> Size? {
+  proved require @is_valid() and @are_distances(distances)
+  proved require listing.words.size <= limit and not listing.is_shortened
+  proved require every word in listing.words { @accepts(word) and word != skipped }
+  proved require @has_all_below(listing.words, length, skipped)
+
+  claim listing.words.size <= limit
+  claim if listing.is_shortened { listing.words.size == limit }
+  claim every word in listing.words { @accepts(word) and word != skipped }
+  claim if not listing.is_shortened { @has_all_below(listing.words, result, skipped) }
+
   var word = List<Char>(), state: Size = 0, branches = List<Branch>(), next_length: Size? = none
   loop {
+    invariant listing.words.size <= limit and not listing.is_shortened
+    invariant every listed in listing.words { @accepts(listed) and listed != skipped }
+    invariant word.size <= length and @walk(0, word) == state and state < @states.size
+    invariant @are_branches(branches, word, length)
+    invariant every other: List<Char> {
+      if @accepts(other) and other != skipped {
+        listing.words.has(other)
+          or other.size >= length
+            and (word.is_prefix_of(other) or is_awaited(other, word, branches, next_length))
+      }
+    }
+
+    spec old_words = listing.words
+    spec old_branches = branches
+    spec old_next = next_length
     if @states[state].is_final and word.size == length and word != skipped {
       if u64(listing.words.size) == limit {
         listing.is_shortened = true
@@ -47,28 +96,95 @@ fn Automaton.list_length(
       listing.words.push(word)
     }
 
-    for edge in reverse @states[state].edges {
-      distance = distances[edge.target] else continue
-      shortest = word.size + 1 + distance
-      if shortest <= length {
-        branches.push(Branch { depth: word.size, edge })
-      } else if is_less(shortest, next_length) {
-        next_length = shortest
+    prove every other in old_words { listing.words.has(other) }
+    add_branches(
+      edit branches,
+      edit next_length,
+      @states[state].edges,
+      word.size,
+      length,
+      distances,
+    )
+    proof branches_are_added(self, word, state, length, old_branches, branches)
+    prove every other: List<Char> {
+      if @accepts(other) and other != skipped {
+        listing.words.has(other)
+          or other.size >= length and is_awaited(other, word, branches, next_length)
+      }
+    } by {
+      if word.is_prefix_of(other) and word.size < other.size {
+        longer_word_is_awaited(self, distances, word, state, other, branches, next_length)
+      }
+
+      if is_awaited(other, word, old_branches, old_next) {
+        still_awaited(other, word, old_branches, old_next, branches, next_length)
       }
     }
 
+    spec before = word
+    spec waiting = branches
     branch = branches.pop() else return next_length
     word.truncate(branch.depth)
     word.push(branch.edge.char)
     state = branch.edge.target
+    proof branch_is_taken(self, waiting, before, length)
+    prove word == path(before, branch)
+  }
+}
+
+// Stacks the edges that can finish a word within `length`, with the first on top. The others lower
+// `next_length` to the length that they need.
+fn add_branches(
+  edit branches: List<Branch>,
+  edit next_length: Size?,
+  edges: [Edge],
+  depth: Size,
+  length: Size,
+  distances: [Size?],
+) {
+  proved require every edge in edges { edge.target < distances.size }
+
+  claim are_added(old branches, branches, edges, depth, length)
+  claim is_lowered(old next_length, next_length)
+  claim every edge in edges { is_handled(edge, depth, distances, branches, next_length) }
+
+  for at, edge in reverse edges {
+    invariant are_added(old branches, branches, edges, depth, length)
+    invariant is_lowered(old next_length, next_length)
+    invariant every done in edges[at..] {
+      is_handled(done, depth, distances, branches, next_length)
+    }
+
+    distance = distances[edge.target] else continue
+    shortest = depth + 1 + distance
+    if shortest <= length {
+      branches.push(Branch { depth, edge })
+    } else if is_less(shortest, next_length) {
+      next_length = shortest
+    }
   }
 }
 
 // Returns the fewest characters that finish a word from each state, or none if nothing does.
 fn Automaton.distances(self) -> List<Size?> {
+  proved require @is_valid()
+
+  claim @are_distances(result)
+
   sources = @sources()
   var distances = List<Size?>.filled(@states.size, none), queue = Deque<Size>()
   for number, state in @states {
+    invariant distances.size == @states.size
+    invariant every each in 0..number {
+      if @states[each].is_final { distances[each] == 0 }
+    }
+
+    invariant every each in 0..@states.size {
+      (distances[each] is not none) == queue.items().has(each)
+    }
+
+    invariant every each in queue.items() { each < @states.size }
+
     if state.is_final {
       distances[number] = 0
       queue.push_back(number)
@@ -76,8 +192,30 @@ fn Automaton.distances(self) -> List<Size?> {
   }
 
   while queue.pop_front() is some(target) {
+    invariant distances.size == @states.size
+    invariant every each in 0..@states.size {
+      if @states[each].is_final { distances[each] == 0 }
+    }
+
+    invariant every each in queue.items() { each < @states.size }
+    invariant every each in 0..@states.size {
+      queue.items().has(each) or is_settled(each, sources, distances)
+    }
+
     distance = distances[target] else panic("a state has a distance before it's queued")
-    for source in sources[target] {
+    for at, source in sources[target] {
+      invariant distances.size == @states.size and distances[target] == distance
+      invariant every each in 0..@states.size {
+        if @states[each].is_final { distances[each] == 0 }
+      }
+
+      invariant every each in queue.items() { each < @states.size }
+      invariant every each in 0..@states.size {
+        each == target or queue.items().has(each) or is_settled(each, sources, distances)
+      }
+
+      invariant every done in sources[target][..at] { not is_below(distance + 1, distances[done]) }
+
       if is_less(distance + 1, distances[source]) {
         distances[source] = distance + 1
         queue.push_back(source)
@@ -90,6 +228,17 @@ fn Automaton.distances(self) -> List<Size?> {
 
 // Returns, for each state, the states that have an edge to it.
 fn Automaton.sources(self) -> List<List<Size>> {
+  proved require @is_valid()
+
+  claim result.size == @states.size
+  claim every list in result {
+    every source in list { source < @states.size }
+  }
+
+  claim every number, state in @states {
+    every edge in state.edges { result[edge.target].has(number) }
+  }
+
   var sources = List.filled(@states.size, List<Size>())
   for number, state in @states {
     for edge in state.edges { sources[edge.target].push(number) }
@@ -100,3 +249,31 @@ fn Automaton.sources(self) -> List<List<Size>> {
 
 // Compares a length with a bound, where none is no bound at all.
 fn is_less(length: Int, bound: Size?) -> Bool { not (bound is some(known) and known <= length) }
+
+pub spec fn Automaton.accepts(self, word: [Char]) -> Bool { @accepts_from(0, word) }
+
+pub spec fn Automaton.accepts_from(self, state: Int, word: [Char]) -> Bool {
+  @walk(state, word) is some(end) and @states[end].is_final
+}
+
+// The state that a word leads to, or none if an edge is missing on the way.
+pub spec fn Automaton.walk(self, state: Int, word: [Char]) -> Int? {
+  claim if result is some(end) { 0 <= end < @states.size }
+
+  if not 0 <= state < @states.size { return none }
+  if word.size == 0 { return state }
+  edge = try @states[state].edges.first_where(each => each.char == word[0])
+  @walk(edge.target, word[1..])
+}
+
+pub spec fn Automaton.is_valid(self) -> Bool {
+  @states.size > 0 and every state in @states {
+    are_in_order(state.edges) and every edge in state.edges { edge.target < @states.size }
+  }
+}
+
+pub spec fn are_in_order(edges: [Edge]) -> Bool {
+  every i in 0..edges.size {
+    every j in 0..i { edges[j].char < edges[i].char }
+  }
+}

@@ -8,6 +8,8 @@ import ./rules { Shape, written }
 import ./shaping { BadWord, Shaper }
 import ./table_file { BadTable }
 
+part proofs/lookalike
+
 // A compiled table. No call changes it, so threads can share one.
 pub type Table { shaper: Shaper }
 
@@ -37,9 +39,54 @@ export fn Table.key(self, word: [u8]) -> Text fails BadWord {
 // Lists at most `limit` other spellings that have the same key as a UTF-8 word. Those with the
 // fewest characters come first, and equally long ones are in code point order.
 export fn Table.alternatives(self, word: [u8], limit: u64) -> Alternatives fails BadWord {
+  claim succeeds == (@shapes_of(word) is not none)
+
+  // **Only true look-alikes,** and **my spelling is never replaced.**
+  claim if succeeds {
+    every spelling in result.spellings { @is_look_alike(spelling, word) }
+  }
+
+  // **Nothing is left out silently.**
+  claim if succeeds { result.spellings.size <= limit }
+  claim if succeeds and result.is_shortened { result.spellings.size == limit }
+  claim if succeeds and not result.is_shortened {
+    every other: Text {
+      if @is_look_alike(other, word) { result.spellings.has(other) }
+    }
+  }
+
   original = characters_of(word)
-  listing = reversing.spellings_of(@shaper, @shaper.key(original)).list(limit, original)
+  key = @shaper.key(original)
+  automaton = reversing.spellings_of(@shaper, key)
+  prove every other: List<Char> {
+    automaton.accepts(other) == (@shaper.rules.shapes_of(other) == @shapes_of(word))
+  } by {
+    shaping.machine_follows_rules(@shaper, other)
+    if @shaper.rules.shapes_of(other) is some(first) and @shapes_of(word) is some(second) {
+      rules.keys_differ(first, second)
+    }
+  }
+
+  listing = automaton.list(limit, original)
   spellings = listing.words.map(spelling => Text.from_chars(spelling))
+  prove every at, spelling in spellings { spelling.chars.remaining() == listing.words[at] } by {
+    has_characters(spelling, listing.words[at])
+  }
+
+  prove every spelling in spellings { @is_look_alike(spelling, word) } by {
+    is_read_as(self, spelling, word)
+  }
+
+  prove every other: Text {
+    if not listing.is_shortened and @is_look_alike(other, word) { spellings.has(other) }
+  } by {
+    is_read_as(self, other, word)
+    prove listing.words.has(other.chars.remaining())
+    if listing.words.find(other.chars.remaining()) is some(at) {
+      same_characters(spellings[at], other)
+    }
+  }
+
   Alternatives { spellings, is_shortened: listing.is_shortened }
 }
 
@@ -58,6 +105,11 @@ fn characters_of(word: [u8]) -> List<Char> fails BadWord {
 pub spec fn Table.shapes_of(self, word: [u8]) -> List<Shape>? {
   text = try word.utf8()
   @shaper.rules.shapes_of(text.chars.remaining())
+}
+
+// Says whether `other` is typed differently from `word`, and has the same shapes.
+pub spec fn Table.is_look_alike(self, other: Str, word: [u8]) -> Bool {
+  other.bytes != word and @shapes_of(other) == @shapes_of(word)
 }
 
 // **Same look, same key.**

@@ -4,34 +4,89 @@
 // in this key. Prefixes that leave the machine in the same place share a state, so the automaton
 // grows with the key's length, and not with the number of spellings.
 
-import ./automaton { Automaton, Edge, State }
+import ./automaton { Automaton, Edge, State, are_in_order }
 import ./shaping { Pending, Shaper }
+
+part proofs/reversing
 
 // The machine's state, and how many bytes of the key it has written.
 type Place { pending: Pending?, written: Size }
 
+// The places that have been reached. Each one's position is the number of its state.
+type Places { all: List<Place> = [], numbers: Map<Place, Size> = Map() }
+  claim every place, number in @numbers { @all.get(number) == place }
+
 // Returns an automaton that accepts exactly the words that have this key.
 pub fn spellings_of(shaper: Shaper, key: [u8]) -> Automaton {
-  start = Place { pending: none, written: 0 }
-  var places: List<Place> = [start], numbers = Map<Place, Size>(), states = List<State>()
-  while states.size < places.size {
-    place = places[states.size]
-    rest = key[place.written..]
-    var edges = List<Edge>()
-    for char in shaper.candidates(place.pending, rest) {
-      step = shaper.step(place.pending, char) catch _ { continue }
-      if not rest.starts_with(step.piece) { continue }
+  claim result.is_valid()
+  claim every word: List<Char> { result.accepts(word) == (shaper.key_from(none, word) == key) }
 
-      next = Place { pending: step.pending, written: place.written + step.piece.size }
-      target = numbers.get_or_insert(next, places.size)
-      if target == places.size { places.push(next) }
-      edges.push(Edge { char, target })
+  var places = Places {}, states = List<State>()
+  _ = places.number_of(Place { pending: none, written: 0 })
+  while states.size < places.all.size {
+    invariant states.size <= places.all.size
+      and places.all.first() == Place { pending: none, written: 0 }
+    invariant every place in places.all { place.written <= key.size }
+    invariant every number, state in states {
+      stands_for(state, places.all[number], shaper, key, places.all)
     }
 
-    states.push(State { is_final: ends_with(shaper, place.pending, rest), edges })
+    states.push(state_for(places.all[states.size], shaper, key, edit places))
   }
 
-  Automaton { states }
+  automaton = Automaton { states }
+  prove every word: List<Char> {
+    automaton.accepts(word) == (shaper.key_from(none, word) == key)
+  } by {
+    accepts_spellings(automaton, 0, word, shaper, key, places.all)
+  }
+
+  automaton
+}
+
+// Works out a place's state, and adds the places that it leads to.
+fn state_for(place: Place, shaper: Shaper, key: [u8], edit places: Places) -> State {
+  proved require place.written <= key.size and every each in places.all { each.written <= key.size }
+
+  claim (old places.all).is_prefix_of(places.all)
+  claim every each in places.all { each.written <= key.size }
+  claim stands_for(result, place, shaper, key, places.all)
+
+  rest = key[place.written..]
+  candidates = shaper.candidates(place.pending, rest)
+  var edges = List<Edge>()
+  for at, char in candidates {
+    invariant (old places.all).is_prefix_of(places.all)
+    invariant every each in places.all { each.written <= key.size }
+    invariant are_in_order(edges)
+      and every edge in edges { at > 0 and edge.char <= candidates[at - 1] }
+    invariant every edge in edges { is_step(edge, place, shaper, key, places.all) }
+    invariant every done in candidates[..at] {
+      if can_write(shaper, place.pending, done, rest) {
+        any edge in edges { edge.char == done }
+      }
+    }
+
+    step = shaper.step(place.pending, char) catch _ { continue }
+    if not rest.starts_with(step.piece) { continue }
+
+    next = Place { pending: step.pending, written: place.written + step.piece.size }
+    edges.push(Edge { char, target: places.number_of(next) })
+  }
+
+  State { is_final: ends_with(shaper, place.pending, rest), edges }
+}
+
+// Adds the place if it's new.
+fn Places.number_of(edit self, place: Place) -> Size {
+  claim @all.get(result) == place
+  claim @all == old @all or @all == old @all + [place]
+
+  if @numbers.get(place) is some(known) { return known }
+  number = @all.size
+  @all.push(place)
+  @numbers[place] = number
+  number
 }
 
 // Says whether ending the word here writes exactly `rest`.

@@ -46,6 +46,7 @@ pub type Shaper {
 }
   claim @marks == @rules.marks and @separators == @rules.separators
   claim is_grouped(@by_letter, @rules.in_order)
+  claim is_indexed(@by_first_shape, @by_letter)
 
 // A rule, and the piece of a key that it writes.
 type Compiled { rule: Rule, piece: Text }
@@ -64,6 +65,7 @@ pub fn Shaper.new(rules: Rules) -> Shaper {
   var by_letter = Map<Char, List<Compiled>>(), by_first_shape = Map<List<u8>, List<Char>>()
   for at, rule in rules.in_order {
     invariant is_grouped(by_letter, rules.in_order[..at])
+    invariant is_indexed(by_first_shape, by_letter)
 
     piece = key_for(rule.shapes)
     by_first_shape.get_or_insert(first_shape(piece), []).push_unique(rule.letter)
@@ -125,9 +127,25 @@ pub fn Shaper.finish(self, pending: Pending?) -> Str fails BadWord {
 // Returns the characters that are worth trying next, if the rest of the key has to be `rest`.
 // They're in code point order, and some may lead nowhere.
 pub fn Shaper.candidates(self, pending: Pending?, rest: [u8]) -> List<Char> {
+  claim every i in 0..result.size {
+    every j in 0..i { result[j] < result[i] }
+  }
+
+  claim every word: List<Char> {
+    if word.size > 0 and @key_from(pending, word) == rest { result.has(word[0]) }
+  } by {
+    next_is_candidate(self, pending, word, rest)
+  }
+
   var chars = List<Char>()
   if pending is some(last) {
-    for each in @rules_for(last.letter) {
+    for at, each in @rules_for(last.letter) {
+      invariant every char: Char {
+        if any done in @rules_for(last.letter)[..at] { @suggests(done, last, rest, char) } {
+          chars.has(char)
+        }
+      }
+
       after = rest.strip_prefix(each.piece) else continue
       if last.mark is none { chars.append(each.rule.marks.filter_map(mark => mark)) }
       if each.rule.marks.has(last.mark) { @add_first_letters(edit chars, after) }
@@ -143,6 +161,10 @@ pub fn Shaper.candidates(self, pending: Pending?, rest: [u8]) -> List<Char> {
 
 // Adds the letters that a word with this key might begin with.
 fn Shaper.add_first_letters(self, edit chars: List<Char>, key: [u8]) {
+  claim every char: Char {
+    chars.has(char) == ((old chars).has(char) or @may_begin(key, char))
+  }
+
   if @by_first_shape.get(first_shape(key)) is some(letters) { chars.extend(letters) }
   if @by_first_shape.get("") is some(invisible) { chars.extend(invisible) }
 }
@@ -202,4 +224,17 @@ spec fn is_grouped(by_letter: Map<Char, List<Compiled>>, rules: [Rule]) -> Bool 
       own.size == 0
     }
   }
+}
+
+spec fn is_indexed(
+  by_first_shape: Map<List<u8>, List<Char>>,
+  by_letter: Map<Char, List<Compiled>>,
+) -> Bool {
+  every letter, compiled in by_letter {
+    every each in compiled { is_listed(by_first_shape, first_shape(each.piece), letter) }
+  }
+}
+
+spec fn is_listed(by_first_shape: Map<List<u8>, List<Char>>, shape: [u8], letter: Char) -> Bool {
+  by_first_shape.get(shape) is some(letters) and letters.has(letter)
 }

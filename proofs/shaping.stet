@@ -50,3 +50,84 @@ proof fn unknown_has_no_shapes(shaper: Shaper, previous: Char?, word: [Char]) {
 
   claim shaper.rules.shapes_after(previous, word) is none
 }
+
+// ---- Candidates ----
+
+spec fn Shaper.may_begin(self, key: [u8], letter: Char) -> Bool {
+  is_listed(
+    @by_first_shape,
+    key[..key.find_where(byte => byte == rules.shape_end) else key.size],
+    letter,
+  ) or is_listed(@by_first_shape, [], letter)
+}
+
+// If this rule shapes the pending letter, `char` might come next.
+spec fn Shaper.suggests(self, each: Compiled, last: Pending, rest: [u8], char: Char) -> Bool {
+  each.piece.bytes.is_prefix_of(rest)
+    and ((last.mark is none and each.rule.marks.has(char))
+      or (each.rule.marks.has(last.mark) and @may_begin(rest[each.piece.size..], char)))
+}
+
+proof fn next_is_candidate(shaper: Shaper, pending: Pending?, word: [Char], key: [u8]) {
+  require word.size > 0 and shaper.key_from(pending, word) == key
+
+  claim if pending is some(last) {
+    any each in shaper.rules_for(last.letter) { shaper.suggests(each, last, key, word[0]) }
+  } else {
+    shaper.may_begin(key, word[0])
+  }
+
+  if shaper.step(pending, word[0]) returns step {
+    after = key[step.piece.size..]
+    prove shaper.key_from(step.pending, word[1..]) == after
+    if shaper.marks.has(word[0]) {
+      some_rule_writes_next(shaper, step.pending, word[1..], after)
+    } else {
+      letter_may_begin(shaper, step.pending, word[1..], after)
+      if pending is some(last) { piece_has_rule(shaper, last, word[0]) }
+    }
+  }
+}
+
+proof fn piece_has_rule(shaper: Shaper, pending: Pending, next: Char?) {
+  claim if shaper.piece_for(pending, next) returns piece {
+    any each in shaper.rules_for(pending.letter) {
+      each.piece == piece and each.rule.marks.has(pending.mark)
+    }
+  }
+}
+
+proof fn some_rule_writes_next(shaper: Shaper, pending: Pending, word: [Char], key: [u8]) {
+  require shaper.key_from(pending, word) == key
+  decreases word.size
+
+  claim any each in shaper.rules_for(pending.letter) {
+    each.piece.bytes.is_prefix_of(key)
+      and (pending.mark is none or each.rule.marks.has(pending.mark))
+  }
+
+  if word.size > 0 and shaper.marks.has(word[0]) {
+    some_rule_writes_next(shaper, Pending { ..pending, mark: word[0] }, word[1..], key)
+  } else {
+    piece_has_rule(shaper, pending, word.first())
+  }
+}
+
+proof fn letter_may_begin(shaper: Shaper, pending: Pending, word: [Char], key: [u8]) {
+  require shaper.key_from(pending, word) == key
+
+  claim shaper.may_begin(key, pending.letter)
+
+  some_rule_writes_next(shaper, pending, word, key)
+  if shaper.rules_for(pending.letter).first_where(each => each.piece.bytes.is_prefix_of(key))
+      is some(each) {
+    prove is_listed(shaper.by_first_shape, first_shape(each.piece), pending.letter)
+    if each.rule.shapes.size > 0 {
+      rules.first_is_written_first(each.rule.shapes)
+      prove key.find_where(byte => byte == rules.shape_end) == each.rule.shapes[0].size
+      prove first_shape(each.piece) == key[..each.rule.shapes[0].size]
+    } else {
+      prove first_shape(each.piece) == []
+    }
+  }
+}

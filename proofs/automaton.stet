@@ -1,0 +1,199 @@
+part of automaton
+
+// The spec's own `is_less`.
+spec fn is_below(length: Int, bound: Int?) -> Bool {
+  not (bound is some(known) and known <= length)
+}
+
+spec fn is_lowered(before: Int?, after: Int?) -> Bool {
+  if before is some(known) { not is_below(known, after) } else { true }
+}
+
+// ---- Distances ----
+
+// No state's distance is more than a word needs.
+spec fn Automaton.are_distances(self, distances: [Size?]) -> Bool {
+  distances.size == @states.size and every number, state in @states {
+    (not state.is_final or distances[number] == 0) and every edge in state.edges {
+      if distances[edge.target] is some(distance) { not is_below(distance + 1, distances[number]) }
+    }
+  }
+}
+
+// The state's distance has been passed on to its sources.
+spec fn is_settled(state: Int, sources: [List<Size>], distances: [Size?]) -> Bool {
+  if distances.get(state) is some(some(distance)) and sources.get(state) is some(list) {
+    every source in list {
+      source < distances.size and not is_below(distance + 1, distances[source])
+    }
+  } else {
+    true
+  }
+}
+
+proof fn distance_is_least(automaton: Automaton, distances: [Size?], state: Int, word: [Char]) {
+  require automaton.is_valid() and automaton.are_distances(distances)
+  require automaton.accepts_from(state, word)
+
+  claim 0 <= state < distances.size and not is_below(word.size, distances[state])
+
+  if word.size > 0
+      and automaton.states[state].edges.first_where(each => each.char == word[0]) is some(edge) {
+    distance_is_least(automaton, distances, edge.target, word[1..])
+  }
+}
+
+// ---- Walks ----
+
+proof fn walks_join(automaton: Automaton, state: Int, start: [Char], rest: [Char], middle: Int) {
+  require automaton.walk(state, start) == middle
+
+  claim automaton.walk(state, start + rest) == automaton.walk(middle, rest)
+
+  if start.size > 0
+      and automaton.states[state].edges.first_where(each => each.char == start[0]) is some(edge) {
+    walks_join(automaton, edge.target, start[1..], rest, middle)
+    prove (start + rest)[1..] == start[1..] + rest
+  }
+}
+
+proof fn edge_extends_walk(automaton: Automaton, word: [Char], state: Int, edge: Edge) {
+  require automaton.is_valid() and automaton.walk(0, word) == state
+  require automaton.states[state].edges.has(edge)
+
+  claim automaton.walk(0, word + [edge.char]) == edge.target
+
+  walks_join(automaton, 0, word, [edge.char], state)
+  prove automaton.states[state].edges.first_where(each => each.char == edge.char) == edge
+}
+
+// ---- The search ----
+
+spec fn Automaton.has_all_below(self, words: [List<Char>], bound: Int?, skipped: [Char]) -> Bool {
+  every word: List<Char> {
+    if @accepts(word) and word != skipped and is_below(word.size, bound) { words.has(word) }
+  }
+}
+
+// The word that taking a branch gives.
+spec fn path(word: [Char], branch: Branch) -> [Char] {
+  word[..min(branch.depth, word.size)] + [branch.edge.char]
+}
+
+// Each branch leaves the current word by a real edge, and the deepest are on top.
+spec fn Automaton.are_branches(self, branches: [Branch], word: [Char], length: Int) -> Bool {
+  every i, branch in branches {
+    branch.depth <= word.size
+      and branch.depth < length
+      and @walk(0, path(word, branch)) == branch.edge.target
+      and every j in 0..i { branches[j].depth <= branch.depth }
+  }
+}
+
+// The search will come to `other` by a branch, or with a later length.
+spec fn is_awaited(other: [Char], word: [Char], branches: [Branch], next_length: Int?) -> Bool {
+  not is_below(other.size, next_length)
+    or any branch in branches { path(word, branch).is_prefix_of(other) }
+}
+
+spec fn are_added(
+  before: [Branch],
+  after: [Branch],
+  edges: [Edge],
+  depth: Int,
+  length: Int,
+) -> Bool {
+  before.is_prefix_of(after) and every i in before.size..after.size {
+    after[i].depth == depth and depth < length and edges.has(after[i].edge)
+  }
+}
+
+spec fn is_handled(
+  edge: Edge,
+  depth: Size,
+  distances: [Size?],
+  branches: [Branch],
+  next_length: Int?,
+) -> Bool {
+  if distances.get(edge.target) is some(some(distance)) {
+    branches.has(Branch { depth, edge }) or not is_below(depth + 1 + distance, next_length)
+  } else {
+    true
+  }
+}
+
+proof fn branches_are_added(
+  automaton: Automaton,
+  word: [Char],
+  state: Int,
+  length: Int,
+  before: [Branch],
+  after: [Branch],
+) {
+  require automaton.is_valid() and automaton.walk(0, word) == state
+  require automaton.are_branches(before, word, length)
+  require are_added(before, after, automaton.states[state].edges, word.size, length)
+
+  claim automaton.are_branches(after, word, length)
+
+  prove every i in before.size..after.size {
+    automaton.walk(0, path(word, after[i])) == after[i].edge.target
+  } by {
+    edge_extends_walk(automaton, word, state, after[i].edge)
+    prove path(word, after[i]) == word + [after[i].edge.char]
+  }
+}
+
+proof fn longer_word_is_awaited(
+  automaton: Automaton,
+  distances: [Size?],
+  word: List<Char>,
+  state: Int,
+  other: [Char],
+  branches: [Branch],
+  next_length: Int?,
+) {
+  require automaton.is_valid() and automaton.are_distances(distances)
+  require automaton.walk(0, word) == state and automaton.accepts(other)
+  require word.is_prefix_of(other) and word.size < other.size and word.size <= 1 << 56
+  require every edge in automaton.states[state].edges {
+    is_handled(edge, word.size, distances, branches, next_length)
+  }
+
+  claim is_awaited(other, word, branches, next_length)
+
+  rest = other[word.size..]
+  prove other == word + rest
+  walks_join(automaton, 0, word, rest, state)
+  if automaton.states[state].edges.first_where(each => each.char == rest[0]) is some(edge) {
+    distance_is_least(automaton, distances, edge.target, rest[1..])
+    prove path(word, Branch { depth: word.size, edge }).is_prefix_of(other)
+  }
+}
+
+proof fn still_awaited(
+  other: [Char],
+  word: [Char],
+  before: [Branch],
+  old_next: Int?,
+  after: [Branch],
+  next_length: Int?,
+) {
+  require is_awaited(other, word, before, old_next)
+  require before.is_prefix_of(after) and is_lowered(old_next, next_length)
+
+  claim is_awaited(other, word, after, next_length)
+}
+
+// Taking the top branch leaves the paths of the others as they were.
+proof fn branch_is_taken(automaton: Automaton, branches: [Branch], word: [Char], length: Int) {
+  require branches.size > 0 and automaton.are_branches(branches, word, length)
+
+  spec taken = path(word, branches[branches.size - 1])
+  spec left = branches[..branches.size - 1]
+
+  claim every branch in left { path(taken, branch) == path(word, branch) }
+  claim automaton.are_branches(left, taken, length)
+
+  prove every branch in left { path(taken, branch) == path(word, branch) }
+}

@@ -1,0 +1,61 @@
+part of reversing
+
+spec fn can_write(shaper: Shaper, pending: shaping.Pending?, char: Char, rest: [u8]) -> Bool {
+  step = shaper.step(pending, char) catch _ { return false }
+  step.piece.bytes.is_prefix_of(rest)
+}
+
+// The edge is a step of the machine that writes the next piece of the key.
+spec fn is_step(edge: Edge, place: Place, shaper: Shaper, key: [u8], places: [Place]) -> Bool {
+  step = shaper.step(place.pending, edge.char) catch _ { return false }
+  places.get(edge.target) is some(next)
+    and next.pending == step.pending
+    and next.written == place.written + step.piece.size
+    and next.written <= key.size
+    and key[place.written..next.written] == step.piece.bytes
+}
+
+// The state has only real steps, and has the first step of every word that finishes the key.
+spec fn stands_for(state: State, place: Place, shaper: Shaper, key: [u8], places: [Place]) -> Bool {
+  place.written <= key.size
+    and state.is_final == (shaper.key_from(place.pending, []) == key[place.written..])
+    and are_in_order(state.edges)
+    and (every edge in state.edges { is_step(edge, place, shaper, key, places) })
+    and every word: List<Char> {
+      if word.size > 0 and shaper.key_from(place.pending, word) == key[place.written..] {
+        any edge in state.edges { edge.char == word[0] }
+      }
+    }
+}
+
+proof fn accepts_spellings(
+  automaton: Automaton,
+  number: Int,
+  word: List<Char>,
+  shaper: Shaper,
+  key: [u8],
+  places: [Place],
+) {
+  require automaton.states.size == places.size
+    and 0 <= number < places.size
+    and word.size <= 1 << 48
+  require every each, state in automaton.states {
+    stands_for(state, places[each], shaper, key, places)
+  }
+
+  decreases word.size
+
+  spec place = places[number]
+
+  claim automaton.accepts_from(number, word)
+    == (shaper.key_from(place.pending, word) == key[place.written..])
+
+  state = automaton.states[number]
+  prove stands_for(state, place, shaper, key, places)
+  if word.size > 0 and state.edges.first_where(each => each.char == word[0]) is some(edge) {
+    prove is_step(edge, place, shaper, key, places)
+    accepts_spellings(automaton, edge.target, word[1..], shaper, key, places)
+    next = places[edge.target]
+    prove key[place.written..] == key[place.written..next.written] + key[next.written..]
+  }
+}
