@@ -23,7 +23,11 @@ pub fn Automaton.list(self, limit: u64, skipped: [Char]) -> Listing {
   proved require @is_valid()
 
   claim result.words.size <= limit
-  claim if result.is_shortened { result.words.size == limit }
+  claim if result.is_shortened {
+    result.words.size == limit and @misses_one(result.words, skipped)
+  }
+
+  claim are_distinct(result.words)
   claim every word in result.words { @accepts(word) and word != skipped }
   claim if not result.is_shortened {
     every word: List<Char> {
@@ -41,7 +45,12 @@ pub fn Automaton.list(self, limit: u64, skipped: [Char]) -> Listing {
 
   while next_length is some(length) and not listing.is_shortened {
     invariant listing.words.size <= limit
-    invariant if listing.is_shortened { listing.words.size == limit }
+    invariant if listing.is_shortened {
+      listing.words.size == limit and @misses_one(listing.words, skipped)
+    }
+
+    invariant are_distinct(listing.words)
+    invariant every word in listing.words { is_below(word.size, next_length) }
     invariant every word in listing.words { @accepts(word) and word != skipped }
     invariant if not listing.is_shortened { @has_all_below(listing.words, next_length, skipped) }
 
@@ -64,9 +73,15 @@ fn Automaton.list_length(
   proved require listing.words.size <= limit and not listing.is_shortened
   proved require every word in listing.words { @accepts(word) and word != skipped }
   proved require @has_all_below(listing.words, length, skipped)
+  proved require are_distinct(listing.words) and every word in listing.words { word.size < length }
 
   claim listing.words.size <= limit
-  claim if listing.is_shortened { listing.words.size == limit }
+  claim if listing.is_shortened {
+    listing.words.size == limit and @misses_one(listing.words, skipped)
+  }
+
+  claim are_distinct(listing.words)
+  claim every word in listing.words { is_below(word.size, result) }
   claim every word in listing.words { @accepts(word) and word != skipped }
   claim if not listing.is_shortened { @has_all_below(listing.words, result, skipped) }
 
@@ -75,7 +90,15 @@ fn Automaton.list_length(
     invariant listing.words.size <= limit and not listing.is_shortened
     invariant every listed in listing.words { @accepts(listed) and listed != skipped }
     invariant word.size <= length and @walk(0, word) == state and state < @states.size
-    invariant @are_branches(branches, word, length)
+    invariant @are_branches(branches, word, length) and are_apart(branches, word)
+    invariant are_distinct(listing.words) and is_below(length, next_length)
+    invariant every listed in listing.words {
+      listed.size < length
+        or (listed.size == length
+          and not word.is_prefix_of(listed)
+          and not is_on_branch(listed, word, branches))
+    }
+
     invariant every other: List<Char> {
       if @accepts(other) and other != skipped {
         listing.words.has(other)
@@ -121,6 +144,14 @@ fn Automaton.list_length(
       }
     }
 
+    prove every listed in listing.words {
+      listed.size < length or (listed.size == length and not is_on_branch(listed, word, branches))
+    } by {
+      if listed.size == length {
+        stays_off_branches(listed, word, old_branches, branches, @states[state].edges, length)
+      }
+    }
+
     spec before = word
     spec waiting = branches
     branch = branches.pop() else return next_length
@@ -129,6 +160,7 @@ fn Automaton.list_length(
     state = branch.edge.target
     proof branch_is_taken(self, waiting, before, length)
     prove word == path(before, branch)
+    proof branches_stay_apart(self, waiting, before, length)
   }
 }
 
@@ -142,15 +174,20 @@ fn add_branches(
   length: Size,
   distances: [Size?],
 ) {
-  proved require every edge in edges { edge.target < distances.size }
+  proved require are_in_order(edges) and every edge in edges { edge.target < distances.size }
+  proved require is_below(length, next_length)
 
   claim are_added(old branches, branches, edges, depth, length)
-  claim is_lowered(old next_length, next_length)
+  claim is_lowered(old next_length, next_length) and is_below(length, next_length)
   claim every edge in edges { is_handled(edge, depth, distances, branches, next_length) }
 
   for at, edge in reverse edges {
     invariant are_added(old branches, branches, edges, depth, length)
-    invariant is_lowered(old next_length, next_length)
+    invariant is_lowered(old next_length, next_length) and is_below(length, next_length)
+    invariant every i in (old branches).size..branches.size {
+      at < edges.size and branches[i].edge.char >= edges[at].char
+    }
+
     invariant every done in edges[at..] {
       is_handled(done, depth, distances, branches, next_length)
     }
@@ -254,6 +291,16 @@ pub spec fn Automaton.accepts(self, word: [Char]) -> Bool { @accepts_from(0, wor
 
 pub spec fn Automaton.accepts_from(self, state: Int, word: [Char]) -> Bool {
   @walk(state, word) is some(end) and @states[end].is_final
+}
+
+pub spec fn Automaton.misses_one(self, words: [List<Char>], skipped: [Char]) -> Bool {
+  any word: List<Char> { @accepts(word) and word != skipped and not words.has(word) }
+}
+
+pub spec fn are_distinct(words: [List<Char>]) -> Bool {
+  every i in 0..words.size {
+    every j in 0..i { words[j] != words[i] }
+  }
 }
 
 // The state that a word leads to, or none if an edge is missing on the way.

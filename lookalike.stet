@@ -48,7 +48,14 @@ export fn Table.alternatives(self, word: [u8], limit: u64) -> Alternatives fails
 
   // **Nothing is left out silently.**
   claim if succeeds { result.spellings.size <= limit }
-  claim if succeeds and result.is_shortened { result.spellings.size == limit }
+  claim if succeeds {
+    every i, spelling in result.spellings { not result.spellings[..i].has(spelling) }
+  }
+
+  claim if succeeds and result.is_shortened {
+    result.spellings.size == limit and @has_another(result.spellings, word)
+  }
+
   claim if succeeds and not result.is_shortened {
     every other: Text {
       if @is_look_alike(other, word) { result.spellings.has(other) }
@@ -110,6 +117,15 @@ pub spec fn Table.shapes_of(self, word: [u8]) -> List<Shape>? {
 // Says whether `other` is typed differently from `word`, and has the same shapes.
 pub spec fn Table.is_look_alike(self, other: Str, word: [u8]) -> Bool {
   other.bytes != word and @shapes_of(other) == @shapes_of(word)
+}
+
+// Says whether some spelling with the shapes of `word` is neither that nor one of `spellings`.
+pub spec fn Table.has_another(self, spellings: [Text], word: [u8]) -> Bool {
+  word.utf8() is some(text) and any other: List<Char> {
+    @shaper.rules.shapes_of(other) == @shapes_of(word)
+      and other != text.chars.remaining()
+      and every spelling in spellings { spelling.chars.remaining() != other }
+  }
 }
 
 // **Same look, same key.**

@@ -92,8 +92,11 @@ spec fn Automaton.are_branches(self, branches: [Branch], word: [Char], length: I
 
 // The search will come to `other` by a branch, or with a later length.
 spec fn is_awaited(other: [Char], word: [Char], branches: [Branch], next_length: Int?) -> Bool {
-  not is_below(other.size, next_length)
-    or any branch in branches { path(word, branch).is_prefix_of(other) }
+  not is_below(other.size, next_length) or is_on_branch(other, word, branches)
+}
+
+spec fn is_on_branch(other: [Char], word: [Char], branches: [Branch]) -> Bool {
+  any branch in branches { path(word, branch).is_prefix_of(other) }
 }
 
 spec fn are_added(
@@ -104,7 +107,10 @@ spec fn are_added(
   length: Int,
 ) -> Bool {
   before.is_prefix_of(after) and every i in before.size..after.size {
-    after[i].depth == depth and depth < length and edges.has(after[i].edge)
+    after[i].depth == depth
+      and depth < length
+      and edges.has(after[i].edge)
+      and every j in before.size..i { after[j].edge.char != after[i].edge.char }
   }
 }
 
@@ -196,4 +202,41 @@ proof fn branch_is_taken(automaton: Automaton, branches: [Branch], word: [Char],
   claim automaton.are_branches(left, taken, length)
 
   prove every branch in left { path(taken, branch) == path(word, branch) }
+}
+
+// ---- No word is reached twice ----
+
+// The branches lead away from the current word, and from each other.
+spec fn are_apart(branches: [Branch], word: [Char]) -> Bool {
+  every i, branch in branches {
+    branch.depth < word.size and word[branch.depth] != branch.edge.char and every j in 0..i {
+      branches[j].depth != branch.depth or branches[j].edge.char != branch.edge.char
+    }
+  }
+}
+
+proof fn stays_off_branches(
+  listed: [Char],
+  word: [Char],
+  before: [Branch],
+  after: [Branch],
+  edges: [Edge],
+  length: Int,
+) {
+  require are_apart(before, word) and are_added(before, after, edges, word.size, length)
+  require listed.size == length
+  require listed == word or not (word.is_prefix_of(listed) or is_on_branch(listed, word, before))
+
+  claim not is_on_branch(listed, word, after)
+}
+
+proof fn branches_stay_apart(automaton: Automaton, branches: [Branch], word: [Char], length: Int) {
+  require branches.size > 0 and automaton.are_branches(branches, word, length)
+  require every i, branch in branches {
+    word.get(branch.depth) != branch.edge.char and every j in 0..i {
+      branches[j].depth != branch.depth or branches[j].edge.char != branch.edge.char
+    }
+  }
+
+  claim are_apart(branches[..branches.size - 1], path(word, branches[branches.size - 1]))
 }
