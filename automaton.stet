@@ -44,14 +44,7 @@ pub fn Automaton.list(self, limit: u64, skipped: [Char]) -> Listing {
   }
 
   while next_length is some(length) and not listing.is_shortened {
-    invariant listing.words.size <= limit
-    invariant if listing.is_shortened {
-      listing.words.size == limit and @misses_one(listing.words, skipped)
-    }
-
-    invariant are_distinct(listing.words)
     invariant every word in listing.words { is_below(word.size, next_length) }
-    invariant every word in listing.words { @accepts(word) and word != skipped }
     invariant if not listing.is_shortened { @has_all_below(listing.words, next_length, skipped) }
 
     next_length = @list_length(edit listing, length, distances, limit, skipped)
@@ -80,6 +73,7 @@ fn Automaton.list_length(
     listing.words.size == limit and @misses_one(listing.words, skipped)
   }
 
+  claim is_below(length, result)
   claim are_distinct(listing.words)
   claim every word in listing.words { is_below(word.size, result) }
   claim every word in listing.words { @accepts(word) and word != skipped }
@@ -87,11 +81,10 @@ fn Automaton.list_length(
 
   var word = List<Char>(), state: Size = 0, branches = List<Branch>(), next_length: Size? = none
   loop {
-    invariant listing.words.size <= limit and not listing.is_shortened
-    invariant every listed in listing.words { @accepts(listed) and listed != skipped }
     invariant word.size <= length and @walk(0, word) == state and state < @states.size
     invariant @are_branches(branches, word, length) and are_apart(branches, word)
-    invariant are_distinct(listing.words) and is_below(length, next_length)
+
+    // The search can't come to a listed word again.
     invariant every listed in listing.words {
       listed.size < length
         or (listed.size == length
@@ -99,6 +92,7 @@ fn Automaton.list_length(
           and not is_on_branch(listed, word, branches))
     }
 
+    // Every other word is listed already, or the search has yet to come to it.
     invariant every other: List<Char> {
       if @accepts(other) and other != skipped {
         listing.words.has(other)
@@ -107,9 +101,7 @@ fn Automaton.list_length(
       }
     }
 
-    spec old_words = listing.words
     spec old_branches = branches
-    spec old_next = next_length
     if @states[state].is_final and word.size == length and word != skipped {
       if u64(listing.words.size) == limit {
         listing.is_shortened = true
@@ -119,7 +111,6 @@ fn Automaton.list_length(
       listing.words.push(word)
     }
 
-    prove every other in old_words { listing.words.has(other) }
     add_branches(
       edit branches,
       edit next_length,
@@ -138,18 +129,6 @@ fn Automaton.list_length(
       if word.is_prefix_of(other) and word.size < other.size {
         longer_word_is_awaited(self, distances, word, state, other, branches, next_length)
       }
-
-      if is_awaited(other, word, old_branches, old_next) {
-        still_awaited(other, word, old_branches, old_next, branches, next_length)
-      }
-    }
-
-    prove every listed in listing.words {
-      listed.size < length or (listed.size == length and not is_on_branch(listed, word, branches))
-    } by {
-      if listed.size == length {
-        stays_off_branches(listed, word, old_branches, branches, @states[state].edges, length)
-      }
     }
 
     spec before = word
@@ -160,7 +139,6 @@ fn Automaton.list_length(
     state = branch.edge.target
     proof branch_is_taken(self, waiting, before, length)
     prove word == path(before, branch)
-    proof branches_stay_apart(self, waiting, before, length)
   }
 }
 
@@ -181,17 +159,7 @@ fn add_branches(
   claim is_lowered(old next_length, next_length) and is_below(length, next_length)
   claim every edge in edges { is_handled(edge, depth, distances, branches, next_length) }
 
-  for at, edge in reverse edges {
-    invariant are_added(old branches, branches, edges, depth, length)
-    invariant is_lowered(old next_length, next_length) and is_below(length, next_length)
-    invariant every i in (old branches).size..branches.size {
-      at < edges.size and branches[i].edge.char >= edges[at].char
-    }
-
-    invariant every done in edges[at..] {
-      is_handled(done, depth, distances, branches, next_length)
-    }
-
+  for edge in reverse edges {
     distance = distances[edge.target] else continue
     shortest = depth + 1 + distance
     if shortest <= length {
@@ -212,15 +180,6 @@ fn Automaton.distances(self) -> List<Size?> {
   var distances = List<Size?>.filled(@states.size, none), queue = Deque<Size>()
   for number, state in @states {
     invariant distances.size == @states.size
-    invariant every each in 0..number {
-      if @states[each].is_final { distances[each] == 0 }
-    }
-
-    invariant every each in 0..@states.size {
-      (distances[each] is not none) == queue.items().has(each)
-    }
-
-    invariant every each in queue.items() { each < @states.size }
 
     if state.is_final {
       distances[number] = 0
@@ -229,12 +188,10 @@ fn Automaton.distances(self) -> List<Size?> {
   }
 
   while queue.pop_front() is some(target) {
-    invariant distances.size == @states.size
     invariant every each in 0..@states.size {
       if @states[each].is_final { distances[each] == 0 }
     }
 
-    invariant every each in queue.items() { each < @states.size }
     invariant every each in 0..@states.size {
       queue.items().has(each) or is_settled(each, sources, distances)
     }
@@ -242,11 +199,7 @@ fn Automaton.distances(self) -> List<Size?> {
     distance = distances[target] else panic("a state has a distance before it's queued")
     for at, source in sources[target] {
       invariant distances.size == @states.size and distances[target] == distance
-      invariant every each in 0..@states.size {
-        if @states[each].is_final { distances[each] == 0 }
-      }
 
-      invariant every each in queue.items() { each < @states.size }
       invariant every each in 0..@states.size {
         each == target or queue.items().has(each) or is_settled(each, sources, distances)
       }

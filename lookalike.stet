@@ -80,15 +80,10 @@ export fn Table.alternatives(self, word: [u8], limit: u64) -> Alternatives fails
     has_characters(spelling, listing.words[at])
   }
 
-  prove every spelling in spellings { @is_look_alike(spelling, word) } by {
-    is_read_as(self, spelling, word)
-  }
-
   prove every other: Text {
     if not listing.is_shortened and @is_look_alike(other, word) { spellings.has(other) }
   } by {
     is_read_as(self, other, word)
-    prove listing.words.has(other.chars.remaining())
     if listing.words.find(other.chars.remaining()) is some(at) {
       same_characters(spellings[at], other)
     }

@@ -26,7 +26,8 @@ pub fn spellings_of(shaper: Shaper, key: [u8]) -> Automaton {
   while states.size < places.all.size {
     invariant states.size <= places.all.size
       and places.all.first() == Place { pending: none, written: 0 }
-    invariant every place in places.all { place.written <= key.size }
+
+    // Each state so far does what the machine does at its place.
     invariant every number, state in states {
       stands_for(state, places.all[number], shaper, key, places.all)
     }
@@ -56,11 +57,8 @@ fn state_for(place: Place, shaper: Shaper, key: [u8], edit places: Places) -> St
   candidates = shaper.candidates(place.pending, rest)
   var edges = List<Edge>()
   for at, char in candidates {
-    invariant (old places.all).is_prefix_of(places.all)
-    invariant every each in places.all { each.written <= key.size }
     invariant are_in_order(edges)
       and every edge in edges { at > 0 and edge.char <= candidates[at - 1] }
-    invariant every edge in edges { is_step(edge, place, shaper, key, places.all) }
     invariant every done in candidates[..at] {
       if can_write(shaper, place.pending, done, rest) {
         any edge in edges { edge.char == done }

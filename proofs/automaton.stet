@@ -53,7 +53,6 @@ proof fn walks_join(automaton: Automaton, state: Int, start: [Char], rest: [Char
   if start.size > 0
       and automaton.states[state].edges.first_where(each => each.char == start[0]) is some(edge) {
     walks_join(automaton, edge.target, start[1..], rest, middle)
-    prove (start + rest)[1..] == start[1..] + rest
   }
 }
 
@@ -64,7 +63,6 @@ proof fn edge_extends_walk(automaton: Automaton, word: [Char], state: Int, edge:
   claim automaton.walk(0, word + [edge.char]) == edge.target
 
   walks_join(automaton, 0, word, [edge.char], state)
-  prove automaton.states[state].edges.first_where(each => each.char == edge.char) == edge
 }
 
 // ---- The search ----
@@ -146,7 +144,6 @@ proof fn branches_are_added(
     automaton.walk(0, path(word, after[i])) == after[i].edge.target
   } by {
     edge_extends_walk(automaton, word, state, after[i].edge)
-    prove path(word, after[i]) == word + [after[i].edge.char]
   }
 }
 
@@ -169,26 +166,10 @@ proof fn longer_word_is_awaited(
   claim is_awaited(other, word, branches, next_length)
 
   rest = other[word.size..]
-  prove other == word + rest
   walks_join(automaton, 0, word, rest, state)
   if automaton.states[state].edges.first_where(each => each.char == rest[0]) is some(edge) {
     distance_is_least(automaton, distances, edge.target, rest[1..])
-    prove path(word, Branch { depth: word.size, edge }).is_prefix_of(other)
   }
-}
-
-proof fn still_awaited(
-  other: [Char],
-  word: [Char],
-  before: [Branch],
-  old_next: Int?,
-  after: [Branch],
-  next_length: Int?,
-) {
-  require is_awaited(other, word, before, old_next)
-  require before.is_prefix_of(after) and is_lowered(old_next, next_length)
-
-  claim is_awaited(other, word, after, next_length)
 }
 
 // Taking the top branch leaves the paths of the others as they were.
@@ -200,8 +181,6 @@ proof fn branch_is_taken(automaton: Automaton, branches: [Branch], word: [Char],
 
   claim every branch in left { path(taken, branch) == path(word, branch) }
   claim automaton.are_branches(left, taken, length)
-
-  prove every branch in left { path(taken, branch) == path(word, branch) }
 }
 
 // ---- No word is reached twice ----
@@ -213,30 +192,4 @@ spec fn are_apart(branches: [Branch], word: [Char]) -> Bool {
       branches[j].depth != branch.depth or branches[j].edge.char != branch.edge.char
     }
   }
-}
-
-proof fn stays_off_branches(
-  listed: [Char],
-  word: [Char],
-  before: [Branch],
-  after: [Branch],
-  edges: [Edge],
-  length: Int,
-) {
-  require are_apart(before, word) and are_added(before, after, edges, word.size, length)
-  require listed.size == length
-  require listed == word or not (word.is_prefix_of(listed) or is_on_branch(listed, word, before))
-
-  claim not is_on_branch(listed, word, after)
-}
-
-proof fn branches_stay_apart(automaton: Automaton, branches: [Branch], word: [Char], length: Int) {
-  require branches.size > 0 and automaton.are_branches(branches, word, length)
-  require every i, branch in branches {
-    word.get(branch.depth) != branch.edge.char and every j in 0..i {
-      branches[j].depth != branch.depth or branches[j].edge.char != branch.edge.char
-    }
-  }
-
-  claim are_apart(branches[..branches.size - 1], path(word, branches[branches.size - 1]))
 }

@@ -51,11 +51,7 @@ proof fn accepts_spellings(
     == (shaper.key_from(place.pending, word) == key[place.written..])
 
   state = automaton.states[number]
-  prove stands_for(state, place, shaper, key, places)
   if word.size > 0 and state.edges.first_where(each => each.char == word[0]) is some(edge) {
-    prove is_step(edge, place, shaper, key, places)
     accepts_spellings(automaton, edge.target, word[1..], shaper, key, places)
-    next = places[edge.target]
-    prove key[place.written..] == key[place.written..next.written] + key[next.written..]
   }
 }

@@ -7,8 +7,6 @@ pub proof fn machine_follows_rules(shaper: Shaper, word: [Char]) {
   if word.size > 0 and not shaper.marks.has(word[0]) {
     pending = Pending { previous: none, letter: word[0], mark: none }
     pending_follows_rules(shaper, pending, word[1..])
-    prove typed(pending) + word[1..] == word
-    if not shaper.by_letter.has(word[0]) { unknown_has_no_shapes(shaper, none, word) }
   }
 }
 
@@ -79,12 +77,10 @@ proof fn next_is_candidate(shaper: Shaper, pending: Pending?, word: [Char], key:
 
   if shaper.step(pending, word[0]) returns step {
     after = key[step.piece.size..]
-    prove shaper.key_from(step.pending, word[1..]) == after
     if shaper.marks.has(word[0]) {
       some_rule_writes_next(shaper, step.pending, word[1..], after)
     } else {
       letter_may_begin(shaper, step.pending, word[1..], after)
-      if pending is some(last) { piece_has_rule(shaper, last, word[0]) }
     }
   }
 }
@@ -122,12 +118,6 @@ proof fn letter_may_begin(shaper: Shaper, pending: Pending, word: [Char], key: [
   if shaper.rules_for(pending.letter).first_where(each => each.piece.bytes.is_prefix_of(key))
       is some(each) {
     prove is_listed(shaper.by_first_shape, first_shape(each.piece), pending.letter)
-    if each.rule.shapes.size > 0 {
-      rules.first_is_written_first(each.rule.shapes)
-      prove key.find_where(byte => byte == rules.shape_end) == each.rule.shapes[0].size
-      prove first_shape(each.piece) == key[..each.rule.shapes[0].size]
-    } else {
-      prove first_shape(each.piece) == []
-    }
+    if each.rule.shapes.size > 0 { rules.first_is_written_first(each.rule.shapes) }
   }
 }
