@@ -165,7 +165,7 @@ fn add_branches(
     if shortest <= length {
       branches.push(Branch { depth, edge })
     } else if is_less(shortest, next_length) {
-      next_length = shortest
+      next_length = Size.of(shortest) else panic("a word that fits in memory has a Size")
     }
   }
 }
@@ -179,7 +179,7 @@ fn Automaton.distances(self) -> List<Size?> {
   sources = @sources()
   var distances = List<Size?>.filled(@states.size, none), queue = Deque<Size>()
   for number, state in @states {
-    invariant distances.size == @states.size
+    invariant distances.size == @states.size and every each in queue.items() { each < @states.size }
 
     if state.is_final {
       distances[number] = 0
@@ -188,6 +188,7 @@ fn Automaton.distances(self) -> List<Size?> {
   }
 
   while queue.pop_front() is some(target) {
+    invariant every each in queue.items() { each < @states.size }
     invariant every each in 0..@states.size {
       if @states[each].is_final { distances[each] == 0 }
     }
@@ -199,7 +200,7 @@ fn Automaton.distances(self) -> List<Size?> {
     distance = distances[target] else panic("a state has a distance before it's queued")
     for at, source in sources[target] {
       invariant distances.size == @states.size and distances[target] == distance
-
+      invariant every each in queue.items() { each < @states.size }
       invariant every each in 0..@states.size {
         each == target or queue.items().has(each) or is_settled(each, sources, distances)
       }
@@ -207,7 +208,7 @@ fn Automaton.distances(self) -> List<Size?> {
       invariant every done in sources[target][..at] { not is_below(distance + 1, distances[done]) }
 
       if is_less(distance + 1, distances[source]) {
-        distances[source] = distance + 1
+        distances[source] = Size.of(distance + 1) else panic("a shortest path repeats no state")
         queue.push_back(source)
       }
     }

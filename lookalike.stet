@@ -3,6 +3,9 @@
 // Tables and words come in as bytes, so that damaged text is a failure that the caller can handle,
 // and doesn't stop the process.
 
+// A panic would stop the process that called the library.
+must only panic explicitly
+
 import ./reversing
 import ./rules { Shape, written }
 import ./shaping { BadWord, Shaper }

@@ -147,7 +147,7 @@ fn split_conditions(words: [Text]) -> (List<Text>, Map<Condition, List<Text>>) f
       conditions[condition] = []
       current = condition
     } else if current is some(condition) {
-      conditions[condition].push(word)
+      conditions.get_or_insert(condition, []).push(word)
     } else {
       subjects.push(word)
     }
@@ -168,7 +168,7 @@ fn Reader.members(self, names: [Text], kinds: [Kind], expected: Str) -> Set<Char
   var all = Set<Char?>()
   for name in names {
     members = @names.get(name) else fail unexpected(expected, name)
-    if members.any(member => member is some(char) and not kinds.has(@kinds[char])) {
+    if members.any(member => member is some(char) and not kinds.has(@kind_of(char))) {
       fail unexpected(expected, name)
     }
 
@@ -176,6 +176,10 @@ fn Reader.members(self, names: [Text], kinds: [Kind], expected: Str) -> Set<Char
   }
 
   all
+}
+
+fn Reader.kind_of(self, char: Char) -> Kind {
+  @kinds.get(char) else panic("a name stands only for declared characters")
 }
 
 fn positions_named(names: [Text]) -> List<Position> fails TableProblem {
