@@ -21,3 +21,14 @@
 5. **My spelling is never replaced.** The library changes no text that I give it, and doesn't offer
    a word as its own alternative.
 6. **Bad input doesn't stop my indexer.** A damaged table or word is refused with a reason.
+
+## Other rules
+- A word is taken as it's typed, with no Unicode normalization or trimming.
+- A limit of 0 lists nothing, and still says whether there are other spellings.
+- A table is refused at its first bad line. A rule that an earlier one hides is accepted.
+- A declared letter that has no rules is refused like a character that isn't declared.
+- `at`, `after`, `before`, `with`, `none` and `->` can't be names. A shape may share a letter's name.
+- A table may begin with a byte order mark, and its lines may end in CR LF.
+- The indexer splits a text at ASCII whitespace, byte order marks and Mongolian punctuation (U+1800 to
+  U+1809), and not at the narrow space before a suffix. It reports each word that has no key on
+  standard error, and indexes the rest.

@@ -1,3 +1,110 @@
 # lookalike
 
 A library for C that finds differently typed Mongolian words that look the same on the page.
+
+In traditional Mongolian script, *ordu* (palace) and *urtu* (long) are written alike, so a typist may
+enter either. An archive gives the library a table of the shapes that each letter takes. The library
+runs it forward to give a word a **key** for searching, and backward to list the word's
+**alternatives**, which are the other spellings with that key. The archive keeps its own texts.
+
+## Try it
+This builds the library and [a small indexer](hosts/c/indexer.c), and searches a text for *ordu*,
+listing at most 2 alternatives.
+
+```sh
+stet release lookalike.stet --lib c -o out
+cc -O2 -iquote out hosts/c/indexer.c out/liblookalike.a -pthread -o out/indexer
+out/indexer sample/mongolian.table sample/text.txt 2 ᠣᠷᠳᠤ
+```
+```text
+ᠣᠷᠳᠤ 1823 1837 1833 1824
+  key: crown.loop.r.flap.round.
+  found on line 1: ᠣᠷᠳᠤ 1823 1837 1833 1824
+  found on line 2: ᠤᠷᠲᠤ 1824 1837 1832 1824
+  found on line 3: ᠣᠷᠳᠣ 1823 1837 1833 1823
+  also typed: ᠣᠷᠲᠣ 1823 1837 1832 1823
+  also typed: ᠣᠷᠲᠤ 1823 1837 1832 1824
+  (shortened: there are more spellings)
+```
+[The sample table](sample/mongolian.table) is only illustrative, and no Mongolist has checked it.
+
+## Calling it
+```c
+#include <stdio.h>
+#include "lookalike.h"
+
+#define BYTES(literal) ((lookalike_Bytes){(const uint8_t *)literal, sizeof literal - 1})
+
+int main(void) {
+  lookalike_TableOrBadTable table =
+      lookalike_Table_compile(BYTES("letter o ᠣ\nletter u ᠤ\nshapes loop\nrule o u -> loop"));
+  if (table.kind != lookalike_TableOrBadTable_ok) return 1;
+
+  lookalike_TextOrBadWord key = lookalike_Table_key(&table.ok, BYTES("ᠣᠤ"));
+  if (key.kind != lookalike_TextOrBadWord_ok) return 1;
+  printf("%.*s\n", (int)key.ok.size, key.ok.data);  // loop.loop.
+
+  lookalike_AlternativesOrBadWord others = lookalike_Table_alternatives(&table.ok, BYTES("ᠣᠤ"), 2);
+  if (others.kind != lookalike_AlternativesOrBadWord_ok) return 1;
+  printf("%zu%s\n", others.ok.spellings.size, others.ok.is_shortened ? " and more" : "");  // 2 and more
+
+  lookalike_drop_Alternatives(&others.ok);
+  lookalike_drop_Text(&key.ok);
+  lookalike_drop_Table(&table.ok);
+}
+```
+- Text is UTF-8 with a size, and results have no zero byte after them. Threads can share a table.
+- A refusal is in the result's `failed`. `lookalike_bad_table_message` and
+  `lookalike_bad_word_message` put it in words. Free a table's with `lookalike_drop_BadTable`.
+- A key is the name of each shape, followed by a period. Index again when the table changes.
+- Alternatives with fewer characters come first, and equally long ones are in code point order.
+- With the sample table, a six-letter word takes about 1 µs for its key and 60 µs for its
+  alternatives. A search's cost grows with the table, the word and the limit, not with how many spellings
+  there are. A word of a million letters took 18 s and 2.3 GB. Running out of memory ends the process
+  unless the call is inside `lookalike_TRY`, so cap words and limits that come from strangers.
+
+## Writing a table
+A table is lines of words, and `#` begins a comment. Declare each name above where it's used.
+
+| Line | What it declares |
+|-|-|
+| `letter a U+1820` | A letter, by its code or as the character itself |
+| `separator mvs U+180E` | A letter that joins neither neighbor |
+| `mark fvs1 U+180B` | A variant mark. A letter can have one, typed after it |
+| `group vowel a e i` | A name for several letters, marks or groups. It may include `none` |
+| `shapes tooth dot` | Names of shapes, with no period in them |
+| `rule n at medial before vowel -> tooth dot` | The shapes of one or more letters, when the conditions hold |
+
+**The first rule that fits a letter wins.** A rule can have each of these conditions, and a condition
+holds if any name in it does.
+
+| Condition | What it tests | If it's left out |
+|-|-|-|
+| `at initial medial` | The position: `isolated`, `initial`, `medial` or `final`. It's counted between separators and the word's edges | Any position |
+| `after a e` | The previous letter or separator. `none` is the start of the word | Anything |
+| `before vowel none` | The next one. `none` is the end of the word | Anything |
+| `with none fvs1` | The letter's own mark. `none` is no mark | **No mark** |
+
+Words look alike when their shapes come in the same order, wherever the letters divide them. So if
+one letter can look like two others, give it both of their shapes. `-> none` makes a letter invisible,
+as a zero-width joiner is, and a word may then have endless alternatives.
+
+## What's proved
+For any rules and any word, in each call that returns:
+- A word gets a key exactly when it's UTF-8, isn't empty, has each mark straight after a letter, and
+  has a rule for every letter.
+- Two words share a key exactly when the rules give them the same sequence of shapes.
+- Every alternative has the word's shapes, and so its key. None is the word itself, or listed twice.
+- A list is never longer than the limit. If it doesn't say that it's shortened, it has every other
+  spelling. If it does, it's as long as the limit, and there really is another.
+
+The library's own indexes and sums are proved to stay in range, given four assumptions about its own
+data that are checked at run time. It can't change the caller's text, which it only borrows to read.
+
+## What's only tested
+- Reading a table's text into rules, and the wording of refusals.
+- The order of alternatives, and so which ones a shortened list keeps. [A slow model](tests/model.tests)
+  checks that, and the rules above, on generated tables and every word of up to four characters.
+- That a search ends, and how long it takes.
+- The sample table, the C interface, sharing a table among threads, and the indexer.
+  [test/hosts.sh](test/hosts.sh) runs those under AddressSanitizer, and needs cc and python3.
