@@ -1,6 +1,8 @@
 """Runs the built indexer, whose path is in INDEXER, from the project's folder."""
 
+import itertools
 import os
+import re
 import subprocess
 import tempfile
 import unittest
@@ -10,6 +12,9 @@ SAMPLE_TABLE = Path("sample/mongolian.table").read_bytes()
 SAMPLE_TEXT = Path("sample/text.txt").read_bytes()
 LOOPS = b"letter o o\nletter u u\nshapes loop\nrule o u -> loop\n"
 ORDU = "\u1823\u1837\u1833\u1824"
+
+# Where NOTES.md says that a text is split.
+BREAKS = " \t\n\v\f\r\ufeff" + "".join(map(chr, range(0x1800, 0x1809 + 1)))
 
 
 def run(table, text, *arguments):
@@ -25,6 +30,12 @@ def run(table, text, *arguments):
 
 def shown(word):
     return " ".join([word] + [f"{ord(char):04X}" for char in word])
+
+
+def found(out):
+    """Returns the line and the spelling of each word that was found."""
+    matches = (re.match(r"  found on line (\d+): ([^ ]+) ", line) for line in out)
+    return [(int(match[1]), match[2]) for match in matches if match]
 
 
 class IndexerTest(unittest.TestCase):
@@ -52,6 +63,49 @@ class IndexerTest(unittest.TestCase):
             "line 1: a word isn't indexed: the table has no rule for U+0078",
             "line 2: a word isn't indexed: the word isn't UTF-8",
         ])
+
+    def test_splits_at_the_breaks_and_at_no_other_character(self):
+        codes = itertools.chain(range(0xD800), range(0xE000, 0x110000))
+        others = [char for char in map(chr, codes) if char not in BREAKS + "ou"]
+        text = " ".join(f"o{char}u" for char in others)
+        status, out, errors = run(LOOPS, text.encode(), "0", "o")
+        self.assertEqual((status, found(out)[:1], len(errors)), (0, [], len(others)))
+        for char, error in zip(others, errors):
+            self.assertEqual(
+                error, f"line 1: a word isn't indexed: the table has no rule for U+{ord(char):04X}")
+
+        for char in BREAKS:
+            with self.subTest(char=char):
+                status, out, errors = run(LOOPS, f"{char}o{char}u{char}".encode(), "0", "o")
+                expected = [(2, "o"), (3, "u")] if char == "\n" else [(1, "o"), (1, "u")]
+                self.assertEqual((status, found(out), errors), (0, expected, []))
+
+    def test_a_suffix_stays_with_its_word(self):
+        stem = "\u182d\u1821\u1837"
+        word = stem + "\u202f\u1826\u1828"
+        for query, expected in [(word, [(1, word)]), (stem, [(2, stem)])]:
+            status, out, errors = run(SAMPLE_TABLE, f"{word}\n{stem}".encode(), "0", query)
+            self.assertEqual((status, found(out), errors), (0, expected, []))
+
+    def test_finds_every_look_alike_in_order_and_nothing_else(self):
+        # Some of these keys begin with others, some are equally long, and some are empty.
+        table = LOOPS + b"letter t t\nletter z z\nshapes tail\nrule t -> tail\nrule z -> none"
+        words = ["".join(word) for size in (3, 1, 2) for word in itertools.product("zuto", repeat=size)]
+
+        def look(word):
+            return word.replace("u", "o").replace("z", "")
+
+        status, out, errors = run(table, "\n".join(words).encode(), "0", *words)
+        expected = [
+            (line, word) for query in words for line, word in enumerate(words, 1)
+            if look(word) == look(query)
+        ]
+        self.assertEqual((status, found(out), errors), (0, expected, []))
+
+    def test_a_refused_query_does_not_stop_the_others(self):
+        status, out, errors = run(LOOPS, b"u", "0", "x", "o")
+        self.assertEqual((status, found(out)), (1, [(1, "u")]))
+        self.assertEqual(errors, ["can't search for x: the table has no rule for U+0078"])
 
     def test_refusals(self):
         self.assertEqual(
