@@ -44,6 +44,57 @@ test "a rule for several letters is a rule for each" {
   ]
 }
 
+test "a group may hold marks, and `none`" {
+  expect rules_from("group marks none one\nrule a with marks -> dot")
+    == [Rule { letter: 'a', marks: [none, '1'], shapes: ["dot"] }]
+}
+
+test "a code may be that of any character" {
+  expect parse("mark low U+0\nmark hash U+0023\nmark birga U+11660\nmark high U+10ffff").marks
+    == ['\0', '#', '\u{11660}', '\u{10ffff}']
+}
+
+test "a shape may share a letter's name" {
+  expect rules_from("shapes a\nrule a -> a") == [Rule { letter: 'a', shapes: ["a"] }]
+}
+
+test "each part of a rule takes only its own kinds of name, alone or in a group" {
+  name = each("a", "gap", "one", "none", "tooth", "undeclared")
+  (part, usual, allowed): (Str, Str, List<Text>) = each(
+    ("rule", "n", ["a", "gap"]),
+    ("rule n after", "n", ["a", "gap", "none"]),
+    ("rule n before", "n", ["a", "gap", "none"]),
+    ("rule n with", "one", ["one", "none"]),
+  )
+
+  lines = each(
+    "{part} {name} -> dot",
+    "{part} {usual} {name} -> dot",
+    "group some {usual} {name}\n{part} some -> dot",
+    "group inner {name}\ngroup outer inner {usual}\n{part} outer -> dot",
+  )
+
+  expect (refusal(lines) == "accepted") == allowed.has(name)
+}
+
+test "no reserved word can be a name" {
+  word = each("at", "after", "before", "with", "none", "->")
+  line = each(
+    "letter {word} b",
+    "separator {word} b",
+    "mark {word} b",
+    "group {word} a",
+    "shapes {word}",
+  )
+
+  expect refusal(line) == "expected a name that isn't a reserved word, but found `{word}`"
+}
+
+test "a table is refused at its first bad line" {
+  expect parse(concat(["# A table\n\nshapes\nrule\n", [0xff]])) fails BadTable { line: 3, .. }
+  expect parse(concat(["# ", [0xff], "\nshapes"])) fails BadTable { line: 1, problem: :not_utf8 }
+}
+
 test "comments, blank lines, CR LF and a byte order mark are ignored" {
   expect parse("\u{feff}# A table\r\n\r\nletter a a\r\n\trule a -> none# unseen\r\n").in_order
     == [Rule { letter: 'a', shapes: [] }]
@@ -62,6 +113,11 @@ test refusal {
   "letter b bb"                     => "expected one character, or U+ and its code, but found `bb`"
   "letter b U+D800"                 => "expected one character, or U+ and its code, but found `U+D800`"
   "letter b U+100000062"            => "expected one character, or U+ and its code, but found `U+100000062`"
+  "letter b U+110000"               => "expected one character, or U+ and its code, but found `U+110000`"
+  "letter b U+"                     => "expected one character, or U+ and its code, but found `U+`"
+  "letter b b c"                    => "expected a name and one character, but found `b b c`"
+  "group letters a"                 => "`letters` is already declared"
+  "shapes loop loop"                => "`loop` is already declared"
   "letter a b"                      => "`a` is already declared"
   "mark two U+0061"                 => "`U+0061` is already declared"
   "letter none b"                   => "expected a name that isn't a reserved word, but found `none`"

@@ -3,13 +3,14 @@
 
 import ../lookalike { Table }
 
-// The cases are in code point order. One mark sorts before the letters, and one between them.
+// The cases are in code point order. One mark sorts before the letters, and one between them. They
+// take one to four bytes, and UTF-16 would sort the last two the other way around.
 table Symbol | char: Char {
   gap        | '-'
-  low_mark   | '1'
-  a          | 'a'
-  high_mark  | 'b'
-  c          | 'c'
+  low_mark   | '\u{b4}'
+  a          | '\u{1820}'
+  high_mark  | '\u{fe00}'
+  c          | '\u{11660}'
 }
 
 table Letter | symbol: Symbol {
@@ -27,34 +28,86 @@ type Stroke = x | xx
 // A condition that's empty is left out of the table.
 data Row {
   letter: Letter,
+  more_letters: List<Letter> = [],
   places: List<Place> = [],
   previous: List<Letter?> = [],
   next: List<Letter?> = [],
   marks: List<Mark?> = [],
   first: Stroke?,
   second: Stroke? = none,
+  // These change how the row is written, and not what it means.
+  naming: [Naming; 4] = [:listed; 4],
+  order: [u8; 4] = [0; 4],
+  layout: Layout = :plain,
+}
+
+// How a list of letters or marks is written: in the rule, as a group, or as groups inside a group.
+type Naming = listed | grouped | nested
+
+type Notation = itself | code | lowercase_code
+
+table Layout | space: Str | ending: Str {
+  plain      | " "        | "\n"
+  windows    | "\t "      | "\r\n\r\n"
+  commented  | "  "       | "# rule a -> xx # x\n"
 }
 
 fn Row.strokes(self) -> List<Stroke> { [@first, @second].filter_map(stroke => stroke) }
 
-fn table_text(rows: [Row]) -> Text {
-  var text =
-    "separator gap -\nletter a a\nletter c c\nmark low_mark 1\nmark high_mark b\nshapes x xx"
-  for row in rows {
-    text.add("\nrule {row.letter.name}")
-    text.add(condition("at", row.places.map(place => "{place.name}")))
-    text.add(condition("after", row.previous.map(letter => "{letter?.name else "none"}")))
-    text.add(condition("before", row.next.map(letter => "{letter?.name else "none"}")))
-    text.add(condition("with", row.marks.map(mark => "{mark?.name else "none"}")))
-    strokes = row.strokes().map(stroke => "{stroke.name}")
-    text.add(if strokes.is_empty() { " -> none" } else { condition("->", strokes) })
+fn table_text(rows: [Row], notations: [Notation; 5]) -> Text {
+  var text = "shapes x xx\n"
+  for at, symbol in Symbol.all {
+    kind = match symbol {
+      :gap => "separator"
+      :a | :c => "letter"
+      :low_mark | :high_mark => "mark"
+    }
+
+    written = match notations[at] {
+      :itself => "{symbol.char}"
+      :code => "U+{Int(symbol.char).hex(4).upper_ascii()}"
+      :lowercase_code => "U+{Int(symbol.char).hex(1)}"
+    }
+
+    text.add("{kind} {symbol.name} {written}\n")
   }
 
+  for row in rows { add_row(edit text, row) }
   text
 }
 
-fn condition(keyword: Str, names: [Text]) -> Text {
-  if names.is_empty() { "" } else { " {keyword} {names.join(" ")}" }
+fn add_row(edit text: Text, row: Row) {
+  letters = ([row.letter] + row.more_letters).map(letter => "{letter.name}")
+  previous = row.previous.map(letter => "{letter?.name else "none"}")
+  next = row.next.map(letter => "{letter?.name else "none"}")
+  marks = row.marks.map(mark => "{mark?.name else "none"}")
+  subjects = names_for(letters, row.naming[0], edit text)
+  conditions: List<(u8, List<Text>)> = [
+    (row.order[0], condition("at", row.places.map(place => "{place.name}"))),
+    (row.order[1], condition("after", names_for(previous, row.naming[1], edit text))),
+    (row.order[2], condition("before", names_for(next, row.naming[2], edit text))),
+    (row.order[3], condition("with", names_for(marks, row.naming[3], edit text))),
+  ]
+
+  strokes = row.strokes().map(stroke => "{stroke.name}")
+  var words = condition("rule", subjects)
+  for (_, each) in conditions.sorted_by(pair => pair.0) { words.extend(each) }
+  words.extend(condition("->", if strokes.is_empty() { ["none"] } else { strokes }))
+  text.add(words.join(row.layout.space) + row.layout.ending)
+}
+
+// Returns the names that a rule uses for these members, and declares any groups among them.
+fn names_for(members: [Text], naming: Naming, edit text: Text) -> List<Text> {
+  if members.is_empty() or naming == :listed { return copy members }
+
+  inner = if naming == :nested { names_for(members[1..], :nested, edit text) } else { members[1..] }
+  name = "group{text.size}"
+  text.add("group {name} {members[0]} {inner.join(" ")}\n")
+  [name]
+}
+
+fn condition(keyword: Text, names: [Text]) -> List<Text> {
+  if names.is_empty() { [] } else { [keyword] + names }
 }
 
 // Returns each letter with its mark, or none if that isn't a word.
@@ -93,7 +146,7 @@ fn strokes_of(rows: [Row], word: Str) -> List<Stroke>? {
     }
 
     row = try rows.first_where(each => {
-      each.letter == letter
+      (each.letter == letter or each.more_letters.has(letter))
         and (each.places.is_empty() or each.places.has(place))
         and (each.previous.is_empty() or each.previous.has(previous))
         and (each.next.is_empty() or each.next.has(next))
@@ -144,9 +197,10 @@ fn look_alike_groups(rows: [Row]) -> Map<List<Stroke>, List<Text>> {
 test "words share a key exactly when they share their shapes" (
   rows: List<Row>,
   defaults: [Stroke?; 3],
+  notations: [Notation; 5],
 ) {
   all_rows = with_defaults(rows, defaults)
-  compiled = Table.compile(table_text(all_rows))
+  compiled = Table.compile(table_text(all_rows, notations))
   var by_key = Map<Text, List<Text>>()
   for word in short_strings {
     key = compiled.key(word) catch _ { continue }
@@ -159,10 +213,11 @@ test "words share a key exactly when they share their shapes" (
 test "the alternatives are those that trying every word finds" (
   rows: List<Row>,
   defaults: [Stroke?; 3],
+  notations: [Notation; 5],
   choice: u8,
 ) {
   all_rows = with_defaults(rows, defaults)
-  compiled = Table.compile(table_text(all_rows))
+  compiled = Table.compile(table_text(all_rows, notations))
   for strokes, group in look_alike_groups(all_rows) {
     word = group[Int(choice) % group.size]
     expected = group.filter(other => other != word)
@@ -171,7 +226,7 @@ test "the alternatives are those that trying every word finds" (
     roomy = compiled.alternatives(word, u64(expected.size + 1))
     expect roomy.spellings.first_items(expected.size) == expected
     if roomy.spellings.get(expected.size) is some(extra) {
-      expect extra.size > longest and strokes_of(all_rows, extra) == strokes
+      expect extra.char_count() > longest and strokes_of(all_rows, extra) == strokes
     } else {
       expect not roomy.is_shortened
     }
