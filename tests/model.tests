@@ -1,5 +1,5 @@
-// Compares the library with a slow model, on generated tables and on every short word. The model is
-// written from SPEC.md and README.md, and calls nothing of the library's.
+// Compares the library with a slow model, on generated tables, every short word and some longer
+// ones. The model is written from SPEC.md and README.md, and calls nothing of the library's.
 
 import ../lookalike { Table }
 
@@ -19,7 +19,11 @@ table Letter | symbol: Symbol {
   c          | :c
 }
 
-type Mark = low_mark | high_mark
+table Mark  | symbol: Symbol {
+  low_mark  | :low_mark
+  high_mark | :high_mark
+}
+
 type Place = isolated | initial | medial | final
 
 // One name begins with the other, so keys that ran names together would clash.
@@ -129,8 +133,12 @@ fn letters_of(word: Str) -> List<(Letter, Mark?)>? {
 
 fn strokes_of(rows: [Row], word: Str) -> List<Stroke>? {
   letters = try letters_of(word)
+  strokes_of_first(letters.size, rows, letters)
+}
+
+fn strokes_of_first(count: Int, rows: [Row], letters: [(Letter, Mark?)]) -> List<Stroke>? {
   var strokes = List<Stroke>()
-  for at, (letter, mark) in letters {
+  for at, (letter, mark) in letters[..count] {
     previous = letters.get(at - 1).map(pair => pair.0)
     next = letters.get(at + 1).map(pair => pair.0)
     begins = letter == :gap or previous is none or previous == :gap
@@ -167,11 +175,15 @@ const short_strings: List<Text> = strings_up_to(longest)
 fn strings_up_to(length: Int) -> List<Text> {
   var all: List<Text> = [""], row: List<Text> = [""]
   for _ in 0..length {
-    row = row.flat_map(start => Symbol.all.map(symbol => "{start}{symbol.char}"))
+    row = one_longer(row)
     all.extend(row)
   }
 
   all
+}
+
+fn one_longer(starts: [Text]) -> List<Text> {
+  starts.flat_map(start => Symbol.all.map(symbol => "{start}{symbol.char}"))
 }
 
 // Most words would have no key if a table had only generated rows, so a letter may get a catch-all.
@@ -236,5 +248,54 @@ test "the alternatives are those that trying every word finds" (
       expect found.spellings == expected[..limit]
       expect found.is_shortened == (roomy.spellings.size > limit)
     }
+  }
+}
+
+// Returns the words of up to `length` symbols that have these strokes, in the library's order.
+fn spellings_of(rows: [Row], strokes: [Stroke], length: Int) -> List<Text> {
+  var spellings = List<Text>(), starts: List<Text> = [""]
+  for _ in 0..length {
+    starts = one_longer(starts).filter(start => might_begin(rows, start, strokes))
+    spellings.extend(starts.filter(word => strokes_of(rows, word) == strokes))
+  }
+
+  spellings
+}
+
+// Only the last letter's strokes can change when more is typed.
+fn might_begin(rows: [Row], start: Str, strokes: [Stroke]) -> Bool {
+  letters = letters_of(start) else return false
+  settled = strokes_of_first(letters.size - 1, rows, letters) else return false
+  strokes.first_items(settled.size) == settled
+}
+
+test "a longer word keeps its shortest alternatives, in order" (
+  rows: List<Row>,
+  defaults: [Stroke; 3],
+  notations: [Notation; 5],
+  letters: [(Letter, Mark?); 5],
+  limit: u8,
+) {
+  // These rows fit any letter and any mark, so that the word has a key.
+  var all_rows = copy rows, word = ""
+  for index, letter in Letter.all {
+    marks: List<Mark?> = [none, :low_mark, :high_mark]
+    all_rows.push(Row { letter, marks, first: defaults[index] })
+  }
+
+  for at, (letter, mark) in letters {
+    word.push_char(letter.symbol.char)
+    if at == 2 and mark is some(known) { word.push_char(known.symbol.char) }
+  }
+
+  strokes = strokes_of(all_rows, word) else panic("every letter has a row")
+  compiled = Table.compile(table_text(all_rows, notations))
+  expect compiled.key(word) == strokes.map(stroke => "{stroke.name}.").join("")
+
+  expected = spellings_of(all_rows, strokes, 7).filter(other => other != word)
+  for room in [min(Int(limit), expected.size), expected.size] {
+    found = compiled.alternatives(word, u64(room))
+    expect found.spellings == expected[..room]
+    if room < expected.size { expect found.is_shortened }
   }
 }
