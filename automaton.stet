@@ -27,7 +27,7 @@ pub fn Automaton.list(self, limit: u64, skipped: [Char]) -> Listing {
     result.words.size == limit and @misses_one(result.words, skipped)
   }
 
-  claim are_distinct(result.words)
+  claim are_ascending(result.words) and @are_earliest(result.words, skipped)
   claim every word in result.words { @accepts(word) and word != skipped }
   claim if not result.is_shortened {
     every word: List<Char> {
@@ -66,7 +66,8 @@ fn Automaton.list_length(
   proved require listing.words.size <= limit and not listing.is_shortened
   proved require every word in listing.words { @accepts(word) and word != skipped }
   proved require @has_all_below(listing.words, length, skipped)
-  proved require are_distinct(listing.words) and every word in listing.words { word.size < length }
+  proved require are_ascending(listing.words) and @are_earliest(listing.words, skipped)
+  proved require every word in listing.words { word.size < length }
 
   claim listing.words.size <= limit
   claim if listing.is_shortened {
@@ -74,7 +75,7 @@ fn Automaton.list_length(
   }
 
   claim is_below(length, result)
-  claim are_distinct(listing.words)
+  claim are_ascending(listing.words) and @are_earliest(listing.words, skipped)
   claim every word in listing.words { is_below(word.size, result) }
   claim every word in listing.words { @accepts(word) and word != skipped }
   claim if not listing.is_shortened { @has_all_below(listing.words, result, skipped) }
@@ -82,14 +83,12 @@ fn Automaton.list_length(
   var word = List<Char>(), state: Size = 0, branches = List<Branch>(), next_length: Size? = none
   loop {
     invariant word.size <= length and @walk(0, word) == state and state < @states.size
-    invariant @are_branches(branches, word, length) and are_apart(branches, word)
+    invariant @are_branches(branches, word, length) and are_ahead(branches, word)
+    invariant are_ascending(listing.words) and @are_earliest(listing.words, skipped)
 
-    // The search can't come to a listed word again.
+    // The search has passed each listed word.
     invariant every listed in listing.words {
-      listed.size < length
-        or (listed.size == length
-          and not word.is_prefix_of(listed)
-          and not is_on_branch(listed, word, branches))
+      listed.size < length or (listed.size == length and sorts_before(listed, word))
     }
 
     // Every other word is listed already, or the search has yet to come to it.
@@ -106,6 +105,14 @@ fn Automaton.list_length(
       if u64(listing.words.size) == limit {
         listing.is_shortened = true
         return none
+      }
+
+      prove every other: List<Char> {
+        if @accepts(other) and other != skipped and other != word and not listing.words.has(other) {
+          comes_before(word, other)
+        }
+      } by {
+        if is_on_branch(other, word, branches) { branch_is_later(word, branches, other) }
       }
 
       listing.words.push(word)
@@ -139,6 +146,11 @@ fn Automaton.list_length(
     state = branch.edge.target
     proof branch_is_taken(self, waiting, before, length)
     prove word == path(before, branch)
+    prove every listed in listing.words {
+      if listed.size == length { sorts_before(listed, word) }
+    } by {
+      stays_passed(listed, before, branch)
+    }
   }
 }
 
@@ -251,10 +263,29 @@ pub spec fn Automaton.misses_one(self, words: [List<Char>], skipped: [Char]) -> 
   any word: List<Char> { @accepts(word) and word != skipped and not words.has(word) }
 }
 
-pub spec fn are_distinct(words: [List<Char>]) -> Bool {
-  every i in 0..words.size {
-    every j in 0..i { words[j] != words[i] }
+// Each word that's left out comes after all of these.
+pub spec fn Automaton.are_earliest(self, words: [List<Char>], skipped: [Char]) -> Bool {
+  every other: List<Char> {
+    if @accepts(other) and other != skipped and not words.has(other) {
+      every word in words { comes_before(word, other) }
+    }
   }
+}
+
+pub spec fn are_ascending(words: [List<Char>]) -> Bool {
+  every i in 0..words.size {
+    every j in 0..i { comes_before(words[j], words[i]) }
+  }
+}
+
+// Shorter words come first, and equally long ones are in code point order.
+pub spec fn comes_before(a: [Char], b: [Char]) -> Bool {
+  a.size < b.size or (a.size == b.size and sorts_before(a, b))
+}
+
+// Where the words first differ, `a` has the lower character.
+pub spec fn sorts_before(a: [Char], b: [Char]) -> Bool {
+  any at in 0..min(a.size, b.size) { a[..at] == b[..at] and a[at] < b[at] }
 }
 
 // The state that a word leads to, or none if an edge is missing on the way.

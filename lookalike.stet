@@ -6,6 +6,7 @@
 // A panic would stop the process that called the library.
 must only panic explicitly
 
+import ./automaton { comes_before }
 import ./reversing
 import ./rules { Shape, written }
 import ./shaping { BadWord, Shaper }
@@ -65,11 +66,26 @@ export fn Table.alternatives(self, word: [u8], limit: u64) -> Alternatives fails
     }
   }
 
+  // The list is in order, and any spelling that it leaves out would have come after all of it.
+  claim if succeeds {
+    every i, later in result.spellings {
+      every earlier in result.spellings[..i] { is_listed_before(earlier, later) }
+    }
+  }
+
+  claim if succeeds {
+    every other: Text {
+      if @is_look_alike(other, word) and not result.spellings.has(other) {
+        every spelling in result.spellings { is_listed_before(spelling, other) }
+      }
+    }
+  }
+
   original = characters_of(word)
   key = @shaper.key(original)
-  automaton = reversing.spellings_of(@shaper, key)
+  spelled = reversing.spellings_of(@shaper, key)
   prove every other: List<Char> {
-    automaton.accepts(other) == (@shaper.rules.shapes_of(other) == @shapes_of(word))
+    spelled.accepts(other) == (@shaper.rules.shapes_of(other) == @shapes_of(word))
   } by {
     shaping.machine_follows_rules(@shaper, other)
     if @shaper.rules.shapes_of(other) is some(first) and @shapes_of(word) is some(second) {
@@ -77,14 +93,16 @@ export fn Table.alternatives(self, word: [u8], limit: u64) -> Alternatives fails
     }
   }
 
-  listing = automaton.list(limit, original)
+  listing = spelled.list(limit, original)
   spellings = listing.words.map(spelling => Text.from_chars(spelling))
   prove every at, spelling in spellings { spelling.chars.remaining() == listing.words[at] } by {
     has_characters(spelling, listing.words[at])
   }
 
   prove every other: Text {
-    if not listing.is_shortened and @is_look_alike(other, word) { spellings.has(other) }
+    if @is_look_alike(other, word) and not spellings.has(other) {
+      listing.is_shortened and every spelling in spellings { is_listed_before(spelling, other) }
+    }
   } by {
     is_read_as(self, other, word)
     if listing.words.find(other.chars.remaining()) is some(at) {
@@ -124,6 +142,11 @@ pub spec fn Table.has_another(self, spellings: [Text], word: [u8]) -> Bool {
       and other != text.chars.remaining()
       and every spelling in spellings { spelling.chars.remaining() != other }
   }
+}
+
+// Says whether `a` has fewer characters than `b`, or as many and is first in code point order.
+pub spec fn is_listed_before(a: Str, b: Str) -> Bool {
+  comes_before(a.chars.remaining(), b.chars.remaining())
 }
 
 // **Same look, same key.**

@@ -108,7 +108,7 @@ spec fn are_added(
     after[i].depth == depth
       and depth < length
       and edges.has(after[i].edge)
-      and every j in before.size..i { after[j].edge.char != after[i].edge.char }
+      and every j in before.size..i { after[j].edge.char > after[i].edge.char }
   }
 }
 
@@ -183,13 +183,48 @@ proof fn branch_is_taken(automaton: Automaton, branches: [Branch], word: [Char],
   claim automaton.are_branches(left, taken, length)
 }
 
-// ---- No word is reached twice ----
+// ---- The order of the words ----
 
-// The branches lead away from the current word, and from each other.
-spec fn are_apart(branches: [Branch], word: [Char]) -> Bool {
+// Each branch leads to words that sort after the current one, and after those of the branches
+// above.
+spec fn are_ahead(branches: [Branch], word: [Char]) -> Bool {
   every i, branch in branches {
-    branch.depth < word.size and word[branch.depth] != branch.edge.char and every j in 0..i {
-      branches[j].depth != branch.depth or branches[j].edge.char != branch.edge.char
+    branch.depth < word.size and word[branch.depth] < branch.edge.char and every j in 0..i {
+      branches[j].depth != branch.depth or branches[j].edge.char > branch.edge.char
     }
   }
+}
+
+proof fn branch_is_later(word: [Char], branches: [Branch], other: [Char]) {
+  require are_ahead(branches, word) and is_on_branch(other, word, branches)
+
+  claim sorts_before(word, other)
+
+  if branches.first_where(each => path(word, each).is_prefix_of(other)) is some(branch) {
+    sorts_at(word, other, branch.depth)
+  }
+}
+
+// A word that the search has reached or passed sorts before the next branch's.
+proof fn stays_passed(listed: [Char], word: [Char], branch: Branch) {
+  require branch.depth == word.size
+    or (branch.depth < word.size and word[branch.depth] < branch.edge.char)
+  require sorts_before(listed, word) or (listed == word and branch.depth < word.size)
+
+  claim sorts_before(listed, path(word, branch))
+
+  if listed == word { sorts_at(listed, path(word, branch), branch.depth) }
+  prove every at in 0..min(listed.size, word.size) {
+    if listed[..at] == word[..at] and listed[at] < word[at] {
+      sorts_before(listed, path(word, branch))
+    }
+  } by {
+    sorts_at(listed, path(word, branch), min(at, branch.depth))
+  }
+}
+
+proof fn sorts_at(a: [Char], b: [Char], at: Int) {
+  require 0 <= at < min(a.size, b.size) and a[..at] == b[..at] and a[at] < b[at]
+
+  claim sorts_before(a, b)
 }
