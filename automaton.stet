@@ -165,7 +165,7 @@ fn add_branches(
   distances: [Size?],
 ) {
   proved require are_in_order(edges) and every edge in edges { edge.target < distances.size }
-  proved require is_below(length, next_length)
+  proved require is_below(length, next_length) and depth <= 1 << 48 and are_short(distances)
 
   claim are_added(old branches, branches, edges, depth, length)
   claim is_lowered(old next_length, next_length) and is_below(length, next_length)
@@ -191,7 +191,8 @@ fn Automaton.distances(self) -> List<Size?> {
   sources = @sources()
   var distances = List<Size?>.filled(@states.size, none), queue = Deque<Size>()
   for number, state in @states {
-    invariant distances.size == @states.size and every each in queue.items() { each < @states.size }
+    invariant distances.size == @states.size and are_known(queue.items(), distances)
+    invariant every each in distances { each is none or each == 0 }
 
     if state.is_final {
       distances[number] = 0
@@ -200,7 +201,7 @@ fn Automaton.distances(self) -> List<Size?> {
   }
 
   while queue.pop_front() is some(target) {
-    invariant every each in queue.items() { each < @states.size }
+    invariant are_known(queue.items(), distances) and are_short(distances)
     invariant every each in 0..@states.size {
       if @states[each].is_final { distances[each] == 0 }
     }
@@ -212,7 +213,7 @@ fn Automaton.distances(self) -> List<Size?> {
     distance = distances[target] else panic("a state has a distance before it's queued")
     for at, source in sources[target] {
       invariant distances.size == @states.size and distances[target] == distance
-      invariant every each in queue.items() { each < @states.size }
+      invariant are_known(queue.items(), distances) and are_short(distances)
       invariant every each in 0..@states.size {
         each == target or queue.items().has(each) or is_settled(each, sources, distances)
       }

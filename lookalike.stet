@@ -4,7 +4,7 @@
 // and doesn't stop the process.
 
 // A panic would stop the process that called the library.
-must only panic explicitly
+must not panic
 
 import ./automaton { comes_before }
 import ./reversing

@@ -41,6 +41,11 @@ type Reader {
   shapes: Map<Text, Shape> = Map(),
   rules: Rules = Rules { in_order: [] },
 }
+  claim every _, members in @names {
+    every char: Char {
+      if members.has(char) { @kinds.has(char) }
+    }
+  }
 
 pub fn parse(source: [u8]) -> Rules fails BadTable {
   var reader = Reader {}
@@ -75,8 +80,9 @@ fn Reader.declare_character(edit self, kind: Kind, words: [Text]) fails TablePro
   char = parse_character(written) else fail unexpected("one character, or U+ and its code", written)
   if @kinds.has(char) { fail :declared_twice(written) }
 
-  @declare_name(name, Set<Char?>.of([char]))
+  @check_new_name(name)
   @kinds[char] = kind
+  @names[name] = Set<Char?>.of([char])
   match kind {
     :letter => {}
     :separator => @rules.separators.push(char)
@@ -98,13 +104,14 @@ fn Reader.declare_group(edit self, words: [Text]) fails TableProblem {
     fail unexpected("a name and the group's members", words.join(" "))
   }
 
-  @declare_name(words[0], @members(words[1..], Kind.all, "a declared name"))
+  members = @members(words[1..], Kind.all, "a declared name")
+  @check_new_name(words[0])
+  @names[words[0]] = members
 }
 
-fn Reader.declare_name(edit self, name: Str, take members: Set<Char?>) fails TableProblem {
+fn Reader.check_new_name(self, name: Str) fails TableProblem {
   if is_reserved(name) { fail unexpected("a name that isn't a reserved word", name) }
   if @names.has(name) { fail :declared_twice(name) }
-  @names[name] = members
 }
 
 // Shapes are declared, since a misspelled one would silently give look-alikes different keys.
@@ -163,10 +170,20 @@ fn Reader.neighbors(self, names: [Text]) -> Neighbors fails TableProblem {
 // Returns all that the names stand for. Each character has to be of one of these kinds.
 fn Reader.members(self, names: [Text], kinds: [Kind], expected: Str) -> Set<Char?>
     fails TableProblem {
+  claim if succeeds {
+    every char: Char {
+      if result.has(char) { @kinds.has(char) }
+    }
+  }
+
   if names.is_empty() { fail unexpected(expected, "") }
 
   var all = Set<Char?>()
   for name in names {
+    invariant every char: Char {
+      if all.has(char) { @kinds.has(char) }
+    }
+
     members = @names.get(name) else fail unexpected(expected, name)
     if members.any(member => member is some(char) and not kinds.has(@kind_of(char))) {
       fail unexpected(expected, name)
@@ -179,6 +196,8 @@ fn Reader.members(self, names: [Text], kinds: [Kind], expected: Str) -> Set<Char
 }
 
 fn Reader.kind_of(self, char: Char) -> Kind {
+  proved require @kinds.has(char)
+
   @kinds.get(char) else panic("a name stands only for declared characters")
 }
 

@@ -13,11 +13,22 @@ spec fn is_lowered(before: Int?, after: Int?) -> Bool {
 
 // No state's distance is more than a word needs.
 spec fn Automaton.are_distances(self, distances: [Size?]) -> Bool {
-  distances.size == @states.size and every number, state in @states {
+  distances.size == @states.size and are_short(distances) and every number, state in @states {
     (not state.is_final or distances[number] == 0) and every edge in state.edges {
       if distances[edge.target] is some(distance) { not is_below(distance + 1, distances[number]) }
     }
   }
+}
+
+// A shortest path repeats no state, so it's shorter than the number of states that have a distance.
+spec fn are_short(distances: [Size?]) -> Bool {
+  every each in distances {
+    if each is some(distance) { distance < distances.count(other => other is not none) }
+  }
+}
+
+spec fn are_known(states: [Size], distances: [Size?]) -> Bool {
+  every state in states { state < distances.size and distances[state] is not none }
 }
 
 // The state's distance has been passed on to its sources.
