@@ -46,6 +46,13 @@ pub fn Automaton.list(self, limit: u64, skipped: [Char]) -> Listing {
   while next_length is some(length) and not listing.is_shortened {
     invariant every word in listing.words { is_below(word.size, next_length) }
     invariant if not listing.is_shortened { @has_all_below(listing.words, next_length, skipped) }
+    invariant @is_length(next_length)
+
+    // Each pass finds a word, and so lists it, skips it or ends the search.
+    decreases limit
+      - listing.words.size
+      + Int(not is_below(skipped.size, next_length))
+      + Int(not listing.is_shortened)
 
     next_length = @list_length(edit listing, length, distances, limit, skipped)
   }
@@ -68,12 +75,17 @@ fn Automaton.list_length(
   proved require @has_all_below(listing.words, length, skipped)
   proved require are_ascending(listing.words) and @are_earliest(listing.words, skipped)
   proved require every word in listing.words { word.size < length }
+  proved require @is_length(length)
 
   claim listing.words.size <= limit
   claim if listing.is_shortened {
     listing.words.size == limit and @misses_one(listing.words, skipped)
   }
 
+  claim listing.words.size >= old listing.words.size and @is_length(result)
+  claim listing.words.size > old listing.words.size
+    or listing.is_shortened
+    or length == skipped.size
   claim is_below(length, result)
   claim are_ascending(listing.words) and @are_earliest(listing.words, skipped)
   claim every word in listing.words { is_below(word.size, result) }
@@ -100,7 +112,17 @@ fn Automaton.list_length(
       }
     }
 
+    // A word of this length has been found, or is still to come.
+    invariant listing.words.size >= old listing.words.size and @is_length(next_length)
+    invariant listing.words.size > old listing.words.size
+      or length == skipped.size
+      or @ends_in(state, length - word.size)
+      or @leads_to_word(branches, length)
+
+    decreases most_steps(length - word.size) + steps_for(branches, length)
+
     spec old_branches = branches
+    spec old_next = next_length
     if @states[state].is_final and word.size == length and word != skipped {
       if u64(listing.words.size) == limit {
         listing.is_shortened = true
@@ -127,6 +149,17 @@ fn Automaton.list_length(
       distances,
     )
     proof branches_are_added(self, word, state, length, old_branches, branches)
+    proof steps_are_added(old_branches, branches, @states[state].edges, word.size, length)
+    prove if word.size < length and @ends_in(state, length - word.size) {
+      @leads_to_word(branches, length)
+    } by {
+      some_branch_leads_on(self, distances, state, word.size, length, branches, next_length)
+    }
+
+    prove @is_length(next_length) by {
+      if next_length != old_next { needed_is_length(self, distances, word, state, next_length) }
+    }
+
     prove every other: List<Char> {
       if @accepts(other) and other != skipped {
         listing.words.has(other)
@@ -168,6 +201,8 @@ fn add_branches(
   proved require is_below(length, next_length) and depth <= 1 << 48 and are_short(distances)
 
   claim are_added(old branches, branches, edges, depth, length)
+  claim branches.size <= old branches.size + edges.size
+  claim next_length == old next_length or is_needed(next_length, edges, depth, distances)
   claim is_lowered(old next_length, next_length) and is_below(length, next_length)
   claim every edge in edges { is_handled(edge, depth, distances, branches, next_length) }
 
@@ -193,6 +228,7 @@ fn Automaton.distances(self) -> List<Size?> {
   for number, state in @states {
     invariant distances.size == @states.size and are_known(queue.items(), distances)
     invariant every each in distances { each is none or each == 0 }
+    invariant @are_reached(distances)
 
     if state.is_final {
       distances[number] = 0
@@ -210,9 +246,16 @@ fn Automaton.distances(self) -> List<Size?> {
       queue.items().has(each) or is_settled(each, sources, distances)
     }
 
+    invariant @are_reached(distances)
+
+    // A state is only queued when its distance falls.
+    decreases total(distances) + queue.size
+
+    spec left = total(distances) + queue.size
     distance = distances[target] else panic("a state has a distance before it's queued")
     for at, source in sources[target] {
       invariant distances.size == @states.size and distances[target] == distance
+      invariant @are_reached(distances) and total(distances) + queue.size <= left
       invariant are_known(queue.items(), distances) and are_short(distances)
       invariant every each in 0..@states.size {
         each == target or queue.items().has(each) or is_settled(each, sources, distances)
@@ -241,6 +284,10 @@ fn Automaton.sources(self) -> List<List<Size>> {
 
   claim every number, state in @states {
     every edge in state.edges { result[edge.target].has(number) }
+  }
+
+  claim every target, list in result {
+    every source in list { @has_edge(source, target) }
   }
 
   var sources = List.filled(@states.size, List<Size>())

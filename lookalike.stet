@@ -3,8 +3,9 @@
 // Tables and words come in as bytes, so that damaged text is a failure that the caller can handle,
 // and doesn't stop the process.
 
-// A panic would stop the process that called the library.
+// A panic would stop the process that called the library, and an endless search would hang it.
 must not panic
+must terminate
 
 import ./automaton { comes_before }
 import ./reversing

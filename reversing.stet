@@ -15,10 +15,11 @@ type Place { pending: Pending?, written: Size }
 // The places that have been reached. Each one's position is the number of its state.
 type Places { all: List<Place> = [], numbers: Map<Place, Size> = Map() }
   claim every place, number in @numbers { @all.get(number) == place }
+  claim every number, place in @all { @numbers.get(place) == number }
 
 // Returns an automaton that accepts exactly the words that have this key.
 pub fn spellings_of(shaper: Shaper, key: [u8]) -> Automaton {
-  claim result.is_valid()
+  claim result.is_valid() and result.states.size <= (key.size + 1) * shaper.all_pending().size
   claim every word: List<Char> { result.accepts(word) == (shaper.key_from(none, word) == key) }
 
   var places = Places {}, states = List<State>()
@@ -32,8 +33,14 @@ pub fn spellings_of(shaper: Shaper, key: [u8]) -> Automaton {
       stands_for(state, places.all[number], shaper, key, places.all)
     }
 
+    invariant are_possible(places.all, shaper, key)
+    decreases (key.size + 1) * shaper.all_pending().size - states.size
+
+    proof are_few(places, shaper, key)
     states.push(state_for(places.all[states.size], shaper, key, edit places))
   }
+
+  proof are_few(places, shaper, key)
 
   automaton = Automaton { states }
   prove every word: List<Char> {
@@ -47,10 +54,10 @@ pub fn spellings_of(shaper: Shaper, key: [u8]) -> Automaton {
 
 // Works out a place's state, and adds the places that it leads to.
 fn state_for(place: Place, shaper: Shaper, key: [u8], edit places: Places) -> State {
-  proved require place.written <= key.size and every each in places.all { each.written <= key.size }
+  proved require places.all.has(place) and are_possible(places.all, shaper, key)
 
   claim (old places.all).is_prefix_of(places.all)
-  claim every each in places.all { each.written <= key.size }
+  claim are_possible(places.all, shaper, key)
   claim stands_for(result, place, shaper, key, places.all)
 
   rest = key[place.written..]
@@ -68,6 +75,7 @@ fn state_for(place: Place, shaper: Shaper, key: [u8], edit places: Places) -> St
     step = shaper.step(place.pending, char) catch _ { continue }
     if not rest.starts_with(step.piece) { continue }
 
+    proof shaping.step_can_be_held(shaper, place.pending, char)
     next = Place { pending: step.pending, written: place.written + step.piece.size }
     edges.push(Edge { char, target: places.number_of(next) })
   }

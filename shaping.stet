@@ -212,6 +212,32 @@ pub spec fn Shaper.key_from(self, pending: Pending?, rest: [Char]) -> [u8]? {
   joined(step.piece, @key_from(step.pending, rest[1..]))
 }
 
+// Says whether the machine could be in this state, which holds only the table's own characters.
+pub spec fn Shaper.can_hold(self, pending: Pending?) -> Bool {
+  if pending is some(last) {
+    @by_letter.has(last.letter)
+      and or_none(@letters()).has(last.previous)
+      and or_none(@marks).has(last.mark)
+  } else {
+    true
+  }
+}
+
+// Lists those states. How many there are depends on the table, and not on the word.
+pub spec fn Shaper.all_pending(self) -> [Pending?] {
+  [none] + @letters().flat_map(letter => {
+    or_none(@letters()).flat_map(previous => with_marks(previous, letter, or_none(@marks)))
+  })
+}
+
+spec fn with_marks(previous: Char?, letter: Char, marks: [Char?]) -> [Pending?] {
+  marks.map(mark => some(Pending { previous, letter, mark }))
+}
+
+spec fn Shaper.letters(self) -> [Char] { @by_letter.entry_list().map(entry => entry.key) }
+
+spec fn or_none(chars: [Char]) -> [Char?] { [none] + chars.map(char => some(char)) }
+
 pub spec fn joined(start: [u8], rest: [u8]?) -> [u8]? { start + try rest }
 
 // Each letter has its own rules, in the table's order.

@@ -11,13 +11,18 @@ spec fn is_lowered(before: Int?, after: Int?) -> Bool {
 
 // ---- Distances ----
 
-// No state's distance is more than a word needs.
+// Each state's distance is the fewest characters that finish a word from it.
 spec fn Automaton.are_distances(self, distances: [Size?]) -> Bool {
-  distances.size == @states.size and are_short(distances) and every number, state in @states {
-    (not state.is_final or distances[number] == 0) and every edge in state.edges {
-      if distances[edge.target] is some(distance) { not is_below(distance + 1, distances[number]) }
+  distances.size == @states.size
+    and are_short(distances)
+    and @are_reached(distances)
+    and every number, state in @states {
+      (not state.is_final or distances[number] == 0) and every edge in state.edges {
+        if distances[edge.target] is some(distance) {
+          not is_below(distance + 1, distances[number])
+        }
+      }
     }
-  }
 }
 
 // A shortest path repeats no state, so it's shorter than the number of states that have a distance.
@@ -238,4 +243,152 @@ proof fn sorts_at(a: [Char], b: [Char], at: Int) {
   require 0 <= at < min(a.size, b.size) and a[..at] == b[..at] and a[at] < b[at]
 
   claim sorts_before(a, b)
+}
+
+// ---- The search ends ----
+
+// Some word is finished by exactly `count` more characters.
+spec fn Automaton.ends_in(self, state: Int, count: Int) -> Bool {
+  decreases count
+
+  if not 0 <= state < @states.size or count < 0 { return false }
+  if count == 0 { return @states[state].is_final }
+  any edge in @states[state].edges { @ends_in(edge.target, count - 1) }
+}
+
+spec fn Automaton.is_length(self, length: Int?) -> Bool {
+  if length is some(count) { @ends_in(0, count) } else { true }
+}
+
+spec fn Automaton.has_edge(self, source: Int, target: Int) -> Bool {
+  0 <= source < @states.size and any edge in @states[source].edges { edge.target == target }
+}
+
+spec fn Automaton.are_reached(self, distances: [Size?]) -> Bool {
+  every state, each in distances {
+    if each is some(distance) { @ends_in(state, distance) }
+  }
+}
+
+// No distance at all counts as more than any Size.
+spec fn total(distances: [Size?]) -> Int {
+  claim result >= 0
+
+  distances.sum(each => if each is some(distance) { Int(distance) } else { 1 << 57 })
+}
+
+// Some branch leads to a word of this length.
+spec fn Automaton.leads_to_word(self, branches: [Branch], length: Int) -> Bool {
+  any branch in branches { @ends_in(branch.edge.target, length - branch.depth - 1) }
+}
+
+// This is the length of the shortest word that goes on by one of these edges.
+spec fn is_needed(length: Int?, edges: [Edge], depth: Int, distances: [Size?]) -> Bool {
+  any edge in edges {
+    distances.get(edge.target) is some(some(distance)) and length == depth + 1 + distance
+  }
+}
+
+// The most steps that a search of this depth can take, since a state's edges have a Size.
+spec fn most_steps(depth: Int) -> Int {
+  claim result >= 1
+
+  if depth <= 0 { 1 } else { 1 + (1 << 56) * most_steps(depth - 1) }
+}
+
+spec fn steps_for(branches: [Branch], length: Int) -> Int {
+  claim result >= 0
+
+  branches.sum(branch => most_steps(length - branch.depth - 1))
+}
+
+proof fn steps_are_added(
+  before: [Branch],
+  after: [Branch],
+  edges: [Edge],
+  depth: Int,
+  length: Int,
+) {
+  require are_added(before, after, edges, depth, length) and after.size <= before.size + (1 << 56)
+
+  claim steps_for(after, length) < steps_for(before, length) + most_steps(length - depth)
+
+  added = after[before.size..]
+  prove after == before + added
+  if added.size > 0 {
+    prove after[before.size].depth == depth
+    prove every branch in added { branch.depth == depth }
+    prove steps_for(added, length) <= added.size * most_steps(length - depth - 1)
+  }
+}
+
+proof fn distance_is_at_most(automaton: Automaton, distances: [Size?], state: Int, count: Int) {
+  require automaton.is_valid() and automaton.are_distances(distances)
+  require automaton.ends_in(state, count)
+  decreases count
+
+  claim 0 <= state < distances.size and not is_below(count, distances[state])
+
+  if count > 0
+      and automaton.states[state].edges.first_where(
+        each => automaton.ends_in(each.target, count - 1)
+      ) is some(edge) {
+    distance_is_at_most(automaton, distances, edge.target, count - 1)
+  }
+}
+
+proof fn some_branch_leads_on(
+  automaton: Automaton,
+  distances: [Size?],
+  state: Int,
+  depth: Size,
+  length: Int,
+  branches: [Branch],
+  next_length: Int?,
+) {
+  require automaton.is_valid() and automaton.are_distances(distances)
+  require depth < length
+    and automaton.ends_in(state, length - depth)
+    and is_below(length, next_length)
+  require every edge in automaton.states[state].edges {
+    is_handled(edge, depth, distances, branches, next_length)
+  }
+
+  claim automaton.leads_to_word(branches, length)
+
+  if automaton.states[state].edges.first_where(
+    each => automaton.ends_in(each.target, length - depth - 1)
+  ) is some(edge) {
+    distance_is_at_most(automaton, distances, edge.target, length - depth - 1)
+  }
+}
+
+proof fn needed_is_length(
+  automaton: Automaton,
+  distances: [Size?],
+  word: [Char],
+  state: Int,
+  length: Int?,
+) {
+  require automaton.is_valid() and automaton.are_distances(distances)
+  require automaton.walk(0, word) == state
+  require is_needed(length, automaton.states[state].edges, word.size, distances)
+
+  claim automaton.is_length(length)
+
+  if length is some(count) {
+    prove automaton.ends_in(state, count - word.size)
+    walk_then_end(automaton, 0, word, state, count - word.size)
+  }
+}
+
+proof fn walk_then_end(automaton: Automaton, state: Int, word: [Char], middle: Int, count: Int) {
+  require automaton.walk(state, word) == middle and automaton.ends_in(middle, count)
+
+  claim automaton.ends_in(state, word.size + count)
+
+  if word.size > 0
+      and automaton.states[state].edges.first_where(each => each.char == word[0]) is some(edge) {
+    walk_then_end(automaton, edge.target, word[1..], middle, count)
+  }
 }

@@ -55,3 +55,39 @@ proof fn accepts_spellings(
     accepts_spellings(automaton, edge.target, word[1..], shaper, key, places)
   }
 }
+
+// ---- There are only so many places ----
+
+spec fn are_possible(places: [Place], shaper: Shaper, key: [u8]) -> Bool {
+  every place in places { place.written <= key.size and shaper.can_hold(place.pending) }
+}
+
+proof fn are_few(places: Places, shaper: Shaper, key: [u8]) {
+  require are_possible(places.all, shaper, key)
+
+  claim places.all.size <= (key.size + 1) * shaper.all_pending().size
+
+  prove every place in places.all { shaper.all_pending().has(place.pending) } by {
+    shaping.is_in_all_pending(shaper, place.pending)
+  }
+
+  pigeonhole(
+    places.all,
+    place => (place.pending, Int(place.written)),
+    pairs(shaper.all_pending(), key.size + 1),
+  )
+}
+
+// Pairs each of these with each number below `count`.
+spec fn pairs(all: [Pending?], count: Int) -> [(Pending?, Int)] {
+  claim if count >= 0 { result.size == count * all.size }
+  claim every pending in all {
+    every number in 0..count { result.has((pending, number)) }
+  }
+
+  if count <= 0 {
+    []
+  } else {
+    pairs(all, count - 1) + all.map(pending => (pending, count - 1))
+  }
+}

@@ -121,3 +121,25 @@ proof fn letter_may_begin(shaper: Shaper, pending: Pending, word: [Char], key: [
     if each.rule.shapes.size > 0 { rules.first_is_written_first(each.rule.shapes) }
   }
 }
+
+// ---- The machine's states ----
+
+pub proof fn step_can_be_held(shaper: Shaper, pending: Pending?, char: Char) {
+  require shaper.can_hold(pending)
+
+  claim if shaper.step(pending, char) returns step { shaper.can_hold(step.pending) }
+}
+
+pub proof fn is_in_all_pending(shaper: Shaper, pending: Pending?) {
+  require shaper.can_hold(pending)
+
+  claim shaper.all_pending().has(pending)
+
+  if pending is some(last) {
+    prove shaper.letters().has(last.letter)
+    prove with_marks(last.previous, last.letter, or_none(shaper.marks)).has(pending)
+    prove or_none(shaper.letters())
+      .flat_map(previous => with_marks(previous, last.letter, or_none(shaper.marks)))
+      .has(pending)
+  }
+}
