@@ -27,6 +27,9 @@ export fn Table.compile(source: [u8]) -> Table fails BadTable {
     succeeds and identical(result.shaper.rules, parsed)
   }
 
+  // **Bad input doesn't stop my indexer.**
+  claim if table_file.parse(source) fails problem { fails problem }
+
   Table { shaper: Shaper(table_file.parse(source)) }
 }
 

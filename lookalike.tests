@@ -58,6 +58,17 @@ test "a word that has no key is refused with the reason" {
     == "no rule fits U+182A at medial after U+1820 before U+1821 with U+180B"
 }
 
+fn table_refusal(source: [u8]) -> Text {
+  _ = Table.compile(source) catch failure { return bad_table_message(failure) }
+  "accepted"
+}
+
+test "a damaged table is refused with the line and the reason" {
+  expect table_refusal("letter o o\nrule o -> lop")
+    == "line 2: expected a declared shape, but found `lop`"
+  expect table_refusal(concat(["\n", [0xff], sample_source])) == "line 2: this isn't UTF-8"
+}
+
 test "a word's alternatives are all the other ways to type it" {
   var expected = List<Text>()
   for start in ["o", "u", "e o", "e u", "e ue", "n fvs1 o", "n fvs1 u", "n fvs1 ue"] {
