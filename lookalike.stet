@@ -12,6 +12,7 @@ import ./reversing
 import ./rules { Shape, written }
 import ./shaping { BadWord, Shaper }
 import ./table_file { BadTable }
+import ./table_format
 
 part proofs/lookalike
 
@@ -28,6 +29,8 @@ export fn Table.compile(source: [u8]) -> Table fails BadTable {
   }
 
   // **Bad input doesn't stop my indexer.**
+  claim succeeds == table_format.is_good_table(source)
+  claim if fails BadTable(refusal) { table_format.is_first_bad_line(source, refusal.line) }
   claim if table_file.parse(source) fails problem { fails problem }
 
   Table { shaper: Shaper(table_file.parse(source)) }

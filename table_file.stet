@@ -1,6 +1,9 @@
 // Reads the text of an archive's table. README.md describes the format.
 
 import ./rules { Neighbors, Position, Rule, Rules, Shape }
+import ./table_format as format { Line, Word }
+
+part proofs/table_file
 
 // Why a table was refused. Lines count from 1.
 pub data BadTable { line: Int, problem: TableProblem }
@@ -40,7 +43,9 @@ type Reader {
   names: Map<Text, Set<Char?>> = Map.of_pairs([("none", Set<Char?>.of([none]))]),
   shapes: Map<Text, Shape> = Map(),
   rules: Rules = Rules { in_order: [] },
+  above: ProofOnly<List<Line>> = proof_only([]),
 }
+  claim every _, members in @names { members.size > 0 }
   claim every _, members in @names {
     every char: Char {
       if members.has(char) { @kinds.has(char) }
@@ -48,20 +53,34 @@ type Reader {
   }
 
 pub fn parse(source: [u8]) -> Rules fails BadTable {
+  claim succeeds == format.is_good_table(source)
+  claim if fails BadTable(refusal) { format.is_first_bad_line(source, refusal.line) }
+
+  spec lines = format.lines_of(source)
   var reader = Reader {}
   unmarked = source.strip_prefix(byte_order_mark) else source
   for index, bytes in unmarked.split('\n').list() {
+    invariant reader.above == lines[..index] and reader.knows(reader.above)
+    invariant format.is_good_up_to(source, index)
+
     line = bytes.utf8() else fail BadTable { line: index + 1, problem: :not_utf8 }
     (content, _) = line.cut('#')
-    reader.read(content.words().map(word => copy word)) catch problem {
-      fail BadTable { line: index + 1, problem }
-    }
+    words: List<Text> = content.words().map(word => copy word)
+    prove bytes_of(words) == lines[index]
+    reader.read(words) catch problem { fail BadTable { line: index + 1, problem } }
+
+    reader.above = proof_only(lines[..index + 1])
   }
 
   reader.rules
 }
 
 fn Reader.read(edit self, words: [Text]) fails TableProblem {
+  proved require @knows(@above)
+
+  claim succeeds == format.is_good_line(old @above, bytes_of(words))
+  claim if succeeds { @knows(old @above + [bytes_of(words)]) }
+
   first = words.first() else return
   rest = words[1..]
   match first {
@@ -76,6 +95,11 @@ fn Reader.read(edit self, words: [Text]) fails TableProblem {
 }
 
 fn Reader.declare_character(edit self, kind: Kind, words: [Text]) fails TableProblem {
+  proved require @knows(@above)
+
+  claim succeeds == format.is_good_character(old @above, bytes_of(words))
+  claim if succeeds { @knows(old @above + [[kind.keyword()] + bytes_of(words)]) }
+
   [name, written] = words else fail unexpected("a name and one character", words.join(" "))
   char = parse_character(written) else fail unexpected("one character, or U+ and its code", written)
   if @kinds.has(char) { fail :declared_twice(written) }
@@ -91,6 +115,8 @@ fn Reader.declare_character(edit self, kind: Kind, words: [Text]) fails TablePro
 }
 
 fn parse_character(written: Str) -> Char? {
+  claim result == format.character_of(written)
+
   if written.strip_prefix("U+") is some(digits) {
     return Char.of(try u32.of(try digits.parse_digits(16)))
   }
@@ -100,6 +126,11 @@ fn parse_character(written: Str) -> Char? {
 }
 
 fn Reader.declare_group(edit self, words: [Text]) fails TableProblem {
+  proved require @knows(@above)
+
+  claim succeeds == format.is_good_group(old @above, bytes_of(words))
+  claim if succeeds { @knows(old @above + [["group".bytes] + bytes_of(words)]) }
+
   if words.size < 2 {
     fail unexpected("a name and the group's members", words.join(" "))
   }
@@ -116,8 +147,20 @@ fn Reader.check_new_name(self, name: Str) fails TableProblem {
 
 // Shapes are declared, since a misspelled one would silently give look-alikes different keys.
 fn Reader.declare_shapes(edit self, names: [Text]) fails TableProblem {
+  proved require @knows(@above)
+
+  claim succeeds == format.are_new_shapes(old @above, bytes_of(names))
+  claim if succeeds { @knows(old @above + [["shapes".bytes] + bytes_of(names)]) }
+
   if names.is_empty() { fail unexpected("a shape's name", "") }
-  for name in names {
+  for at, name in names {
+    invariant every other: Text {
+      @shapes.has(other) == ((old @shapes).has(other) or names[..at].has(other))
+    }
+
+    invariant every other, shape in @shapes { shape == other }
+    invariant at == 0 or format.are_new_shapes(@above, bytes_of(names[..at]))
+
     if is_reserved(name) { fail unexpected("a name that isn't a reserved word", name) }
     if @shapes.has(name) { fail :declared_twice(name) }
     @shapes[name] = Shape.of(name) else fail unexpected("a name with no `.` in it", name)
@@ -125,30 +168,65 @@ fn Reader.declare_shapes(edit self, names: [Text]) fails TableProblem {
 }
 
 fn Reader.add_rule(edit self, words: [Text]) fails TableProblem {
+  proved require @knows(@above)
+
+  claim succeeds == format.is_good_rule(old @above, bytes_of(words))
+  claim if succeeds { @knows(old @above + [["rule".bytes] + bytes_of(words)]) }
+
   arrow = words.find("->") else fail unexpected("`->` and the rule's shapes", "")
   shapes = @shapes_named(words[arrow + 1..])
   (subjects, conditions) = split_conditions(words[..arrow])
 
-  for subject in @members(subjects, [:letter, :separator], "a letter") {
-    letter = subject else fail unexpected("a letter", "none")
-    var rule = Rule { letter, shapes }
-    for condition, names in conditions {
-      match condition {
-        :at => rule.positions = positions_named(names)
-        :after => rule.previous = @neighbors(names)
-        :before => rule.next = @neighbors(names)
-        :with_mark => rule.marks = @members(names, [:mark], "a mark").keys()
-      }
-    }
+  spec head = bytes_of(words)[..arrow]
+  prove bytes_of(words).find_where(word => word == "->") == arrow
+  prove bytes_of(words[..arrow]) == head
+    and bytes_of(words[arrow + 1..]) == bytes_of(words)[arrow + 1..]
+  proof conditions_are_good(@above, head, subjects, conditions)
 
-    @rules.in_order.push(rule)
+  letters = @members(subjects, [:letter, :separator], "a letter").keys()
+  for at, subject in letters {
+    invariant at == 0 or are_good(conditions, @above)
+    invariant not letters[..at].has(none)
+
+    letter = subject else fail unexpected("a letter", "none")
+    @rules.in_order.push(@rule_for(letter, conditions, shapes))
   }
+}
+
+fn Reader.rule_for(
+  self,
+  letter: Char,
+  conditions: Map<Condition, List<Text>>,
+  shapes: [Shape],
+) -> Rule fails TableProblem {
+  proved require @knows(@above)
+
+  claim succeeds == are_good(conditions, @above)
+
+  var rule = Rule { letter, shapes }
+  for condition, names in conditions {
+    match condition {
+      :at => rule.positions = positions_named(names)
+      :after => rule.previous = @neighbors(names)
+      :before => rule.next = @neighbors(names)
+      :with_mark => rule.marks = @members(names, [:mark], "a mark").keys()
+    }
+  }
+
+  rule
 }
 
 // Returns the words before the first condition, and those that follow each condition's keyword.
 fn split_conditions(words: [Text]) -> (List<Text>, Map<Condition, List<Text>>) fails TableProblem {
+  claim succeeds == format.has_no_condition_twice(bytes_of(words))
+  claim if succeeds { are_split(bytes_of(words), result.0, result.1) }
+
   var subjects = List<Text>(), conditions = Map<Condition, List<Text>>(), current: Condition? = none
-  for word in words {
+  for at, word in words {
+    invariant format.has_no_condition_twice(bytes_of(words[..at]))
+    invariant are_split(bytes_of(words[..at]), subjects, conditions)
+    invariant is_open(bytes_of(words[..at]), current)
+
     if condition_named(word) is some(condition) {
       if conditions.has(condition) { fail :repeated_condition(word) }
       conditions[condition] = []
@@ -164,14 +242,27 @@ fn split_conditions(words: [Text]) -> (List<Text>, Map<Condition, List<Text>>) f
 }
 
 fn Reader.neighbors(self, names: [Text]) -> Neighbors fails TableProblem {
+  proved require @knows(@above)
+
+  claim succeeds == format.are_letters(@above, bytes_of(names))
+
   :among(@members(names, [:letter, :separator], "a letter"))
 }
 
 // Returns all that the names stand for. Each character has to be of one of these kinds.
 fn Reader.members(self, names: [Text], kinds: [Kind], expected: Str) -> Set<Char?>
     fails TableProblem {
+  proved require has_names(@names, @above)
+
+  claim succeeds == @are_of(bytes_of(names), kinds)
   claim if succeeds {
-    every char: Char {
+    every member: Char? {
+      result.has(member) == format.includes(@above, bytes_of(names), member)
+    }
+  }
+
+  claim if succeeds {
+    result.size > 0 and every char: Char {
       if result.has(char) { @kinds.has(char) }
     }
   }
@@ -179,7 +270,12 @@ fn Reader.members(self, names: [Text], kinds: [Kind], expected: Str) -> Set<Char
   if names.is_empty() { fail unexpected(expected, "") }
 
   var all = Set<Char?>()
-  for name in names {
+  for at, name in names {
+    invariant at == 0 or (all.size > 0 and @are_of(bytes_of(names[..at]), kinds))
+    invariant every member: Char? {
+      all.has(member) == format.includes(@above, bytes_of(names[..at]), member)
+    }
+
     invariant every char: Char {
       if all.has(char) { @kinds.has(char) }
     }
@@ -202,12 +298,18 @@ fn Reader.kind_of(self, char: Char) -> Kind {
 }
 
 fn positions_named(names: [Text]) -> List<Position> fails TableProblem {
+  claim succeeds == format.are_positions(bytes_of(names))
+
   expected = "`isolated`, `initial`, `medial` or `final`"
   if names.is_empty() { fail unexpected(expected, "") }
   names.map(name => Position.from_name(name) else fail unexpected(expected, name))
 }
 
 fn Reader.shapes_named(self, names: [Text]) -> List<Shape> fails TableProblem {
+  proved require has_shapes(@shapes, @above)
+
+  claim succeeds == format.are_shapes(@above, bytes_of(names))
+
   if names.is_empty() { fail unexpected("a declared shape, or `none`", "") }
   if names is ["none"] { return [] }
   names.map(name => @shapes.get(name) else fail unexpected("a declared shape", name))

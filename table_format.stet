@@ -1,0 +1,203 @@
+// What a table's text means, for claims. It follows "Writing a table" in README.md.
+//
+// Nothing here runs, and it shares no code with the reader in table_file.stet. Where the reader
+// keeps what's been declared, this asks the lines above.
+
+pub type Word = List<u8>
+pub type Line = List<Word>
+
+// The bytes of each line, without the byte order mark that may begin the table.
+pub spec fn raw_lines(source: [u8]) -> [List<u8>] {
+  has_order_mark = source.size >= 3 and source[..3] == [0xef, 0xbb, 0xbf]
+  (if has_order_mark { source[3..] } else { source }).parts('\n')
+}
+
+// The words of each line, up to any comment.
+pub spec fn lines_of(source: [u8]) -> [Line] { raw_lines(source).map(raw => words_of(raw)) }
+
+pub spec fn words_of(raw: [u8]) -> Line { raw.cut('#').0.word_list() }
+
+// Says whether the table's first `count` lines are there, and have nothing wrong with them.
+pub spec fn is_good_up_to(source: [u8], count: Int) -> Bool {
+  count <= raw_lines(source).size and every at in 0..count { is_good_at(source, at) }
+}
+
+pub spec fn is_good_table(source: [u8]) -> Bool { is_good_up_to(source, raw_lines(source).size) }
+
+// Lines count from 1 here, as they do in a refusal.
+pub spec fn is_first_bad_line(source: [u8], number: Int) -> Bool {
+  1 <= number <= raw_lines(source).size
+    and is_good_up_to(source, number - 1)
+    and not is_good_at(source, number - 1)
+}
+
+pub spec fn is_good_at(source: [u8], at: Int) -> Bool {
+  0 <= at < raw_lines(source).size
+    and is_utf8(raw_lines(source)[at])
+    and is_good_line(lines_of(source)[..at], lines_of(source)[at])
+}
+
+pub spec fn is_good_line(above: [Line], line: [Word]) -> Bool {
+  if line.size == 0 { return true }
+  if is_character_keyword(line[0]) { return is_good_character(above, line[1..]) }
+  if line[0] == "group" { return is_good_group(above, line[1..]) }
+  if line[0] == "shapes" { return are_new_shapes(above, line[1..]) }
+  line[0] == "rule" and is_good_rule(above, line[1..])
+}
+
+// ---- Declarations ----
+
+pub spec fn is_good_character(above: [Line], words: [Word]) -> Bool {
+  words.size == 2
+    and is_new_name(above, words[0])
+    and character_of(words[1]) is some(char)
+    and not is_letter(above, char)
+    and not is_declared(above, "mark", char)
+}
+
+pub spec fn is_good_group(above: [Line], words: [Word]) -> Bool {
+  words.size >= 2 and is_new_name(above, words[0]) and are_names(above, words[1..])
+}
+
+pub spec fn are_new_shapes(above: [Line], names: [Word]) -> Bool {
+  names.size > 0 and every at, name in names {
+    not is_reserved(name)
+      and not name.has('.')
+      and not is_shape(above, name)
+      and not names[..at].has(name)
+  }
+}
+
+pub spec fn is_new_name(above: [Line], name: [u8]) -> Bool {
+  not is_reserved(name) and not is_name(above, name)
+}
+
+// The character that a word is, or that it gives the code of.
+pub spec fn character_of(word: [u8]) -> Char? {
+  code = if word.size >= 2 and word[..2] == "U+" {
+    try word[2..].parse_digits(16)
+  } else {
+    if utf8_chars(word).size != 1 { return none }
+    utf8_chars(word)[0]
+  }
+
+  if 0 <= code <= 0x10ffff { Char.of(u32(code)) } else { none }
+}
+
+// Says whether a line that begins with this keyword declares the character.
+pub spec fn is_declared(lines: [Line], keyword: [u8], char: Char) -> Bool {
+  any line in lines {
+    line.size == 3 and line[0] == keyword and character_of(line[2]) == char
+  }
+}
+
+// A separator is a letter too.
+pub spec fn is_letter(lines: [Line], char: Char) -> Bool {
+  is_declared(lines, "letter", char) or is_declared(lines, "separator", char)
+}
+
+pub spec fn is_shape(lines: [Line], name: [u8]) -> Bool {
+  any line in lines {
+    line.size > 0 and line[0] == "shapes" and line[1..].has(name)
+  }
+}
+
+pub spec fn is_name(lines: [Line], name: [u8]) -> Bool {
+  name == "none" or any line in lines { gives_name(line, name) }
+}
+
+pub spec fn are_names(lines: [Line], names: [Word]) -> Bool {
+  names.size > 0 and every name in names { is_name(lines, name) }
+}
+
+pub spec fn gives_name(line: [Word], name: [u8]) -> Bool {
+  line.size >= 3 and (is_character_keyword(line[0]) or line[0] == "group") and line[1] == name
+}
+
+// Says whether a name stands for a character, or for none, by itself or as a group.
+pub spec fn stands_for(lines: [Line], name: [u8], member: Char?) -> Bool {
+  decreases lines.size
+
+  line = lines.last() else return name == "none" and member is none
+  above = lines[..lines.size - 1]
+  if not gives_name(line, name) { return stands_for(above, name, member) }
+  if line[0] != "group" {
+    return member is not none and member == character_of(line[2])
+  }
+
+  any each in line[2..] { stands_for(above, each, member) }
+}
+
+pub spec fn includes(lines: [Line], names: [Word], member: Char?) -> Bool {
+  any name in names { stands_for(lines, name, member) }
+}
+
+// ---- Rules ----
+
+pub spec fn is_good_rule(above: [Line], words: [Word]) -> Bool {
+  arrow = words.find_where(word => word == "->") else return false
+  head = words[..arrow]
+  are_shapes(above, words[arrow + 1..])
+    and has_no_condition_twice(head)
+    and are_letters(above, up_to_condition(head))
+    and not includes(above, up_to_condition(head), none)
+    and are_good_conditions(above, head)
+}
+
+pub spec fn are_good_conditions(above: [Line], head: [Word]) -> Bool {
+  (if condition(head, "at") is some(names) { are_positions(names) } else { true })
+    and (if condition(head, "after") is some(names) { are_letters(above, names) } else { true })
+    and (if condition(head, "before") is some(names) { are_letters(above, names) } else { true })
+    and (if condition(head, "with") is some(names) { are_marks(above, names) } else { true })
+}
+
+// The names that a condition lists, or none if it's left out.
+pub spec fn condition(head: [Word], keyword: [u8]) -> [Word]? {
+  at = try head.find_where(word => word == keyword)
+  up_to_condition(head[at + 1..])
+}
+
+pub spec fn up_to_condition(words: [Word]) -> [Word] {
+  words[..words.find_where(word => is_condition(word)) else words.size]
+}
+
+pub spec fn has_no_condition_twice(head: [Word]) -> Bool {
+  every at, word in head { not (is_condition(word) and head[..at].has(word)) }
+}
+
+// These two allow `none` as well.
+pub spec fn are_letters(above: [Line], names: [Word]) -> Bool {
+  are_names(above, names) and every char: Char {
+    if includes(above, names, char) { is_letter(above, char) }
+  }
+}
+
+pub spec fn are_marks(above: [Line], names: [Word]) -> Bool {
+  are_names(above, names) and every char: Char {
+    if includes(above, names, char) { is_declared(above, "mark", char) }
+  }
+}
+
+pub spec fn are_positions(names: [Word]) -> Bool {
+  names.size > 0 and every name in names {
+    name == "isolated" or name == "initial" or name == "medial" or name == "final"
+  }
+}
+
+pub spec fn are_shapes(above: [Line], names: [Word]) -> Bool {
+  is_invisible(names) or (names.size > 0 and every name in names { is_shape(above, name) })
+}
+
+pub spec fn is_invisible(names: [Word]) -> Bool { names.size == 1 and names[0] == "none" }
+
+// ---- The format's own words ----
+
+pub spec fn is_character_keyword(word: [u8]) -> Bool {
+  word == "letter" or word == "separator" or word == "mark"
+}
+
+pub spec fn is_condition(word: [u8]) -> Bool {
+  word == "at" or word == "after" or word == "before" or word == "with"
+}
+
+pub spec fn is_reserved(word: [u8]) -> Bool { is_condition(word) or word == "none" or word == "->" }
