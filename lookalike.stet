@@ -28,6 +28,11 @@ export fn Table.compile(source: [u8]) -> Table fails BadTable {
     succeeds and identical(result.shaper.rules, parsed)
   }
 
+  // The rules, which the other calls' claims start from, say just what the text does.
+  claim if succeeds {
+    table_format.describes(table_format.lines_of(source), result.shaper.rules)
+  }
+
   // **Bad input doesn't stop my indexer.**
   claim succeeds == table_format.is_good_table(source)
   claim if fails BadTable(refusal) { table_format.is_first_bad_line(source, refusal.line) }

@@ -104,13 +104,19 @@ pub spec fn Rules.deciding_rule(
     :medial
   }
 
-  @in_order.first_where(rule => {
-    rule.letter == letter
-      and rule.marks.has(mark)
-      and rule.positions.has(position)
-      and not (rule.previous is :among(before) and not before.has(previous))
-      and not (rule.next is :among(after) and not after.has(next))
-  })
+  first_fit(@in_order, Setting { letter, mark, position, previous, next })
+}
+
+pub spec fn first_fit(in_order: [Rule], setting: Setting) -> Rule? {
+  in_order.first_where(rule => rule.fits(setting))
+}
+
+pub spec fn Rule.fits(self, setting: Setting) -> Bool {
+  @letter == setting.letter
+    and @marks.has(setting.mark)
+    and @positions.has(setting.position)
+    and not (@previous is :among(before) and not before.has(setting.previous))
+    and not (@next is :among(after) and not after.has(setting.next))
 }
 
 // The bytes of the key for a sequence of shapes.

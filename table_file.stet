@@ -1,6 +1,6 @@
 // Reads the text of an archive's table. README.md describes the format.
 
-import ./rules { Neighbors, Position, Rule, Rules, Shape }
+import ./rules { Neighbors, Position, Rule, Rules, Setting, Shape }
 import ./table_format as format { Line, Word }
 
 part proofs/table_file
@@ -55,6 +55,7 @@ type Reader {
 pub fn parse(source: [u8]) -> Rules fails BadTable {
   claim succeeds == format.is_good_table(source)
   claim if fails BadTable(refusal) { format.is_first_bad_line(source, refusal.line) }
+  claim if succeeds { format.describes(format.lines_of(source), result) }
 
   spec lines = format.lines_of(source)
   var reader = Reader {}
@@ -184,13 +185,30 @@ fn Reader.add_rule(edit self, words: [Text]) fails TableProblem {
   proof conditions_are_good(@above, head, subjects, conditions)
 
   letters = @members(subjects, [:letter, :separator], "a letter").keys()
+  prove every member: Char? {
+    letters.has(member) == format.includes(@above, format.up_to_condition(head), member)
+  }
+
   for at, subject in letters {
     invariant at == 0 or are_good(conditions, @above)
     invariant not letters[..at].has(none)
+    invariant are_added(old @rules.in_order, @rules.in_order, letters[..at], shapes, @above, head)
 
     letter = subject else fail unexpected("a letter", "none")
-    @rules.in_order.push(@rule_for(letter, conditions, shapes))
+    rule = @rule_for(letter, conditions, shapes)
+    proof fits_head(rule, @above, head, subjects, conditions)
+    @rules.in_order.push(rule)
   }
+
+  proof rule_is_described(
+    old @rules.in_order,
+    @rules.in_order,
+    letters,
+    shapes,
+    @above,
+    bytes_of(words),
+    arrow,
+  )
 }
 
 fn Reader.rule_for(
@@ -199,12 +217,22 @@ fn Reader.rule_for(
   conditions: Map<Condition, List<Text>>,
   shapes: [Shape],
 ) -> Rule fails TableProblem {
-  proved require @knows(@above)
+  proved require has_kinds(@kinds, @above) and has_names(@names, @above)
 
   claim succeeds == are_good(conditions, @above)
+  claim if succeeds {
+    result.letter == letter and result.shapes == shapes and every condition: Condition {
+      has_condition(result, condition, conditions.get(condition), @above)
+    }
+  }
 
   var rule = Rule { letter, shapes }
   for condition, names in conditions {
+    invariant rule.letter == letter and rule.shapes == shapes
+    invariant every each: Condition {
+      has_condition(rule, each, if _rest.has(each) { none } else { conditions.get(each) }, @above)
+    }
+
     match condition {
       :at => rule.positions = positions_named(names)
       :after => rule.previous = @neighbors(names)
@@ -242,9 +270,12 @@ fn split_conditions(words: [Text]) -> (List<Text>, Map<Condition, List<Text>>) f
 }
 
 fn Reader.neighbors(self, names: [Text]) -> Neighbors fails TableProblem {
-  proved require @knows(@above)
+  proved require has_kinds(@kinds, @above) and has_names(@names, @above)
 
   claim succeeds == format.are_letters(@above, bytes_of(names))
+  claim if succeeds {
+    result is :among(letters) and is_set_of(letters, @above, names)
+  }
 
   :among(@members(names, [:letter, :separator], "a letter"))
 }
@@ -255,11 +286,7 @@ fn Reader.members(self, names: [Text], kinds: [Kind], expected: Str) -> Set<Char
   proved require has_names(@names, @above)
 
   claim succeeds == @are_of(bytes_of(names), kinds)
-  claim if succeeds {
-    every member: Char? {
-      result.has(member) == format.includes(@above, bytes_of(names), member)
-    }
-  }
+  claim if succeeds { is_set_of(result, @above, names) }
 
   claim if succeeds {
     result.size > 0 and every char: Char {
@@ -272,9 +299,7 @@ fn Reader.members(self, names: [Text], kinds: [Kind], expected: Str) -> Set<Char
   var all = Set<Char?>()
   for at, name in names {
     invariant at == 0 or (all.size > 0 and @are_of(bytes_of(names[..at]), kinds))
-    invariant every member: Char? {
-      all.has(member) == format.includes(@above, bytes_of(names[..at]), member)
-    }
+    invariant is_set_of(all, @above, names[..at])
 
     invariant every char: Char {
       if all.has(char) { @kinds.has(char) }
@@ -299,6 +324,7 @@ fn Reader.kind_of(self, char: Char) -> Kind {
 
 fn positions_named(names: [Text]) -> List<Position> fails TableProblem {
   claim succeeds == format.are_positions(bytes_of(names))
+  claim if succeeds { are_named(result, names) }
 
   expected = "`isolated`, `initial`, `medial` or `final`"
   if names.is_empty() { fail unexpected(expected, "") }
@@ -309,6 +335,7 @@ fn Reader.shapes_named(self, names: [Text]) -> List<Shape> fails TableProblem {
   proved require has_shapes(@shapes, @above)
 
   claim succeeds == format.are_shapes(@above, bytes_of(names))
+  claim if succeeds { names_of(result) == format.shapes_listed(bytes_of(names)) }
 
   if names.is_empty() { fail unexpected("a declared shape, or `none`", "") }
   if names is ["none"] { return [] }

@@ -3,6 +3,8 @@
 // Nothing here runs, and it shares no code with the reader in table_file.stet. Where the reader
 // keeps what's been declared, this asks the lines above.
 
+import ./rules { Position, Rule, Rules, Setting, first_fit }
+
 pub type Word = List<u8>
 pub type Line = List<Word>
 
@@ -190,7 +192,90 @@ pub spec fn are_shapes(above: [Line], names: [Word]) -> Bool {
 
 pub spec fn is_invisible(names: [Word]) -> Bool { names.size == 1 and names[0] == "none" }
 
+// ---- What a good table says ----
+
+// The rules have the table's marks and separators, and give a letter the table's shapes in every
+// setting.
+pub spec fn describes(lines: [Line], rules: Rules) -> Bool {
+  (every char: Char { rules.marks.has(char) == is_declared(lines, "mark", char) })
+    and (every char: Char {
+      rules.separators.has(char) == is_declared(lines, "separator", char)
+    })
+    and every setting: Setting {
+      shapes_by(rules.in_order, setting) == shapes_for(lines, setting)
+    }
+}
+
+pub spec fn shapes_by(in_order: [Rule], setting: Setting) -> [Word]? {
+  rule = try first_fit(in_order, setting)
+  some(rule.shapes.map(shape => shape.bytes))
+}
+
+// The shapes that the first rule to fit gives a letter, or none if no rule fits.
+pub spec fn shapes_for(lines: [Line], setting: Setting) -> [Word]? {
+  decreases lines.size
+
+  line = try lines.last()
+  above = lines[..lines.size - 1]
+  if shapes_for(above, setting) is some(shapes) { return shapes }
+  if line.size == 0 or line[0] != "rule" { return none }
+
+  words = line[1..]
+  arrow = try words.find_where(word => word == "->")
+  head = words[..arrow]
+  if includes(above, up_to_condition(head), setting.letter)
+      and conditions_hold(above, head, setting) {
+    some(shapes_listed(words[arrow + 1..]))
+  } else {
+    none
+  }
+}
+
+// A condition that's left out allows anything, except that no `with` means no mark.
+pub spec fn conditions_hold(above: [Line], head: [Word], setting: Setting) -> Bool {
+  (if condition(head, "at") is some(names) { names.has(word_for(setting.position)) } else { true })
+    and (if condition(head, "after") is some(names) {
+      includes(above, names, setting.previous)
+    } else {
+      true
+    })
+    and (if condition(head, "before") is some(names) {
+      includes(above, names, setting.next)
+    } else {
+      true
+    })
+    and (if condition(head, "with") is some(names) {
+      includes(above, names, setting.mark)
+    } else {
+      setting.mark is none
+    })
+}
+
+pub spec fn shapes_listed(names: [Word]) -> [Word] {
+  if is_invisible(names) { [] } else { names }
+}
+
+// The text alone decides each word's shapes, so `describes` leaves nothing open.
+pub proof fn text_decides_shapes(lines: [Line], a: Rules, b: Rules, previous: Char?, word: [Char]) {
+  require describes(lines, a) and describes(lines, b)
+  decreases word.size
+
+  claim a.shapes_after(previous, word) == b.shapes_after(previous, word)
+
+  if word.size > 0 { text_decides_shapes(lines, a, b, word[0], word[1..]) }
+  if word.size > 1 { text_decides_shapes(lines, a, b, word[0], word[2..]) }
+}
+
 // ---- The format's own words ----
+
+pub spec fn word_for(position: Position) -> Word {
+  match position {
+    :isolated => "isolated"
+    :initial => "initial"
+    :medial => "medial"
+    :final => "final"
+  }
+}
 
 pub spec fn is_character_keyword(word: [u8]) -> Bool {
   word == "letter" or word == "separator" or word == "mark"

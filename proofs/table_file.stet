@@ -22,7 +22,10 @@ spec fn Condition.keyword(self) -> [u8] {
 // ---- What the reader keeps is what the lines declare ----
 
 spec fn Reader.knows(self, lines: [Line]) -> Bool {
-  has_kinds(@kinds, lines) and has_names(@names, lines) and has_shapes(@shapes, lines)
+  has_kinds(@kinds, lines)
+    and has_names(@names, lines)
+    and has_shapes(@shapes, lines)
+    and format.describes(lines, @rules)
 }
 
 spec fn has_kinds(kinds: Map<Char, Kind>, lines: [Line]) -> Bool {
@@ -102,4 +105,149 @@ proof fn conditions_are_good(
   prove conditions.has(:after) == (format.condition(head, "after") is not none)
   prove conditions.has(:before) == (format.condition(head, "before") is not none)
   prove conditions.has(:with_mark) == (format.condition(head, "with") is not none)
+}
+
+// ---- A rule's line and the rules that it adds ----
+
+spec fn names_of(shapes: [Shape]) -> [Word] { shapes.map(shape => shape.bytes) }
+
+spec fn is_set_of(members: Set<Char?>, above: [Line], names: [Text]) -> Bool {
+  every member: Char? {
+    members.has(member) == format.includes(above, bytes_of(names), member)
+  }
+}
+
+spec fn are_named(positions: [Position], names: [Text]) -> Bool {
+  every position: Position {
+    positions.has(position) == bytes_of(names).has(format.word_for(position))
+  }
+}
+
+// The rule allows what these names do, or what a condition that's left out does.
+spec fn has_condition(
+  rule: Rule,
+  condition: Condition,
+  listed: List<Text>?,
+  above: [Line],
+) -> Bool {
+  names = listed else return match condition {
+    :at => every position: Position { rule.positions.has(position) }
+    :after => rule.previous is :any
+    :before => rule.next is :any
+    :with_mark => rule.marks.size == 1 and rule.marks[0] is none
+  }
+
+  match condition {
+    :at => are_named(rule.positions, names)
+    :after => rule.previous is :among(letters) and is_set_of(letters, above, names)
+    :before => rule.next is :among(letters) and is_set_of(letters, above, names)
+    :with_mark => every mark: Char? {
+      rule.marks.has(mark) == format.includes(above, bytes_of(names), mark)
+    }
+  }
+}
+
+spec fn follows_head(rule: Rule, above: [Line], head: [Word]) -> Bool {
+  every setting: Setting {
+    rule.fits(setting)
+      == (rule.letter == setting.letter and format.conditions_hold(above, head, setting))
+  }
+}
+
+proof fn fits_head(
+  rule: Rule,
+  above: [Line],
+  head: [Word],
+  subjects: [Text],
+  conditions: Map<Condition, List<Text>>,
+) {
+  require are_split(head, subjects, conditions)
+  require every condition: Condition {
+    has_condition(rule, condition, conditions.get(condition), above)
+  }
+
+  claim follows_head(rule, above, head)
+
+  prove has_condition(rule, :at, conditions.get(:at), above)
+  prove has_condition(rule, :after, conditions.get(:after), above)
+  prove has_condition(rule, :before, conditions.get(:before), above)
+  prove has_condition(rule, :with_mark, conditions.get(:with_mark), above)
+}
+
+// The earlier rules are as they were, and each of these letters has one more.
+spec fn are_added(
+  before: [Rule],
+  after: [Rule],
+  letters: [Char?],
+  shapes: [Shape],
+  above: [Line],
+  head: [Word],
+) -> Bool {
+  after.size == before.size + letters.size
+    and identical(after[..before.size], before)
+    and every at, letter in letters {
+      rule = after[before.size + at]
+      letter == rule.letter and rule.shapes == shapes and follows_head(rule, above, head)
+    }
+}
+
+proof fn rule_is_described(
+  before: [Rule],
+  after: [Rule],
+  letters: [Char?],
+  shapes: [Shape],
+  above: [Line],
+  words: [Word],
+  arrow: Int,
+) {
+  require words.find_where(word => word == "->") == arrow
+  require are_added(before, after, letters, shapes, above, words[..arrow])
+  require every member: Char? {
+    letters.has(member) == format.includes(above, format.up_to_condition(words[..arrow]), member)
+  }
+
+  require names_of(shapes) == format.shapes_listed(words[arrow + 1..])
+  require every setting: Setting {
+    format.shapes_by(before, setting) == format.shapes_for(above, setting)
+  }
+
+  claim every setting: Setting {
+    format.shapes_by(after, setting) == format.shapes_for(above + [["rule".bytes] + words], setting)
+  } by {
+    line = ["rule".bytes] + words
+    prove line[1..] == words and (above + [line])[..above.size] == above
+    first_fit_is_kept(before, after, letters, shapes, above, words[..arrow], setting)
+  }
+}
+
+proof fn first_fit_is_kept(
+  before: [Rule],
+  after: [Rule],
+  letters: [Char?],
+  shapes: [Shape],
+  above: [Line],
+  head: [Word],
+  setting: Setting,
+) {
+  require are_added(before, after, letters, shapes, above, head)
+
+  claim if format.shapes_by(before, setting) is some(earlier) {
+    format.shapes_by(after, setting) == earlier
+  } else if letters.has(setting.letter) and format.conditions_hold(above, head, setting) {
+    format.shapes_by(after, setting) == names_of(shapes)
+  } else {
+    format.shapes_by(after, setting) is none
+  }
+
+  prove every at in 0..before.size { after[at].fits(setting) == before[at].fits(setting) }
+  prove every at in before.size..after.size {
+    after[at].shapes == shapes
+      and after[at].fits(setting)
+        == (letters[at - before.size] == setting.letter
+          and format.conditions_hold(above, head, setting))
+  }
+
+  if letters.find(setting.letter) is some(at) {
+    prove after[before.size + at].fits(setting) == format.conditions_hold(above, head, setting)
+  }
 }
