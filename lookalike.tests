@@ -58,6 +58,18 @@ test "a word that has no key is refused with the reason" {
     == "no rule fits U+182A at medial after U+1820 before U+1821 with U+180B"
 }
 
+test "a word isn't trimmed or normalized" {
+  accents = Table.compile("letter e U+00E9\nshapes tooth\nrule e -> tooth")
+  expect accents.key("\u{e9}") == "tooth."
+  expect accents.key("e\u{301}") fails BadWord.unknown_character('e')
+  expect accents.key("\u{e9} ") fails BadWord.unknown_character(' ')
+  expect accents.key("\u{feff}\u{e9}") fails BadWord.unknown_character('\u{feff}')
+}
+
+test "a letter that has no rules is refused like one that isn't declared" {
+  expect Table.compile("letter a a").key("a") fails BadWord.unknown_character('a')
+}
+
 fn table_refusal(source: [u8]) -> Text {
   _ = Table.compile(source) catch failure { return bad_table_message(failure) }
   "accepted"
