@@ -46,6 +46,8 @@ pub fn Automaton.list(self, limit: u64, skipped: [Char]) -> Listing {
   while next_length is some(length) and not listing.is_shortened {
     invariant every word in listing.words { is_below(word.size, next_length) }
     invariant if not listing.is_shortened { @has_all_below(listing.words, next_length, skipped) }
+
+    // Some word really has the next length.
     invariant @is_length(next_length)
 
     // Each pass finds a word, and so lists it, skips it or ends the search.
@@ -95,8 +97,10 @@ fn Automaton.list_length(
   var word = List<Char>(), state: Size = 0, branches = List<Branch>(), next_length: Size? = none
   loop {
     invariant word.size <= length and @walk(0, word) == state and state < @states.size
-    invariant @are_branches(branches, word, length) and are_ahead(branches, word)
     invariant are_ascending(listing.words) and @are_earliest(listing.words, skipped)
+
+    // The stack holds real edges, and they lead to later and later words from the top down.
+    invariant @are_branches(branches, word, length) and are_ahead(branches, word)
 
     // The search has passed each listed word.
     invariant every listed in listing.words {
@@ -119,6 +123,7 @@ fn Automaton.list_length(
       or @ends_in(state, length - word.size)
       or @leads_to_word(branches, length)
 
+    // Each step visits one node of a tree that's at most `length` deep.
     decreases most_steps(length - word.size) + steps_for(branches, length)
 
     spec old_branches = branches

@@ -33,14 +33,13 @@ pub fn spellings_of(shaper: Shaper, key: [u8]) -> Automaton {
       stands_for(state, places.all[number], shaper, key, places.all)
     }
 
+    // No place is reached twice, and the table and the key allow only so many.
     invariant are_possible(places.all, shaper, key)
     decreases (key.size + 1) * shaper.all_pending().size - states.size
 
     proof are_few(places, shaper, key)
     states.push(state_for(places.all[states.size], shaper, key, edit places))
   }
-
-  proof are_few(places, shaper, key)
 
   automaton = Automaton { states }
   prove every word: List<Char> {

@@ -1,4 +1,5 @@
-// Reads the text of an archive's table. README.md describes the format.
+// Reads the text of an archive's table. README.md describes the format, and table_format.stet
+// states it for claims.
 
 import ./rules { Neighbors, Position, Rule, Rules, Setting, Shape }
 import ./table_format as format { Line, Word }
@@ -43,6 +44,7 @@ type Reader {
   names: Map<Text, Set<Char?>> = Map.of_pairs([("none", Set<Char?>.of([none]))]),
   shapes: Map<Text, Shape> = Map(),
   rules: Rules = Rules { in_order: [] },
+  // The words of those lines, for claims.
   above: ProofOnly<List<Line>> = proof_only([]),
 }
   claim every _, members in @names { members.size > 0 }

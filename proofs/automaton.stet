@@ -215,10 +215,6 @@ proof fn branch_is_later(word: [Char], branches: [Branch], other: [Char]) {
   require are_ahead(branches, word) and is_on_branch(other, word, branches)
 
   claim sorts_before(word, other)
-
-  if branches.first_where(each => path(word, each).is_prefix_of(other)) is some(branch) {
-    sorts_at(word, other, branch.depth)
-  }
 }
 
 // A word that the search has reached or passed sorts before the next branch's.
@@ -228,21 +224,6 @@ proof fn stays_passed(listed: [Char], word: [Char], branch: Branch) {
   require sorts_before(listed, word) or (listed == word and branch.depth < word.size)
 
   claim sorts_before(listed, path(word, branch))
-
-  if listed == word { sorts_at(listed, path(word, branch), branch.depth) }
-  prove every at in 0..min(listed.size, word.size) {
-    if listed[..at] == word[..at] and listed[at] < word[at] {
-      sorts_before(listed, path(word, branch))
-    }
-  } by {
-    sorts_at(listed, path(word, branch), min(at, branch.depth))
-  }
-}
-
-proof fn sorts_at(a: [Char], b: [Char], at: Int) {
-  require 0 <= at < min(a.size, b.size) and a[..at] == b[..at] and a[at] < b[at]
-
-  claim sorts_before(a, b)
 }
 
 // ---- The search ends ----
@@ -314,9 +295,7 @@ proof fn steps_are_added(
   claim steps_for(after, length) < steps_for(before, length) + most_steps(length - depth)
 
   added = after[before.size..]
-  prove after == before + added
   if added.size > 0 {
-    prove after[before.size].depth == depth
     prove every branch in added { branch.depth == depth }
     prove steps_for(added, length) <= added.size * most_steps(length - depth - 1)
   }
@@ -376,10 +355,7 @@ proof fn needed_is_length(
 
   claim automaton.is_length(length)
 
-  if length is some(count) {
-    prove automaton.ends_in(state, count - word.size)
-    walk_then_end(automaton, 0, word, state, count - word.size)
-  }
+  if length is some(count) { walk_then_end(automaton, 0, word, state, count - word.size) }
 }
 
 proof fn walk_then_end(automaton: Automaton, state: Int, word: [Char], middle: Int, count: Int) {

@@ -85,14 +85,6 @@ proof fn next_is_candidate(shaper: Shaper, pending: Pending?, word: [Char], key:
   }
 }
 
-proof fn piece_has_rule(shaper: Shaper, pending: Pending, next: Char?) {
-  claim if shaper.piece_for(pending, next) returns piece {
-    any each in shaper.rules_for(pending.letter) {
-      each.piece == piece and each.rule.marks.has(pending.mark)
-    }
-  }
-}
-
 proof fn some_rule_writes_next(shaper: Shaper, pending: Pending, word: [Char], key: [u8]) {
   require shaper.key_from(pending, word) == key
   decreases word.size
@@ -104,8 +96,6 @@ proof fn some_rule_writes_next(shaper: Shaper, pending: Pending, word: [Char], k
 
   if word.size > 0 and shaper.marks.has(word[0]) {
     some_rule_writes_next(shaper, Pending { ..pending, mark: word[0] }, word[1..], key)
-  } else {
-    piece_has_rule(shaper, pending, word.first())
   }
 }
 

@@ -100,11 +100,6 @@ proof fn conditions_are_good(
   require are_split(head, subjects, conditions)
 
   claim are_good(conditions, above) == format.are_good_conditions(above, head)
-
-  prove conditions.has(:at) == (format.condition(head, "at") is not none)
-  prove conditions.has(:after) == (format.condition(head, "after") is not none)
-  prove conditions.has(:before) == (format.condition(head, "before") is not none)
-  prove conditions.has(:with_mark) == (format.condition(head, "with") is not none)
 }
 
 // ---- A rule's line and the rules that it adds ----
@@ -167,11 +162,6 @@ proof fn fits_head(
   }
 
   claim follows_head(rule, above, head)
-
-  prove has_condition(rule, :at, conditions.get(:at), above)
-  prove has_condition(rule, :after, conditions.get(:after), above)
-  prove has_condition(rule, :before, conditions.get(:before), above)
-  prove has_condition(rule, :with_mark, conditions.get(:with_mark), above)
 }
 
 // The earlier rules are as they were, and each of these letters has one more.
@@ -214,8 +204,6 @@ proof fn rule_is_described(
   claim every setting: Setting {
     format.shapes_by(after, setting) == format.shapes_for(above + [["rule".bytes] + words], setting)
   } by {
-    line = ["rule".bytes] + words
-    prove line[1..] == words and (above + [line])[..above.size] == above
     first_fit_is_kept(before, after, letters, shapes, above, words[..arrow], setting)
   }
 }
@@ -237,17 +225,5 @@ proof fn first_fit_is_kept(
     format.shapes_by(after, setting) == names_of(shapes)
   } else {
     format.shapes_by(after, setting) is none
-  }
-
-  prove every at in 0..before.size { after[at].fits(setting) == before[at].fits(setting) }
-  prove every at in before.size..after.size {
-    after[at].shapes == shapes
-      and after[at].fits(setting)
-        == (letters[at - before.size] == setting.letter
-          and format.conditions_hold(above, head, setting))
-  }
-
-  if letters.find(setting.letter) is some(at) {
-    prove after[before.size + at].fits(setting) == format.conditions_hold(above, head, setting)
   }
 }
