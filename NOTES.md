@@ -26,9 +26,14 @@
 - A word is taken as it's typed, with no Unicode normalization or trimming.
 - A limit of 0 lists nothing, and still says whether there are other spellings.
 - A table is refused at its first bad line. A rule that an earlier one hides is accepted.
+- A table is refused if it declares a character or a name twice, or gives a rule a condition twice.
+- A rule's letters, `after` and `before` take only letters and separators, and `with` only marks, even
+  through a group. Those three conditions may also have `none`.
+- A `U+` code is any number of hexadecimal digits, in either case. `#` and ASCII whitespace other than
+  a vertical tab can only be declared by code.
 - A declared letter that has no rules is refused like a character that isn't declared.
 - `at`, `after`, `before`, `with`, `none` and `->` can't be names. A shape may share a letter's name.
 - A table may begin with a byte order mark, and its lines may end in CR LF.
 - The indexer splits a text at ASCII whitespace, byte order marks and Mongolian punctuation (U+1800 to
   U+1809), and not at the narrow space before a suffix. It reports each word that has no key on
-  standard error, and indexes the rest.
+  standard error, and indexes the rest. A query that has no key doesn't stop the other queries.

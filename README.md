@@ -90,21 +90,38 @@ one letter can look like two others, give it both of their shapes. `-> none` mak
 as a zero-width joiner is, and a word may then have endless alternatives.
 
 ## What's proved
-For any rules and any word, in each call that returns:
+For any bytes that are given as a table:
+- It's accepted exactly when it follows the format. Otherwise the refusal names its first bad line.
+- Once compiled, it has the marks and separators that its text declares, and in every setting a letter
+  takes the shapes of the first `rule` line that fits, or has none if no line does.
+
+For any table and any word:
 - A word gets a key exactly when it's UTF-8, isn't empty, has each mark straight after a letter, and
-  has a rule for every letter.
-- Two words share a key exactly when the rules give them the same sequence of shapes.
+  has a rule for every letter. The same words get a list of alternatives.
+- Two words share a key exactly when the table gives them the same sequence of shapes.
 - Every alternative has the word's shapes, and so its key. None is the word itself, or listed twice.
 - A list is never longer than the limit. If it doesn't say that it's shortened, it has every other
   spelling. If it does, it's as long as the limit, and there really is another.
+- A list has the fewest characters first, and then is in code point order. Every spelling that it
+  leaves out would have come after all that it keeps.
 
-The library's own indexes and sums are proved to stay in range, given four assumptions about its own
-data that are checked at run time. It can't change the caller's text, which it only borrows to read.
+No input makes a call panic or loop forever. The library can't change the caller's text, which it only
+borrows to read.
+
+**Where the proofs stop.**
+- They suppose that memory doesn't run out, and set no limit on time. A word with endless alternatives
+  and a huge limit will use up the memory.
+- "The format" is [table_format.stet](table_format.stet), and a word's shapes are `Rules.shapes_of` in
+  [rules.stet](rules.stet). That those say what this page does is only tested.
+- They cover the Stet code, and rely on the claims of Stet's standard library. They don't cover the
+  generated code that passes values to and from C, or the indexer.
 
 ## What's only tested
-- Reading a table's text into rules, and the wording of refusals.
-- The order of alternatives, and so which ones a shortened list keeps. [A slow model](tests/model.tests)
-  checks that, and the rules above, on generated tables and every word of up to four characters.
-- That a search ends, and how long it takes.
-- The sample table, the C interface, sharing a table among threads, and the indexer.
-  [test/hosts.sh](test/hosts.sh) runs those under AddressSanitizer, and needs cc and python3.
+- That the rules above are the intended ones. [A slow model](tests/model.tests), which shares nothing
+  with the code or its claims, checks keys and alternatives on generated tables that use the whole
+  format. It tries every word of up to four characters, and longer words' spellings of up to seven.
+- Which reason a refusal gives, and its wording.
+- That a search is quick, even when a word has a vast number of spellings or of dead ends.
+- The sample table, the C interface, sharing a table among threads, and the indexer, including where it
+  splits a text, which is tried at every Unicode character. [test/hosts.sh](test/hosts.sh) runs the C
+  under AddressSanitizer, and needs cc and python3.
