@@ -87,6 +87,14 @@ class IndexerTest(unittest.TestCase):
             status, out, errors = run(SAMPLE_TABLE, f"{word}\n{stem}".encode(), "0", query)
             self.assertEqual((status, found(out), errors), (0, expected, []))
 
+    def test_a_syllable_boundary_marker_stays_inside_its_word(self):
+        table = SAMPLE_TABLE + b"letter boundary U+1807\nrule boundary at medial -> tooth"
+        word = ORDU + "\u1807\u1822"
+        for query, expected in [(word, [(1, word)]), (ORDU, [])]:
+            with self.subTest(query=query):
+                status, out, errors = run(table, word.encode(), "0", query)
+                self.assertEqual((status, found(out), errors), (0, expected, []))
+
     def test_finds_every_look_alike_in_order_and_nothing_else(self):
         # Some of these keys begin with others, some are equally long, and some are empty.
         table = LOOPS + b"letter t t\nletter z z\nshapes tail\nrule t -> tail\nrule z -> none"
