@@ -16,6 +16,9 @@ ORDU = "\u1823\u1837\u1833\u1824"
 # Where NOTES.md says that a text is split.
 BREAKS = " \t\n\v\f\r\ufeff" + "".join(map(chr, range(0x1800, 0x1809 + 1)))
 
+# The characters of the Mongolian block that join their neighbors, by Unicode's ArabicShaping.txt.
+JOINING = [0x1807, 0x180A, *range(0x1820, 0x1878 + 1), *range(0x1887, 0x18A8 + 1), 0x18AA]
+
 
 def run(table, text, *arguments):
     """Returns the exit status and the lines of each output."""
@@ -25,7 +28,12 @@ def run(table, text, *arguments):
         command = [os.path.abspath(os.environ["INDEXER"]), "table", "text", *arguments]
         done = subprocess.run(command, cwd=folder, capture_output=True, timeout=120)
         assert Path(folder, "text").read_bytes() == text, "the text was changed"
-    return done.returncode, done.stdout.decode().splitlines(), done.stderr.decode().splitlines()
+    return done.returncode, lines_of(done.stdout), lines_of(done.stderr)
+
+
+def lines_of(output):
+    """Splits at line feeds alone, since a word may hold the other characters that can end a line."""
+    return output.decode().removesuffix("\n").split("\n") if output else []
 
 
 def shown(word):
@@ -94,6 +102,21 @@ class IndexerTest(unittest.TestCase):
             with self.subTest(query=query):
                 status, out, errors = run(table, word.encode(), "0", query)
                 self.assertEqual((status, found(out), errors), (0, expected, []))
+
+    def test_a_word_that_is_in_the_text_is_never_missed_silently(self):
+        # Each character up to the end of CJK punctuation, and the byte order mark, has its own shape.
+        codes = [*range(1, 0x3040), 0xFEFF]
+        table = "".join(f"letter c{n} U+{n:X}\nshapes s{n}\nrule c{n} -> s{n}\n" for n in codes)
+        words = {code: f"o{chr(code)}u" for code in codes}
+        _, out, errors = run(table.encode(), " ".join(words.values()).encode(), "0", *words.values())
+
+        hits = {word for _, word in found(out)}
+        refusals = set(re.findall(r"can't search for (o.u): ", "\n".join(errors), re.DOTALL))
+        missed = [code for code, word in words.items() if word not in hits]
+        with self.subTest("a query that can't be found is refused"):
+            self.assertEqual([f"{code:04X}" for code in missed if words[code] not in refusals], [])
+        with self.subTest("no word is cut where its letters join"):
+            self.assertEqual([f"{code:04X}" for code in missed if code in JOINING], [])
 
     def test_finds_every_look_alike_in_order_and_nothing_else(self):
         # Some of these keys begin with others, some are equally long, and some are empty.
