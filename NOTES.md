@@ -35,5 +35,7 @@
 - `at`, `after`, `before`, `with`, `none` and `->` can't be names. A shape may share a letter's name.
 - A table may begin with a byte order mark, and its lines may end in CR LF.
 - The indexer splits a text at ASCII whitespace, byte order marks and Mongolian punctuation (U+1800 to
-  U+1809), and not at the narrow space before a suffix. It reports each word that has no key on
-  standard error, and indexes the rest. A query that has no key doesn't stop the other queries.
+  U+1809), whatever the table says. It doesn't split at the narrow space before a suffix, or at the Sibe
+  syllable boundary (U+1807). It reports each word that has no key on standard error, and indexes the rest.
+- The indexer refuses a query that has no key, or has a character that it splits at. That doesn't stop
+  the other queries.

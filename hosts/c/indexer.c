@@ -59,13 +59,20 @@ static void report(lookalike_Text message) {
 }
 
 // Returns the size of the ASCII space, byte order mark or Mongolian punctuation (U+1800 to U+1809)
-// at `at`, or 0 if there's none.
+// at `at`, or 0 if there's none. U+1807, the Sibe syllable boundary, is part of its word.
 static size_t break_size(lookalike_Bytes text, size_t at) {
   const uint8_t *next = text.data + at;
   if (next[0] == ' ' || ('\t' <= next[0] && next[0] <= '\r')) return 1;
   if (text.size - at < 3) return 0;
   if (memcmp(next, "\xef\xbb\xbf", 3) == 0) return 3;
-  return next[0] == 0xe1 && next[1] == 0xa0 && 0x80 <= next[2] && next[2] <= 0x89 ? 3 : 0;
+  return next[0] == 0xe1 && next[1] == 0xa0 && 0x80 <= next[2] && next[2] <= 0x89 && next[2] != 0x87 ? 3 : 0;
+}
+
+static bool has_break(lookalike_Bytes text) {
+  for (size_t at = 0; at < text.size; at++) {
+    if (break_size(text, at) > 0) return true;
+  }
+  return false;
 }
 
 static int compare_keys(lookalike_Text a, lookalike_Text b) {
@@ -136,6 +143,13 @@ static bool search(const lookalike_Table *table, const Index *index, const char 
   if (key.kind == lookalike_TextOrBadWord_failed) {
     fprintf(stderr, "can't search for %s: ", query);
     report(lookalike_bad_word_message(&key.failed));
+    return false;
+  }
+
+  // A table may have a rule for a break, but no word in the index has one.
+  if (has_break(word)) {
+    fprintf(stderr, "can't search for %s: the text is split into words at one of its characters\n", query);
+    lookalike_drop_Text(&key.ok);
     return false;
   }
 

@@ -14,7 +14,7 @@ LOOPS = b"letter o o\nletter u u\nshapes loop\nrule o u -> loop\n"
 ORDU = "\u1823\u1837\u1833\u1824"
 
 # Where NOTES.md says that a text is split.
-BREAKS = " \t\n\v\f\r\ufeff" + "".join(map(chr, range(0x1800, 0x1809 + 1)))
+BREAKS = " \t\n\v\f\r\ufeff" + "".join(map(chr, [*range(0x1800, 0x1806 + 1), 0x1808, 0x1809]))
 
 # The characters of the Mongolian block that join their neighbors, by Unicode's ArabicShaping.txt.
 JOINING = [0x1807, 0x180A, *range(0x1820, 0x1878 + 1), *range(0x1887, 0x18A8 + 1), 0x18AA]
@@ -137,6 +137,12 @@ class IndexerTest(unittest.TestCase):
         status, out, errors = run(LOOPS, b"u", "0", "x", "o")
         self.assertEqual((status, found(out)), (1, [(1, "u")]))
         self.assertEqual(errors, ["can't search for x: the table has no rule for U+0078"])
+
+    def test_a_query_that_the_text_would_be_split_in_is_refused(self):
+        table = LOOPS + b"separator stop U+1803\nshapes dots\nrule stop -> dots"
+        for query in ["\u1803o", "o\u1803u", "o\u1803"]:
+            error = f"can't search for {query}: the text is split into words at one of its characters"
+            self.assertEqual(run(table, query.encode(), "0", query), (1, [], [error]))
 
     def test_refusals(self):
         self.assertEqual(
