@@ -60,8 +60,22 @@ int main(void) {
 - Alternatives with fewer characters come first, and equally long ones are in code point order.
 - With the sample table, a six-letter word takes about 1 µs for its key and 60 µs for its
   alternatives. A search's cost grows with the table, the word and the limit, not with how many spellings
-  there are. A word of a million letters took 18 s and 2.3 GB. Running out of memory ends the process
-  unless the call is inside `lookalike_TRY`, so cap words and limits that come from strangers.
+  there are.
+
+**Cap the words and limits that come from strangers.** With the sample table, a word of 20 letters can
+have over ten million alternatives, and listing that many takes 3 GB. A word of a million letters took
+27 s and 7 GB. Running out of memory ends the process, unless you give the call a heap with a `limit`:
+
+```c
+lookalike_Heap heap = {.limit = 64 << 20};
+lookalike_AlternativesOrBadWord others;
+if (lookalike_TRY(&heap, others = lookalike_Table_alternatives(&table.ok, word, limit)) == lookalike_RETURNED) {
+  // Use `others` here.
+}
+lookalike_free_heap(&heap);  // This frees `others`. Don't drop it as well.
+```
+Use a new heap for each search, and compile the table outside it, since a call that runs out of memory
+loses all that its heap holds.
 
 ## Writing a table
 A table is lines of words, and `#` begins a comment. Declare each name above where it's used.
@@ -122,6 +136,6 @@ borrows to read.
   format. It tries every word of up to four characters, and longer words' spellings of up to seven.
 - Which reason a refusal gives, and its wording.
 - That a search is quick, even when a word has a vast number of spellings or of dead ends.
-- The sample table, the C interface, sharing a table among threads, and the indexer, including where it
-  splits a text, which is tried at every Unicode character. [test/hosts.sh](test/hosts.sh) runs the C
-  under AddressSanitizer, and needs cc and python3.
+- The sample table, the C interface, capping a call's memory, sharing a table among threads, and the
+  indexer, including where it splits a text, which is tried at every Unicode character.
+  [test/hosts.sh](test/hosts.sh) runs the C under AddressSanitizer, and needs cc and python3.

@@ -90,6 +90,25 @@ static void test_bad_words(const lookalike_Table *table) {
   expect_refusal(table, (lookalike_Bytes){(const uint8_t *)"o\0o", 3}, "the table has no rule for U+0000");
 }
 
+// Caps a search's memory as README.md shows. The word has far too many spellings to list.
+static void test_memory_cap(const lookalike_Table *table) {
+  lookalike_Bytes word = bytes_of("wwwwwwwwwwwwwwwwwwww");
+  lookalike_AlternativesOrBadWord found;
+
+  lookalike_Heap heap = {.limit = 1 << 20};
+  lookalike_TryStatus status =
+      lookalike_TRY(&heap, found = lookalike_Table_alternatives(table, word, UINT64_MAX));
+  EXPECT(status == lookalike_OUT_OF_MEMORY);
+  lookalike_free_heap(&heap);
+
+  // The table wasn't made with that heap, so it still works.
+  lookalike_Heap next = {.limit = 1 << 20};
+  status = lookalike_TRY(&next, found = lookalike_Table_alternatives(table, word, 1));
+  EXPECT(status == lookalike_RETURNED && found.kind == lookalike_AlternativesOrBadWord_ok);
+  EXPECT(found.ok.spellings.size == 1 && equals(found.ok.spellings.data[0], "oowwwwwwwwwwwwwwwwwww"));
+  lookalike_free_heap(&next);
+}
+
 static void *use_table(void *table) {
   for (int round = 0; round < 2000; round++) {
     test_key(table);
@@ -113,6 +132,7 @@ int main(void) {
   test_key(&table);
   test_alternatives(&table);
   test_bad_words(&table);
+  test_memory_cap(&table);
   test_threads_share_a_table(&table);
   lookalike_drop_Table(&table);
 }
