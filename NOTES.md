@@ -10,6 +10,15 @@
 - **Which spellings should a shortened list keep?** Taken as those with the fewest characters, so
   that plain spellings come before ones padded with marks. The library has no dictionary, so most
   alternatives aren't real words.
+- **Should a table have to show that it's whole?** Taken as no, so three kinds of damage get past rule 6.
+  A table that's cut short is accepted if its last line still reads, and may give other keys. A CR with
+  no LF doesn't end a line, so after a comment it hides the next rule. A `#` begins a comment even inside a
+  name, so `shapes t#1 t#2` declares just `t`. The format could ask for a closing line and refuse the
+  other two, but it would then refuse tables that work today.
+- **What is a word, for the indexer?** Taken as what lies between the breaks under "Other rules". So a word
+  beside `?`, `《` or a no-break space is reported and not indexed. A suffix after a narrow space is part of
+  its word, so a search for the stem, or for the stem and suffix with a plain space, doesn't find it. The
+  indexer could split at more characters, and index stems as well.
 
 ## Rules that must always hold
 1. **Same look, same key.** Two words share a key exactly when the table gives them the same

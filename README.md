@@ -123,8 +123,10 @@ No input makes a call panic or loop forever. The library can't change the caller
 borrows to read.
 
 **Where the proofs stop.**
-- They suppose that memory doesn't run out, and set no limit on time. A word with endless alternatives
-  and a huge limit will use up the memory.
+- They suppose that memory doesn't run out, and set no limit on time. A huge limit can use up the
+  memory, even on an ordinary word.
+- They can't tell that a table is the one you meant. One that's empty or cut short is accepted if what's
+  left follows the format.
 - "The format" is [table_format.stet](table_format.stet), and a word's shapes are `Rules.shapes_of` in
   [rules.stet](rules.stet). That those say what this page does is only tested.
 - They cover the Stet code, and rely on the claims of Stet's standard library. They don't cover the
@@ -135,7 +137,9 @@ borrows to read.
   with the code or its claims, checks keys and alternatives on generated tables that use the whole
   format. It tries every word of up to four characters, and longer words' spellings of up to seven.
 - Which reason a refusal gives, and its wording.
-- That a search is quick, even when a word has a vast number of spellings or of dead ends.
+- That a search is quick, even when a word has a vast number of spellings or of dead ends. It's slower
+  when they come in very many lengths, since it starts again for each. With an invisible letter that can
+  only repeat at the start, 2,000 alternatives of a 1,000-letter word took 8 s.
 - The sample table, the C interface, capping a call's memory, sharing a table among threads, and the
   indexer, including where it splits a text, which is tried at every Unicode character.
   [test/hosts.sh](test/hosts.sh) runs the C under AddressSanitizer, and needs cc and python3.
