@@ -81,6 +81,18 @@ test "a damaged table is refused with the line and the reason" {
   expect table_refusal(concat(["\n", [0xff], sample_source])) == "line 2: this isn't UTF-8"
 }
 
+test "shapes whose names differ only after a `#` don't become one" {
+  expect Table.compile(
+    "letter t t\nletter d d\nshapes t#1 t#2\nrule t -> t#1\nrule d -> t#2"
+  ) fails BadTable { line: 3, .. }
+}
+
+test "a comment may have `#` anywhere, but can't be joined to a word" {
+  rest = "shapes loop\nrule o -> loop"
+  expect Table.compile("#one#two\nletter o o #round#2\n{rest}").key("oo") == "loop.loop."
+  expect Table.compile("#one#two\nletter o o# round\n{rest}") fails BadTable { line: 2, .. }
+}
+
 test "a word's alternatives are all the other ways to type it" {
   var expected = List<Text>()
   for start in ["o", "u", "e o", "e u", "e ue", "n fvs1 o", "n fvs1 u", "n fvs1 ue"] {
