@@ -33,6 +33,13 @@ export fn Table.compile(source: [u8]) -> Table fails BadTable {
     table_format.describes(table_format.lines_of(source), result.shaper.rules)
   }
 
+  // **A table isn't misread.**
+  claim if succeeds {
+    every raw in table_format.raw_lines(source) { table_format.is_read_whole(raw) }
+  } by {
+    table_format.no_word_is_cut(source)
+  }
+
   // **Bad input doesn't stop my indexer.**
   claim succeeds == table_format.is_good_table(source)
   claim if fails BadTable(refusal) { table_format.is_first_bad_line(source, refusal.line) }

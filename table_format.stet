@@ -19,6 +19,11 @@ pub spec fn lines_of(source: [u8]) -> [Line] { raw_lines(source).map(raw => word
 
 pub spec fn words_of(raw: [u8]) -> Line { raw.cut('#').0.word_list() }
 
+// A line's first `#` begins its comment, so it has to start the line or follow white space.
+pub spec fn has_joined_hash(raw: [u8]) -> Bool {
+  raw.find('#') is some(at) and at > 0 and not raw[at - 1].is_space()
+}
+
 // Says whether the table's first `count` lines are there, and have nothing wrong with them.
 pub spec fn is_good_up_to(source: [u8], count: Int) -> Bool {
   count <= raw_lines(source).size and every at in 0..count { is_good_at(source, at) }
@@ -36,6 +41,7 @@ pub spec fn is_first_bad_line(source: [u8], number: Int) -> Bool {
 pub spec fn is_good_at(source: [u8], at: Int) -> Bool {
   0 <= at < raw_lines(source).size
     and is_utf8(raw_lines(source)[at])
+    and not has_joined_hash(raw_lines(source)[at])
     and is_good_line(lines_of(source)[..at], lines_of(source)[at])
 }
 
@@ -264,6 +270,45 @@ pub proof fn text_decides_shapes(lines: [Line], a: Rules, b: Rules, previous: Ch
 
   if word.size > 0 { text_decides_shapes(lines, a, b, word[0], word[1..]) }
   if word.size > 1 { text_decides_shapes(lines, a, b, word[0], word[2..]) }
+}
+
+// ---- A good table is read as its author sees it ----
+
+// Each word that's read is a whole word of its line, so two names are never taken for one. Any
+// words that are left over begin with a `#`.
+pub spec fn is_read_whole(raw: [u8]) -> Bool {
+  typed = raw.word_list()
+  count = words_of(raw).size
+  count <= typed.size
+    and words_of(raw) == typed[..count]
+    and (count == typed.size or typed[count].first() == '#')
+}
+
+pub proof fn no_word_is_cut(source: [u8]) {
+  require is_good_table(source)
+
+  claim every at, raw in raw_lines(source) { is_read_whole(raw) } by {
+    prove is_good_at(source, at)
+    line_is_read_whole(raw)
+  }
+}
+
+proof fn line_is_read_whole(raw: [u8]) {
+  require not has_joined_hash(raw)
+  decreases raw.size
+
+  claim is_read_whole(raw)
+
+  content = raw.cut('#').0
+  start = content.word_start(0)
+  prove raw.word_start(0) == start
+  if start < content.size {
+    end = content.word_end(start + 1)
+    prove raw.word_end(start + 1) == end
+    prove raw[end..].find_or_end('#') == content.size - end
+    prove raw[end..].cut('#').0 == content[end..]
+    line_is_read_whole(raw[end..])
+  }
 }
 
 // ---- The format's own words ----
