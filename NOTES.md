@@ -10,11 +10,10 @@
 - **Which spellings should a shortened list keep?** Taken as those with the fewest characters, so
   that plain spellings come before ones padded with marks. The library has no dictionary, so most
   alternatives aren't real words.
-- **Should a table have to show that it's whole?** Taken as no, so three kinds of damage get past rule 6.
+- **Should a table have to show that it's whole?** Taken as no, so two kinds of damage get past rule 6.
   A table that's cut short is accepted if its last line still reads, and may give other keys. A CR with
-  no LF doesn't end a line, so after a comment it hides the next rule. A `#` begins a comment even inside a
-  name, so `shapes t#1 t#2` declares just `t`. The format could ask for a closing line and refuse the
-  other two, but it would then refuse tables that work today.
+  no LF doesn't end a line, so after a comment it hides the next rule. The format could ask for a closing line
+  and refuse the CR, but it would then refuse tables that work today.
 - **What is a word, for the indexer?** Taken as what lies between the breaks under "Other rules". So a word
   beside `?`, `《` or a no-break space is reported and not indexed. A suffix after a narrow space is part of
   its word, so a search for the stem, or for the stem and suffix with a plain space, doesn't find it. The
@@ -29,12 +28,14 @@
    it's shortened, it has every other spelling with that key.
 5. **My spelling is never replaced.** The library changes no text that I give it, and doesn't offer
    a word as its own alternative.
-6. **Bad input doesn't stop my indexer.** A damaged table or word is refused with a reason.
+6. **Bad input doesn't stop my indexer.** A damaged table or word is refused with a reason, and a
+   table at its first bad line.
+7. **A table isn't misread.** No word of a table is cut short by a `#`.
 
 ## Other rules
 - A word is taken as it's typed, with no Unicode normalization or trimming.
 - A limit of 0 lists nothing, and still says whether there are other spellings.
-- A table is refused at its first bad line. A rule that an earlier one hides is accepted.
+- A rule that an earlier one hides is accepted.
 - A table is refused if it declares a character or a name twice, or gives a rule a condition twice.
 - A rule's letters, `after` and `before` take only letters and separators, and `with` only marks, even
   through a group. Those three conditions may also have `none`.
@@ -42,6 +43,8 @@
   a vertical tab can only be declared by code.
 - A declared letter that has no rules is refused like a character that isn't declared.
 - `at`, `after`, `before`, `with`, `none` and `->` can't be names. A shape may share a letter's name.
+- The white space before a comment is a space, a tab or a form feed, as between words. A `#` after any
+  other character, such as a no-break space or a byte order mark that doesn't begin the table, is refused.
 - A table may begin with a byte order mark, and its lines may end in CR LF.
 - The indexer splits a text at ASCII whitespace, byte order marks and Mongolian punctuation (U+1800 to
   U+1809), whatever the table says. It doesn't split at the narrow space before a suffix, or at the Sibe

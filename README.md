@@ -78,7 +78,8 @@ Use a new heap for each search, and compile the table outside it, since a call t
 loses all that its heap holds.
 
 ## Writing a table
-A table is lines of words, and `#` begins a comment. Declare each name above where it's used.
+A table is lines of words. Declare each name above where it's used. A `#` begins a comment at the start
+of a line or after white space. One that's joined to the word before it, as in `t#1`, makes the line bad.
 
 | Line | What it declares |
 |-|-|

@@ -67,8 +67,7 @@ pub fn parse(source: [u8]) -> Rules fails BadTable {
     invariant format.is_good_up_to(source, index)
 
     line = bytes.utf8() else fail BadTable { line: index + 1, problem: :not_utf8 }
-    (content, _) = line.cut('#')
-    words: List<Text> = content.words().map(word => copy word)
+    words = words_before_comment(line) catch problem { fail BadTable { line: index + 1, problem } }
     prove bytes_of(words) == lines[index]
     reader.read(words) catch problem { fail BadTable { line: index + 1, problem } }
 
@@ -76,6 +75,20 @@ pub fn parse(source: [u8]) -> Rules fails BadTable {
   }
 
   reader.rules
+}
+
+// Refuses a `#` that's joined to a word, since cutting there would make `t#1` and `t#2` one name.
+fn words_before_comment(line: Str) -> List<Text> fails TableProblem {
+  claim fails == format.has_joined_hash(line)
+  claim if succeeds { bytes_of(result) == format.words_of(line) }
+
+  proof joined_hash_is_inside_word(line)
+  if line.words().first_where(word => word.has('#')) is some(word) and word[0] != '#' {
+    fail unexpected("a word with no `#` in it, or a space before a comment", word)
+  }
+
+  (content, _) = line.cut('#')
+  content.words().map(word => copy word)
 }
 
 fn Reader.read(edit self, words: [Text]) fails TableProblem {

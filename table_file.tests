@@ -96,8 +96,23 @@ test "a table is refused at its first bad line" {
 }
 
 test "comments, blank lines, CR LF and a byte order mark are ignored" {
-  expect parse("\u{feff}# A table\r\n\r\nletter a a\r\n\trule a -> none# unseen\r\n").in_order
+  expect parse("\u{feff}# A table\r\n\r\nletter a a\r\n\trule a -> none # unseen\r\n").in_order
     == [Rule { letter: 'a', shapes: [] }]
+}
+
+test "a comment may follow any white space, or the table's byte order mark" {
+  start = each("", " ", "\u{feff}", "\u{feff}\t")
+  space = each(" ", "\t", "\u{c}")
+  expect parse("{start}#a#b\nmark m 1{space}##").marks == ['1']
+}
+
+test "a `#` that's joined to any part of a line is refused, and the word is named" {
+  start = each("", "letter b ", "mark ", "group some a ", "shapes ", "rule a after ", "rule a -> ")
+  stem = each("dot", "ᠨ", "U+23", "\u{b}", "dot\u{a0}", "\u{202f}", "\u{feff}")
+  word = stem + each("#", "#2", "##")
+  rest = each("", " x#1", " # A comment")
+  expect refusal("{start}{word}{rest}")
+    == "expected a word with no `#` in it, or a space before a comment, but found `{word}`"
 }
 
 test "a line that isn't UTF-8 is named" {

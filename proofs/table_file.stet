@@ -19,6 +19,26 @@ spec fn Condition.keyword(self) -> [u8] {
   }
 }
 
+// A line's first `#` is joined to a word exactly when the first word that has one doesn't begin
+// with it.
+proof fn joined_hash_is_inside_word(raw: [u8]) {
+  decreases raw.size
+
+  claim format.has_joined_hash(raw)
+    == (raw.word_list().first_where(word => word.has('#')) is some(found) and found.first() != '#')
+
+  start = raw.word_start(0)
+  if start < raw.size {
+    end = raw.word_end(start + 1)
+    hash = raw.find_or_end('#')
+    prove raw[start..end].has('#') == (hash < end)
+    if hash >= end {
+      prove raw[end..].find_or_end('#') == hash - end
+      joined_hash_is_inside_word(raw[end..])
+    }
+  }
+}
+
 // ---- What the reader keeps is what the lines declare ----
 
 spec fn Reader.knows(self, lines: [Line]) -> Bool {

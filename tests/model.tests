@@ -53,7 +53,7 @@ type Notation = itself | code | lowercase_code
 table Layout | space: Str | ending: Str {
   plain      | " "        | "\n"
   windows    | "\t "      | "\r\n\r\n"
-  commented  | "  "       | "# rule a -> xx # x\n"
+  commented  | "  "       | " #rule a -> xx# x\n"
 }
 
 fn Row.strokes(self) -> List<Stroke> { [@first, @second].filter_map(stroke => stroke) }
