@@ -93,6 +93,29 @@ test "a comment may have `#` anywhere, but can't be joined to a word" {
   expect Table.compile("#one#two\nletter o o# round\n{rest}") fails BadTable { line: 2, .. }
 }
 
+test "a rule doesn't vanish into a comment that ends in a lone CR" {
+  start = "letter o o\nshapes loop round\n# At the end"
+  rest = "rule o at final -> round\nrule o -> loop"
+  expect Table.compile("{start}\r\n{rest}").key("oo") == "loop.round."
+  expect Table.compile("{start}\r{rest}") fails BadTable { line: 3, .. }
+}
+
+test "the sample table may be saved with CR LF, but not with only CR" {
+  expect Table.compile(sample_source.replace("\n", "\r\n")).key(typed("o r d u"))
+    == "crown.loop.r.flap.round."
+  expect Table.compile(sample_source.replace("\n", "\r")) fails BadTable { line: 1, .. }
+}
+
+test "a CR at the table's end is refused, unless an earlier line is bad" {
+  expect Table.compile("letter o o\nshape loop\nrule o -> loop\r") fails BadTable { line: 2, .. }
+  expect Table.compile("letter o o\nshapes loop\nrule o -> loop\r") fails BadTable { line: 3, .. }
+}
+
+test "`#` and CR can be declared by code" {
+  expect Table.compile("letter h U+23\nletter c U+0D\nshapes loop\nrule h c -> loop").key("#\r")
+    == "loop.loop."
+}
+
 test "a word's alternatives are all the other ways to type it" {
   var expected = List<Text>()
   for start in ["o", "u", "e o", "e u", "e ue", "n fvs1 o", "n fvs1 u", "n fvs1 ue"] {
