@@ -40,6 +40,10 @@ export fn Table.compile(source: [u8]) -> Table fails BadTable {
     table_format.no_word_is_cut(source)
   }
 
+  claim if succeeds { table_format.has_lf_after_each_cr(source) } by {
+    table_format.no_line_is_hidden(source)
+  }
+
   // **Bad input doesn't stop my indexer.**
   claim succeeds == table_format.is_good_table(source)
   claim if fails BadTable(refusal) { table_format.is_first_bad_line(source, refusal.line) }

@@ -157,6 +157,39 @@ test refusal {
   "rule a after a after n -> tooth" => "the rule has `after` twice"
 }
 
+table Content    | typed: Str           | has_rule: Bool {
+  blank          | ""                   | false
+  comment        | "# rule a -> tooth"  | false
+  rule           | "rule a -> dot"      | true
+  commented_rule | "rule a -> dot #a#b" | true
+}
+
+type Ending = lf | cr_lf | cr
+
+test "every rule that an editor shows is read, or the first lone CR is refused" (
+  lines: List<(Content, Ending)>,
+  last: Content,
+) {
+  var text = "{declarations}\n"
+  for (content, ending) in lines {
+    text.add(content.typed)
+    text.add(match ending {
+      :lf => "\n"
+      :cr_lf => "\r\n"
+      :cr => "\r"
+    })
+  }
+
+  text.add(last.typed)
+  if text.replace("\r\n", "\n").cut('\r') is (before, some(_)) {
+    problem = unexpected("a line feed (LF) after the carriage return (CR)", "")
+    expect parse(text) fails BadTable { line: before.count("\n") + 1, problem }
+  } else {
+    shown = lines.count(line => line.0.has_rule) + Int(last.has_rule)
+    expect parse(text).in_order == List.filled(shown, Rule { letter: 'a', shapes: ["dot"] })
+  }
+}
+
 const vocabulary: List<Text> = [
   "\nletter", "\nseparator", "\nmark", "\ngroup", "\nshapes", "\nrule", "at", "after", "before",
   "with", "->", "none", "medial", "a", "b", "gap", "one", "letters", "tooth", "U+", "#",

@@ -19,6 +19,11 @@ pub spec fn lines_of(source: [u8]) -> [Line] { raw_lines(source).map(raw => word
 
 pub spec fn words_of(raw: [u8]) -> Line { raw.cut('#').0.word_list() }
 
+// A CR may only stand just before the LF that ends its line. The table's last line has no LF.
+pub spec fn has_lone_cr(raw: [u8], is_last: Bool) -> Bool {
+  any at, byte in raw { byte == '\r' and (is_last or at < raw.size - 1) }
+}
+
 // A line's first `#` begins its comment, so it has to start the line or follow white space.
 pub spec fn has_joined_hash(raw: [u8]) -> Bool {
   raw.find('#') is some(at) and at > 0 and not raw[at - 1].is_space()
@@ -41,6 +46,7 @@ pub spec fn is_first_bad_line(source: [u8], number: Int) -> Bool {
 pub spec fn is_good_at(source: [u8], at: Int) -> Bool {
   0 <= at < raw_lines(source).size
     and is_utf8(raw_lines(source)[at])
+    and not has_lone_cr(raw_lines(source)[at], at == raw_lines(source).size - 1)
     and not has_joined_hash(raw_lines(source)[at])
     and is_good_line(lines_of(source)[..at], lines_of(source)[at])
 }
@@ -309,6 +315,42 @@ proof fn line_is_read_whole(raw: [u8]) {
     prove raw[end..].cut('#').0 == content[end..]
     line_is_read_whole(raw[end..])
   }
+}
+
+// Wherever an editor would end a line at a CR, an LF ends it for the reader too.
+pub spec fn has_lf_after_each_cr(source: [u8]) -> Bool {
+  every at, byte in source { byte != '\r' or source.get(at + 1) == '\n' }
+}
+
+pub proof fn no_line_is_hidden(source: [u8]) {
+  require is_good_table(source)
+
+  claim has_lf_after_each_cr(source)
+
+  lines = raw_lines(source)
+  prove every at, raw in lines { not has_lone_cr(raw, at == lines.size - 1) } by {
+    prove is_good_at(source, at)
+  }
+
+  if source.size >= 3 and source[..3] == [0xef, 0xbb, 0xbf] {
+    crs_end_lines(source[3..])
+  } else {
+    crs_end_lines(source)
+  }
+}
+
+proof fn crs_end_lines(text: [u8]) {
+  require every at, raw in text.parts('\n') {
+    not has_lone_cr(raw, at == text.parts('\n').size - 1)
+  }
+
+  decreases text.size
+
+  claim has_lf_after_each_cr(text)
+
+  end = text.find_or_end('\n')
+  prove not has_lone_cr(text[..end], end == text.size)
+  if end < text.size { crs_end_lines(text[end + 1..]) }
 }
 
 // ---- The format's own words ----
