@@ -10,10 +10,9 @@
 - **Which spellings should a shortened list keep?** Taken as those with the fewest characters, so
   that plain spellings come before ones padded with marks. The library has no dictionary, so most
   alternatives aren't real words.
-- **Should a table have to show that it's whole?** Taken as no, so two kinds of damage get past rule 6.
-  A table that's cut short is accepted if its last line still reads, and may give other keys. A CR with
-  no LF doesn't end a line, so after a comment it hides the next rule. The format could ask for a closing line
-  and refuse the CR, but it would then refuse tables that work today.
+- **Should a table have to show that it's whole?** Taken as no, so a table that's cut short is accepted if
+  its last line still reads, and may give other keys. The format could ask for a closing line, but it would
+  then refuse tables that work today.
 - **What is a word, for the indexer?** Taken as what lies between the breaks under "Other rules". So a word
   beside `?`, `《` or a no-break space is reported and not indexed. A suffix after a narrow space is part of
   its word, so a search for the stem, or for the stem and suffix with a plain space, doesn't find it. The
@@ -30,7 +29,7 @@
    a word as its own alternative.
 6. **Bad input doesn't stop my indexer.** A damaged table or word is refused with a reason, and a
    table at its first bad line.
-7. **A table isn't misread.** No word of a table is cut short by a `#`.
+7. **A table isn't misread.** No word of a table is cut short by a `#`, and no line is hidden behind a CR.
 
 ## Other rules
 - A word is taken as it's typed, with no Unicode normalization or trimming.
@@ -45,7 +44,9 @@
 - `at`, `after`, `before`, `with`, `none` and `->` can't be names. A shape may share a letter's name.
 - The white space before a comment is a space, a tab or a form feed, as between words. A `#` after any
   other character, such as a no-break space or a byte order mark that doesn't begin the table, is refused.
-- A table may begin with a byte order mark, and its lines may end in CR LF.
+- A table may begin with a byte order mark. Its lines are counted by LF.
+- A line with several faults is refused for the first of these: it isn't UTF-8, it has a CR with no LF, it has
+  a `#` that's joined to a word, or its words are wrong.
 - The indexer splits a text at ASCII whitespace, byte order marks and Mongolian punctuation (U+1800 to
   U+1809), whatever the table says. It doesn't split at the narrow space before a suffix, or at the Sibe
   syllable boundary (U+1807). It reports each word that has no key on standard error, and indexes the rest.

@@ -80,6 +80,8 @@ loses all that its heap holds.
 ## Writing a table
 A table is lines of words. Declare each name above where it's used. A `#` begins a comment at the start
 of a line or after white space. One that's joined to the word before it, as in `t#1`, makes the line bad.
+Lines end in LF or CR LF. Any other CR makes its line bad, even in a comment or at the table's end. To
+declare `#` or CR as a character, give its code.
 
 | Line | What it declares |
 |-|-|

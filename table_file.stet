@@ -62,19 +62,34 @@ pub fn parse(source: [u8]) -> Rules fails BadTable {
   spec lines = format.lines_of(source)
   var reader = Reader {}
   unmarked = source.strip_prefix(byte_order_mark) else source
-  for index, bytes in unmarked.split('\n').list() {
+  raw_lines = unmarked.split('\n').list()
+  for index, bytes in raw_lines {
     invariant reader.above == lines[..index] and reader.knows(reader.above)
     invariant format.is_good_up_to(source, index)
 
     line = bytes.utf8() else fail BadTable { line: index + 1, problem: :not_utf8 }
-    words = words_before_comment(line) catch problem { fail BadTable { line: index + 1, problem } }
-    prove bytes_of(words) == lines[index]
-    reader.read(words) catch problem { fail BadTable { line: index + 1, problem } }
+    {
+      check_line_end(line, is_last: index == raw_lines.size - 1)
+      words = words_before_comment(line)
+      prove bytes_of(words) == lines[index]
+      reader.read(words)
+    } catch problem {
+      fail BadTable { line: index + 1, problem }
+    }
 
     reader.above = proof_only(lines[..index + 1])
   }
 
   reader.rules
+}
+
+// Refuses a CR with no LF after it. An editor starts a new line there, which a comment would hide.
+fn check_line_end(line: Str, is_last: Bool) fails TableProblem {
+  claim fails == format.has_lone_cr(line, is_last)
+
+  if line.find('\r') is some(at) and (is_last or at < line.size - 1) {
+    fail unexpected("a line feed (LF) after the carriage return (CR)", "")
+  }
 }
 
 // Refuses a `#` that's joined to a word, since cutting there would make `t#1` and `t#2` one name.

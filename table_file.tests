@@ -115,6 +115,18 @@ test "a `#` that's joined to any part of a line is refused, and the word is name
     == "expected a word with no `#` in it, or a space before a comment, but found `{word}`"
 }
 
+test "a lone CR is the reason, wherever it stands in its line" {
+  line = each(
+    "\rshapes b",
+    "shapes\rb",
+    "shapes b\r\r\n",
+    "shapes b\r \n",
+    "shapes b\r# c",
+    "shapes b#\rc",
+  )
+  expect refusal(line) == "expected a line feed (LF) after the carriage return (CR)"
+}
+
 test "a line that isn't UTF-8 is named" {
   expect parse(concat(["\n\nletter a ", [0xe1, 0xa0]])) fails BadTable {
     line: 3,
