@@ -12,6 +12,7 @@ SAMPLE_TABLE = Path("sample/mongolian.table").read_bytes()
 SAMPLE_TEXT = Path("sample/text.txt").read_bytes()
 LOOPS = b"letter o o\nletter u u\nshapes loop\nrule o u -> loop\n"
 ORDU = "\u1823\u1837\u1833\u1824"
+URTU = "\u1824\u1837\u1832\u1824"
 
 # Where NOTES.md says that a text is split.
 BREAKS = " \t\n\v\f\r\ufeff" + "".join(map(chr, [*range(0x1800, 0x1806 + 1), 0x1808, 0x1809]))
@@ -87,6 +88,21 @@ class IndexerTest(unittest.TestCase):
                 status, out, errors = run(LOOPS, f"{char}o{char}u{char}".encode(), "0", "o")
                 expected = [(2, "o"), (3, "u")] if char == "\n" else [(1, "o"), (1, "u")]
                 self.assertEqual((status, found(out), errors), (0, expected, []))
+
+    def test_finds_words_beside_punctuation(self):
+        text = f"\u300a{ORDU}\u300b\n{URTU}?\n({ORDU})\n{URTU}\u00a0{ORDU}\n{ORDU}\ufe16"
+        status, out, errors = run(SAMPLE_TABLE, text.encode(), "0", ORDU)
+        expected = [(1, ORDU), (2, URTU), (3, ORDU), (4, URTU), (4, ORDU), (5, ORDU)]
+        self.assertEqual((status, found(out), errors), (0, expected, []))
+
+    def test_a_digit_or_a_suffix_is_not_punctuation(self):
+        text = f"{ORDU}7\n{ORDU}\u202f\u1833\u1824".encode()
+        unindexed = "line 1: a word isn't indexed: the table has no rule for U+0037"
+        status, out, errors = run(SAMPLE_TABLE, text, "0", ORDU)
+        self.assertEqual((status, found(out), errors), (0, [], [unindexed]))
+
+        refused = f"can't search for {ORDU}?: the table has no rule for U+003F"
+        self.assertEqual(run(SAMPLE_TABLE, text, "0", ORDU + "?"), (1, [], [unindexed, refused]))
 
     def test_a_suffix_stays_with_its_word(self):
         stem = "\u182d\u1821\u1837"
