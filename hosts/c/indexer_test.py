@@ -2,6 +2,7 @@
 
 import itertools
 import os
+import random
 import re
 import subprocess
 import tempfile
@@ -14,8 +15,20 @@ LOOPS = b"letter o o\nletter u u\nshapes loop\nrule o u -> loop\n"
 ORDU = "\u1823\u1837\u1833\u1824"
 URTU = "\u1824\u1837\u1832\u1824"
 
+
+def span(first, last):
+    return "".join(map(chr, range(first, last + 1)))
+
+
 # Where NOTES.md says that a text is split.
-BREAKS = " \t\n\v\f\r\ufeff" + "".join(map(chr, [*range(0x1800, 0x1806 + 1), 0x1808, 0x1809]))
+BREAKS = (
+    " \t\n\v\f\r\ufeff" + span(0x1800, 0x1806) + "\u1808\u1809"
+    + '!"(),.:;?[]'
+    + "\u00a0\u00ab\u00bb\u201c\u201d\u2026\u2048\u2049"
+    + span(0x3000, 0x3002) + span(0x3008, 0x3011) + "\u3014\u3015"
+    + span(0xFE10, 0xFE19) + span(0xFE35, 0xFE48)
+    + "\uff01\uff08\uff09\uff0c\uff1a\uff1b\uff1f"
+)
 
 # The characters of the Mongolian block that join their neighbors, by Unicode's ArabicShaping.txt.
 JOINING = [0x1807, 0x180A, *range(0x1820, 0x1878 + 1), *range(0x1887, 0x18A8 + 1), 0x18AA]
@@ -120,8 +133,8 @@ class IndexerTest(unittest.TestCase):
                 self.assertEqual((status, found(out), errors), (0, expected, []))
 
     def test_a_word_that_is_in_the_text_is_never_missed_silently(self):
-        # Each character up to the end of CJK punctuation, and the byte order mark, has its own shape.
-        codes = [*range(1, 0x3040), 0xFEFF]
+        # Each character up to the end of CJK punctuation, and from U+FE00 to U+FFFF, has its own shape.
+        codes = [*range(1, 0x3040), *range(0xFE00, 0x10000)]
         table = "".join(f"letter c{n} U+{n:X}\nshapes s{n}\nrule c{n} -> s{n}\n" for n in codes)
         words = {code: f"o{chr(code)}u" for code in codes}
         _, out, errors = run(table.encode(), " ".join(words.values()).encode(), "0", *words.values())
@@ -133,6 +146,31 @@ class IndexerTest(unittest.TestCase):
             self.assertEqual([f"{code:04X}" for code in missed if words[code] not in refusals], [])
         with self.subTest("no word is cut where its letters join"):
             self.assertEqual([f"{code:04X}" for code in missed if code in JOINING], [])
+
+    def test_every_word_is_found_or_reported_among_breaks_and_damaged_bytes(self):
+        # The damage is the start or the end of a break, or a break that's encoded in too many bytes.
+        breaks = [char.encode() for char in BREAKS]
+        damage = [part for whole in breaks for at in range(1, len(whole)) for part in (whole[:at], whole[at:])]
+        damage += [b"\xc0\xa0", b"\xc0\xbf", b"\xe0\x80\xbf", b"\xe0\x82\xa0", b"\xf0\x83\x80\x8a"]
+        for seed in range(20):
+            draw = random.Random(seed)
+            kinds = draw.choices([[b"o", b"u"], breaks, damage], [2, 2, 1], k=5000)
+            text = b"".join(map(draw.choice, kinds))
+            words = [
+                (number, word)
+                for number, line in enumerate(text.decode(errors="replace").split("\n"), 1)
+                for word in re.findall(f"[^{re.escape(BREAKS)}]+", line)
+            ]
+            good = [(number, word) for number, word in words if not word.strip("ou")]
+            queries = ["o" * size for size in sorted({len(word) for _, word in good})]
+
+            with self.subTest(seed=seed):
+                status, out, errors = run(LOOPS, text, "0", *queries)
+                self.assertEqual(status, 0)
+                self.assertCountEqual(found(out), good)
+                self.assertEqual(
+                    [error.split(": a word isn't indexed")[0] for error in errors],
+                    [f"line {number}" for number, word in words if word.strip("ou")])
 
     def test_finds_every_look_alike_in_order_and_nothing_else(self):
         # Some of these keys begin with others, some are equally long, and some are empty.
@@ -159,6 +197,14 @@ class IndexerTest(unittest.TestCase):
         for query in ["\u1803o", "o\u1803u", "o\u1803"]:
             error = f"can't search for {query}: the text is split into words at one of its characters"
             self.assertEqual(run(table, query.encode(), "0", query), (1, [], [error]))
+
+    def test_a_rule_for_a_break_changes_nothing(self):
+        table = LOOPS + "".join(f"letter c{n} U+{n:X}\nrule c{n} -> loop\n" for n in map(ord, BREAKS)).encode()
+        words = [f"o{char}u" for char in BREAKS]
+        status, out, errors = run(table, " ".join(words).encode(), "0", "o", *words)
+        self.assertEqual((status, [word for _, word in found(out)]), (1, ["o", "u"] * len(BREAKS)))
+        self.assertEqual("\n".join(errors), "\n".join(
+            f"can't search for {word}: the text is split into words at one of its characters" for word in words))
 
     def test_refusals(self):
         self.assertEqual(
