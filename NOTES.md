@@ -13,10 +13,10 @@
 - **Should a table have to show that it's whole?** Taken as no, so a table that's cut short is accepted if
   its last line still reads, and may give other keys. The format could ask for a closing line, but it would
   then refuse tables that work today.
-- **What is a word, for the indexer?** Taken as what lies between the breaks under "Other rules". So a word
-  beside `?`, `《` or a no-break space is reported and not indexed. A suffix after a narrow space is part of
+- **What is a word, for the indexer?** Taken as what lies between the breaks under "Other rules".
+  A suffix after a narrow space is part of
   its word, so a search for the stem, or for the stem and suffix with a plain space, doesn't find it. The
-  indexer could split at more characters, and index stems as well.
+  indexer could index stems as well.
 
 ## Rules that must always hold
 1. **Same look, same key.** Two words share a key exactly when the table gives them the same
@@ -30,6 +30,7 @@
 6. **Bad input doesn't stop my indexer.** A damaged table or word is refused with a reason, and a
    table at its first bad line.
 7. **A table isn't misread.** No word of a table is cut short by a `#`, and no line is hidden behind a CR.
+8. **The indexer never silently misses a word that's in its text.**
 
 ## Other rules
 - A word is taken as it's typed, with no Unicode normalization or trimming.
@@ -47,8 +48,15 @@
 - A table may begin with a byte order mark. Its lines are counted by LF.
 - A line with several faults is refused for the first of these: it isn't UTF-8, it has a CR with no LF, it has
   a `#` that's joined to a word, or its words are wrong.
-- The indexer splits a text at ASCII whitespace, byte order marks and Mongolian punctuation (U+1800 to
-  U+1809), whatever the table says. It doesn't split at the narrow space before a suffix, or at the Sibe
-  syllable boundary (U+1807). It reports each word that has no key on standard error, and indexes the rest.
+- The indexer splits a text at these characters, whatever the table says. The library splits nothing.
+  - ASCII whitespace, the byte order mark, and Mongolian punctuation (U+1800 to U+1806, U+1808 and U+1809)
+  - ASCII `! " ( ) , . : ; ? [ ]`
+  - U+00A0, U+00AB, U+00BB, U+201C, U+201D, U+2026, U+2048 and U+2049
+  - U+3000 to U+3002, U+3008 to U+3011, U+3014 and U+3015
+  - U+FE10 to U+FE19, and U+FE35 to U+FE48
+  - U+FF01, U+FF08, U+FF09, U+FF0C, U+FF1A, U+FF1B and U+FF1F
+- Any other character stays in its word, including the narrow space before a suffix and the Sibe syllable
+  boundary (U+1807), and so does damaged UTF-8. The indexer reports each word that has no key on standard
+  error, and indexes the rest.
 - The indexer refuses a query that has no key, or has a character that it splits at. That doesn't stop
   the other queries.

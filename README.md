@@ -26,7 +26,8 @@ out/indexer sample/mongolian.table sample/text.txt 2 ᠣᠷᠳᠤ
   also typed: ᠣᠷᠲᠤ 1823 1837 1832 1824
   (shortened: there are more spellings)
 ```
-[The sample table](sample/mongolian.table) is only illustrative, and no Mongolist has checked it.
+[The sample table](sample/mongolian.table) is only illustrative, and no Mongolist has checked it. The
+indexer splits its text at white space and at the punctuation that [NOTES.md](NOTES.md) lists.
 
 ## Calling it
 ```c

@@ -58,14 +58,45 @@ static void report(lookalike_Text message) {
   lookalike_drop_Text(&message);
 }
 
-// Returns the size of the ASCII space, byte order mark or Mongolian punctuation (U+1800 to U+1809)
-// at `at`, or 0 if there's none. U+1807, the Sibe syllable boundary, is part of its word.
+// Says whether a text is split at this character, whatever the table says.
+static bool is_break(uint32_t code) {
+  switch (code) {
+    // ASCII whitespace, the no-break space and the byte order mark.
+    case ' ': case '\t' ... '\r': case 0x00a0: case 0xfeff:
+    // ASCII punctuation.
+    case '!': case '"': case '(': case ')': case ',': case '.': case ':': case ';': case '?': case '[': case ']':
+    // Mongolian punctuation. U+1807, the Sibe syllable boundary, is part of its word.
+    case 0x1800 ... 0x1806: case 0x1808: case 0x1809:
+    // Double quotes, the ellipsis, and ?! and !? as single characters.
+    case 0x00ab: case 0x00bb: case 0x201c: case 0x201d: case 0x2026: case 0x2048: case 0x2049:
+    // The CJK space, comma, period and brackets.
+    case 0x3000 ... 0x3002: case 0x3008 ... 0x3011: case 0x3014: case 0x3015:
+    // Vertical punctuation.
+    case 0xfe10 ... 0xfe19: case 0xfe35 ... 0xfe48:
+    // Full-width punctuation.
+    case 0xff01: case 0xff08: case 0xff09: case 0xff0c: case 0xff1a: case 0xff1b: case 0xff1f:
+      return true;
+    default:
+      return false;
+  }
+}
+
+// Returns the size of the break at `at`, or 0 if there's none. Damaged UTF-8 is never a break, so it
+// stays in its word, which is then reported.
 static size_t break_size(lookalike_Bytes text, size_t at) {
   const uint8_t *next = text.data + at;
-  if (next[0] == ' ' || ('\t' <= next[0] && next[0] <= '\r')) return 1;
-  if (text.size - at < 3) return 0;
-  if (memcmp(next, "\xef\xbb\xbf", 3) == 0) return 3;
-  return next[0] == 0xe1 && next[1] == 0xa0 && 0x80 <= next[2] && next[2] <= 0x89 && next[2] != 0x87 ? 3 : 0;
+  if (next[0] < 0x80) return is_break(next[0]) ? 1 : 0;
+  if (next[0] < 0xc0 || next[0] >= 0xf0) return 0;  // No break takes four bytes.
+
+  size_t size = next[0] < 0xe0 ? 2 : 3;
+  if (text.size - at < size) return 0;
+  uint32_t code = next[0] & 0x1f;
+  for (size_t i = 1; i < size; i++) {
+    if ((next[i] & 0xc0) != 0x80) return 0;
+    code = code << 6 | (next[i] & 0x3f);
+  }
+  bool is_overlong = code < (size == 2 ? 0x80 : 0x800);
+  return !is_overlong && is_break(code) ? size : 0;
 }
 
 static bool has_break(lookalike_Bytes text) {
