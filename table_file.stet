@@ -98,11 +98,13 @@ fn words_before_comment(line: Str) -> List<Text> fails TableProblem {
   claim if succeeds { bytes_of(result) == format.words_of(line) }
 
   proof joined_hash_is_inside_word(line)
-  if line.words().first_where(word => word.has('#')) is some(word) and word[0] != '#' {
+  (content, comment) = line.cut('#')
+  if comment is not none
+      and line.words().first_where(word => word.has('#')) is some(word)
+      and word[0] != '#' {
     fail unexpected("a word with no `#` in it, or a space before a comment", word)
   }
 
-  (content, _) = line.cut('#')
   content.words().map(word => copy word)
 }
 
