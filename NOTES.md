@@ -1,22 +1,9 @@
 # Notes
 
 ## Open questions about the spec
-- **How far do "neighboring letters" reach?** Taken as the one letter on each side. So a table can't
-  say "in a back-vowel word" or "in the first syllable", which some fonts use for a final g or a
-  medial ü. Such a table has to give one shape for the plain letter and the other for a variant mark.
-- **What if the table has no shape for part of a word?** Taken as a word with no key: it's refused,
-  with the reason. A guessed key could join words that look different. That includes a variant mark
-  that no rule mentions, which a font would ignore. A table that wants that has to say so.
-- **Which spellings should a shortened list keep?** Taken as those with the fewest characters, so
-  that plain spellings come before ones padded with marks. The library has no dictionary, so most
-  alternatives aren't real words.
-- **Should a table have to show that it's whole?** Taken as no, so a table that's cut short is accepted if
-  its last line still reads, and may give other keys. The format could ask for a closing line, but it would
-  then refuse tables that work today.
-- **What is a word, for the indexer?** Taken as what lies between the breaks under "Other rules".
-  A suffix after a narrow space is part of
-  its word, so a search for the stem, or for the stem and suffix with a plain space, doesn't find it. The
-  indexer could index stems as well.
+- **Should a comment be refused if it has a character that only some editors end a line at?** Those are the
+  vertical tab, the form feed, U+0085, U+2028 and U+2029. Taken as no, since only a lone CR was to be refused.
+  So a rule that follows one of them in a comment is part of that comment.
 
 ## Rules that must always hold
 1. **Same look, same key.** Two words share a key exactly when the table gives them the same
@@ -34,8 +21,10 @@
 
 ## Other rules
 - A word is taken as it's typed, with no Unicode normalization or trimming.
+- A word with a variant mark that no rule mentions is refused, though a font would ignore the mark.
+- The library has no dictionary, so most alternatives aren't real words.
 - A limit of 0 lists nothing, and still says whether there are other spellings.
-- A rule that an earlier one hides is accepted.
+- A table needs no closing line. A rule that an earlier one hides is accepted.
 - A table is refused if it declares a character or a name twice, or gives a rule a condition twice.
 - A rule's letters, `after` and `before` take only letters and separators, and `with` only marks, even
   through a group. Those three conditions may also have `none`.
@@ -58,5 +47,7 @@
 - Any other character stays in its word, including the narrow space before a suffix and the Sibe syllable
   boundary (U+1807), and so does damaged UTF-8. The indexer reports each word that has no key on standard
   error, and indexes the rest.
+- The indexer doesn't index stems, so a search for one doesn't find it before a narrow space and a suffix.
+- The indexer doesn't cap its limit.
 - The indexer refuses a query that has no key, or has a character that it splits at. That doesn't stop
   the other queries.
