@@ -110,6 +110,7 @@ as a zero-width joiner is, and a word may then have endless alternatives.
 ## What's proved
 For any bytes that are given as a table:
 - It's accepted exactly when it follows the format. Otherwise the refusal names its first bad line.
+- If it's accepted, no word of it was cut short by a `#`, and every CR in it has an LF after it.
 - Once compiled, it has the marks and separators that its text declares, and in every setting a letter
   takes the shapes of the first `rule` line that fits, or has none if no line does.
 
@@ -130,7 +131,8 @@ borrows to read.
 - They suppose that memory doesn't run out, and set no limit on time. A huge limit can use up the
   memory, even on an ordinary word.
 - They can't tell that a table is the one you meant. One that's empty or cut short is accepted if what's
-  left follows the format.
+  left follows the format. A comment runs to the next LF, even if your editor starts a new line at a form
+  feed or U+2028.
 - "The format" is [table_format.stet](table_format.stet), and a word's shapes are `Rules.shapes_of` in
   [rules.stet](rules.stet). That those say what this page does is only tested.
 - They cover the Stet code, and rely on the claims of Stet's standard library. They don't cover the
