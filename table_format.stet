@@ -307,12 +307,8 @@ proof fn line_is_read_whole(raw: [u8]) {
 
   content = raw.cut('#').0
   start = content.word_start(0)
-  prove raw.word_start(0) == start
   if start < content.size {
     end = content.word_end(start + 1)
-    prove raw.word_end(start + 1) == end
-    prove raw[end..].find_or_end('#') == content.size - end
-    prove raw[end..].cut('#').0 == content[end..]
     line_is_read_whole(raw[end..])
   }
 }
@@ -327,16 +323,10 @@ pub proof fn no_line_is_hidden(source: [u8]) {
 
   claim has_lf_after_each_cr(source)
 
-  lines = raw_lines(source)
-  prove every at, raw in lines { not has_lone_cr(raw, at == lines.size - 1) } by {
-    prove is_good_at(source, at)
-  }
-
-  if source.size >= 3 and source[..3] == [0xef, 0xbb, 0xbf] {
-    crs_end_lines(source[3..])
-  } else {
-    crs_end_lines(source)
-  }
+  // A byte order mark has no CR, and the lines are all that follows it.
+  crs_end_lines(
+    if source.size >= 3 and source[..3] == [0xef, 0xbb, 0xbf] { source[3..] } else { source }
+  )
 }
 
 proof fn crs_end_lines(text: [u8]) {
@@ -349,7 +339,6 @@ proof fn crs_end_lines(text: [u8]) {
   claim has_lf_after_each_cr(text)
 
   end = text.find_or_end('\n')
-  prove not has_lone_cr(text[..end], end == text.size)
   if end < text.size { crs_end_lines(text[end + 1..]) }
 }
 

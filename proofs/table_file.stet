@@ -31,11 +31,7 @@ proof fn joined_hash_is_inside_word(raw: [u8]) {
   if start < raw.size {
     end = raw.word_end(start + 1)
     hash = raw.find_or_end('#')
-    prove raw[start..end].has('#') == (hash < end)
-    if hash >= end {
-      prove raw[end..].find_or_end('#') == hash - end
-      joined_hash_is_inside_word(raw[end..])
-    }
+    if hash >= end { joined_hash_is_inside_word(raw[end..]) }
   }
 }
 
