@@ -1,9 +1,7 @@
 # Notes
 
 ## Open questions about the spec
-- **Should a comment be refused if it has a character that only some editors end a line at?** Those are the
-  vertical tab, the form feed, U+0085, U+2028 and U+2029. Taken as no, since only a lone CR was to be refused.
-  So a rule that follows one of them in a comment is part of that comment.
+None.
 
 ## Rules that must always hold
 1. **Same look, same key.** Two words share a key exactly when the table gives them the same
@@ -18,6 +16,8 @@
    table at its first bad line.
 7. **A table isn't misread.** No word of a table is cut short by a `#`, and no line is hidden behind a CR.
 8. **The indexer never silently misses a word that's in its text.**
+9. **Distance doesn't matter.** `earlier` and `later` find their letter however many they have to pass, and
+   never look through one that they may not pass.
 
 ## Other rules
 - A word is taken as it's typed, with no Unicode normalization or trimming.
@@ -30,13 +30,27 @@
   through a group. Those three conditions may also have `none`.
 - A `U+` code is any number of hexadecimal digits, in either case. `#` and ASCII whitespace other than
   a vertical tab can only be declared by code.
+- `earlier A past B` holds when something in A stands earlier in the word, and every letter and separator
+  between is in B. `later` is the same toward the word's end. Marks are passed over, and the rule's own letter
+  isn't counted. Neither list may be empty or have a mark, and only A may have `none`, the word's edge.
+- `past` has to come straight after the names of `earlier` or `later`, and is allowed nowhere else.
+- A key's time grows in step with the word's length, and a search's doesn't grow with the number of spellings
+  or dead ends.
 - A declared letter that has no rules is refused like a character that isn't declared.
-- `at`, `after`, `before`, `with`, `none` and `->` can't be names. A shape may share a letter's name.
+- `at`, `after`, `before`, `with`, `earlier`, `later`, `past`, `none` and `->` can't be names, of shapes either.
+  A shape may share a letter's name.
+- A comment runs to the next LF, even through a vertical tab, a form feed, U+0085, U+2028 or U+2029.
 - The white space before a comment is a space, a tab or a form feed, as between words. A `#` after any
   other character, such as a no-break space or a byte order mark that doesn't begin the table, is refused.
 - A table may begin with a byte order mark. Its lines are counted by LF.
 - A line with several faults is refused for the first of these: it isn't UTF-8, it has a CR with no LF, it has
   a `#` that's joined to a word, or its words are wrong.
+- In the sample table, a medial ö or ü is `loop shin` if it has FVS1, or if it's unmarked and only consonants
+  precede it in the word. Any other unmarked one is `loop`.
+- In the sample table, an unmarked g that's straight after i, and not straight before a vowel or the vowel
+  separator, looks like q only in a back-vowel word. Otherwise it's `bow`, or `bow_tail` when final. The nearest
+  earlier vowel other than i decides, or failing that the nearest later one, and with neither it's a front-vowel
+  word. That looks past the vowel separator, but never past the narrow space.
 - The indexer splits a text at these characters, whatever the table says. The library splits nothing.
   - ASCII whitespace, the byte order mark, and Mongolian punctuation (U+1800 to U+1806, U+1808 and U+1809)
   - ASCII `! " ( ) , . : ; ? [ ]`
