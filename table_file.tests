@@ -106,6 +106,11 @@ test "a comment may follow any white space, or the table's byte order mark" {
   expect parse("{start}#a#b\nmark m 1{space}##").marks == ['1']
 }
 
+test "a comment runs to the next LF, through whatever else an editor might end a line at" {
+  ending = each("\u{b}", "\u{c}", "\u{85}", "\u{2028}", "\u{2029}")
+  expect parse("# A comment{ending}mark one 1\nmark two 2").marks == ['2']
+}
+
 test "a `#` that's joined to any part of a line is refused, and the word is named" {
   start = each("", "letter b ", "mark ", "group some a ", "shapes ", "rule a after ", "rule a -> ")
   stem = each("dot", "ᠨ", "U+23", "\u{b}", "dot\u{a0}", "\u{202f}", "\u{feff}")
