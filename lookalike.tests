@@ -164,3 +164,29 @@ test "the search doesn't try the 2^200 beginnings that can't be finished" {
   expect dead_ends.alternatives("a".repeat(201), 9)
     == Alternatives { spellings: [], is_shortened: false }
 }
+
+// Line 7 is `rule`, and a letter that it doesn't fit is a y.
+fn with_rule(rule: Str) -> Table {
+  Table.compile("""
+    letter a a
+    letter b b
+    letter c c
+    separator s -
+    mark m !
+    shapes x y
+    {rule}
+    rule a b c s with none m -> y
+    """)
+}
+
+test "`earlier` looks past marks, and past only the letters and separators that it names" {
+  narrow = with_rule("rule a earlier c past b -> x")
+  expect narrow.key("ca") == "y.x."
+  expect narrow.key("cb!ba") == "y.y.y.x."
+  expect narrow.key("caa") == "y.x.y."
+  expect narrow.key("cb-a") == "y.y.y.y."
+
+  wide = with_rule("rule a earlier c past a b c s -> x")
+  expect wide.key("caa") == "y.x.x."
+  expect wide.key("cb-a") == "y.y.y.x."
+}

@@ -5,12 +5,12 @@
 // grows with the key's length, and not with the number of spellings.
 
 import ./automaton { Automaton, Edge, State, are_in_order }
-import ./shaping { Pending, Shaper }
+import ./shaping { Pending, Progress, Shaper }
 
 part proofs/reversing
 
 // The machine's state, and how many bytes of the key it has written.
-type Place { pending: Pending?, written: Size }
+type Place { progress: Progress, written: Size }
 
 // The places that have been reached. Each one's position is the number of its state.
 type Places { all: List<Place> = [], numbers: Map<Place, Size> = Map() }
@@ -19,14 +19,16 @@ type Places { all: List<Place> = [], numbers: Map<Place, Size> = Map() }
 
 // Returns an automaton that accepts exactly the words that have this key.
 pub fn spellings_of(shaper: Shaper, key: [u8]) -> Automaton {
-  claim result.is_valid() and result.states.size <= (key.size + 1) * shaper.all_pending().size
-  claim every word: List<Char> { result.accepts(word) == (shaper.key_from(none, word) == key) }
+  claim result.is_valid() and result.states.size <= (key.size + 1) * shaper.state_count()
+  claim every word: List<Char> {
+    result.accepts(word) == (shaper.key_from(shaper.start(), word) == key)
+  }
 
   var places = Places {}, states = List<State>()
-  _ = places.number_of(Place { pending: none, written: 0 })
+  start = Place { progress: shaper.start(), written: 0 }
+  _ = places.number_of(start)
   while states.size < places.all.size {
-    invariant states.size <= places.all.size
-      and places.all.first() == Place { pending: none, written: 0 }
+    invariant states.size <= places.all.size and places.all.first() == start
 
     // Each state so far does what the machine does at its place.
     invariant every number, state in states {
@@ -35,7 +37,7 @@ pub fn spellings_of(shaper: Shaper, key: [u8]) -> Automaton {
 
     // No place is reached twice, and the table and the key allow only so many.
     invariant are_possible(places.all, shaper, key)
-    decreases (key.size + 1) * shaper.all_pending().size - states.size
+    decreases (key.size + 1) * shaper.state_count() - states.size
 
     proof are_few(places, shaper, key)
     states.push(state_for(places.all[states.size], shaper, key, edit places))
@@ -43,7 +45,7 @@ pub fn spellings_of(shaper: Shaper, key: [u8]) -> Automaton {
 
   automaton = Automaton { states }
   prove every word: List<Char> {
-    automaton.accepts(word) == (shaper.key_from(none, word) == key)
+    automaton.accepts(word) == (shaper.key_from(shaper.start(), word) == key)
   } by {
     accepts_spellings(automaton, 0, word, shaper, key, places.all)
   }
@@ -60,26 +62,25 @@ fn state_for(place: Place, shaper: Shaper, key: [u8], edit places: Places) -> St
   claim stands_for(result, place, shaper, key, places.all)
 
   rest = key[place.written..]
-  candidates = shaper.candidates(place.pending, rest)
+  candidates = shaper.candidates(place.progress, rest)
   var edges = List<Edge>()
   for at, char in candidates {
     invariant are_in_order(edges)
       and every edge in edges { at > 0 and edge.char <= candidates[at - 1] }
     invariant every done in candidates[..at] {
-      if can_write(shaper, place.pending, done, rest) {
+      if can_write(shaper, place.progress, done, rest) {
         any edge in edges { edge.char == done }
       }
     }
 
-    step = shaper.step(place.pending, char) catch _ { continue }
+    step = shaper.step(place.progress, char) catch _ { continue }
     if not rest.starts_with(step.piece) { continue }
 
-    proof shaping.step_can_be_held(shaper, place.pending, char)
-    next = Place { pending: step.pending, written: place.written + step.piece.size }
+    next = Place { progress: step.progress, written: place.written + step.piece.size }
     edges.push(Edge { char, target: places.number_of(next) })
   }
 
-  State { is_final: ends_with(shaper, place.pending, rest), edges }
+  State { is_final: shaper.ends_with(place.progress, rest), edges }
 }
 
 // Adds the place if it's new.
@@ -92,10 +93,4 @@ fn Places.number_of(edit self, place: Place) -> Size {
   @all.push(place)
   @numbers[place] = number
   number
-}
-
-// Says whether ending the word here writes exactly `rest`.
-fn ends_with(shaper: Shaper, pending: Pending?, rest: [u8]) -> Bool {
-  piece = shaper.finish(pending) catch _ { return false }
-  piece.bytes == rest
 }

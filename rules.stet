@@ -8,7 +8,7 @@ pub type Shape = Text where not it.has(shape_end)
 // Which sides of a letter are joined: neither, only the next, both, or only the previous.
 pub type Position = isolated | initial | medial | final
 
-// All that a letter's shapes can depend on. A neighbor is none at the edge of the word.
+// What's next to a letter, and where it stands. A neighbor is none at the edge of the word.
 pub data Setting { letter: Char, mark: Char?, position: Position, previous: Char?, next: Char? }
 
 pub data Rule {
@@ -18,10 +18,15 @@ pub data Rule {
   positions: List<Position> = Position.all,
   previous: Neighbors = :any,
   next: Neighbors = :any,
+  earlier: Look? = none,
   shapes: List<Shape>,
 }
 
 pub type Neighbors = any | among(Set<Char?>)
+
+// A condition that looks along the word for one of `sought`, past any of `passed`. None is the
+// word's edge. The lists are sorted, so looks are equal however their names were written.
+pub data Look { sought: List<Char?>, passed: List<Char?> }
 
 pub data Rules {
   // Variant marks, each of which belongs to the letter before it.
@@ -32,6 +37,7 @@ pub data Rules {
   in_order: List<Rule>,
 }
 
+// This leaves out the rule's looks, which need more of the word than a setting has.
 pub fn Rule.applies_to(self, setting: Setting) -> Bool {
   @letter == setting.letter
     and @positions.has(setting.position)
@@ -46,6 +52,9 @@ fn Neighbors.allows(self, neighbor: Char?) -> Bool {
     :among(letters) => letters.has(neighbor)
   }
 }
+
+// Says whether this letter settles the look, whatever lies beyond it.
+pub fn Look.stops_at(self, letter: Char) -> Bool { @sought.has(letter) or not @passed.has(letter) }
 
 // Returns the key for a sequence of shapes, such as "crown.tooth.".
 pub fn key_for(shapes: [Shape]) -> Text {
@@ -65,13 +74,20 @@ pub fn first_shape(key: [u8]) -> [u8] { key[..key.find_or_end(shape_end)] }
 
 // ---- What the rules mean, for claims ----
 
+// All that a letter's shapes can depend on. `earlier` has the letters and separators before it,
+// with the nearest first.
+pub spec data Context { setting: Setting, earlier: List<Char> }
+
 // The shapes that the table gives a word, or none if it can't shape it.
 pub spec fn Rules.shapes_of(self, word: [Char]) -> List<Shape>? {
-  if word.size == 0 { none } else { @shapes_after(none, word) }
+  if word.size == 0 { none } else { @shapes_after([], word) }
 }
 
-// The shapes of the part of a word that follows the letter `previous`.
-pub spec fn Rules.shapes_after(self, previous: Char?, word: [Char]) -> List<Shape>? {
+// The shapes of the part of a word that follows the letters `earlier`, of which the nearest is
+// first.
+pub spec fn Rules.shapes_after(self, earlier: [Char], word: [Char]) -> List<Shape>? {
+  decreases word.size
+
   if word.size == 0 { return some([]) }
   letter = word[0]
   if @marks.has(letter) { return none }
@@ -79,18 +95,19 @@ pub spec fn Rules.shapes_after(self, previous: Char?, word: [Char]) -> List<Shap
   has_mark = word.size > 1 and @marks.has(word[1])
   mark: Char? = if has_mark { word[1] } else { none }
   rest = if has_mark { word[2..] } else { word[1..] }
-  rule = try @deciding_rule(previous, letter, mark, rest.first())
-  rule.shapes + try @shapes_after(letter, rest)
+  rule = try @deciding_rule(earlier, letter, mark, rest.first())
+  rule.shapes + try @shapes_after([letter] + earlier, rest)
 }
 
 // The first rule whose conditions all hold.
 pub spec fn Rules.deciding_rule(
   self,
-  previous: Char?,
+  earlier: [Char],
   letter: Char,
   mark: Char?,
   next: Char?,
 ) -> Rule? {
+  previous = earlier.first()
   stands_apart = @separators.has(letter)
   begins = stands_apart or not (previous is some(a) and not @separators.has(a))
   ends = stands_apart or not (next is some(b) and not @separators.has(b))
@@ -104,19 +121,37 @@ pub spec fn Rules.deciding_rule(
     :medial
   }
 
-  first_fit(@in_order, Setting { letter, mark, position, previous, next })
+  setting = Setting { letter, mark, position, previous, next }
+  first_fit(@in_order, Context { setting, earlier })
 }
 
-pub spec fn first_fit(in_order: [Rule], setting: Setting) -> Rule? {
-  in_order.first_where(rule => rule.fits(setting))
+pub spec fn first_fit(in_order: [Rule], context: Context) -> Rule? {
+  in_order.first_where(rule => rule.fits(context))
 }
 
-pub spec fn Rule.fits(self, setting: Setting) -> Bool {
+pub spec fn Rule.fits(self, context: Context) -> Bool {
+  @fits_setting(context.setting) and holds(@earlier, context.earlier)
+}
+
+pub spec fn Rule.fits_setting(self, setting: Setting) -> Bool {
   @letter == setting.letter
     and @marks.has(setting.mark)
     and @positions.has(setting.position)
     and not (@previous is :among(before) and not before.has(setting.previous))
     and not (@next is :among(after) and not after.has(setting.next))
+}
+
+// A look that's left out allows anything.
+pub spec fn holds(condition: Look?, letters: [Char]) -> Bool {
+  if condition is some(look) { look.finds(letters) } else { true }
+}
+
+// **Distance doesn't matter.** Something that's sought stands at some distance, and every letter
+// that's nearer may be passed. Beyond the last letter is none, the word's edge.
+pub spec fn Look.finds(self, letters: [Char]) -> Bool {
+  any distance in 0..=letters.size {
+    @sought.has(letters.get(distance)) and every at in 0..distance { @passed.has(letters[at]) }
+  }
 }
 
 // The bytes of the key for a sequence of shapes.

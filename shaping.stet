@@ -1,6 +1,7 @@
 // Compiles rules into a machine that reads a word one character at a time, and writes its key.
 
-import ./rules { Position, Rule, Rules, Setting, first_shape, key_for, written }
+import ./looking { Looks }
+import ./rules { Look, Position, Rule, Rules, Setting, first_shape, key_for, written }
 
 part proofs/shaping
 
@@ -43,33 +44,48 @@ pub type Shaper {
   by_letter: Map<Char, List<Compiled>>,
   // The letters that can begin with each shape. Those that can be invisible are under "".
   by_first_shape: Map<List<u8>, List<Char>>,
+  earlier: Looks,
 }
   claim @marks == @rules.marks and @separators == @rules.separators
   claim is_grouped(@by_letter, @rules.in_order)
   claim is_indexed(@by_first_shape, @by_letter)
+  claim are_numbered(@by_letter, @earlier.all)
 
-// A rule, and the piece of a key that it writes.
-type Compiled { rule: Rule, piece: Text }
+// A rule, the piece of a key that it writes, and the number of its look.
+type Compiled { rule: Rule, piece: Text, earlier: Size? }
   claim @piece.bytes == written(@rule.shapes)
 
 // The last letter that was read. Its shapes aren't known until the next letter is, or the word
 // ends.
 pub data Pending { previous: Char?, letter: Char, mark: Char? }
 
+// All that the machine keeps of what it has read. Nothing is pending at the start of a word.
+pub data Progress {
+  pending: Pending?,
+  // What each `earlier` look finds from the pending letter.
+  earlier: List<Bool>,
+}
+
 // What reading one character adds to the key, and the state that it leads to.
-pub data Step { piece: Str, pending: Pending }
+pub data Step { piece: Str, progress: Progress }
 
 pub fn Shaper.new(rules: Rules) -> Shaper {
   claim identical(result.rules, rules)
 
   var by_letter = Map<Char, List<Compiled>>(), by_first_shape = Map<List<u8>, List<Char>>()
+  var earlier = Looks()
   for at, rule in rules.in_order {
     invariant is_grouped(by_letter, rules.in_order[..at])
     invariant is_indexed(by_first_shape, by_letter)
+    invariant are_numbered(by_letter, earlier.all)
 
     piece = key_for(rule.shapes)
     by_first_shape.get_or_insert(first_shape(piece), []).push_unique(rule.letter)
-    by_letter.get_or_insert(rule.letter, []).push(Compiled { rule, piece })
+    by_letter.get_or_insert(rule.letter, []).push(Compiled {
+      rule,
+      piece,
+      earlier: if rule.earlier is some(look) { earlier.number_of(look) } else { none },
+    })
   }
 
   Shaper {
@@ -78,6 +94,7 @@ pub fn Shaper.new(rules: Rules) -> Shaper {
     separators: rules.separators,
     by_letter,
     by_first_shape,
+    earlier,
   }
 }
 
@@ -88,57 +105,84 @@ pub fn Shaper.key(self, word: [Char]) -> Text fails BadWord {
   }
 
   proof machine_follows_rules(self, word)
-  var key = "", pending: Pending? = none
+  var key = "", pending: Pending? = none, earlier = @earlier.at_edge()
   for at, char in word {
-    invariant @key_from(none, word) == joined(key, @key_from(pending, word[at..]))
+    invariant earlier.size == @earlier.all.size
+    invariant @key_after(none, @earlier.findings([]), word)
+      == joined(key, @key_after(pending, earlier, word[at..]))
 
-    step = @step(pending, char)
-    key.add(step.piece)
-    pending = step.pending
+    next = @read(pending, char)
+    if pending is some(last) and next.mark is none {
+      key.add(@piece_for(last, char, earlier))
+      @earlier.add_nearest(edit earlier, last.letter)
+    }
+
+    pending = next
   }
 
-  key.add(@finish(pending))
+  last = pending else fail :empty
+  key.add(@piece_for(last, none, earlier))
   key
 }
 
-// Reads one character. Nothing is pending at the start of a word.
-pub fn Shaper.step(self, pending: Pending?, char: Char) -> Step fails BadWord {
+// Returns the letter that's pending once this character is read.
+fn Shaper.read(self, pending: Pending?, char: Char) -> Pending fails BadWord {
   claim never panics
 
   if @marks.has(char) {
     last = pending else fail :stray_mark(char)
     if last.mark is not none { fail :stray_mark(char) }
-    return Step { piece: "", pending: Pending { ..last, mark: char } }
+    return Pending { ..last, mark: char }
   }
 
   if not @by_letter.has(char) { fail :unknown_character(char) }
-  piece = if pending is some(last) { @piece_for(last, char) } else { "" }
-  Step { piece, pending: Pending { previous: pending?.letter, letter: char, mark: none } }
+  Pending { previous: pending?.letter, letter: char, mark: none }
 }
 
-// Ends a word, and returns the last piece of its key.
-pub fn Shaper.finish(self, pending: Pending?) -> Str fails BadWord {
-  claim never panics
+pub fn Shaper.start(self) -> Progress { Progress { pending: none, earlier: @earlier.at_edge() } }
 
-  last = pending else fail :empty
-  @piece_for(last, none)
+// Reads one character.
+pub fn Shaper.step(self, from: Progress, char: Char) -> Step fails BadWord {
+  proved require @can_hold(from)
+
+  claim if succeeds { @can_hold(result.progress) }
+
+  next = @read(from.pending, char)
+  var step = Step { piece: "", progress: Progress { ..from, pending: next } }
+  if from.pending is some(last) and next.mark is none {
+    step.piece = @piece_for(last, char, from.earlier)
+    @earlier.add_nearest(edit step.progress.earlier, last.letter)
+  }
+
+  step
+}
+
+// Says whether ending the word here writes exactly `rest`.
+pub fn Shaper.ends_with(self, progress: Progress, rest: [u8]) -> Bool {
+  proved require @can_hold(progress)
+
+  claim result == (@key_from(progress, []) == rest)
+
+  last = progress.pending else return false
+  piece = @piece_for(last, none, progress.earlier) catch _ { return false }
+  piece.bytes == rest
 }
 
 // Returns the characters that are worth trying next, if the rest of the key has to be `rest`.
 // They're in code point order, and some may lead nowhere.
-pub fn Shaper.candidates(self, pending: Pending?, rest: [u8]) -> List<Char> {
+pub fn Shaper.candidates(self, progress: Progress, rest: [u8]) -> List<Char> {
   claim every i in 0..result.size {
     every j in 0..i { result[j] < result[i] }
   }
 
   claim every word: List<Char> {
-    if word.size > 0 and @key_from(pending, word) == rest { result.has(word[0]) }
+    if word.size > 0 and @key_from(progress, word) == rest { result.has(word[0]) }
   } by {
-    next_is_candidate(self, pending, word, rest)
+    next_is_candidate(self, progress.pending, progress.earlier, word, rest)
   }
 
   var chars = List<Char>()
-  if pending is some(last) {
+  if progress.pending is some(last) {
     for at, each in @rules_for(last.letter) {
       invariant every char: Char {
         if any done in @rules_for(last.letter)[..at] { @suggests(done, last, rest, char) } {
@@ -169,21 +213,33 @@ fn Shaper.add_first_letters(self, edit chars: List<Char>, key: [u8]) {
   if @by_first_shape.get("") is some(invisible) { chars.extend(invisible) }
 }
 
-fn Shaper.piece_for(self, pending: Pending, next: Char?) -> Str fails BadWord {
-  spec deciding = @rules.deciding_rule(pending.previous, pending.letter, pending.mark, next)
+fn Shaper.piece_for(self, pending: Pending, next: Char?, earlier: [Bool]) -> Str fails BadWord {
+  proved require earlier.size == @earlier.all.size
 
-  claim succeeds == (deciding is not none)
-  claim if succeeds {
-    deciding is some(rule) and result.bytes == written(rule.shapes)
-  }
+  spec piece = @piece_of(pending, earlier, next)
 
-  Pending { previous, letter, mark } = pending
-  position = position_of(@are_joined(previous, letter), @are_joined(letter, next))
-  setting = Setting { letter, mark, position, previous, next }
-  found = @rules_for(letter).first_where(each => each.rule.applies_to(setting))
-    else fail :no_rule(setting)
+  claim succeeds == (piece is not none)
+  claim if succeeds { piece == result.bytes }
+
+  setting = @setting_of(pending, next)
+  found = @rules_for(pending.letter).first_where(each => {
+    each.rule.applies_to(setting) and is_found(each.earlier, earlier)
+  }) else fail :no_rule(setting)
 
   found.piece
+}
+
+// A rule that has no look needs nothing to be found.
+fn is_found(look: Size?, found: [Bool]) -> Bool {
+  proved require if look is some(number) { number < found.size }
+
+  if look is some(number) { found[number] } else { true }
+}
+
+fn Shaper.setting_of(self, pending: Pending, next: Char?) -> Setting {
+  Pending { previous, letter, mark } = pending
+  position = position_of(@are_joined(previous, letter), @are_joined(letter, next))
+  Setting { letter, mark, position, previous, next }
 }
 
 fn Shaper.rules_for(self, letter: Char) -> [Compiled] {
@@ -201,34 +257,55 @@ table position_of(joins_previous: Bool, joins_next: Bool) -> Position {
   true  | false => :final
 }
 
-// What the machine writes if it goes on from `pending` to read `rest`, or none if it fails.
-pub spec fn Shaper.key_from(self, pending: Pending?, rest: [Char]) -> [u8]? {
-  if rest.size == 0 {
-    piece = @finish(pending) catch _ { return none }
-    return piece.bytes
-  }
-
-  step = @step(pending, rest[0]) catch _ { return none }
-  joined(step.piece, @key_from(step.pending, rest[1..]))
+// What the machine writes if it goes on from here to read `rest`, or none if it fails.
+pub spec fn Shaper.key_from(self, progress: Progress, rest: [Char]) -> [u8]? {
+  @key_after(progress.pending, progress.earlier, rest)
 }
 
-// Says whether the machine could be in this state, which holds only the table's own characters.
-pub spec fn Shaper.can_hold(self, pending: Pending?) -> Bool {
-  if pending is some(last) {
-    @by_letter.has(last.letter)
-      and or_none(@letters()).has(last.previous)
-      and or_none(@marks).has(last.mark)
+spec fn Shaper.key_after(self, pending: Pending?, earlier: [Bool], rest: [Char]) -> [u8]? {
+  decreases rest.size
+
+  if rest.size == 0 { return @piece_of(try pending, earlier, none) }
+  next = @read(pending, rest[0]) catch _ { return none }
+  if pending is some(last) and next.mark is none {
+    piece = try @piece_of(last, earlier, rest[0])
+    joined(piece, @key_after(next, @earlier.with_nearest(earlier, last.letter), rest[1..]))
   } else {
-    true
+    @key_after(next, earlier, rest[1..])
   }
 }
 
-// Lists those states. How many there are depends on the table, and not on the word.
+spec fn Shaper.piece_of(self, pending: Pending, earlier: [Bool], next: Char?) -> [u8]? {
+  found = try @rules_for(pending.letter).first_where(each => {
+    each.rule.fits_setting(@setting_of(pending, next))
+      and (if each.earlier is some(number) { earlier.get(number) == true } else { true })
+  })
+
+  found.piece.bytes
+}
+
+// Says whether the machine could be in this state, which holds only the table's own characters, and
+// a finding for each of its looks.
+pub spec fn Shaper.can_hold(self, progress: Progress) -> Bool {
+  progress.earlier.size == @earlier.all.size
+    and if progress.pending is some(last) {
+      @by_letter.has(last.letter)
+        and or_none(@letters()).has(last.previous)
+        and or_none(@marks).has(last.mark)
+    } else {
+      true
+    }
+}
+
+// Lists what those states can have pending. It depends on the table, and not on the word.
 pub spec fn Shaper.all_pending(self) -> [Pending?] {
   [none] + @letters().flat_map(letter => {
     or_none(@letters()).flat_map(previous => with_marks(previous, letter, or_none(@marks)))
   })
 }
+
+// How many of those states there are.
+pub spec fn Shaper.state_count(self) -> Int { @all_pending().size * 2.power(@earlier.all.size) }
 
 spec fn with_marks(previous: Char?, letter: Char, marks: [Char?]) -> [Pending?] {
   marks.map(mark => some(Pending { previous, letter, mark }))
@@ -250,6 +327,17 @@ spec fn is_grouped(by_letter: Map<Char, List<Compiled>>, rules: [Rule]) -> Bool 
       own.size == 0
     }
   }
+}
+
+// Each rule has the number of its own look.
+spec fn are_numbered(by_letter: Map<Char, List<Compiled>>, earlier: [Look]) -> Bool {
+  every _, compiled in by_letter {
+    every each in compiled { is_number_of(each.rule.earlier, each.earlier, earlier) }
+  }
+}
+
+spec fn is_number_of(look: Look?, number: Size?, all: [Look]) -> Bool {
+  if number is some(at) { at < all.size and look == all[at] } else { look is none }
 }
 
 spec fn is_indexed(

@@ -1,7 +1,7 @@
 // Reads the text of an archive's table. README.md describes the format, and table_format.stet
 // states it for claims.
 
-import ./rules { Neighbors, Position, Rule, Rules, Setting, Shape }
+import ./rules { Context, Look, Neighbors, Position, Rule, Rules, Shape }
 import ./table_format as format { Line, Word }
 
 part proofs/table_file
@@ -35,7 +35,7 @@ BadTable is Shown {
 const byte_order_mark = "\u{feff}"
 
 type Kind = letter | separator | mark
-type Condition = at | after | before | with_mark
+type Condition = at | after | before | with_mark | earlier
 
 // What the lines so far have said.
 type Reader {
@@ -270,6 +270,7 @@ fn Reader.rule_for(
       :after => rule.previous = @neighbors(names)
       :before => rule.next = @neighbors(names)
       :with_mark => rule.marks = @members(names, [:mark], "a mark").keys()
+      :earlier => rule.earlier = @look("earlier", names)
     }
   }
 
@@ -312,6 +313,34 @@ fn Reader.neighbors(self, names: [Text]) -> Neighbors fails TableProblem {
   :among(@members(names, [:letter, :separator], "a letter"))
 }
 
+// Reads the words that follow `keyword`: what's sought, `past`, and what may be passed.
+fn Reader.look(self, keyword: Str, words: [Text]) -> Look fails TableProblem {
+  proved require has_kinds(@kinds, @above) and has_names(@names, @above)
+
+  claim succeeds == format.is_look(@above, bytes_of(words))
+  claim if succeeds { is_look_of(result, @above, words) }
+
+  past = words.find("past") else fail unexpected(
+    "`past` and the letters to pass, straight after the names of `{keyword}`",
+    "",
+  )
+
+  sought = @members(words[..past], [:letter, :separator], "a letter or `none` after `{keyword}`")
+  passed = @members(words[past + 1..], [:letter, :separator], "a letter after `past`")
+  if words[past + 1..].first_where(name => @names.get(name) is some(members) and members.has(none))
+      is some(name) {
+    fail unexpected("a letter after `past`, or a group with no `none` in it", name)
+  }
+
+  Look { sought: sorted(sought), passed: sorted(passed) }
+}
+
+fn sorted(members: Set<Char?>) -> List<Char?> {
+  claim every member: Char? { result.has(member) == members.has(member) }
+
+  members.keys().sorted_by(member => if member is some(char) { Int(char) } else { -1 })
+}
+
 // Returns all that the names stand for. Each character has to be of one of these kinds.
 fn Reader.members(self, names: [Text], kinds: [Kind], expected: Str) -> Set<Char?>
     fails TableProblem {
@@ -337,7 +366,7 @@ fn Reader.members(self, names: [Text], kinds: [Kind], expected: Str) -> Set<Char
       if all.has(char) { @kinds.has(char) }
     }
 
-    members = @names.get(name) else fail unexpected(expected, name)
+    members = @names.get(name) else fail unknown_name(expected, name)
     if members.any(member => member is some(char) and not kinds.has(@kind_of(char))) {
       fail unexpected(expected, name)
     }
@@ -360,7 +389,7 @@ fn positions_named(names: [Text]) -> List<Position> fails TableProblem {
 
   expected = "`isolated`, `initial`, `medial` or `final`"
   if names.is_empty() { fail unexpected(expected, "") }
-  names.map(name => Position.from_name(name) else fail unexpected(expected, name))
+  names.map(name => Position.from_name(name) else fail unknown_name(expected, name))
 }
 
 fn Reader.shapes_named(self, names: [Text]) -> List<Shape> fails TableProblem {
@@ -371,18 +400,27 @@ fn Reader.shapes_named(self, names: [Text]) -> List<Shape> fails TableProblem {
 
   if names.is_empty() { fail unexpected("a declared shape, or `none`", "") }
   if names is ["none"] { return [] }
-  names.map(name => @shapes.get(name) else fail unexpected("a declared shape", name))
+  names.map(name => @shapes.get(name) else fail unknown_name("a declared shape", name))
 }
 
 table condition_named(word: Str) -> Condition? {
-  "at"     => :at
-  "after"  => :after
-  "before" => :before
-  "with"   => :with_mark
-  else     => none
+  "at"      => :at
+  "after"   => :after
+  "before"  => :before
+  "with"    => :with_mark
+  "earlier" => :earlier
+  else      => none
 }
 
-fn is_reserved(word: Str) -> Bool { word is "none" | "->" or condition_named(word) is not none }
+fn is_reserved(word: Str) -> Bool {
+  word is "past" | "none" | "->" or condition_named(word) is not none
+}
+
+// A stray `past` isn't a misspelled name, so its refusal says where it belongs.
+fn unknown_name(expected: Str, found: Str) -> TableProblem {
+  if found != "past" { return unexpected(expected, found) }
+  unexpected("{expected} (`past` goes once, straight after the names of `earlier`)", found)
+}
 
 fn unexpected(expected: Str, found: Str) -> TableProblem {
   :unexpected(Mismatch { expected, found })

@@ -65,6 +65,7 @@ test "each part of a rule takes only its own kinds of name, alone or in a group"
     ("rule n after", "n", ["a", "gap", "none"]),
     ("rule n before", "n", ["a", "gap", "none"]),
     ("rule n with", "one", ["one", "none"]),
+    ("rule n earlier a past", "n", ["a", "gap"]),
   )
 
   lines = each(
@@ -77,8 +78,26 @@ test "each part of a rule takes only its own kinds of name, alone or in a group"
   expect (refusal(lines) == "accepted") == allowed.has(name)
 }
 
+test "a look may seek a letter, a separator or `none`, alone or in a group" {
+  name = each("a", "gap", "one", "none", "tooth", "undeclared")
+  lines = each(
+    "rule n earlier {name} past a -> dot",
+    "rule n earlier n {name} past a -> dot",
+    "group inner {name}\ngroup outer inner n\nrule n earlier outer past a -> dot",
+  )
+
+  expect (refusal(lines) == "accepted") == (name is "a" | "gap" | "none")
+}
+
+test "a look is the same however its names are written" {
+  look = Look { sought: [none, 'a'], passed: ['-', 'a', 'ᠨ'] }
+  words = each("none a past letters gap", "a none a past gap n a")
+  expect rules_from("rule a earlier {words} -> dot")
+    == [Rule { letter: 'a', earlier: look, shapes: ["dot"] }]
+}
+
 test "no reserved word can be a name" {
-  word = each("at", "after", "before", "with", "none", "->")
+  word = each("at", "after", "before", "with", "earlier", "past", "none", "->")
   line = each(
     "letter {word} b",
     "separator {word} b",
@@ -174,6 +193,40 @@ test refusal {
   "rule a after a after n -> tooth" => "the rule has `after` twice"
 }
 
+test "a look that's written wrongly is refused with what to correct" {
+  keyword = "earlier"
+  no_past = "expected `past` and the letters to pass, straight after the names of `{keyword}`"
+  no_none = "expected a letter after `past`, or a group with no `none` in it, but found"
+  (words, reason) = each(
+    ("a", no_past),
+    ("a at final past n", no_past),
+    ("past n", "expected a letter or `none` after `{keyword}`"),
+    ("one past n", "expected a letter or `none` after `{keyword}`, but found `one`"),
+    ("a past", "expected a letter after `past`"),
+    ("a past n one", "expected a letter after `past`, but found `one`"),
+    ("a past n none", "{no_none} `none`"),
+    ("a past n edge", "{no_none} `edge`"),
+    ("a past n {keyword} n past a", "the rule has `{keyword}` twice"),
+  )
+
+  expect refusal("group edge gap none\nrule a {keyword} {words} -> dot") == "line 8: {reason}"
+}
+
+test "a stray `past` is refused with where it belongs" {
+  line = each(
+    "rule a past n -> dot",
+    "rule a after a past n -> dot",
+    "rule a at final past n -> dot",
+    "rule a with one past n -> dot",
+    "rule a earlier a past n past a -> dot",
+    "rule a -> dot past n",
+    "group some a past n",
+  )
+
+  expect refusal(line)
+    .ends_with(" (`past` goes once, straight after the names of `earlier`), but found `past`")
+}
+
 table Content    | typed: Str           | has_rule: Bool {
   blank          | ""                   | false
   comment        | "# rule a -> tooth"  | false
@@ -209,7 +262,8 @@ test "every rule that an editor shows is read, or the first lone CR is refused" 
 
 const vocabulary: List<Text> = [
   "\nletter", "\nseparator", "\nmark", "\ngroup", "\nshapes", "\nrule", "at", "after", "before",
-  "with", "->", "none", "medial", "a", "b", "gap", "one", "letters", "tooth", "U+", "#",
+  "with", "earlier", "past", "->", "none", "medial", "a", "b", "gap", "one", "letters", "tooth",
+  "U+", "#",
 ]
 
 test "a jumble of the format's words is read, or refused at one of its lines" (choices: List<u8>) {

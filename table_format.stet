@@ -3,7 +3,7 @@
 // Nothing here runs, and it shares no code with the reader in table_file.stet. Where the reader
 // keeps what's been declared, this asks the lines above.
 
-import ./rules { Position, Rule, Rules, Setting, first_fit }
+import ./rules { Context, Position, Rule, Rules, first_fit }
 
 pub type Word = List<u8>
 pub type Line = List<Word>
@@ -163,6 +163,15 @@ pub spec fn are_good_conditions(above: [Line], head: [Word]) -> Bool {
     and (if condition(head, "after") is some(names) { are_letters(above, names) } else { true })
     and (if condition(head, "before") is some(names) { are_letters(above, names) } else { true })
     and (if condition(head, "with") is some(names) { are_marks(above, names) } else { true })
+    and (if condition(head, "earlier") is some(words) { is_look(above, words) } else { true })
+}
+
+// The words after `earlier` are what's sought, then `past`, and then what may be passed.
+pub spec fn is_look(above: [Line], words: [Word]) -> Bool {
+  past = words.find_where(word => word == "past") else return false
+  are_letters(above, words[..past])
+    and are_letters(above, words[past + 1..])
+    and not includes(above, words[past + 1..], none)
 }
 
 // The names that a condition lists, or none if it's left out.
@@ -207,36 +216,36 @@ pub spec fn is_invisible(names: [Word]) -> Bool { names.size == 1 and names[0] =
 // ---- What a good table says ----
 
 // The rules have the table's marks and separators, and give a letter the table's shapes in every
-// setting.
+// context.
 pub spec fn describes(lines: [Line], rules: Rules) -> Bool {
   (every char: Char { rules.marks.has(char) == is_declared(lines, "mark", char) })
     and (every char: Char {
       rules.separators.has(char) == is_declared(lines, "separator", char)
     })
-    and every setting: Setting {
-      shapes_by(rules.in_order, setting) == shapes_for(lines, setting)
+    and every context: Context {
+      shapes_by(rules.in_order, context) == shapes_for(lines, context)
     }
 }
 
-pub spec fn shapes_by(in_order: [Rule], setting: Setting) -> [Word]? {
-  rule = try first_fit(in_order, setting)
+pub spec fn shapes_by(in_order: [Rule], context: Context) -> [Word]? {
+  rule = try first_fit(in_order, context)
   some(rule.shapes.map(shape => shape.bytes))
 }
 
 // The shapes that the first rule to fit gives a letter, or none if no rule fits.
-pub spec fn shapes_for(lines: [Line], setting: Setting) -> [Word]? {
+pub spec fn shapes_for(lines: [Line], context: Context) -> [Word]? {
   decreases lines.size
 
   line = try lines.last()
   above = lines[..lines.size - 1]
-  if shapes_for(above, setting) is some(shapes) { return shapes }
+  if shapes_for(above, context) is some(shapes) { return shapes }
   if line.size == 0 or line[0] != "rule" { return none }
 
   words = line[1..]
   arrow = try words.find_where(word => word == "->")
   head = words[..arrow]
-  if includes(above, up_to_condition(head), setting.letter)
-      and conditions_hold(above, head, setting) {
+  if includes(above, up_to_condition(head), context.setting.letter)
+      and conditions_hold(above, head, context) {
     some(shapes_listed(words[arrow + 1..]))
   } else {
     none
@@ -244,7 +253,8 @@ pub spec fn shapes_for(lines: [Line], setting: Setting) -> [Word]? {
 }
 
 // A condition that's left out allows anything, except that no `with` means no mark.
-pub spec fn conditions_hold(above: [Line], head: [Word], setting: Setting) -> Bool {
+pub spec fn conditions_hold(above: [Line], head: [Word], context: Context) -> Bool {
+  setting = context.setting
   (if condition(head, "at") is some(names) { names.has(word_for(setting.position)) } else { true })
     and (if condition(head, "after") is some(names) {
       includes(above, names, setting.previous)
@@ -261,6 +271,18 @@ pub spec fn conditions_hold(above: [Line], head: [Word], setting: Setting) -> Bo
     } else {
       setting.mark is none
     })
+    and look_holds(above, condition(head, "earlier"), context.earlier)
+}
+
+// A letter that's named before `past` stands somewhere among these, or the edge beyond them is
+// named there, and every nearer letter is named after `past`.
+pub spec fn look_holds(above: [Line], listed: [Word]?, letters: [Char]) -> Bool {
+  words = listed else return true
+  past = words.find_where(word => word == "past") else return false
+  any distance in 0..=letters.size {
+    includes(above, words[..past], letters.get(distance))
+      and every at in 0..distance { includes(above, words[past + 1..], letters[at]) }
+  }
 }
 
 pub spec fn shapes_listed(names: [Word]) -> [Word] {
@@ -268,14 +290,19 @@ pub spec fn shapes_listed(names: [Word]) -> [Word] {
 }
 
 // The text alone decides each word's shapes, so `describes` leaves nothing open.
-pub proof fn text_decides_shapes(lines: [Line], a: Rules, b: Rules, previous: Char?, word: [Char]) {
+pub proof fn text_decides_shapes(lines: [Line], a: Rules, b: Rules, earlier: [Char], word: [Char]) {
   require describes(lines, a) and describes(lines, b)
   decreases word.size
 
-  claim a.shapes_after(previous, word) == b.shapes_after(previous, word)
+  claim a.shapes_after(earlier, word) == b.shapes_after(earlier, word)
 
-  if word.size > 0 { text_decides_shapes(lines, a, b, word[0], word[1..]) }
-  if word.size > 1 { text_decides_shapes(lines, a, b, word[0], word[2..]) }
+  if word.size > 0 {
+    text_decides_shapes(lines, a, b, [word[0]] + earlier, word[1..])
+  }
+
+  if word.size > 1 {
+    text_decides_shapes(lines, a, b, [word[0]] + earlier, word[2..])
+  }
 }
 
 // ---- A good table is read as its author sees it ----
@@ -358,7 +385,9 @@ pub spec fn is_character_keyword(word: [u8]) -> Bool {
 }
 
 pub spec fn is_condition(word: [u8]) -> Bool {
-  word == "at" or word == "after" or word == "before" or word == "with"
+  word == "at" or word == "after" or word == "before" or word == "with" or word == "earlier"
 }
 
-pub spec fn is_reserved(word: [u8]) -> Bool { is_condition(word) or word == "none" or word == "->" }
+pub spec fn is_reserved(word: [u8]) -> Bool {
+  is_condition(word) or word == "past" or word == "none" or word == "->"
+}

@@ -1,15 +1,15 @@
 part of reversing
 
-spec fn can_write(shaper: Shaper, pending: shaping.Pending?, char: Char, rest: [u8]) -> Bool {
-  step = shaper.step(pending, char) catch _ { return false }
+spec fn can_write(shaper: Shaper, progress: Progress, char: Char, rest: [u8]) -> Bool {
+  step = shaper.step(progress, char) catch _ { return false }
   step.piece.bytes.is_prefix_of(rest)
 }
 
 // The edge is a step of the machine that writes the next piece of the key.
 spec fn is_step(edge: Edge, place: Place, shaper: Shaper, key: [u8], places: [Place]) -> Bool {
-  step = shaper.step(place.pending, edge.char) catch _ { return false }
+  step = shaper.step(place.progress, edge.char) catch _ { return false }
   places.get(edge.target) is some(next)
-    and next.pending == step.pending
+    and next.progress == step.progress
     and next.written == place.written + step.piece.size
     and next.written <= key.size
     and key[place.written..next.written] == step.piece.bytes
@@ -18,11 +18,11 @@ spec fn is_step(edge: Edge, place: Place, shaper: Shaper, key: [u8], places: [Pl
 // The state has only real steps, and has the first step of every word that finishes the key.
 spec fn stands_for(state: State, place: Place, shaper: Shaper, key: [u8], places: [Place]) -> Bool {
   place.written <= key.size
-    and state.is_final == (shaper.key_from(place.pending, []) == key[place.written..])
+    and state.is_final == (shaper.key_from(place.progress, []) == key[place.written..])
     and are_in_order(state.edges)
     and (every edge in state.edges { is_step(edge, place, shaper, key, places) })
     and every word: List<Char> {
-      if word.size > 0 and shaper.key_from(place.pending, word) == key[place.written..] {
+      if word.size > 0 and shaper.key_from(place.progress, word) == key[place.written..] {
         any edge in state.edges { edge.char == word[0] }
       }
     }
@@ -48,7 +48,7 @@ proof fn accepts_spellings(
   spec place = places[number]
 
   claim automaton.accepts_from(number, word)
-    == (shaper.key_from(place.pending, word) == key[place.written..])
+    == (shaper.key_from(place.progress, word) == key[place.written..])
 
   state = automaton.states[number]
   if word.size > 0 and state.edges.first_where(each => each.char == word[0]) is some(edge) {
@@ -59,21 +59,23 @@ proof fn accepts_spellings(
 // ---- There are only so many places ----
 
 spec fn are_possible(places: [Place], shaper: Shaper, key: [u8]) -> Bool {
-  every place in places { place.written <= key.size and shaper.can_hold(place.pending) }
+  every place in places {
+    place.written <= key.size and shaper.can_hold(place.progress)
+  }
 }
 
 proof fn are_few(places: Places, shaper: Shaper, key: [u8]) {
   require are_possible(places.all, shaper, key)
 
-  claim places.all.size <= (key.size + 1) * shaper.all_pending().size
+  claim places.all.size <= (key.size + 1) * shaper.state_count()
 
-  prove every place in places.all { shaper.all_pending().has(place.pending) } by {
-    shaping.is_in_all_pending(shaper, place.pending)
+  prove every place in places.all { shaper.all_pending().has(place.progress.pending) } by {
+    shaping.is_in_all_pending(shaper, place.progress)
   }
 
   pigeonhole(
     places.all,
-    place => (place.pending, Int(place.written)),
+    place => (place.progress.pending, Int(place.written)),
     pairs(shaper.all_pending(), key.size + 1),
   )
 }

@@ -16,6 +16,7 @@ spec fn Condition.keyword(self) -> [u8] {
     :after => "after"
     :before => "before"
     :with_mark => "with"
+    :earlier => "earlier"
   }
 }
 
@@ -103,6 +104,7 @@ spec fn are_good(conditions: Map<Condition, List<Text>>, above: [Line]) -> Bool 
       :at => format.are_positions(bytes_of(names))
       :after | :before => format.are_letters(above, bytes_of(names))
       :with_mark => format.are_marks(above, bytes_of(names))
+      :earlier => format.is_look(above, bytes_of(names))
     }
   }
 }
@@ -128,6 +130,14 @@ spec fn is_set_of(members: Set<Char?>, above: [Line], names: [Text]) -> Bool {
   }
 }
 
+spec fn is_look_of(look: Look, above: [Line], words: [Text]) -> Bool {
+  past = bytes_of(words).find_where(word => word == "past") else return false
+  every member: Char? {
+    look.sought.has(member) == format.includes(above, bytes_of(words)[..past], member)
+      and look.passed.has(member) == format.includes(above, bytes_of(words)[past + 1..], member)
+  }
+}
+
 spec fn are_named(positions: [Position], names: [Text]) -> Bool {
   every position: Position {
     positions.has(position) == bytes_of(names).has(format.word_for(position))
@@ -146,6 +156,7 @@ spec fn has_condition(
     :after => rule.previous is :any
     :before => rule.next is :any
     :with_mark => rule.marks.size == 1 and rule.marks[0] is none
+    :earlier => rule.earlier is none
   }
 
   match condition {
@@ -155,13 +166,14 @@ spec fn has_condition(
     :with_mark => every mark: Char? {
       rule.marks.has(mark) == format.includes(above, bytes_of(names), mark)
     }
+    :earlier => rule.earlier is some(look) and is_look_of(look, above, names)
   }
 }
 
 spec fn follows_head(rule: Rule, above: [Line], head: [Word]) -> Bool {
-  every setting: Setting {
-    rule.fits(setting)
-      == (rule.letter == setting.letter and format.conditions_hold(above, head, setting))
+  every context: Context {
+    rule.fits(context)
+      == (rule.letter == context.setting.letter and format.conditions_hold(above, head, context))
   }
 }
 
@@ -213,14 +225,14 @@ proof fn rule_is_described(
   }
 
   require names_of(shapes) == format.shapes_listed(words[arrow + 1..])
-  require every setting: Setting {
-    format.shapes_by(before, setting) == format.shapes_for(above, setting)
+  require every context: Context {
+    format.shapes_by(before, context) == format.shapes_for(above, context)
   }
 
-  claim every setting: Setting {
-    format.shapes_by(after, setting) == format.shapes_for(above + [["rule".bytes] + words], setting)
+  claim every context: Context {
+    format.shapes_by(after, context) == format.shapes_for(above + [["rule".bytes] + words], context)
   } by {
-    first_fit_is_kept(before, after, letters, shapes, above, words[..arrow], setting)
+    first_fit_is_kept(before, after, letters, shapes, above, words[..arrow], context)
   }
 }
 
@@ -231,15 +243,15 @@ proof fn first_fit_is_kept(
   shapes: [Shape],
   above: [Line],
   head: [Word],
-  setting: Setting,
+  context: Context,
 ) {
   require are_added(before, after, letters, shapes, above, head)
 
-  claim if format.shapes_by(before, setting) is some(earlier) {
-    format.shapes_by(after, setting) == earlier
-  } else if letters.has(setting.letter) and format.conditions_hold(above, head, setting) {
-    format.shapes_by(after, setting) == names_of(shapes)
+  claim if format.shapes_by(before, context) is some(earlier) {
+    format.shapes_by(after, context) == earlier
+  } else if letters.has(context.setting.letter) and format.conditions_hold(above, head, context) {
+    format.shapes_by(after, context) == names_of(shapes)
   } else {
-    format.shapes_by(after, setting) is none
+    format.shapes_by(after, context) is none
   }
 }

@@ -29,6 +29,15 @@ type Place = isolated | initial | medial | final
 // One name begins with the other, so keys that ran names together would clash.
 type Stroke = x | xx
 
+// A condition that looks along the word. Each of its lists has at least one member.
+data Search {
+  sought: Letter?,
+  more_sought: List<Letter?>,
+  passed: Letter,
+  more_passed: List<Letter>,
+  naming: [Naming; 2],
+}
+
 // A condition that's empty is left out of the table.
 data Row {
   letter: Letter,
@@ -37,11 +46,12 @@ data Row {
   previous: List<Letter?> = [],
   next: List<Letter?> = [],
   marks: List<Mark?> = [],
+  earlier: Search? = none,
   first: Stroke?,
   second: Stroke? = none,
   // These change how the row is written, and not what it means.
   naming: [Naming; 4] = [:listed; 4],
-  order: [u8; 4] = [0; 4],
+  order: [u8; 5] = [0; 5],
   layout: Layout = :plain,
 }
 
@@ -91,6 +101,7 @@ fn add_row(edit text: Text, row: Row) {
     (row.order[1], condition("after", names_for(previous, row.naming[1], edit text))),
     (row.order[2], condition("before", names_for(next, row.naming[2], edit text))),
     (row.order[3], condition("with", names_for(marks, row.naming[3], edit text))),
+    (row.order[4], condition("earlier", words_for(row.earlier, edit text))),
   ]
 
   strokes = row.strokes().map(stroke => "{stroke.name}")
@@ -98,6 +109,15 @@ fn add_row(edit text: Text, row: Row) {
   for (_, each) in conditions.sorted_by(pair => pair.0) { words.extend(each) }
   words.extend(condition("->", if strokes.is_empty() { ["none"] } else { strokes }))
   text.add(words.join(row.layout.space) + row.layout.ending)
+}
+
+fn words_for(condition: Search?, edit text: Text) -> List<Text> {
+  search = condition else return []
+  sought = ([search.sought] + search.more_sought).map(letter => "{letter?.name else "none"}")
+  passed = ([search.passed] + search.more_passed).map(letter => "{letter.name}")
+  var words = names_for(sought, search.naming[0], edit text)
+  words.push("past")
+  words + names_for(passed, search.naming[1], edit text)
 }
 
 // Returns the names that a rule uses for these members, and declares any groups among them.
@@ -131,6 +151,22 @@ fn letters_of(word: Str) -> List<(Letter, Mark?)>? {
   if letters.is_empty() { none } else { letters }
 }
 
+// Tries every place that's `step` or a multiple of it from `at`, as far as the word's edge.
+fn is_met(condition: Search?, letters: [(Letter, Mark?)], at: Int, step: Int) -> Bool {
+  search = condition else return true
+  for place in -1..=letters.size {
+    if (place - at) * step <= 0 { continue }
+    there = letters.get(place).map(pair => pair.0)
+    between = letters[min(place, at) + 1..max(place, at)]
+    if (there == search.sought or search.more_sought.has(there))
+        and between.all(pair => pair.0 == search.passed or search.more_passed.has(pair.0)) {
+      return true
+    }
+  }
+
+  false
+}
+
 fn strokes_of(rows: [Row], word: Str) -> List<Stroke>? {
   letters = try letters_of(word)
   strokes_of_first(letters.size, rows, letters)
@@ -159,6 +195,7 @@ fn strokes_of_first(count: Int, rows: [Row], letters: [(Letter, Mark?)]) -> List
         and (each.previous.is_empty() or each.previous.has(previous))
         and (each.next.is_empty() or each.next.has(next))
         and (if each.marks.is_empty() { mark is none } else { each.marks.has(mark) })
+        and is_met(each.earlier, letters, at, -1)
     })
 
     strokes.append(row.strokes())
