@@ -2,13 +2,16 @@
 //
 // There may be exponentially many, or no end of them. So the search first finds how far each state
 // is from the end of a word, and then only takes an edge that leads to a word that's short enough.
+//
+// A character may lead to several states, and the search follows them together. Making a state for
+// each such set beforehand could take far more than the list does.
 
 part proofs/automaton
 
 // A word starts at state 0.
 pub data Automaton { states: List<State> }
 
-// The edges have different characters, in code point order.
+// The edges are in code point order, and several may have the same character.
 pub data State { is_final: Bool, edges: List<Edge> }
 pub data Edge { char: Char, target: Size }
 
@@ -94,9 +97,10 @@ fn Automaton.list_length(
   claim every word in listing.words { @accepts(word) and word != skipped }
   claim if not listing.is_shortened { @has_all_below(listing.words, result, skipped) }
 
-  var word = List<Char>(), state: Size = 0, branches = List<Branch>(), next_length: Size? = none
+  var word = List<Char>(), states: List<Size> = [0], edges = List<Edge>()
+  var branches = List<Branch>(), next_length: Size? = none
   loop {
-    invariant word.size <= length and @walk(0, word) == state and state < @states.size
+    invariant word.size <= length and @reaches_all(word, states)
     invariant are_ascending(listing.words) and @are_earliest(listing.words, skipped)
 
     // The stack holds real edges, and they lead to later and later words from the top down.
@@ -112,7 +116,7 @@ fn Automaton.list_length(
       if @accepts(other) and other != skipped {
         listing.words.has(other)
           or other.size >= length
-            and (word.is_prefix_of(other) or is_awaited(other, word, branches, next_length))
+            and (@goes_on(other, word, states) or @is_awaited(other, word, branches, next_length))
       }
     }
 
@@ -120,7 +124,7 @@ fn Automaton.list_length(
     invariant listing.words.size >= old listing.words.size and @is_length(next_length)
     invariant listing.words.size > old listing.words.size
       or length == skipped.size
-      or @ends_in(state, length - word.size)
+      or @one_ends_in(states, length - word.size)
       or @leads_to_word(branches, length)
 
     // Each step visits one node of a tree that's at most `length` deep.
@@ -128,7 +132,13 @@ fn Automaton.list_length(
 
     spec old_branches = branches
     spec old_next = next_length
-    if @states[state].is_final and word.size == length and word != skipped {
+    if word.size == length and states.any(state => @states[state].is_final) and word != skipped {
+      prove @accepts(word) by {
+        if states.first_where(state => @states[state].is_final) is some(end) {
+          walks_join(self, word, end, [])
+        }
+      }
+
       if u64(listing.words.size) == limit {
         listing.is_shortened = true
         return none
@@ -139,56 +149,84 @@ fn Automaton.list_length(
           comes_before(word, other)
         }
       } by {
-        if is_on_branch(other, word, branches) { branch_is_later(word, branches, other) }
+        if @is_on_branch(other, word, branches) { branch_is_later(self, word, branches, other) }
       }
 
       listing.words.push(word)
     }
 
-    add_branches(
-      edit branches,
-      edit next_length,
-      @states[state].edges,
-      word.size,
-      length,
-      distances,
-    )
-    proof branches_are_added(self, word, state, length, old_branches, branches)
-    proof steps_are_added(old_branches, branches, @states[state].edges, word.size, length)
-    prove if word.size < length and @ends_in(state, length - word.size) {
+    @gather_edges(edit edges, states)
+    add_branches(edit branches, edit next_length, edges, word.size, length, distances)
+    proof branches_are_added(self, word, states, edges, length, old_branches, branches)
+    proof steps_are_added(old_branches, branches, edges, word.size, length)
+    prove if word.size < length and @one_ends_in(states, length - word.size) {
       @leads_to_word(branches, length)
     } by {
-      some_branch_leads_on(self, distances, state, word.size, length, branches, next_length)
+      some_branch_leads_on(self, distances, states, edges, word.size, length, branches, next_length)
     }
 
     prove @is_length(next_length) by {
-      if next_length != old_next { needed_is_length(self, distances, word, state, next_length) }
+      if next_length != old_next {
+        needed_is_length(self, distances, word, states, edges, next_length)
+      }
     }
 
     prove every other: List<Char> {
       if @accepts(other) and other != skipped {
         listing.words.has(other)
-          or other.size >= length and is_awaited(other, word, branches, next_length)
+          or other.size >= length and @is_awaited(other, word, branches, next_length)
       }
     } by {
-      if word.is_prefix_of(other) and word.size < other.size {
-        longer_word_is_awaited(self, distances, word, state, other, branches, next_length)
+      if @goes_on(other, word, states) and word.size < other.size {
+        longer_word_is_awaited(self, distances, word, states, edges, other, branches, next_length)
       }
     }
 
     spec before = word
     spec waiting = branches
-    branch = branches.pop() else return next_length
+    branch = branches.last() else return next_length
+    take_branches(edit branches, edit states, branch)
     word.truncate(branch.depth)
     word.push(branch.edge.char)
-    state = branch.edge.target
-    proof branch_is_taken(self, waiting, before, length)
+    proof branches_are_taken(self, waiting, branches, states, before, length)
     prove word == path(before, branch)
     prove every listed in listing.words {
       if listed.size == length { sorts_before(listed, word) }
     } by {
       stays_passed(listed, before, branch)
     }
+  }
+}
+
+// Replaces `edges` with those that leave any of these states.
+fn Automaton.gather_edges(self, edit edges: List<Edge>, states: [Size]) {
+  proved require @is_valid() and every state in states { state < @states.size }
+
+  claim are_in_order(edges) and @are_edges_from(edges, states)
+
+  edges.clear()
+  for state in states { edges.extend(@states[state].edges) }
+  if states.size > 1 {
+    edges.sort_by(edge => (edge.char, edge.target))
+
+    // Paths that meet go on as one, or their number could double at each step.
+    edges.dedup()
+  }
+}
+
+// Takes the top branch and any others that add the same character there, and replaces `states` with
+// their targets.
+fn take_branches(edit branches: List<Branch>, edit states: List<Size>, top: Branch) {
+  proved require branches.last() == top
+
+  claim are_taken(old branches, branches, states)
+
+  states.clear()
+  while branches.last() is some(branch)
+      and branch.depth == top.depth
+      and branch.edge.char == top.edge.char {
+    states.push(branch.edge.target)
+    branches.truncate(branches.size - 1)
   }
 }
 
@@ -309,7 +347,13 @@ fn is_less(length: Int, bound: Size?) -> Bool { not (bound is some(known) and kn
 pub spec fn Automaton.accepts(self, word: [Char]) -> Bool { @accepts_from(0, word) }
 
 pub spec fn Automaton.accepts_from(self, state: Int, word: [Char]) -> Bool {
-  @walk(state, word) is some(end) and @states[end].is_final
+  decreases word.size
+
+  if not 0 <= state < @states.size { return false }
+  if word.size == 0 { return @states[state].is_final }
+  any edge in @states[state].edges {
+    edge.char == word[0] and @accepts_from(edge.target, word[1..])
+  }
 }
 
 pub spec fn Automaton.misses_one(self, words: [List<Char>], skipped: [Char]) -> Bool {
@@ -341,16 +385,6 @@ pub spec fn sorts_before(a: [Char], b: [Char]) -> Bool {
   any at in 0..min(a.size, b.size) { a[..at] == b[..at] and a[at] < b[at] }
 }
 
-// The state that a word leads to, or none if an edge is missing on the way.
-pub spec fn Automaton.walk(self, state: Int, word: [Char]) -> Int? {
-  claim if result is some(end) { 0 <= end < @states.size }
-
-  if not 0 <= state < @states.size { return none }
-  if word.size == 0 { return state }
-  edge = try @states[state].edges.first_where(each => each.char == word[0])
-  @walk(edge.target, word[1..])
-}
-
 pub spec fn Automaton.is_valid(self) -> Bool {
   @states.size > 0 and every state in @states {
     are_in_order(state.edges) and every edge in state.edges { edge.target < @states.size }
@@ -359,6 +393,6 @@ pub spec fn Automaton.is_valid(self) -> Bool {
 
 pub spec fn are_in_order(edges: [Edge]) -> Bool {
   every i in 0..edges.size {
-    every j in 0..i { edges[j].char < edges[i].char }
+    every j in 0..i { edges[j].char <= edges[i].char }
   }
 }

@@ -43,3 +43,30 @@ test "lengths that have no words are passed over" {
   every_third = automaton([(false, 1, none), (true, 2, none), (false, 0, none)])
   expect shown(every_third.list(3, [])) == "a aaaa aaaaaaa ..."
 }
+
+// Each state is whether it's final, and every state that `a` and `b` lead to.
+fn forking(rows: [(Bool, List<Size>, List<Size>)]) -> Automaton {
+  states = rows.map(((is_final, on_a, on_b)) => State {
+    is_final,
+    edges: on_a.map(target => Edge { char: 'a', target })
+      + on_b.map(target => Edge { char: 'b', target }),
+  })
+
+  Automaton { states }
+}
+
+test "words on different paths are listed in order, and once each" {
+  fork = forking([(false, [1, 2], []), (false, [], [3]), (false, [3], [3]), (true, [], [])])
+  expect shown(fork.list(9, [])) == "aa ab"
+}
+
+test "the search doesn't follow each of the 2^200 paths that spell one word" {
+  word = List.filled(200, 'a')
+  var rows = List<(Bool, List<Size>, List<Size>)>()
+  for number in 0..400 {
+    rows.push((false, [number / 2 * 2 + 2, number / 2 * 2 + 3], []))
+  }
+
+  rows.extend([(true, [], []), (true, [], [])])
+  expect forking(rows).list(9, []) == Listing { words: [word], is_shortened: false }
+}

@@ -54,31 +54,54 @@ proof fn distance_is_least(automaton: Automaton, distances: [Size?], state: Int,
   claim 0 <= state < distances.size and not is_below(word.size, distances[state])
 
   if word.size > 0
-      and automaton.states[state].edges.first_where(each => each.char == word[0]) is some(edge) {
+      and automaton.states[state].edges.first_where(
+        each => each.char == word[0] and automaton.accepts_from(each.target, word[1..])
+      ) is some(edge) {
     distance_is_least(automaton, distances, edge.target, word[1..])
   }
 }
 
 // ---- Walks ----
 
-proof fn walks_join(automaton: Automaton, state: Int, start: [Char], rest: [Char], middle: Int) {
-  require automaton.walk(state, start) == middle
+// Some path from state 0 spells the word, and ends at this state.
+spec fn Automaton.reaches(self, word: [Char], state: Int) -> Bool {
+  decreases word.size
 
-  claim automaton.walk(state, start + rest) == automaton.walk(middle, rest)
-
-  if start.size > 0
-      and automaton.states[state].edges.first_where(each => each.char == start[0]) is some(edge) {
-    walks_join(automaton, edge.target, start[1..], rest, middle)
+  if not 0 <= state < @states.size { return false }
+  char = word.last() else return state == 0
+  any source in 0..@states.size {
+    @reaches(word[..word.size - 1], source)
+      and any edge in @states[source].edges { edge.char == char and edge.target == state }
   }
 }
 
-proof fn edge_extends_walk(automaton: Automaton, word: [Char], state: Int, edge: Edge) {
-  require automaton.is_valid() and automaton.walk(0, word) == state
-  require automaton.states[state].edges.has(edge)
+spec fn Automaton.reaches_all(self, word: [Char], states: [Size]) -> Bool {
+  every state in states { state < @states.size and @reaches(word, state) }
+}
 
-  claim automaton.walk(0, word + [edge.char]) == edge.target
+spec fn Automaton.are_edges_from(self, edges: [Edge], states: [Size]) -> Bool {
+  every edge: Edge {
+    edges.has(edge)
+      == any state in states { state < @states.size and @states[state].edges.has(edge) }
+  }
+}
 
-  walks_join(automaton, 0, word, [edge.char], state)
+proof fn walks_join(automaton: Automaton, start: [Char], middle: Int, rest: [Char]) {
+  require automaton.reaches(start, middle) and automaton.accepts_from(middle, rest)
+  decreases start.size
+
+  claim automaton.accepts(start + rest)
+
+  if start.last() is some(char) {
+    prove every source in 0..automaton.states.size {
+      if automaton.reaches(start[..start.size - 1], source)
+          and automaton.accepts_from(source, [char] + rest) {
+        automaton.accepts(start + rest)
+      }
+    } by {
+      walks_join(automaton, start[..start.size - 1], source, [char] + rest)
+    }
+  }
 }
 
 // ---- The search ----
@@ -99,18 +122,33 @@ spec fn Automaton.are_branches(self, branches: [Branch], word: [Char], length: I
   every i, branch in branches {
     branch.depth <= word.size
       and branch.depth < length
-      and @walk(0, path(word, branch)) == branch.edge.target
+      and @reaches(path(word, branch), branch.edge.target)
       and every j in 0..i { branches[j].depth <= branch.depth }
   }
 }
 
 // The search will come to `other` by a branch, or with a later length.
-spec fn is_awaited(other: [Char], word: [Char], branches: [Branch], next_length: Int?) -> Bool {
-  not is_below(other.size, next_length) or is_on_branch(other, word, branches)
+spec fn Automaton.is_awaited(
+  self,
+  other: [Char],
+  word: [Char],
+  branches: [Branch],
+  next_length: Int?,
+) -> Bool {
+  not is_below(other.size, next_length) or @is_on_branch(other, word, branches)
 }
 
-spec fn is_on_branch(other: [Char], word: [Char], branches: [Branch]) -> Bool {
-  any branch in branches { path(word, branch).is_prefix_of(other) }
+spec fn Automaton.is_on_branch(self, other: [Char], word: [Char], branches: [Branch]) -> Bool {
+  any branch in branches { @finishes(other, path(word, branch), branch.edge.target) }
+}
+
+spec fn Automaton.goes_on(self, other: [Char], word: [Char], states: [Size]) -> Bool {
+  any state in states { @finishes(other, word, state) }
+}
+
+// `other` begins with `start`, and the rest of it is accepted from this state.
+spec fn Automaton.finishes(self, other: [Char], start: [Char], state: Int) -> Bool {
+  start.is_prefix_of(other) and @accepts_from(state, other[start.size..])
 }
 
 spec fn are_added(
@@ -124,7 +162,7 @@ spec fn are_added(
     after[i].depth == depth
       and depth < length
       and edges.has(after[i].edge)
-      and every j in before.size..i { after[j].edge.char > after[i].edge.char }
+      and every j in before.size..i { after[j].edge.char >= after[i].edge.char }
   }
 }
 
@@ -145,74 +183,95 @@ spec fn is_handled(
 proof fn branches_are_added(
   automaton: Automaton,
   word: [Char],
-  state: Int,
+  states: [Size],
+  edges: [Edge],
   length: Int,
   before: [Branch],
   after: [Branch],
 ) {
-  require automaton.is_valid() and automaton.walk(0, word) == state
-  require automaton.are_branches(before, word, length)
-  require are_added(before, after, automaton.states[state].edges, word.size, length)
+  require automaton.is_valid() and automaton.reaches_all(word, states)
+  require automaton.are_edges_from(edges, states) and automaton.are_branches(before, word, length)
+  require are_added(before, after, edges, word.size, length)
 
   claim automaton.are_branches(after, word, length)
 
-  prove every i in before.size..after.size {
-    automaton.walk(0, path(word, after[i])) == after[i].edge.target
-  } by {
-    edge_extends_walk(automaton, word, state, after[i].edge)
-  }
+  prove every edge in edges { automaton.reaches(word + [edge.char], edge.target) }
 }
 
 proof fn longer_word_is_awaited(
   automaton: Automaton,
   distances: [Size?],
   word: List<Char>,
-  state: Int,
+  states: [Size],
+  edges: [Edge],
   other: [Char],
   branches: [Branch],
   next_length: Int?,
 ) {
   require automaton.is_valid() and automaton.are_distances(distances)
-  require automaton.walk(0, word) == state and automaton.accepts(other)
-  require word.is_prefix_of(other) and word.size < other.size and word.size <= 1 << 56
-  require every edge in automaton.states[state].edges {
+  require automaton.are_edges_from(edges, states) and automaton.goes_on(other, word, states)
+  require word.size < other.size and word.size <= 1 << 56
+  require every edge in edges {
     is_handled(edge, word.size, distances, branches, next_length)
   }
 
-  claim is_awaited(other, word, branches, next_length)
+  claim automaton.is_awaited(other, word, branches, next_length)
 
   rest = other[word.size..]
-  walks_join(automaton, 0, word, rest, state)
-  if automaton.states[state].edges.first_where(each => each.char == rest[0]) is some(edge) {
+  if edges.first_where(
+    each => each.char == rest[0] and automaton.accepts_from(each.target, rest[1..])
+  ) is some(edge) {
     distance_is_least(automaton, distances, edge.target, rest[1..])
   }
 }
 
-// Taking the top branch leaves the paths of the others as they were.
-proof fn branch_is_taken(automaton: Automaton, branches: [Branch], word: [Char], length: Int) {
-  require branches.size > 0 and automaton.are_branches(branches, word, length)
+// The branches that add the top one's character are gone, and `states` has their targets.
+spec fn are_taken(before: [Branch], after: [Branch], states: [Size]) -> Bool {
+  top = before.last() else return false
+  after.is_prefix_of(before)
+    and states.size == before.size - after.size
+    and states.size > 0
+    and not (after.last() is some(next)
+      and next.depth == top.depth
+      and next.edge.char == top.edge.char)
+    and every i in after.size..before.size {
+      before[i].depth == top.depth
+        and before[i].edge.char == top.edge.char
+        and before[i].edge.target == states[before.size - 1 - i]
+    }
+}
 
-  spec taken = path(word, branches[branches.size - 1])
-  spec left = branches[..branches.size - 1]
+// Taking the top branches leaves the paths of the others as they were.
+proof fn branches_are_taken(
+  automaton: Automaton,
+  before: [Branch],
+  after: [Branch],
+  states: [Size],
+  word: [Char],
+  length: Int,
+) {
+  require are_taken(before, after, states) and automaton.are_branches(before, word, length)
 
-  claim every branch in left { path(taken, branch) == path(word, branch) }
-  claim automaton.are_branches(left, taken, length)
+  spec taken = path(word, before[before.size - 1])
+
+  claim every branch in after { path(taken, branch) == path(word, branch) }
+  claim automaton.are_branches(after, taken, length) and automaton.reaches_all(taken, states)
 }
 
 // ---- The order of the words ----
 
-// Each branch leads to words that sort after the current one, and after those of the branches
-// above.
+// Each branch leads to words that sort after the current one, and not before those of the
+// branches above.
 spec fn are_ahead(branches: [Branch], word: [Char]) -> Bool {
   every i, branch in branches {
     branch.depth < word.size and word[branch.depth] < branch.edge.char and every j in 0..i {
-      branches[j].depth != branch.depth or branches[j].edge.char > branch.edge.char
+      branches[j].depth != branch.depth or branches[j].edge.char >= branch.edge.char
     }
   }
 }
 
-proof fn branch_is_later(word: [Char], branches: [Branch], other: [Char]) {
-  require are_ahead(branches, word) and is_on_branch(other, word, branches)
+proof fn branch_is_later(automaton: Automaton, word: [Char], branches: [Branch], other: [Char]) {
+  require are_ahead(branches, word) and automaton.is_on_branch(other, word, branches)
 
   claim sorts_before(word, other)
 }
@@ -235,6 +294,10 @@ spec fn Automaton.ends_in(self, state: Int, count: Int) -> Bool {
   if not 0 <= state < @states.size or count < 0 { return false }
   if count == 0 { return @states[state].is_final }
   any edge in @states[state].edges { @ends_in(edge.target, count - 1) }
+}
+
+spec fn Automaton.one_ends_in(self, states: [Size], count: Int) -> Bool {
+  any state in states { @ends_in(state, count) }
 }
 
 spec fn Automaton.is_length(self, length: Int?) -> Bool {
@@ -319,7 +382,8 @@ proof fn distance_is_at_most(automaton: Automaton, distances: [Size?], state: In
 proof fn some_branch_leads_on(
   automaton: Automaton,
   distances: [Size?],
-  state: Int,
+  states: [Size],
+  edges: [Edge],
   depth: Size,
   length: Int,
   branches: [Branch],
@@ -327,17 +391,14 @@ proof fn some_branch_leads_on(
 ) {
   require automaton.is_valid() and automaton.are_distances(distances)
   require depth < length
-    and automaton.ends_in(state, length - depth)
+    and automaton.one_ends_in(states, length - depth)
     and is_below(length, next_length)
-  require every edge in automaton.states[state].edges {
-    is_handled(edge, depth, distances, branches, next_length)
-  }
+  require automaton.are_edges_from(edges, states)
+  require every edge in edges { is_handled(edge, depth, distances, branches, next_length) }
 
   claim automaton.leads_to_word(branches, length)
 
-  if automaton.states[state].edges.first_where(
-    each => automaton.ends_in(each.target, length - depth - 1)
-  ) is some(edge) {
+  if edges.first_where(each => automaton.ends_in(each.target, length - depth - 1)) is some(edge) {
     distance_is_at_most(automaton, distances, edge.target, length - depth - 1)
   }
 }
@@ -346,25 +407,35 @@ proof fn needed_is_length(
   automaton: Automaton,
   distances: [Size?],
   word: [Char],
-  state: Int,
+  states: [Size],
+  edges: [Edge],
   length: Int?,
 ) {
   require automaton.is_valid() and automaton.are_distances(distances)
-  require automaton.walk(0, word) == state
-  require is_needed(length, automaton.states[state].edges, word.size, distances)
+  require automaton.reaches_all(word, states) and automaton.are_edges_from(edges, states)
+  require is_needed(length, edges, word.size, distances)
 
   claim automaton.is_length(length)
 
-  if length is some(count) { walk_then_end(automaton, 0, word, state, count - word.size) }
+  if length is some(count)
+      and states.first_where(each => automaton.ends_in(each, count - word.size)) is some(state) {
+    walk_then_end(automaton, word, state, count - word.size)
+  }
 }
 
-proof fn walk_then_end(automaton: Automaton, state: Int, word: [Char], middle: Int, count: Int) {
-  require automaton.walk(state, word) == middle and automaton.ends_in(middle, count)
+proof fn walk_then_end(automaton: Automaton, word: [Char], middle: Int, count: Int) {
+  require automaton.reaches(word, middle) and automaton.ends_in(middle, count)
+  decreases word.size
 
-  claim automaton.ends_in(state, word.size + count)
+  claim automaton.ends_in(0, word.size + count)
 
-  if word.size > 0
-      and automaton.states[state].edges.first_where(each => each.char == word[0]) is some(edge) {
-    walk_then_end(automaton, edge.target, word[1..], middle, count)
+  if word.size > 0 {
+    prove every source in 0..automaton.states.size {
+      if automaton.reaches(word[..word.size - 1], source) and automaton.ends_in(source, count + 1) {
+        automaton.ends_in(0, word.size + count)
+      }
+    } by {
+      walk_then_end(automaton, word[..word.size - 1], source, count + 1)
+    }
   }
 }
