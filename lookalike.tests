@@ -190,3 +190,92 @@ test "`earlier` looks past marks, and past only the letters and separators that 
   expect wide.key("caa") == "y.x.x."
   expect wide.key("cb-a") == "y.y.y.x."
 }
+
+test "a rule may look both ways for the word's edges, around another condition" {
+  middle = with_rule("rule a later none past b at medial earlier none past b -> x")
+  expect middle.key("bbab") == "y.y.x.y."
+  expect middle.key("baab") == "y.y.y.y."
+  expect middle.key("ab") == "y.y."
+  expect middle.alternatives("bab", 2)
+    == Alternatives { spellings: ["b!ab", "bab!"], is_shortened: true }
+}
+
+test "a line that misuses the words for looks is refused" {
+  line = each(
+    "rule a earlier c -> x",
+    "rule a after c past b -> x",
+    "rule a earlier c at final past b -> x",
+    "rule a later past b -> x",
+    "rule a later c past none -> x",
+    "rule a later m past b -> x",
+    "rule a later c past b later b past c -> x",
+    "shapes past",
+  )
+
+  expect with_rule(line) fails BadTable { line: 7, .. }
+}
+
+test "an invisible letter is only passed if it's named" {
+  start = "letter a a\nletter z z\nshapes x y\nrule z -> none"
+  (keyword, word) = each(("earlier", "za"), ("later", "az"))
+  expect Table.compile("{start}\nrule a {keyword} none past z -> x\nrule a -> y").key(word) == "x."
+  expect Table.compile("{start}\nrule a {keyword} none past a -> x\nrule a -> y").key(word) == "y."
+}
+
+// An a or a b only has a shape if a c is still to come.
+fn needs_c() -> Table {
+  Table.compile("""
+    letter a a
+    letter b b
+    letter c c
+    letter d d
+    letter e e
+    shapes x y z
+    rule a b later c past a b e -> x
+    rule e -> x
+    rule c -> y
+    rule d -> z
+    """)
+}
+
+test "a word's last letter can decide whether its first has a shape" {
+  expect needs_c().key("ac") == "x.y."
+  expect needs_c().alternatives("ac", 2)
+    == Alternatives { spellings: ["bc", "ec"], is_shortened: false }
+
+  expect needs_c().key("ad") fails BadWord.no_rule(_)
+  expect needs_c().alternatives("ad", 2) fails BadWord.no_rule(_)
+}
+
+test "a look finds its letter at any distance, in time that grows with the word" {
+  far = "a".repeat(300_000)
+  expect needs_c().key("{far}c") == "x.".repeat(300_000) + "y."
+  expect with_rule("rule a earlier c past a -> x").key("c{far}") == "y." + "x.".repeat(300_000)
+}
+
+test "the search doesn't try the 3^60 beginnings that a last letter allows, or rules out" {
+  start = "a".repeat(59)
+  expect needs_c().alternatives("{start}ac", 2)
+    == Alternatives { spellings: ["{start}bc", "{start}ec"], is_shortened: true }
+
+  expect needs_c().alternatives("e".repeat(60) + "d", 0)
+    == Alternatives { spellings: [], is_shortened: false }
+}
+
+test "the search stays small when the last letter decides how much of the key a beginning has" {
+  uneven = Table.compile("""
+    letter a a
+    letter b b
+    letter c c
+    letter d d
+    shapes x y
+    rule a later c past a b -> x x
+    rule b later d past a b -> x x
+    rule a b -> x
+    rule c d -> y
+    """)
+
+  start = "a".repeat(2000)
+  expect uneven.alternatives("{start}c", 2)
+    == Alternatives { spellings: ["b".repeat(2000) + "d", start[1..] + "bbc"], is_shortened: true }
+}

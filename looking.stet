@@ -2,8 +2,11 @@
 //
 // A look's *finding* is whether it holds from where the machine has got to. It only changes at a
 // letter that the look stops at, so nothing here goes over a word again for each of its letters.
+//
+// A search doesn't know how its word goes on. So it makes a *promise* of what a `later` look will
+// find, and checks that at the letter which the look stops at.
 
-import ./rules { Look }
+import ./rules { Look, without }
 
 // The different looks that a table has in one direction. A list of findings is in the same order.
 pub type Looks { pub readonly all: List<Look>, numbers: Map<Look, Size> }
@@ -42,6 +45,73 @@ pub fn Looks.add_nearest(self, edit found: [Bool], letter: Char) {
 
   for number, look in @all {
     if look.stops_at(letter) { found[number] = look.sought.has(letter) }
+  }
+}
+
+// Returns the findings for a word's letters, passing over its marks.
+pub fn Looks.found_in(self, word: [Char], marks: [Char]) -> List<Bool> {
+  claim result == @findings(without(marks, word))
+
+  @all.map(look => search(look, word, marks))
+}
+
+// Brings the findings up to date when the nearest letter goes out of view, and leaves `rest`. Only
+// a look that stopped there searches again, so over a whole word it meets each letter once.
+pub fn Looks.drop_nearest(self, edit found: [Bool], letter: Char, rest: [Char], marks: [Char]) {
+  proved require found == @findings([letter] + without(marks, rest))
+
+  claim found == @findings(without(marks, rest))
+
+  for number, look in @all {
+    if look.stops_at(letter) { found[number] = search(look, rest, marks) }
+  }
+}
+
+fn search(look: Look, word: [Char], marks: [Char]) -> Bool {
+  claim result == look.finds(without(marks, word))
+
+  look.sought.has(word.first_where(char => not marks.has(char) and look.stops_at(char)))
+}
+
+// Checks the promises that the next letter settles, and forgets them. Returns false if it breaks
+// one.
+pub fn Looks.settle(self, edit promises: [Bool?], letter: Char) -> Bool {
+  proved require promises.size == @all.size
+
+  claim every rest: List<Char> {
+    @are_kept(old promises, [letter] + rest) == (result and @are_kept(promises, rest))
+  }
+
+  for number, look in @all {
+    if promises[number] is some(promised) and look.stops_at(letter) {
+      if promised != look.sought.has(letter) { return false }
+      promises[number] = none
+    }
+  }
+
+  true
+}
+
+// Says whether ending the word here keeps the promises.
+pub fn Looks.may_end(self, promises: [Bool?]) -> Bool {
+  proved require promises.size == @all.size
+
+  claim result == @are_kept(promises, [])
+
+  for number, look in @all {
+    if promises[number] is some(promised) and promised != look.sought.has(none) { return false }
+  }
+
+  true
+}
+
+pub spec fn Looks.are_kept(self, promises: [Bool?], letters: [Char]) -> Bool {
+  every number, look in @all {
+    if promises.get(number) is some(some(promised)) {
+      promised == look.finds(letters)
+    } else {
+      true
+    }
   }
 }
 

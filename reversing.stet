@@ -67,17 +67,13 @@ fn state_for(place: Place, shaper: Shaper, key: [u8], edit places: Places) -> St
   for at, char in candidates {
     invariant are_in_order(edges)
       and every edge in edges { at > 0 and edge.char <= candidates[at - 1] }
-    invariant every done in candidates[..at] {
-      if can_write(shaper, place.progress, done, rest) {
-        any edge in edges { edge.char == done }
-      }
+
+    for step in take shaper.steps(place.progress, char) {
+      if not rest.starts_with(step.piece) { continue }
+
+      next = Place { progress: step.progress, written: place.written + step.piece.size }
+      edges.push(Edge { char, target: places.number_of(next) })
     }
-
-    step = shaper.step(place.progress, char) catch _ { continue }
-    if not rest.starts_with(step.piece) { continue }
-
-    next = Place { progress: step.progress, written: place.written + step.piece.size }
-    edges.push(Edge { char, target: places.number_of(next) })
   }
 
   State { is_final: shaper.ends_with(place.progress, rest), edges }

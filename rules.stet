@@ -19,6 +19,7 @@ pub data Rule {
   previous: Neighbors = :any,
   next: Neighbors = :any,
   earlier: Look? = none,
+  later: Look? = none,
   shapes: List<Shape>,
 }
 
@@ -74,9 +75,9 @@ pub fn first_shape(key: [u8]) -> [u8] { key[..key.find_or_end(shape_end)] }
 
 // ---- What the rules mean, for claims ----
 
-// All that a letter's shapes can depend on. `earlier` has the letters and separators before it,
-// with the nearest first.
-pub spec data Context { setting: Setting, earlier: List<Char> }
+// All that a letter's shapes can depend on. The lists have the letters and separators on each side
+// of it, with the nearest first.
+pub spec data Context { setting: Setting, earlier: List<Char>, later: List<Char> }
 
 // The shapes that the table gives a word, or none if it can't shape it.
 pub spec fn Rules.shapes_of(self, word: [Char]) -> List<Shape>? {
@@ -95,8 +96,13 @@ pub spec fn Rules.shapes_after(self, earlier: [Char], word: [Char]) -> List<Shap
   has_mark = word.size > 1 and @marks.has(word[1])
   mark: Char? = if has_mark { word[1] } else { none }
   rest = if has_mark { word[2..] } else { word[1..] }
-  rule = try @deciding_rule(earlier, letter, mark, rest.first())
+  rule = try @deciding_rule(earlier, letter, mark, without(@marks, rest))
   rule.shapes + try @shapes_after([letter] + earlier, rest)
+}
+
+// A word's letters and separators, which are what a look sees.
+pub spec fn without(marks: [Char], word: [Char]) -> [Char] {
+  word.filter(char => not marks.has(char))
 }
 
 // The first rule whose conditions all hold.
@@ -105,9 +111,10 @@ pub spec fn Rules.deciding_rule(
   earlier: [Char],
   letter: Char,
   mark: Char?,
-  next: Char?,
+  later: [Char],
 ) -> Rule? {
   previous = earlier.first()
+  next = later.first()
   stands_apart = @separators.has(letter)
   begins = stands_apart or not (previous is some(a) and not @separators.has(a))
   ends = stands_apart or not (next is some(b) and not @separators.has(b))
@@ -122,7 +129,7 @@ pub spec fn Rules.deciding_rule(
   }
 
   setting = Setting { letter, mark, position, previous, next }
-  first_fit(@in_order, Context { setting, earlier })
+  first_fit(@in_order, Context { setting, earlier, later })
 }
 
 pub spec fn first_fit(in_order: [Rule], context: Context) -> Rule? {
@@ -130,7 +137,9 @@ pub spec fn first_fit(in_order: [Rule], context: Context) -> Rule? {
 }
 
 pub spec fn Rule.fits(self, context: Context) -> Bool {
-  @fits_setting(context.setting) and holds(@earlier, context.earlier)
+  @fits_setting(context.setting)
+    and holds(@earlier, context.earlier)
+    and holds(@later, context.later)
 }
 
 pub spec fn Rule.fits_setting(self, setting: Setting) -> Bool {

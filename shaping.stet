@@ -1,7 +1,10 @@
 // Compiles rules into a machine that reads a word one character at a time, and writes its key.
+//
+// Given a whole word, it knows what each `later` look finds. A search only has the word's
+// beginning, so there it takes a step for each answer that would change a letter's shapes.
 
 import ./looking { Looks }
-import ./rules { Look, Position, Rule, Rules, Setting, first_shape, key_for, written }
+import ./rules { Look, Position, Rule, Rules, Setting, first_shape, key_for, without, written }
 
 part proofs/shaping
 
@@ -45,14 +48,15 @@ pub type Shaper {
   // The letters that can begin with each shape. Those that can be invisible are under "".
   by_first_shape: Map<List<u8>, List<Char>>,
   earlier: Looks,
+  later: Looks,
 }
   claim @marks == @rules.marks and @separators == @rules.separators
   claim is_grouped(@by_letter, @rules.in_order)
   claim is_indexed(@by_first_shape, @by_letter)
-  claim are_numbered(@by_letter, @earlier.all)
+  claim are_numbered(@by_letter, @earlier.all, @later.all)
 
-// A rule, the piece of a key that it writes, and the number of its look.
-type Compiled { rule: Rule, piece: Text, earlier: Size? }
+// A rule, the piece of a key that it writes, and the numbers of its looks.
+type Compiled { rule: Rule, piece: Text, earlier: Size?, later: Size? }
   claim @piece.bytes == written(@rule.shapes)
 
 // The last letter that was read. Its shapes aren't known until the next letter is, or the word
@@ -64,20 +68,25 @@ pub data Progress {
   pending: Pending?,
   // What each `earlier` look finds from the pending letter.
   earlier: List<Bool>,
+  // What each `later` look has to find in the rest of the word, if a piece so far relied on that.
+  promises: List<Bool?>,
 }
 
 // What reading one character adds to the key, and the state that it leads to.
 pub data Step { piece: Str, progress: Progress }
 
+// The pending letter writes this piece if the rest of the word keeps these promises.
+type Guess { piece: Str, promises: List<Bool?> }
+
 pub fn Shaper.new(rules: Rules) -> Shaper {
   claim identical(result.rules, rules)
 
   var by_letter = Map<Char, List<Compiled>>(), by_first_shape = Map<List<u8>, List<Char>>()
-  var earlier = Looks()
+  var earlier = Looks(), later = Looks()
   for at, rule in rules.in_order {
     invariant is_grouped(by_letter, rules.in_order[..at])
     invariant is_indexed(by_first_shape, by_letter)
-    invariant are_numbered(by_letter, earlier.all)
+    invariant are_numbered(by_letter, earlier.all, later.all)
 
     piece = key_for(rule.shapes)
     by_first_shape.get_or_insert(first_shape(piece), []).push_unique(rule.letter)
@@ -85,6 +94,7 @@ pub fn Shaper.new(rules: Rules) -> Shaper {
       rule,
       piece,
       earlier: if rule.earlier is some(look) { earlier.number_of(look) } else { none },
+      later: if rule.later is some(look) { later.number_of(look) } else { none },
     })
   }
 
@@ -95,6 +105,7 @@ pub fn Shaper.new(rules: Rules) -> Shaper {
     by_letter,
     by_first_shape,
     earlier,
+    later,
   }
 }
 
@@ -105,23 +116,29 @@ pub fn Shaper.key(self, word: [Char]) -> Text fails BadWord {
   }
 
   proof machine_follows_rules(self, word)
-  var key = "", pending: Pending? = none, earlier = @earlier.at_edge()
+  var key = "", pending: Pending? = none
+  var earlier = @earlier.at_edge(), later = @later.found_in(word, @marks)
   for at, char in word {
     invariant earlier.size == @earlier.all.size
+    invariant later == @later.findings(without(@marks, word[at..]))
     invariant @key_after(none, @earlier.findings([]), word)
       == joined(key, @key_after(pending, earlier, word[at..]))
 
     next = @read(pending, char)
-    if pending is some(last) and next.mark is none {
-      key.add(@piece_for(last, char, earlier))
-      @earlier.add_nearest(edit earlier, last.letter)
+    if next.mark is none {
+      if pending is some(last) {
+        key.add(@piece_for(last, char, earlier, later))
+        @earlier.add_nearest(edit earlier, last.letter)
+      }
+
+      @later.drop_nearest(edit later, char, word[at + 1..], @marks)
     }
 
     pending = next
   }
 
   last = pending else fail :empty
-  key.add(@piece_for(last, none, earlier))
+  key.add(@piece_for(last, none, earlier, later))
   key
 }
 
@@ -139,22 +156,75 @@ fn Shaper.read(self, pending: Pending?, char: Char) -> Pending fails BadWord {
   Pending { previous: pending?.letter, letter: char, mark: none }
 }
 
-pub fn Shaper.start(self) -> Progress { Progress { pending: none, earlier: @earlier.at_edge() } }
-
-// Reads one character.
-pub fn Shaper.step(self, from: Progress, char: Char) -> Step fails BadWord {
-  proved require @can_hold(from)
-
-  claim if succeeds { @can_hold(result.progress) }
-
-  next = @read(from.pending, char)
-  var step = Step { piece: "", progress: Progress { ..from, pending: next } }
-  if from.pending is some(last) and next.mark is none {
-    step.piece = @piece_for(last, char, from.earlier)
-    @earlier.add_nearest(edit step.progress.earlier, last.letter)
+pub fn Shaper.start(self) -> Progress {
+  claim @can_hold(result)
+  claim every word: List<Char> {
+    @key_from(result, word) == @key_after(none, @earlier.findings([]), word)
   }
 
-  step
+  Progress {
+    pending: none,
+    earlier: @earlier.at_edge(),
+    promises: List.filled(@later.all.size, none),
+  }
+}
+
+// Returns each way to read one character. However the word goes on, it keeps the promises of at
+// most one.
+pub fn Shaper.steps(self, from: Progress, char: Char) -> List<Step> {
+  proved require @can_hold(from)
+
+  claim every step in result { @can_hold(step.progress) and @can_step(from, char, step) }
+  claim every rest: List<Char> {
+    if @key_from(from, [char] + rest) is not none {
+      any step in result { @key_from(step.progress, rest) is not none }
+    }
+  }
+
+  next = @read(from.pending, char) catch _ { return [] }
+  if next.mark is not none {
+    return [Step { piece: "", progress: Progress { ..from, pending: next } }]
+  }
+
+  var steps = List<Step>(), earlier = copy from.earlier
+  if from.pending is some(last) { @earlier.add_nearest(edit earlier, last.letter) }
+  for guess in take @guesses(from, char) {
+    var promises = guess.promises
+    if @later.settle(edit promises, char) {
+      steps.push(Step {
+        piece: guess.piece,
+        progress: Progress { pending: next, earlier, promises },
+      })
+    }
+  }
+
+  steps
+}
+
+// Returns each piece that the pending letter might write before `next`. A rule with a `later` look
+// wins if that's promised to hold, and the rules below it can only win if it's promised not to.
+fn Shaper.guesses(self, from: Progress, next: Char) -> List<Guess> {
+  proved require @can_hold(from)
+
+  var guesses = List<Guess>(), promises = copy from.promises
+  last = from.pending else return [Guess { piece: "", promises }]
+  setting = @setting_of(last, next)
+  for each in @rules_for(last.letter) {
+    if not (each.rule.applies_to(setting) and is_found(each.earlier, from.earlier)) { continue }
+
+    if each.later is some(number) and promises[number] != true {
+      if promises[number] is none {
+        promises[number] = true
+        guesses.push(Guess { piece: each.piece, promises })
+        promises[number] = false
+      }
+    } else {
+      guesses.push(Guess { piece: each.piece, promises })
+      break
+    }
+  }
+
+  guesses
 }
 
 // Says whether ending the word here writes exactly `rest`.
@@ -164,7 +234,8 @@ pub fn Shaper.ends_with(self, progress: Progress, rest: [u8]) -> Bool {
   claim result == (@key_from(progress, []) == rest)
 
   last = progress.pending else return false
-  piece = @piece_for(last, none, progress.earlier) catch _ { return false }
+  if not @later.may_end(progress.promises) { return false }
+  piece = @piece_for(last, none, progress.earlier, @later.at_edge()) catch _ { return false }
   piece.bytes == rest
 }
 
@@ -213,17 +284,21 @@ fn Shaper.add_first_letters(self, edit chars: List<Char>, key: [u8]) {
   if @by_first_shape.get("") is some(invisible) { chars.extend(invisible) }
 }
 
-fn Shaper.piece_for(self, pending: Pending, next: Char?, earlier: [Bool]) -> Str fails BadWord {
-  proved require earlier.size == @earlier.all.size
+fn Shaper.piece_for(self, pending: Pending, next: Char?, earlier: [Bool], later: [Bool]) -> Str
+    fails BadWord {
+  proved require earlier.size == @earlier.all.size and later.size == @later.all.size
 
-  spec piece = @piece_of(pending, earlier, next)
-
-  claim succeeds == (piece is not none)
-  claim if succeeds { piece == result.bytes }
+  claim every letters: List<Char> {
+    if letters.first() == next and later == @later.findings(letters) {
+      @piece_of(pending, earlier, letters) == if succeeds { some(result.bytes) } else { none }
+    }
+  }
 
   setting = @setting_of(pending, next)
   found = @rules_for(pending.letter).first_where(each => {
-    each.rule.applies_to(setting) and is_found(each.earlier, earlier)
+    each.rule.applies_to(setting)
+      and is_found(each.earlier, earlier)
+      and is_found(each.later, later)
   }) else fail :no_rule(setting)
 
   found.piece
@@ -257,37 +332,52 @@ table position_of(joins_previous: Bool, joins_next: Bool) -> Position {
   true  | false => :final
 }
 
-// What the machine writes if it goes on from here to read `rest`, or none if it fails.
+// What the machine writes if it goes on from here to read `rest`, or none if it fails or that
+// breaks a promise.
 pub spec fn Shaper.key_from(self, progress: Progress, rest: [Char]) -> [u8]? {
+  if not @later.are_kept(progress.promises, without(@marks, rest)) { return none }
   @key_after(progress.pending, progress.earlier, rest)
+}
+
+// Any word that goes on from the step has the key that the machine would write from `from`.
+pub spec fn Shaper.can_step(self, from: Progress, char: Char, step: Step) -> Bool {
+  every rest: List<Char> {
+    if @key_from(step.progress, rest) is some(key) {
+      @key_from(from, [char] + rest) == step.piece.bytes + key
+    } else {
+      true
+    }
+  }
 }
 
 spec fn Shaper.key_after(self, pending: Pending?, earlier: [Bool], rest: [Char]) -> [u8]? {
   decreases rest.size
 
-  if rest.size == 0 { return @piece_of(try pending, earlier, none) }
+  if rest.size == 0 { return @piece_of(try pending, earlier, []) }
   next = @read(pending, rest[0]) catch _ { return none }
   if pending is some(last) and next.mark is none {
-    piece = try @piece_of(last, earlier, rest[0])
+    piece = try @piece_of(last, earlier, without(@marks, rest))
     joined(piece, @key_after(next, @earlier.with_nearest(earlier, last.letter), rest[1..]))
   } else {
     @key_after(next, earlier, rest[1..])
   }
 }
 
-spec fn Shaper.piece_of(self, pending: Pending, earlier: [Bool], next: Char?) -> [u8]? {
+spec fn Shaper.piece_of(self, pending: Pending, earlier: [Bool], later: [Char]) -> [u8]? {
   found = try @rules_for(pending.letter).first_where(each => {
-    each.rule.fits_setting(@setting_of(pending, next))
+    each.rule.fits_setting(@setting_of(pending, later.first()))
       and (if each.earlier is some(number) { earlier.get(number) == true } else { true })
+      and rules.holds(each.rule.later, later)
   })
 
   found.piece.bytes
 }
 
 // Says whether the machine could be in this state, which holds only the table's own characters, and
-// a finding for each of its looks.
+// a finding or a promise for each of its looks.
 pub spec fn Shaper.can_hold(self, progress: Progress) -> Bool {
   progress.earlier.size == @earlier.all.size
+    and progress.promises.size == @later.all.size
     and if progress.pending is some(last) {
       @by_letter.has(last.letter)
         and or_none(@letters()).has(last.previous)
@@ -305,7 +395,9 @@ pub spec fn Shaper.all_pending(self) -> [Pending?] {
 }
 
 // How many of those states there are.
-pub spec fn Shaper.state_count(self) -> Int { @all_pending().size * 2.power(@earlier.all.size) }
+pub spec fn Shaper.state_count(self) -> Int {
+  @all_pending().size * 2.power(@earlier.all.size) * 3.power(@later.all.size)
+}
 
 spec fn with_marks(previous: Char?, letter: Char, marks: [Char?]) -> [Pending?] {
   marks.map(mark => some(Pending { previous, letter, mark }))
@@ -330,9 +422,12 @@ spec fn is_grouped(by_letter: Map<Char, List<Compiled>>, rules: [Rule]) -> Bool 
 }
 
 // Each rule has the number of its own look.
-spec fn are_numbered(by_letter: Map<Char, List<Compiled>>, earlier: [Look]) -> Bool {
+spec fn are_numbered(by_letter: Map<Char, List<Compiled>>, earlier: [Look], later: [Look]) -> Bool {
   every _, compiled in by_letter {
-    every each in compiled { is_number_of(each.rule.earlier, each.earlier, earlier) }
+    every each in compiled {
+      is_number_of(each.rule.earlier, each.earlier, earlier)
+        and is_number_of(each.rule.later, each.later, later)
+    }
   }
 }
 

@@ -35,7 +35,7 @@ BadTable is Shown {
 const byte_order_mark = "\u{feff}"
 
 type Kind = letter | separator | mark
-type Condition = at | after | before | with_mark | earlier
+type Condition = at | after | before | with_mark | earlier | later
 
 // What the lines so far have said.
 type Reader {
@@ -271,6 +271,7 @@ fn Reader.rule_for(
       :before => rule.next = @neighbors(names)
       :with_mark => rule.marks = @members(names, [:mark], "a mark").keys()
       :earlier => rule.earlier = @look("earlier", names)
+      :later => rule.later = @look("later", names)
     }
   }
 
@@ -409,6 +410,7 @@ table condition_named(word: Str) -> Condition? {
   "before"  => :before
   "with"    => :with_mark
   "earlier" => :earlier
+  "later"   => :later
   else      => none
 }
 
@@ -419,7 +421,10 @@ fn is_reserved(word: Str) -> Bool {
 // A stray `past` isn't a misspelled name, so its refusal says where it belongs.
 fn unknown_name(expected: Str, found: Str) -> TableProblem {
   if found != "past" { return unexpected(expected, found) }
-  unexpected("{expected} (`past` goes once, straight after the names of `earlier`)", found)
+  unexpected(
+    "{expected} (`past` goes once, straight after the names of `earlier` or `later`)",
+    found,
+  )
 }
 
 fn unexpected(expected: Str, found: Str) -> TableProblem {

@@ -66,6 +66,7 @@ test "each part of a rule takes only its own kinds of name, alone or in a group"
     ("rule n before", "n", ["a", "gap", "none"]),
     ("rule n with", "one", ["one", "none"]),
     ("rule n earlier a past", "n", ["a", "gap"]),
+    ("rule n later a past", "n", ["a", "gap"]),
   )
 
   lines = each(
@@ -80,10 +81,11 @@ test "each part of a rule takes only its own kinds of name, alone or in a group"
 
 test "a look may seek a letter, a separator or `none`, alone or in a group" {
   name = each("a", "gap", "one", "none", "tooth", "undeclared")
+  keyword = each("earlier", "later")
   lines = each(
-    "rule n earlier {name} past a -> dot",
-    "rule n earlier n {name} past a -> dot",
-    "group inner {name}\ngroup outer inner n\nrule n earlier outer past a -> dot",
+    "rule n {keyword} {name} past a -> dot",
+    "rule n {keyword} n {name} past a -> dot",
+    "group inner {name}\ngroup outer inner n\nrule n {keyword} outer past a -> dot",
   )
 
   expect (refusal(lines) == "accepted") == (name is "a" | "gap" | "none")
@@ -97,7 +99,7 @@ test "a look is the same however its names are written" {
 }
 
 test "no reserved word can be a name" {
-  word = each("at", "after", "before", "with", "earlier", "past", "none", "->")
+  word = each("at", "after", "before", "with", "earlier", "later", "past", "none", "->")
   line = each(
     "letter {word} b",
     "separator {word} b",
@@ -194,7 +196,7 @@ test refusal {
 }
 
 test "a look that's written wrongly is refused with what to correct" {
-  keyword = "earlier"
+  keyword = each("earlier", "later")
   no_past = "expected `past` and the letters to pass, straight after the names of `{keyword}`"
   no_none = "expected a letter after `past`, or a group with no `none` in it, but found"
   (words, reason) = each(
@@ -219,12 +221,14 @@ test "a stray `past` is refused with where it belongs" {
     "rule a at final past n -> dot",
     "rule a with one past n -> dot",
     "rule a earlier a past n past a -> dot",
+    "rule a later a past n at final past a -> dot",
     "rule a -> dot past n",
     "group some a past n",
   )
 
-  expect refusal(line)
-    .ends_with(" (`past` goes once, straight after the names of `earlier`), but found `past`")
+  expect refusal(line).ends_with(
+    " (`past` goes once, straight after the names of `earlier` or `later`), but found `past`"
+  )
 }
 
 table Content    | typed: Str           | has_rule: Bool {
@@ -262,8 +266,8 @@ test "every rule that an editor shows is read, or the first lone CR is refused" 
 
 const vocabulary: List<Text> = [
   "\nletter", "\nseparator", "\nmark", "\ngroup", "\nshapes", "\nrule", "at", "after", "before",
-  "with", "earlier", "past", "->", "none", "medial", "a", "b", "gap", "one", "letters", "tooth",
-  "U+", "#",
+  "with", "earlier", "later", "past", "->", "none", "medial", "a", "b", "gap", "one", "letters",
+  "tooth", "U+", "#",
 ]
 
 test "a jumble of the format's words is read, or refused at one of its lines" (choices: List<u8>) {

@@ -164,9 +164,10 @@ pub spec fn are_good_conditions(above: [Line], head: [Word]) -> Bool {
     and (if condition(head, "before") is some(names) { are_letters(above, names) } else { true })
     and (if condition(head, "with") is some(names) { are_marks(above, names) } else { true })
     and (if condition(head, "earlier") is some(words) { is_look(above, words) } else { true })
+    and (if condition(head, "later") is some(words) { is_look(above, words) } else { true })
 }
 
-// The words after `earlier` are what's sought, then `past`, and then what may be passed.
+// The words after `earlier` or `later` are what's sought, then `past`, and then what may be passed.
 pub spec fn is_look(above: [Line], words: [Word]) -> Bool {
   past = words.find_where(word => word == "past") else return false
   are_letters(above, words[..past])
@@ -272,6 +273,7 @@ pub spec fn conditions_hold(above: [Line], head: [Word], context: Context) -> Bo
       setting.mark is none
     })
     and look_holds(above, condition(head, "earlier"), context.earlier)
+    and look_holds(above, condition(head, "later"), context.later)
 }
 
 // A letter that's named before `past` stands somewhere among these, or the edge beyond them is
@@ -385,7 +387,12 @@ pub spec fn is_character_keyword(word: [u8]) -> Bool {
 }
 
 pub spec fn is_condition(word: [u8]) -> Bool {
-  word == "at" or word == "after" or word == "before" or word == "with" or word == "earlier"
+  word == "at"
+    or word == "after"
+    or word == "before"
+    or word == "with"
+    or word == "earlier"
+    or word == "later"
 }
 
 pub spec fn is_reserved(word: [u8]) -> Bool {

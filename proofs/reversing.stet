@@ -1,18 +1,14 @@
 part of reversing
 
-spec fn can_write(shaper: Shaper, progress: Progress, char: Char, rest: [u8]) -> Bool {
-  step = shaper.step(progress, char) catch _ { return false }
-  step.piece.bytes.is_prefix_of(rest)
+// Any word that finishes the key after the edge also finishes it from this place, by the edge.
+spec fn is_step(edge: Edge, place: Place, shaper: Shaper, key: [u8], places: [Place]) -> Bool {
+  places.get(edge.target) is some(next) and every rest: List<Char> {
+    if finishes(rest, next, shaper, key) { finishes([edge.char] + rest, place, shaper, key) }
+  }
 }
 
-// The edge is a step of the machine that writes the next piece of the key.
-spec fn is_step(edge: Edge, place: Place, shaper: Shaper, key: [u8], places: [Place]) -> Bool {
-  step = shaper.step(place.progress, edge.char) catch _ { return false }
-  places.get(edge.target) is some(next)
-    and next.progress == step.progress
-    and next.written == place.written + step.piece.size
-    and next.written <= key.size
-    and key[place.written..next.written] == step.piece.bytes
+spec fn finishes(word: [Char], place: Place, shaper: Shaper, key: [u8]) -> Bool {
+  place.written <= key.size and shaper.key_from(place.progress, word) == key[place.written..]
 }
 
 // The state has only real steps, and has the first step of every word that finishes the key.
@@ -23,7 +19,11 @@ spec fn stands_for(state: State, place: Place, shaper: Shaper, key: [u8], places
     and (every edge in state.edges { is_step(edge, place, shaper, key, places) })
     and every word: List<Char> {
       if word.size > 0 and shaper.key_from(place.progress, word) == key[place.written..] {
-        any edge in state.edges { edge.char == word[0] }
+        any edge in state.edges {
+          edge.char == word[0]
+            and places.get(edge.target) is some(next)
+            and finishes(word[1..], next, shaper, key)
+        }
       }
     }
 }

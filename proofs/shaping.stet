@@ -86,7 +86,8 @@ proof fn next_is_candidate(
   if shaper.read(pending, word[0]) returns next {
     if shaper.marks.has(word[0]) {
       some_rule_writes_next(shaper, next, earlier, word[1..], key)
-    } else if pending is some(last) and shaper.piece_of(last, earlier, word[0]) is some(piece) {
+    } else if pending is some(last)
+        and shaper.piece_of(last, earlier, without(shaper.marks, word)) is some(piece) {
       found = shaper.earlier.with_nearest(earlier, last.letter)
       letter_may_begin(shaper, next, found, word[1..], key[piece.size..])
     } else {

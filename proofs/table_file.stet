@@ -17,6 +17,7 @@ spec fn Condition.keyword(self) -> [u8] {
     :before => "before"
     :with_mark => "with"
     :earlier => "earlier"
+    :later => "later"
   }
 }
 
@@ -104,7 +105,7 @@ spec fn are_good(conditions: Map<Condition, List<Text>>, above: [Line]) -> Bool 
       :at => format.are_positions(bytes_of(names))
       :after | :before => format.are_letters(above, bytes_of(names))
       :with_mark => format.are_marks(above, bytes_of(names))
-      :earlier => format.is_look(above, bytes_of(names))
+      :earlier | :later => format.is_look(above, bytes_of(names))
     }
   }
 }
@@ -157,6 +158,7 @@ spec fn has_condition(
     :before => rule.next is :any
     :with_mark => rule.marks.size == 1 and rule.marks[0] is none
     :earlier => rule.earlier is none
+    :later => rule.later is none
   }
 
   match condition {
@@ -167,6 +169,7 @@ spec fn has_condition(
       rule.marks.has(mark) == format.includes(above, bytes_of(names), mark)
     }
     :earlier => rule.earlier is some(look) and is_look_of(look, above, names)
+    :later => rule.later is some(look) and is_look_of(look, above, names)
   }
 }
 

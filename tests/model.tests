@@ -47,11 +47,12 @@ data Row {
   next: List<Letter?> = [],
   marks: List<Mark?> = [],
   earlier: Search? = none,
+  later: Search? = none,
   first: Stroke?,
   second: Stroke? = none,
   // These change how the row is written, and not what it means.
   naming: [Naming; 4] = [:listed; 4],
-  order: [u8; 5] = [0; 5],
+  order: [u8; 6] = [0; 6],
   layout: Layout = :plain,
 }
 
@@ -102,6 +103,7 @@ fn add_row(edit text: Text, row: Row) {
     (row.order[2], condition("before", names_for(next, row.naming[2], edit text))),
     (row.order[3], condition("with", names_for(marks, row.naming[3], edit text))),
     (row.order[4], condition("earlier", words_for(row.earlier, edit text))),
+    (row.order[5], condition("later", words_for(row.later, edit text))),
   ]
 
   strokes = row.strokes().map(stroke => "{stroke.name}")
@@ -151,11 +153,11 @@ fn letters_of(word: Str) -> List<(Letter, Mark?)>? {
   if letters.is_empty() { none } else { letters }
 }
 
-// Tries every place that's `step` or a multiple of it from `at`, as far as the word's edge.
-fn is_met(condition: Search?, letters: [(Letter, Mark?)], at: Int, step: Int) -> Bool {
+// Tries every place on one side of `at`, as far as the word's edge. `side` is -1 or 1.
+fn is_met(condition: Search?, letters: [(Letter, Mark?)], at: Int, side: Int) -> Bool {
   search = condition else return true
   for place in -1..=letters.size {
-    if (place - at) * step <= 0 { continue }
+    if (place - at) * side <= 0 { continue }
     there = letters.get(place).map(pair => pair.0)
     between = letters[min(place, at) + 1..max(place, at)]
     if (there == search.sought or search.more_sought.has(there))
@@ -196,6 +198,7 @@ fn strokes_of_first(count: Int, rows: [Row], letters: [(Letter, Mark?)]) -> List
         and (each.next.is_empty() or each.next.has(next))
         and (if each.marks.is_empty() { mark is none } else { each.marks.has(mark) })
         and is_met(each.earlier, letters, at, -1)
+        and is_met(each.later, letters, at, 1)
     })
 
     strokes.append(row.strokes())
@@ -299,11 +302,29 @@ fn spellings_of(rows: [Row], strokes: [Stroke], length: Int) -> List<Text> {
   spellings
 }
 
-// Only the last letter's strokes can change when more is typed.
+// Every way to go on that repeats no letter. A look that has passed a letter would pass it again,
+// so any other way gives the letters before it the same strokes as one of these.
+const endings: List<List<(Letter, Mark?)>> = endings_from(Letter.all)
+
+fn endings_from(unused: [Letter]) -> List<List<(Letter, Mark?)>> {
+  var all: List<List<(Letter, Mark?)>> = [[]]
+  for letter in unused {
+    for rest in endings_from(unused.filter(other => other != letter)) {
+      var ending: List<(Letter, Mark?)> = [(letter, none)]
+      all.push(ending + rest)
+    }
+  }
+
+  all
+}
+
+// The last letter is left out, since it may yet get a mark.
 fn might_begin(rows: [Row], start: Str, strokes: [Stroke]) -> Bool {
   letters = letters_of(start) else return false
-  settled = strokes_of_first(letters.size - 1, rows, letters) else return false
-  strokes.first_items(settled.size) == settled
+  endings.any(ending => {
+    strokes_of_first(letters.size - 1, rows, letters + ending) is some(settled)
+      and strokes.first_items(settled.size) == settled
+  })
 }
 
 test "a longer word keeps its shortest alternatives, in order" (
