@@ -43,6 +43,59 @@ test "words that look different have different keys" {
   expect key_of("a n a") != key_of("a n fvs1 a")
 }
 
+test "ö and ü look alike, and have their extra stroke in the first syllable" {
+  vowel = each("oe", "ue")
+  expect key_of("t {vowel} r {vowel}") == "drop.loop.shin.r.round."
+  expect key_of("t o r o") == "drop.loop.r.round."
+  expect key_of("{vowel} n d {vowel} r") == "crown.loop.shin.tooth.flap.loop.r."
+  expect key_of("g e r nnbsp t {vowel} r") == "bow.tooth.r.space.drop.loop.r."
+  expect key_of("s t {vowel} r") == "s.flap.loop.shin.r."
+  expect key_of("i r {vowel} l") == "crown.shin.r.loop.l."
+  expect key_of("i r {vowel} fvs1 l") == "crown.shin.r.loop.shin.l."
+  expect key_of("l mvs t {vowel} r") == "l.gap.drop.loop.r."
+}
+
+test "a word's alternatives exchange ö and ü" {
+  spellings = ["q oe g e", "q ue q e", "q ue g e"].map(names => typed(names))
+  expect sample().alternatives(typed("q oe q e"), 3)
+    == Alternatives { spellings, is_shortened: true }
+
+  all = sample().alternatives(typed("q oe q e"), 100)
+  expect all.spellings.size == 55 and not all.is_shortened
+}
+
+test "a g after i follows the nearest earlier vowel" {
+  expect key_of("b i ch i g") == "b.shin.ch.shin.bow_tail."
+  expect key_of("b i ch i g fvs2") == "b.shin.ch.shin.bow_tail."
+  expect key_of("j a r l i g") == "shin.tooth.r.l.shin.tooth.tail."
+  expect key_of("j a r l i q") == "shin.tooth.r.l.shin.tooth.tail."
+  expect key_of("e r i g l a") == "crown.r.shin.bow.l.tail."
+  expect key_of("a r i g l e") == "crown.tooth.r.shin.tooth.tooth.l.tail."
+  expect key_of("a l e r i g") == "crown.tooth.l.tooth.r.shin.bow_tail."
+  expect key_of("a l mvs l i g") == "crown.tooth.l.gap.l.shin.tooth.tail."
+  expect key_of("a l nnbsp l i g") == "crown.tooth.l.space.l.shin.bow_tail."
+}
+
+test "a g after i follows the nearest later vowel if there's no earlier one" {
+  expect key_of("j i g s a g a l") == "shin.shin.tooth.tooth.s.tooth.tooth.tooth.dots.tooth.l."
+  expect key_of("j i g l mvs a") == "shin.shin.tooth.tooth.l.gap.swash."
+  expect key_of("ch i g l nnbsp a") == "ch.shin.bow.l.space.crown.tail."
+  expect key_of("ch i g nnbsp a") == "ch.shin.bow_tail.space.crown.tail."
+  expect key_of("ch i g l e l") == "ch.shin.bow.l.tooth.l."
+  expect key_of("ch i g l e l a") == "ch.shin.bow.l.tooth.l.tail."
+
+  found = sample().alternatives(typed("ch i g l e l"), 100)
+  expect found.spellings.size == 12 and not found.is_shortened
+  expect found.spellings.has(typed("ch i g fvs2 l a l"))
+  expect not found.spellings.has(typed("ch i g l a l"))
+}
+
+test "harmony doesn't reach a g that's before a vowel or the vowel separator" {
+  expect key_of("e r i g a") == "crown.r.shin.tooth.tooth.dots.tail."
+  expect key_of("a r i g e") == "crown.tooth.r.shin.bow.swash."
+  expect key_of("e r i g mvs e") == "crown.r.shin.tooth.tail.dots.gap.swash."
+}
+
 fn refusal(word: [u8]) -> Text {
   _ = sample().key(word) catch BadWord(failure) { return bad_word_message(failure) }
   "accepted"
@@ -118,7 +171,7 @@ test "`#` and CR can be declared by code" {
 
 test "a word's alternatives are all the other ways to type it" {
   var expected = List<Text>()
-  for start in ["o", "u", "e o", "e u", "e ue", "n fvs1 o", "n fvs1 u", "n fvs1 ue"] {
+  for start in ["o", "u", "e o", "e u", "e oe", "e ue", "n fvs1 o", "n fvs1 u"] {
     for flap in ["t", "d"] {
       for end in ["o", "u", "oe", "ue"] { expected.push(typed("{start} r {flap} {end}")) }
     }

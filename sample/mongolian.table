@@ -34,6 +34,8 @@ mark fvs2 U+180C
 group back  a o u
 group front e oe ue
 group vowel back front i
+group consonant n ng b p q g m l s sh t d ch j y r
+group neutral consonant i mvs  # What vowel harmony reaches across.
 
 # Strokes that several letters share, and then those that only one has.
 shapes crown tooth tail swash shin hook loop round bow bow_tail horns dot dots drop flap gap space
@@ -68,9 +70,9 @@ rule o u at isolated                       -> crown round
 rule o u at initial                        -> crown loop
 rule oe ue at isolated                     -> crown loop hook
 rule oe ue at initial                      -> crown loop shin
-rule oe at medial                          -> loop shin
-rule ue at medial with fvs1                -> loop shin
-rule o u ue at medial                      -> loop
+rule oe ue at medial earlier none past consonant -> loop shin  # In the first syllable.
+rule oe ue at medial with fvs1             -> loop shin
+rule o u oe ue at medial                   -> loop
 rule o u oe ue at final                    -> round
 
 # An n has its dot only before a vowel, unless a mark says otherwise.
@@ -84,6 +86,15 @@ rule n at final before mvs                 -> tail dot
 rule n at final                            -> tail
 rule ng at medial                          -> tooth bow
 rule ng at final                           -> tooth bow_tail
+
+# After i, a g that ends its syllable follows the word's vowel harmony. The nearest earlier vowel
+# other than i decides, or else the nearest later one. With neither, it's a front-vowel word.
+rule g at medial after i before consonant earlier back past neutral  -> tooth tooth
+rule g at medial after i before consonant earlier front past neutral -> bow
+rule g at medial after i before consonant later back past neutral    -> tooth tooth
+rule g at medial after i before consonant                            -> bow
+rule g at final after i before none nnbsp earlier back past neutral  -> tooth tail
+rule g at final after i before none nnbsp                            -> bow_tail
 
 # Beside a front vowel, q and g are the same bow.
 rule q g at initial medial before front i  -> bow
