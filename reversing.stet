@@ -5,7 +5,7 @@
 // grows with the key's length, and not with the number of spellings.
 
 import ./automaton { Automaton, Edge, State, are_in_order }
-import ./shaping { Pending, Progress, Shaper }
+import ./shaping { Pending, Progress, Shaper, Step }
 
 part proofs/reversing
 
@@ -25,10 +25,10 @@ pub fn spellings_of(shaper: Shaper, key: [u8]) -> Automaton {
   }
 
   var places = Places {}, states = List<State>()
-  start = Place { progress: shaper.start(), written: 0 }
-  _ = places.number_of(start)
+  _ = places.number_of(Place { progress: shaper.start(), written: 0 })
   while states.size < places.all.size {
-    invariant states.size <= places.all.size and places.all.first() == start
+    invariant states.size <= places.all.size
+      and places.all.first() == Place { progress: shaper.start(), written: 0 }
 
     // Each state so far does what the machine does at its place.
     invariant every number, state in states {
@@ -63,15 +63,14 @@ fn state_for(place: Place, shaper: Shaper, key: [u8], edit places: Places) -> St
 
   rest = key[place.written..]
   candidates = shaper.candidates(place.progress, rest)
-  var edges = List<Edge>()
+  var edges = List<Edge>(), steps = List<Step>()
   for at, char in candidates {
     invariant are_in_order(edges)
       and every edge in edges { at > 0 and edge.char <= candidates[at - 1] }
 
-    for step in take shaper.steps(place.progress, char) {
-      if not rest.starts_with(step.piece) { continue }
-
-      next = Place { progress: step.progress, written: place.written + step.piece.size }
+    shaper.find_steps(edit steps, place.progress, char, rest)
+    while steps.pop() is some(step) {
+      next = Place { progress: step.progress, written: place.written + step.length }
       edges.push(Edge { char, target: places.number_of(next) })
     }
   }

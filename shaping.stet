@@ -72,11 +72,8 @@ pub data Progress {
   promises: List<Bool?>,
 }
 
-// What reading one character adds to the key, and the state that it leads to.
-pub data Step { piece: Str, progress: Progress }
-
-// The pending letter writes this piece if the rest of the word keeps these promises.
-type Guess { piece: Str, promises: List<Bool?> }
+// How many bytes reading one character adds to the key, and the state that it leads to.
+pub data Step { length: Size, progress: Progress }
 
 pub fn Shaper.new(rules: Rules) -> Shaper {
   claim identical(result.rules, rules)
@@ -169,62 +166,68 @@ pub fn Shaper.start(self) -> Progress {
   }
 }
 
-// Returns each way to read one character. However the word goes on, it keeps the promises of at
-// most one.
-pub fn Shaper.steps(self, from: Progress, char: Char) -> List<Step> {
+// Replaces `steps` with each way to read one character that writes a beginning of `rest`.
+//
+// A rule with a `later` look wins if that's promised to hold, and the rules below it can only win
+// if it's promised not to. So however the word goes on, it keeps the promises of at most one step.
+pub fn Shaper.find_steps(self, edit steps: List<Step>, from: Progress, char: Char, rest: [u8]) {
   proved require @can_hold(from)
 
-  claim every step in result { @can_hold(step.progress) and @can_step(from, char, step) }
-  claim every rest: List<Char> {
-    if @key_from(from, [char] + rest) is not none {
-      any step in result { @key_from(step.progress, rest) is not none }
-    }
+  claim every step in steps { @is_step(step, from, char, rest) }
+  claim every word: List<Char> {
+    if @key_from(from, [char] + word) == rest { @one_goes_on(steps, word) }
   }
 
-  next = @read(from.pending, char) catch _ { return [] }
+  steps.clear()
+  next = @read(from.pending, char) catch _ { return }
   if next.mark is not none {
-    return [Step { piece: "", progress: Progress { ..from, pending: next } }]
+    steps.push(Step { length: 0, progress: Progress { ..from, pending: next } })
+    return
   }
 
-  var steps = List<Step>(), earlier = copy from.earlier
-  if from.pending is some(last) { @earlier.add_nearest(edit earlier, last.letter) }
-  for guess in take @guesses(from, char) {
-    var promises = guess.promises
-    if @later.settle(edit promises, char) {
-      steps.push(Step {
-        piece: guess.piece,
-        progress: Progress { pending: next, earlier, promises },
-      })
-    }
+  last = from.pending else {
+    @add_step(edit steps, from, next, 0, from.promises)
+    return
   }
 
-  steps
-}
-
-// Returns each piece that the pending letter might write before `next`. A rule with a `later` look
-// wins if that's promised to hold, and the rules below it can only win if it's promised not to.
-fn Shaper.guesses(self, from: Progress, next: Char) -> List<Guess> {
-  proved require @can_hold(from)
-
-  var guesses = List<Guess>(), promises = copy from.promises
-  last = from.pending else return [Guess { piece: "", promises }]
-  setting = @setting_of(last, next)
+  setting = @setting_of(last, char)
+  var promises = copy from.promises
   for each in @rules_for(last.letter) {
     if not (each.rule.applies_to(setting) and is_found(each.earlier, from.earlier)) { continue }
 
     if each.later is some(number) and promises[number] != true {
-      if promises[number] is none {
-        promises[number] = true
-        guesses.push(Guess { piece: each.piece, promises })
-        promises[number] = false
+      if promises[number] == false { continue }
+      promises[number] = true
+      if rest.starts_with(each.piece) {
+        @add_step(edit steps, from, next, each.piece.size, promises)
       }
+
+      promises[number] = false
     } else {
-      guesses.push(Guess { piece: each.piece, promises })
-      break
+      if rest.starts_with(each.piece) {
+        @add_step(edit steps, from, next, each.piece.size, promises)
+      }
+
+      return
     }
   }
+}
 
-  guesses
+// Adds the step to the letter `next`, unless that letter breaks one of these promises.
+fn Shaper.add_step(
+  self,
+  edit steps: List<Step>,
+  from: Progress,
+  next: Pending,
+  length: Size,
+  promises: [Bool?],
+) {
+  proved require @can_hold(from) and promises.size == @later.all.size
+
+  var progress = Progress { pending: next, earlier: from.earlier, promises }
+  if not @later.settle(edit progress.promises, next.letter) { return }
+  if from.pending is some(last) { @earlier.add_nearest(edit progress.earlier, last.letter) }
+  steps.push(Step { length, progress })
 }
 
 // Says whether ending the word here writes exactly `rest`.
@@ -280,7 +283,12 @@ fn Shaper.add_first_letters(self, edit chars: List<Char>, key: [u8]) {
     chars.has(char) == ((old chars).has(char) or @may_begin(key, char))
   }
 
-  if @by_first_shape.get(first_shape(key)) is some(letters) { chars.extend(letters) }
+  if @by_first_shape.get(first_shape(key)) is some(letters) {
+    for letter in letters {
+      if @rules_for(letter).any(each => key.starts_with(each.piece)) { chars.push(letter) }
+    }
+  }
+
   if @by_first_shape.get("") is some(invisible) { chars.extend(invisible) }
 }
 
@@ -339,15 +347,19 @@ pub spec fn Shaper.key_from(self, progress: Progress, rest: [Char]) -> [u8]? {
   @key_after(progress.pending, progress.earlier, rest)
 }
 
-// Any word that goes on from the step has the key that the machine would write from `from`.
-pub spec fn Shaper.can_step(self, from: Progress, char: Char, step: Step) -> Bool {
-  every rest: List<Char> {
-    if @key_from(step.progress, rest) is some(key) {
-      @key_from(from, [char] + rest) == step.piece.bytes + key
+// The step writes a beginning of `rest`, and so does the machine for any word that goes on from it.
+pub spec fn Shaper.is_step(self, step: Step, from: Progress, char: Char, rest: [u8]) -> Bool {
+  @can_hold(step.progress) and step.length <= rest.size and every word: List<Char> {
+    if @key_from(step.progress, word) is some(key) {
+      @key_from(from, [char] + word) == rest[..step.length] + key
     } else {
       true
     }
   }
+}
+
+pub spec fn Shaper.one_goes_on(self, steps: [Step], word: [Char]) -> Bool {
+  any step in steps { @key_from(step.progress, word) is not none }
 }
 
 spec fn Shaper.key_after(self, pending: Pending?, earlier: [Bool], rest: [Char]) -> [u8]? {

@@ -54,11 +54,10 @@ proof fn unknown_has_no_shapes(shaper: Shaper, before: [Char], word: [Char]) {
 // ---- Candidates ----
 
 spec fn Shaper.may_begin(self, key: [u8], letter: Char) -> Bool {
-  is_listed(
-    @by_first_shape,
-    key[..key.find_where(byte => byte == rules.shape_end) else key.size],
-    letter,
-  ) or is_listed(@by_first_shape, [], letter)
+  shape = key[..key.find_where(byte => byte == rules.shape_end) else key.size]
+  is_listed(@by_first_shape, [], letter)
+    or is_listed(@by_first_shape, shape, letter)
+      and any each in @rules_for(letter) { each.piece.bytes.is_prefix_of(key) }
 }
 
 // If this rule shapes the pending letter, `char` might come next.
