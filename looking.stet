@@ -126,3 +126,7 @@ pub spec fn Looks.with_nearest(self, found: [Bool], letter: Char) -> [Bool] {
       and (look.sought.has(letter) or (look.passed.has(letter) and found.get(number) == true))
   })
 }
+
+pub proof fn nearest_is_added(looks: Looks, letter: Char, letters: [Char]) {
+  claim looks.with_nearest(looks.findings(letters), letter) == looks.findings([letter] + letters)
+}

@@ -67,9 +67,29 @@ fn state_for(place: Place, shaper: Shaper, key: [u8], edit places: Places) -> St
   for at, char in candidates {
     invariant are_in_order(edges)
       and every edge in edges { at > 0 and edge.char <= candidates[at - 1] }
+    invariant (old places.all).is_prefix_of(places.all) and are_possible(places.all, shaper, key)
+    invariant every edge in edges { is_step(edge, place, shaper, key, places.all) }
+    invariant every word: List<Char> {
+      if word.size > 0 and finishes(word, place, shaper, key) and candidates[..at].has(word[0]) {
+        has_edge_for(edges, word, shaper, key, places.all)
+      }
+    }
 
     shaper.find_steps(edit steps, place.progress, char, rest)
     while steps.pop() is some(step) {
+      invariant are_in_order(edges) and every edge in edges { edge.char <= char }
+      invariant (old places.all).is_prefix_of(places.all) and are_possible(places.all, shaper, key)
+      invariant every edge in edges { is_step(edge, place, shaper, key, places.all) }
+      invariant shaper.are_steps(steps, place.progress, char, rest)
+      invariant every word: List<Char> {
+        if word.size > 0
+            and finishes(word, place, shaper, key)
+            and candidates[..at + 1].has(word[0]) {
+          has_edge_for(edges, word, shaper, key, places.all)
+            or word[0] == char and shaper.one_goes_on(steps, word[1..])
+        }
+      }
+
       next = Place { progress: step.progress, written: place.written + step.length }
       edges.push(Edge { char, target: places.number_of(next) })
     }

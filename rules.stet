@@ -163,6 +163,31 @@ pub spec fn Look.finds(self, letters: [Char]) -> Bool {
   }
 }
 
+// No run of letters that a look may pass hides what lies beyond, however long it is.
+pub proof fn distance_hides_nothing(look: Look, run: [Char], beyond: [Char]) {
+  require every letter in run { look.passed.has(letter) }
+
+  claim if look.finds(beyond) { look.finds(run + beyond) }
+
+  if run.size > 0 {
+    distance_hides_nothing(look, run[1..], beyond)
+    nearest_comes_first(look, run[0], run[1..] + beyond)
+    prove [run[0]] + (run[1..] + beyond) == run + beyond
+  }
+}
+
+// Nothing that lies beyond a letter that a look may not pass makes any difference to it.
+pub proof fn no_barrier_is_crossed(look: Look, near: [Char], barrier: Char, a: [Char], b: [Char]) {
+  require not look.passed.has(barrier)
+
+  claim look.finds(near + [barrier] + a) == look.finds(near + [barrier] + b)
+}
+
+proof fn nearest_comes_first(look: Look, letter: Char, beyond: [Char]) {
+  claim look.finds([letter] + beyond)
+    == (look.sought.has(letter) or look.passed.has(letter) and look.finds(beyond))
+}
+
 // The bytes of the key for a sequence of shapes.
 pub spec fn written(shapes: [Shape]) -> [u8] { shapes.flat_map(shape => shape.bytes + [shape_end]) }
 

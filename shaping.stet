@@ -47,8 +47,8 @@ pub type Shaper {
   by_letter: Map<Char, List<Compiled>>,
   // The letters that can begin with each shape. Those that can be invisible are under "".
   by_first_shape: Map<List<u8>, List<Char>>,
-  earlier: Looks,
-  later: Looks,
+  pub readonly earlier: Looks,
+  pub readonly later: Looks,
 }
   claim @marks == @rules.marks and @separators == @rules.separators
   claim is_grouped(@by_letter, @rules.in_order)
@@ -173,7 +173,7 @@ pub fn Shaper.start(self) -> Progress {
 pub fn Shaper.find_steps(self, edit steps: List<Step>, from: Progress, char: Char, rest: [u8]) {
   proved require @can_hold(from)
 
-  claim every step in steps { @is_step(step, from, char, rest) }
+  claim @are_steps(steps, from, char, rest)
   claim every word: List<Char> {
     if @key_from(from, [char] + word) == rest { @one_goes_on(steps, word) }
   }
@@ -186,48 +186,77 @@ pub fn Shaper.find_steps(self, edit steps: List<Step>, from: Progress, char: Cha
   }
 
   last = from.pending else {
-    @add_step(edit steps, from, next, 0, from.promises)
+    proof first_letter_writes_nothing(self, from, next)
+    @add_step(edit steps, from, next, "", from.promises, rest)
     return
   }
 
   setting = @setting_of(last, char)
   var promises = copy from.promises
-  for each in @rules_for(last.letter) {
+  for at, each in @rules_for(last.letter) {
+    invariant promises.size == @later.all.size and @are_steps(steps, from, char, rest)
+
+    // The promises are kept by just those words that no rule so far fits.
+    invariant @rule_out(promises, from, last, char, at)
+
+    // Every other word has its step.
+    invariant every word: List<Char> {
+      if @key_from(from, [char] + word) == rest and not @keeps(char, word, promises) {
+        @one_goes_on(steps, word)
+      }
+    }
+
+    proof rule_is_tried(self, from, last, next, at, promises)
     if not (each.rule.applies_to(setting) and is_found(each.earlier, from.earlier)) { continue }
 
     if each.later is some(number) and promises[number] != true {
       if promises[number] == false { continue }
       promises[number] = true
-      if rest.starts_with(each.piece) {
-        @add_step(edit steps, from, next, each.piece.size, promises)
-      }
-
+      @add_step(edit steps, from, next, each.piece, promises, rest)
       promises[number] = false
     } else {
-      if rest.starts_with(each.piece) {
-        @add_step(edit steps, from, next, each.piece.size, promises)
-      }
-
+      @add_step(edit steps, from, next, each.piece, promises, rest)
       return
     }
   }
+
+  prove every word: List<Char> {
+    if @keeps(char, word, promises) { @key_from(from, [char] + word) is none }
+  } by {
+    letter_is_read(self, from, next, word)
+  }
 }
 
-// Adds the step to the letter `next`, unless that letter breaks one of these promises.
+// Adds the step to the letter `next`, if `rest` begins with its piece and it breaks no promise.
 fn Shaper.add_step(
   self,
   edit steps: List<Step>,
   from: Progress,
   next: Pending,
-  length: Size,
+  piece: Str,
   promises: [Bool?],
+  rest: [u8],
 ) {
-  proved require @can_hold(from) and promises.size == @later.all.size
+  proved require @can_hold(from) and @can_be_pending(next) and promises.size == @later.all.size
+  proved require @writes(from, next, piece, promises) and @are_steps(steps, from, next.letter, rest)
 
+  claim (old steps).is_prefix_of(steps) and @are_steps(steps, from, next.letter, rest)
+  claim every word: List<Char> {
+    if @keeps(next.letter, word, promises) and @key_from(from, [next.letter] + word) == rest {
+      @one_goes_on(steps, word)
+    }
+  }
+
+  if not rest.starts_with(piece) { return }
   var progress = Progress { pending: next, earlier: from.earlier, promises }
   if not @later.settle(edit progress.promises, next.letter) { return }
   if from.pending is some(last) { @earlier.add_nearest(edit progress.earlier, last.letter) }
-  steps.push(Step { length, progress })
+  prove every word: List<Char> {
+    @key_from(progress, word)
+      == if @keeps(next.letter, word, promises) { @key_beyond(from, next, word) } else { none }
+  }
+
+  steps.push(Step { length: piece.size, progress })
 }
 
 // Says whether ending the word here writes exactly `rest`.
@@ -284,7 +313,12 @@ fn Shaper.add_first_letters(self, edit chars: List<Char>, key: [u8]) {
   }
 
   if @by_first_shape.get(first_shape(key)) is some(letters) {
-    for letter in letters {
+    for at, letter in letters {
+      invariant every char: Char {
+        chars.has(char)
+          == ((old chars).has(char) or letters[..at].has(char) and @has_piece_for(key, char))
+      }
+
       if @rules_for(letter).any(each => key.starts_with(each.piece)) { chars.push(letter) }
     }
   }
@@ -358,6 +392,10 @@ pub spec fn Shaper.is_step(self, step: Step, from: Progress, char: Char, rest: [
   }
 }
 
+pub spec fn Shaper.are_steps(self, steps: [Step], from: Progress, char: Char, rest: [u8]) -> Bool {
+  every step in steps { @is_step(step, from, char, rest) }
+}
+
 pub spec fn Shaper.one_goes_on(self, steps: [Step], word: [Char]) -> Bool {
   any step in steps { @key_from(step.progress, word) is not none }
 }
@@ -376,13 +414,20 @@ spec fn Shaper.key_after(self, pending: Pending?, earlier: [Bool], rest: [Char])
 }
 
 spec fn Shaper.piece_of(self, pending: Pending, earlier: [Bool], later: [Char]) -> [u8]? {
-  found = try @rules_for(pending.letter).first_where(each => {
-    each.rule.fits_setting(@setting_of(pending, later.first()))
-      and (if each.earlier is some(number) { earlier.get(number) == true } else { true })
-      and rules.holds(each.rule.later, later)
-  })
-
+  found = try @rules_for(pending.letter).first_where(each => @fits(each, pending, earlier, later))
   found.piece.bytes
+}
+
+spec fn Shaper.fits(
+  self,
+  each: Compiled,
+  pending: Pending,
+  earlier: [Bool],
+  later: [Char],
+) -> Bool {
+  each.rule.fits_setting(@setting_of(pending, later.first()))
+    and (if each.earlier is some(number) { earlier.get(number) == true } else { true })
+    and rules.holds(each.rule.later, later)
 }
 
 // Says whether the machine could be in this state, which holds only the table's own characters, and
@@ -390,13 +435,13 @@ spec fn Shaper.piece_of(self, pending: Pending, earlier: [Bool], later: [Char]) 
 pub spec fn Shaper.can_hold(self, progress: Progress) -> Bool {
   progress.earlier.size == @earlier.all.size
     and progress.promises.size == @later.all.size
-    and if progress.pending is some(last) {
-      @by_letter.has(last.letter)
-        and or_none(@letters()).has(last.previous)
-        and or_none(@marks).has(last.mark)
-    } else {
-      true
-    }
+    and if progress.pending is some(last) { @can_be_pending(last) } else { true }
+}
+
+spec fn Shaper.can_be_pending(self, pending: Pending) -> Bool {
+  @by_letter.has(pending.letter)
+    and or_none(@letters()).has(pending.previous)
+    and or_none(@marks).has(pending.mark)
 }
 
 // Lists what those states can have pending. It depends on the table, and not on the word.

@@ -289,7 +289,12 @@ fn split_conditions(words: [Text]) -> (List<Text>, Map<Condition, List<Text>>) f
     invariant are_split(bytes_of(words[..at]), subjects, conditions)
     invariant is_open(bytes_of(words[..at]), current)
 
+    prove bytes_of(words[..at + 1]) == bytes_of(words[..at]) + [word.bytes]
+    proof word_is_added(bytes_of(words[..at]), word, current)
     if condition_named(word) is some(condition) {
+      prove word.bytes == condition.keyword()
+      proof keyword_is_repeated(bytes_of(words), at, condition)
+      prove bytes_of(words[..at]) == bytes_of(words)[..at]
       if conditions.has(condition) { fail :repeated_condition(word) }
       conditions[condition] = []
       current = condition

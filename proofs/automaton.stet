@@ -218,9 +218,11 @@ proof fn longer_word_is_awaited(
   claim automaton.is_awaited(other, word, branches, next_length)
 
   rest = other[word.size..]
-  if edges.first_where(
-    each => each.char == rest[0] and automaton.accepts_from(each.target, rest[1..])
-  ) is some(edge) {
+  if states.first_where(each => automaton.accepts_from(each, rest)) is some(state)
+      and automaton.states[state].edges.first_where(
+        each => each.char == rest[0] and automaton.accepts_from(each.target, rest[1..])
+      ) is some(edge) {
+    prove edges.has(edge)
     distance_is_least(automaton, distances, edge.target, rest[1..])
   }
 }

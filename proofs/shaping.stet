@@ -27,6 +27,8 @@ proof fn pending_follows_rules(shaper: Shaper, pending: Pending, before: [Char],
 
   word = typed(pending) + rest
   behind = [pending.letter] + before
+  piece_follows_rules(shaper, pending, before, without(shaper.marks, rest))
+  looking.nearest_is_added(shaper.earlier, pending.letter, before)
   if rest.size == 0 { return }
   char = rest[0]
   if not shaper.marks.has(char) {
@@ -45,10 +47,176 @@ proof fn pending_follows_rules(shaper: Shaper, pending: Pending, before: [Char],
   }
 }
 
+proof fn piece_follows_rules(shaper: Shaper, pending: Pending, before: [Char], after: [Char]) {
+  require pending.previous == before.first()
+
+  claim shaper.piece_of(pending, shaper.earlier.findings(before), after)
+    == if shaper.rules.deciding_rule(before, pending.letter, pending.mark, after) is some(rule) {
+      some(written(rule.shapes))
+    } else {
+      none
+    }
+
+  context = rules.Context {
+    setting: shaper.setting_of(pending, after.first()),
+    earlier: before,
+    later: after,
+  }
+
+  prove identical(
+    shaper.rules.deciding_rule(before, pending.letter, pending.mark, after),
+    rules.first_fit(shaper.rules.in_order, context),
+  )
+  prove every each in shaper.rules_for(pending.letter) {
+    shaper.fits(each, pending, shaper.earlier.findings(before), after) == each.rule.fits(context)
+  }
+}
+
 proof fn unknown_has_no_shapes(shaper: Shaper, before: [Char], word: [Char]) {
   require word.size > 0 and not shaper.by_letter.has(word[0])
 
   claim shaper.rules.shapes_after(before, word) is none
+}
+
+// ---- Steps ----
+
+// A word that goes on with `letter` and then `word` keeps the promises.
+spec fn Shaper.keeps(self, letter: Char, word: [Char], promises: [Bool?]) -> Bool {
+  @later.are_kept(promises, [letter] + without(@marks, word))
+}
+
+// What the machine writes for `word`, once it has gone on to the letter `next`.
+spec fn Shaper.key_beyond(self, from: Progress, next: Pending, word: [Char]) -> [u8]? {
+  last = from.pending else return @key_after(next, from.earlier, word)
+  @key_after(next, @earlier.with_nearest(from.earlier, last.letter), word)
+}
+
+// Going on to `next` writes this piece in every word that keeps these promises.
+spec fn Shaper.writes(self, from: Progress, next: Pending, piece: [u8], promises: [Bool?]) -> Bool {
+  every word: List<Char> {
+    if @keeps(next.letter, word, promises) {
+      @key_from(from, [next.letter] + word) == joined(piece, @key_beyond(from, next, word))
+    }
+  }
+}
+
+// These add to the promises of `from` that none of the pending letter's first `count` rules fits.
+spec fn Shaper.rule_out(
+  self,
+  promises: [Bool?],
+  from: Progress,
+  last: Pending,
+  letter: Char,
+  count: Int,
+) -> Bool {
+  every word: List<Char> {
+    @keeps(letter, word, promises)
+      == (@keeps(letter, word, from.promises) and every at, each in @rules_for(last.letter) {
+        at >= count or not @fits(each, last, from.earlier, [letter] + without(@marks, word))
+      })
+  }
+}
+
+spec fn Shaper.is_next(self, from: Progress, next: Pending) -> Bool {
+  not @marks.has(next.letter)
+    and @by_letter.has(next.letter)
+    and next.mark is none
+    and next.previous == from.pending?.letter
+}
+
+proof fn letter_is_read(shaper: Shaper, from: Progress, next: Pending, word: [Char]) {
+  require shaper.is_next(from, next)
+
+  claim shaper.key_from(from, [next.letter] + word)
+    == if not shaper.keeps(next.letter, word, from.promises) {
+      none
+    } else if from.pending is not some(last) {
+      shaper.key_beyond(from, next, word)
+    } else if shaper.piece_of(last, from.earlier, [next.letter] + without(shaper.marks, word))
+        is some(piece) {
+          joined(piece, shaper.key_beyond(from, next, word))
+        } else {
+          none
+        }
+
+  prove without(shaper.marks, [next.letter] + word) == [next.letter] + without(shaper.marks, word)
+  prove ([next.letter] + word)[1..] == word
+}
+
+proof fn first_letter_writes_nothing(shaper: Shaper, from: Progress, next: Pending) {
+  require shaper.is_next(from, next) and from.pending is none
+
+  claim shaper.writes(from, next, "", from.promises)
+
+  prove every word: List<Char> {
+    if shaper.keeps(next.letter, word, from.promises) {
+      shaper.key_from(from, [next.letter] + word) == shaper.key_beyond(from, next, word)
+    }
+  } by {
+    letter_is_read(shaper, from, next, word)
+  }
+}
+
+// Says what follows from each thing that can be promised of the rule at `at`.
+proof fn rule_is_tried(
+  shaper: Shaper,
+  from: Progress,
+  last: Pending,
+  next: Pending,
+  at: Int,
+  promises: [Bool?],
+) {
+  require from.pending == last
+    and shaper.is_next(from, next)
+    and promises.size == shaper.later.all.size
+  require 0 <= at < shaper.rules_for(last.letter).size
+  require shaper.rule_out(promises, from, last, next.letter, at)
+
+  spec each = shaper.rules_for(last.letter)[at]
+  spec is_open = each.rule.fits_setting(shaper.setting_of(last, next.letter))
+    and (if each.earlier is some(number) { from.earlier.get(number) == true } else { true })
+
+  claim if not is_open or each.later is some(number) and promises.get(number) == some(some(false)) {
+    shaper.rule_out(promises, from, last, next.letter, at + 1)
+  } else if each.later is some(look) and promises.get(look) is some(none) {
+    shaper.writes(from, next, each.piece, promises.with_item_at(look, true))
+      and shaper.rule_out(promises.with_item_at(look, false), from, last, next.letter, at + 1)
+      and every word: List<Char> {
+        shaper.keeps(next.letter, word, promises)
+          == (shaper.keeps(next.letter, word, promises.with_item_at(look, true))
+            or shaper.keeps(next.letter, word, promises.with_item_at(look, false)))
+      }
+  } else {
+    shaper.writes(from, next, each.piece, promises)
+  }
+
+  prove is_number_of(each.rule.later, each.later, shaper.later.all)
+  prove every word: List<Char> {
+    if shaper.keeps(next.letter, word, promises)
+        and shaper.fits(each, last, from.earlier, [next.letter] + without(shaper.marks, word)) {
+      shaper.key_from(from, [next.letter] + word)
+        == joined(each.piece, shaper.key_beyond(from, next, word))
+    }
+  } by {
+    letter_is_read(shaper, from, next, word)
+    prove shaper.piece_of(last, from.earlier, [next.letter] + without(shaper.marks, word))
+      == each.piece.bytes
+  }
+
+  prove every word: List<Char> {
+    shaper.fits(each, last, from.earlier, [next.letter] + without(shaper.marks, word))
+      == (is_open and rules.holds(each.rule.later, [next.letter] + without(shaper.marks, word)))
+  }
+
+  if each.later is some(look) and promises[look] is none {
+    prove every word: List<Char> {
+      found = shaper.later.all[look].finds([next.letter] + without(shaper.marks, word))
+      shaper.keeps(next.letter, word, promises.with_item_at(look, true))
+          == (shaper.keeps(next.letter, word, promises) and found)
+        and shaper.keeps(next.letter, word, promises.with_item_at(look, false))
+          == (shaper.keeps(next.letter, word, promises) and not found)
+    }
+  }
 }
 
 // ---- Candidates ----
@@ -56,8 +224,11 @@ proof fn unknown_has_no_shapes(shaper: Shaper, before: [Char], word: [Char]) {
 spec fn Shaper.may_begin(self, key: [u8], letter: Char) -> Bool {
   shape = key[..key.find_where(byte => byte == rules.shape_end) else key.size]
   is_listed(@by_first_shape, [], letter)
-    or is_listed(@by_first_shape, shape, letter)
-      and any each in @rules_for(letter) { each.piece.bytes.is_prefix_of(key) }
+    or is_listed(@by_first_shape, shape, letter) and @has_piece_for(key, letter)
+}
+
+spec fn Shaper.has_piece_for(self, key: [u8], letter: Char) -> Bool {
+  any each in @rules_for(letter) { each.piece.bytes.is_prefix_of(key) }
 }
 
 // If this rule shapes the pending letter, `char` might come next.

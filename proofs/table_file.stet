@@ -99,6 +99,57 @@ spec fn is_open(head: [Word], current: Condition?) -> Bool {
   }
 }
 
+// A keyword opens its condition, and any other word joins the one that's open, or the subjects.
+proof fn word_is_added(head: [Word], word: Word, current: Condition?) {
+  require is_open(head, current) and format.has_no_condition_twice(head)
+
+  spec is_name = not format.is_condition(word)
+
+  claim format.up_to_condition(head + [word])
+    == if is_name and current is none {
+      format.up_to_condition(head) + [word]
+    } else {
+      format.up_to_condition(head)
+    }
+
+  claim if current is some(open) { format.condition(head, open.keyword()) is not none }
+  claim every each: Condition {
+    if format.condition(head, each.keyword()) is some(names) {
+      format.condition(head + [word], each.keyword())
+        == if is_name and current == each { names + [word] } else { names }
+    } else if word == each.keyword() {
+      format.condition(head + [word], each.keyword()) is some(names) and names.size == 0
+    } else {
+      format.condition(head + [word], each.keyword()) is none
+    }
+  } by {
+    if head.find_where(other => other == each.keyword()) is some(at) {
+      prove (head + [word]).find_where(other => other == each.keyword()) == at
+      prove (head + [word])[at + 1..] == head[at + 1..] + [word]
+      prove (current == each) == every later in head[at + 1..] { not format.is_condition(later) }
+      name_is_added(head[at + 1..], word)
+    }
+  }
+
+  name_is_added(head, word)
+}
+
+proof fn keyword_is_repeated(head: [Word], at: Int, condition: Condition) {
+  require 0 <= at < head.size and head[at] == condition.keyword()
+
+  claim (format.condition(head[..at], condition.keyword()) is not none) == head[..at].has(head[at])
+  claim if head[..at].has(head[at]) { not format.has_no_condition_twice(head) }
+}
+
+proof fn name_is_added(words: [Word], word: Word) {
+  claim format.up_to_condition(words + [word])
+    == if not format.is_condition(word) and every each in words { not format.is_condition(each) } {
+      format.up_to_condition(words) + [word]
+    } else {
+      format.up_to_condition(words)
+    }
+}
+
 spec fn are_good(conditions: Map<Condition, List<Text>>, above: [Line]) -> Bool {
   every condition, names in conditions {
     match condition {
