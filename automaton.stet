@@ -47,7 +47,6 @@ pub fn Automaton.list(self, limit: u64, skipped: [Char]) -> Listing {
   }
 
   while next_length is some(length) and not listing.is_shortened {
-    invariant every word in listing.words { is_below(word.size, next_length) }
     invariant if not listing.is_shortened { @has_all_below(listing.words, next_length, skipped) }
 
     // Some word really has the next length.
@@ -157,7 +156,6 @@ fn Automaton.list_length(
 
     @gather_edges(edit edges, states)
     add_branches(edit branches, edit next_length, edges, word.size, length, distances)
-    proof branches_are_added(self, word, states, edges, length, old_branches, branches)
     proof steps_are_added(old_branches, branches, edges, word.size, length)
     prove if word.size < length and @one_ends_in(states, length - word.size) {
       @leads_to_word(branches, length)

@@ -67,8 +67,6 @@ fn state_for(place: Place, shaper: Shaper, key: [u8], edit places: Places) -> St
   for at, char in candidates {
     invariant are_in_order(edges)
       and every edge in edges { at > 0 and edge.char <= candidates[at - 1] }
-    invariant (old places.all).is_prefix_of(places.all) and are_possible(places.all, shaper, key)
-    invariant every edge in edges { is_step(edge, place, shaper, key, places.all) }
     invariant every word: List<Char> {
       if word.size > 0 and finishes(word, place, shaper, key) and candidates[..at].has(word[0]) {
         has_edge_for(edges, word, shaper, key, places.all)

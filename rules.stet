@@ -169,11 +169,7 @@ pub proof fn distance_hides_nothing(look: Look, run: [Char], beyond: [Char]) {
 
   claim if look.finds(beyond) { look.finds(run + beyond) }
 
-  if run.size > 0 {
-    distance_hides_nothing(look, run[1..], beyond)
-    nearest_comes_first(look, run[0], run[1..] + beyond)
-    prove [run[0]] + (run[1..] + beyond) == run + beyond
-  }
+  if run.size > 0 { distance_hides_nothing(look, run[1..], beyond) }
 }
 
 // Nothing that lies beyond a letter that a look may not pass makes any difference to it.
@@ -181,11 +177,6 @@ pub proof fn no_barrier_is_crossed(look: Look, near: [Char], barrier: Char, a: [
   require not look.passed.has(barrier)
 
   claim look.finds(near + [barrier] + a) == look.finds(near + [barrier] + b)
-}
-
-proof fn nearest_comes_first(look: Look, letter: Char, beyond: [Char]) {
-  claim look.finds([letter] + beyond)
-    == (look.sought.has(letter) or look.passed.has(letter) and look.finds(beyond))
 }
 
 // The bytes of the key for a sequence of shapes.

@@ -251,11 +251,6 @@ fn Shaper.add_step(
   var progress = Progress { pending: next, earlier: from.earlier, promises }
   if not @later.settle(edit progress.promises, next.letter) { return }
   if from.pending is some(last) { @earlier.add_nearest(edit progress.earlier, last.letter) }
-  prove every word: List<Char> {
-    @key_from(progress, word)
-      == if @keeps(next.letter, word, promises) { @key_beyond(from, next, word) } else { none }
-  }
-
   steps.push(Step { length: piece.size, progress })
 }
 

@@ -217,8 +217,13 @@ fn Reader.add_rule(edit self, words: [Text]) fails TableProblem {
   proof conditions_are_good(@above, head, subjects, conditions)
 
   letters = @members(subjects, [:letter, :separator], "a letter").keys()
+
+  // The steps keep this proof from needing a long search.
   prove every member: Char? {
     letters.has(member) == format.includes(@above, format.up_to_condition(head), member)
+  } by {
+    prove bytes_of(subjects) == format.up_to_condition(head)
+    prove letters.has(member) == format.includes(@above, bytes_of(subjects), member)
   }
 
   for at, subject in letters {

@@ -180,24 +180,6 @@ spec fn is_handled(
   }
 }
 
-proof fn branches_are_added(
-  automaton: Automaton,
-  word: [Char],
-  states: [Size],
-  edges: [Edge],
-  length: Int,
-  before: [Branch],
-  after: [Branch],
-) {
-  require automaton.is_valid() and automaton.reaches_all(word, states)
-  require automaton.are_edges_from(edges, states) and automaton.are_branches(before, word, length)
-  require are_added(before, after, edges, word.size, length)
-
-  claim automaton.are_branches(after, word, length)
-
-  prove every edge in edges { automaton.reaches(word + [edge.char], edge.target) }
-}
-
 proof fn longer_word_is_awaited(
   automaton: Automaton,
   distances: [Size?],
@@ -361,7 +343,6 @@ proof fn steps_are_added(
 
   added = after[before.size..]
   if added.size > 0 {
-    prove every branch in added { branch.depth == depth }
     prove steps_for(added, length) <= added.size * most_steps(length - depth - 1)
   }
 }

@@ -90,7 +90,6 @@ proof fn are_few(places: Places, shaper: Shaper, key: [u8]) {
   findings = lists_of([false, true], shaper.earlier.all.size)
   promises = lists_of([none, some(false), some(true)], shaper.later.all.size)
   states = pairs(pairs(shaper.all_pending(), findings), promises)
-  prove states.size == shaper.state_count()
   prove every place in places.all { states.has(parts_of(place.progress)) } by {
     shaping.is_in_all_pending(shaper, place.progress)
     is_in_lists([false, true], place.progress.earlier)
@@ -104,12 +103,7 @@ proof fn are_few(places: Places, shaper: Shaper, key: [u8]) {
     prove range_list(0, key.size + 1)[place.written] == place.written
   }
 
-  places_differ(places)
   pigeonhole(places.all, place => (Int(place.written), parts_of(place.progress)), possible)
-}
-
-proof fn places_differ(places: Places) {
-  claim places.all.all_distinct(place => (Int(place.written), parts_of(place.progress)))
 }
 
 spec fn parts_of(progress: Progress) -> ((Pending?, List<Bool>), List<Bool?>) {
@@ -143,6 +137,5 @@ proof fn is_in_lists<T: Exact>(items: [T], list: [T]) {
   if list.size > 0 {
     is_in_lists(items, list[1..])
     prove pairs(items, lists_of(items, list.size - 1)).has((list[0], list[1..]))
-    prove [list[0]] + list[1..] == list
   }
 }

@@ -138,23 +138,12 @@ proof fn letter_is_read(shaper: Shaper, from: Progress, next: Pending, word: [Ch
         } else {
           none
         }
-
-  prove without(shaper.marks, [next.letter] + word) == [next.letter] + without(shaper.marks, word)
-  prove ([next.letter] + word)[1..] == word
 }
 
 proof fn first_letter_writes_nothing(shaper: Shaper, from: Progress, next: Pending) {
   require shaper.is_next(from, next) and from.pending is none
 
   claim shaper.writes(from, next, "", from.promises)
-
-  prove every word: List<Char> {
-    if shaper.keeps(next.letter, word, from.promises) {
-      shaper.key_from(from, [next.letter] + word) == shaper.key_beyond(from, next, word)
-    }
-  } by {
-    letter_is_read(shaper, from, next, word)
-  }
 }
 
 // Says what follows from each thing that can be promised of the rule at `at`.
@@ -197,25 +186,11 @@ proof fn rule_is_tried(
       shaper.key_from(from, [next.letter] + word)
         == joined(each.piece, shaper.key_beyond(from, next, word))
     }
-  } by {
-    letter_is_read(shaper, from, next, word)
-    prove shaper.piece_of(last, from.earlier, [next.letter] + without(shaper.marks, word))
-      == each.piece.bytes
   }
 
   prove every word: List<Char> {
     shaper.fits(each, last, from.earlier, [next.letter] + without(shaper.marks, word))
       == (is_open and rules.holds(each.rule.later, [next.letter] + without(shaper.marks, word)))
-  }
-
-  if each.later is some(look) and promises[look] is none {
-    prove every word: List<Char> {
-      found = shaper.later.all[look].finds([next.letter] + without(shaper.marks, word))
-      shaper.keeps(next.letter, word, promises.with_item_at(look, true))
-          == (shaper.keeps(next.letter, word, promises) and found)
-        and shaper.keeps(next.letter, word, promises.with_item_at(look, false))
-          == (shaper.keeps(next.letter, word, promises) and not found)
-    }
   }
 }
 

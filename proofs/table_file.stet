@@ -122,16 +122,7 @@ proof fn word_is_added(head: [Word], word: Word, current: Condition?) {
     } else {
       format.condition(head + [word], each.keyword()) is none
     }
-  } by {
-    if head.find_where(other => other == each.keyword()) is some(at) {
-      prove (head + [word]).find_where(other => other == each.keyword()) == at
-      prove (head + [word])[at + 1..] == head[at + 1..] + [word]
-      prove (current == each) == every later in head[at + 1..] { not format.is_condition(later) }
-      name_is_added(head[at + 1..], word)
-    }
   }
-
-  name_is_added(head, word)
 }
 
 proof fn keyword_is_repeated(head: [Word], at: Int, condition: Condition) {
@@ -139,15 +130,6 @@ proof fn keyword_is_repeated(head: [Word], at: Int, condition: Condition) {
 
   claim (format.condition(head[..at], condition.keyword()) is not none) == head[..at].has(head[at])
   claim if head[..at].has(head[at]) { not format.has_no_condition_twice(head) }
-}
-
-proof fn name_is_added(words: [Word], word: Word) {
-  claim format.up_to_condition(words + [word])
-    == if not format.is_condition(word) and every each in words { not format.is_condition(each) } {
-      format.up_to_condition(words) + [word]
-    } else {
-      format.up_to_condition(words)
-    }
 }
 
 spec fn are_good(conditions: Map<Condition, List<Text>>, above: [Line]) -> Bool {
