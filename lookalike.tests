@@ -332,3 +332,33 @@ test "the search stays small when the last letter decides how much of the key a 
   expect uneven.alternatives("{start}c", 2)
     == Alternatives { spellings: ["b".repeat(2000) + "d", start[1..] + "bbc"], is_shortened: true }
 }
+
+test "a table may have any number of different looks" {
+  letters = List.filled_by(100, at => Char.of(u32(0x100 + at)) else panic("these are characters"))
+  (keyword, start, end) = each(("earlier", "", "ab"), ("later", "ab", ""))
+  var source = "letter a a\nletter b b\n"
+  for at, letter in letters {
+    source.add("letter l{at} {letter}\nshapes near{at} far{at}\nrule l{at} -> far{at}\n")
+    source.add("rule a b {keyword} l{at} past a b -> near{at}\n")
+  }
+
+  many = Table.compile(source)
+  for at, letter in letters {
+    word = "{start}{letter}{end}"
+    near = "near{at}.near{at}."
+    expect many.key(word) == if start == "" { "far{at}.{near}" } else { "{near}far{at}." }
+
+    spellings = ["aa", "ba", "bb"].map(pair => word.replace("ab", pair))
+    expect many.alternatives(word, 3) == Alternatives { spellings, is_shortened: false }
+  }
+}
+
+test "a look stops at a character that isn't declared" {
+  expect needs_c().key("aa?c") fails BadWord.no_rule(rules.Setting {
+    letter: 'a',
+    previous: none,
+    ..,
+  })
+
+  expect with_rule("rule a later c past b -> x").key("ab?c") fails BadWord.unknown_character('?')
+}

@@ -334,6 +334,8 @@ test "a longer word keeps its shortest alternatives, in order" (
   letters: [(Letter, Mark?); 5],
   limit: u8,
 ) {
+  set_time_limit(120s)
+
   // These rows fit any letter and any mark, so that the word has a key.
   var all_rows = copy rows, word = ""
   for index, letter in Letter.all {

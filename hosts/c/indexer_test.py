@@ -228,6 +228,16 @@ class IndexerTest(unittest.TestCase):
         self.assertEqual([line.split()[2] for line in out[2:4]], [word[1:] + "u", word[2:] + "uo"])
         self.assertEqual(out[4:], ["  (shortened: there are more spellings)"])
 
+    def test_looks_along_a_very_long_word(self):
+        table = b"letter o o\nletter u u\nletter t t\nshapes loop tail\nrule t -> tail\n"
+        table += b"rule o u earlier none past o u later t past o u -> loop\n"
+        word = "o" * 20_000 + "t"
+        text = f"{'ou' * 1_500_000}t\n{'u' * 20_000}t\n{'o' * 3_000_000}"
+        status, out, errors = run(table, text.encode(), "1", word)
+        self.assertEqual((status, found(out)), (0, [(2, "u" * 20_000 + "t")]))
+        self.assertEqual(out[3:], ["  also typed: " + shown(word[:-2] + "ut"), "  (shortened: there are more spellings)"])
+        self.assertEqual(errors, ["line 3: a word isn't indexed: no rule fits U+006F at initial before U+006F"])
+
     def test_a_very_long_list(self):
         status, out, errors = run(LOOPS, b"", str(2**64 - 1), "o" * 16)
         self.assertEqual((status, errors), (0, []))
