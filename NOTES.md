@@ -30,12 +30,8 @@ None.
   through a group. Those three conditions may also have `none`.
 - A `U+` code is any number of hexadecimal digits, in either case. `#` and ASCII whitespace other than
   a vertical tab can only be declared by code.
-- `earlier A past B` holds when something in A stands earlier in the word, and every letter and separator
-  between is in B. `later` is the same toward the word's end. Marks are passed over, and the rule's own letter
-  isn't counted. Neither list may be empty or have a mark, and only A may have `none`, the word's edge.
-- `past` has to come straight after the names of `earlier` or `later`, and is allowed nowhere else.
-- A key's time grows in step with the word's length, and a search's doesn't grow with the number of spellings
-  or dead ends.
+- A `later` stops at a character that isn't declared. If that leaves a letter before it with no rule, the
+  word may be refused for that letter, and not for the character.
 - A declared letter that has no rules is refused like a character that isn't declared.
 - `at`, `after`, `before`, `with`, `earlier`, `later`, `past`, `none` and `->` can't be names, of shapes either.
   A shape may share a letter's name.

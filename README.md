@@ -59,13 +59,13 @@ int main(void) {
   `lookalike_bad_word_message` put it in words. Free a table's with `lookalike_drop_BadTable`.
 - A key is the name of each shape, followed by a period. Index again when the table changes.
 - Alternatives with fewer characters come first, and equally long ones are in code point order.
-- With the sample table, a six-letter word takes about 1 µs for its key and 60 µs for its
-  alternatives. A search's cost grows with the table, the word and the limit, not with how many spellings
-  there are.
+- With the sample table, a six-letter word takes about 1 µs for its key and 100 µs for its
+  alternatives. A key's time grows in step with the word's length. A search's cost grows with the table,
+  the word and the limit, not with how many spellings or dead ends there are.
 
 **Cap the words and limits that come from strangers.** With the sample table, a word of 20 letters can
-have over ten million alternatives, and listing that many takes 3 GB. A word of a million letters took
-27 s and 7 GB. Running out of memory ends the process, unless you give the call a heap with a `limit`:
+have over ten million alternatives, and listing that many takes 3 GB. Searches for words of a million
+letters took from 19 s and 4 GB to 2 minutes and 15 GB. Running out of memory ends the process, unless you give the call a heap with a `limit`:
 
 ```c
 lookalike_Heap heap = {.limit = 64 << 20};
@@ -94,7 +94,7 @@ declare `#` or CR as a character, give its code.
 | `rule n at medial before vowel -> tooth dot` | The shapes of one or more letters, when the conditions hold |
 
 **The first rule that fits a letter wins.** A rule can have each of these conditions, and a condition
-holds if any name in it does.
+holds if any name in it does. They may come in any order.
 
 | Condition | What it tests | If it's left out |
 |-|-|-|
@@ -102,17 +102,46 @@ holds if any name in it does.
 | `after a e` | The previous letter or separator. `none` is the start of the word | Anything |
 | `before vowel none` | The next one. `none` is the end of the word | Anything |
 | `with none fvs1` | The letter's own mark. `none` is no mark | **No mark** |
+| `earlier none past consonant` | The letters before it, however far back. `none` is the start of the word | Anything |
+| `later back past consonant i mvs` | The letters after it, however far on. `none` is the end of the word | Anything |
 
 Words look alike when their shapes come in the same order, wherever the letters divide them. So if
 one letter can look like two others, give it both of their shapes. `-> none` makes a letter invisible,
 as a zero-width joiner is, and a word may then have endless alternatives.
 
+### Looking along the word
+```text
+rule oe ue at medial earlier none past consonant -> loop shin
+rule g later back past consonant i mvs -> tooth tooth
+```
+`earlier A past B` holds when something named in A stands earlier in the word, and every letter and
+separator between is named in B. There may be nothing between. `later A past B` is the same toward the
+word's end, so changing a word's last letter may change the shape of its first.
+- A and B each have one or more letters, separators or groups of them, and may overlap.
+- A may have `none`. B may not, and neither may have a mark, even through a group.
+- Marks in the word are passed over. A separator or an invisible letter is passed only if B names it.
+  The rule's own letter isn't counted.
+- `past` is required, straight after A, and is allowed nowhere else. `earlier`, `later` and `past` can't
+  be names, of shapes either.
+
+**What many different ones cost.** Conditions with the same keyword, and the same letters in A and in B,
+count as one, however many rules have them. The sample table has three, and there's no limit.
+- A key takes a little longer per letter for each one. With 1,000, that was 5 µs per letter.
+- A search has to tell apart beginnings that give the conditions different answers. At worst, each
+  `earlier` doubles its time and memory, and each `later` triples them. An `earlier` only does that if
+  look-alike beginnings answer it differently, and a `later` only if its rule could shape a letter of one.
+- So it's costly to have many conditions that reach far and tell look-alike letters apart. With ten
+  letters that all look alike, each seeking another past all ten, a search for a ten-letter word took
+  1 s and 100 MB with `earlier`, and 19 s and 900 MB with `later`. With four, it took 3 ms.
+
 ## What's proved
 For any bytes that are given as a table:
 - It's accepted exactly when it follows the format. Otherwise the refusal names its first bad line.
 - If it's accepted, no word of it was cut short by a `#`, and every CR in it has an LF after it.
-- Once compiled, it has the marks and separators that its text declares, and in every setting a letter
-  takes the shapes of the first `rule` line that fits, or has none if no line does.
+- Once compiled, it has the marks and separators that its text declares, and whatever stands around a
+  letter, it takes the shapes of the first `rule` line that fits, or has none if no line does.
+- `earlier` and `later` find their letter however many they have to pass, and nothing beyond a letter
+  that they may not pass makes any difference to them.
 
 For any table and any word:
 - A word gets a key exactly when it's UTF-8, isn't empty, has each mark straight after a letter, and
@@ -143,9 +172,10 @@ borrows to read.
   with the code or its claims, checks keys and alternatives on generated tables that use the whole
   format. It tries every word of up to four characters, and longer words' spellings of up to seven.
 - Which reason a refusal gives, and its wording.
-- That a search is quick, even when a word has a vast number of spellings or of dead ends. It's slower
-  when they come in very many lengths, since it starts again for each. With an invisible letter that can
-  only repeat at the start, 2,000 alternatives of a 1,000-letter word took 8 s.
+- That a key's time grows in step with the word's length, and that a search is quick, even when a word
+  has a vast number of spellings or of dead ends. A search is slower when they come in very many lengths,
+  since it starts again for each. With an invisible letter that can only repeat at the start, 2,000
+  alternatives of a 1,000-letter word took 8 s.
 - The sample table, the C interface, capping a call's memory, sharing a table among threads, and the
   indexer, including where it splits a text, which is tried at every Unicode character.
   [test/hosts.sh](test/hosts.sh) runs the C under AddressSanitizer, and needs cc and python3.

@@ -1,7 +1,7 @@
 // Compiles rules into a machine that reads a word one character at a time, and writes its key.
 //
 // Given a whole word, it knows what each `later` look finds. A search only has the word's
-// beginning, so there it takes a step for each answer that would change a letter's shapes.
+// beginning, so there it takes a step for each answer that might change a letter's shapes.
 
 import ./looking { Looks }
 import ./rules { Look, Position, Rule, Rules, Setting, first_shape, key_for, without, written }
