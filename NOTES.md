@@ -1,7 +1,10 @@
 # Notes
 
 ## Open questions about the spec
-None.
+**Should a list say that it's shortened when all that it leaves out is spellings with an ignored mark?**
+For now it does. Those spellings have the word's key, and the ticket that left them out didn't change rule 4.
+But with `ignore fvs1 fvs2` in the sample table, nearly every list then says so, whatever its limit. If
+they shouldn't count, rule 4 has to end "every other spelling with that key and no ignored mark".
 
 ## Rules that must always hold
 1. **Same look, same key.** Two words share a key exactly when the table gives them the same
@@ -18,10 +21,16 @@ None.
 8. **The indexer never silently misses a word that's in its text.**
 9. **Distance doesn't matter.** `earlier` and `later` find their letter however many they have to pass, and
    never look through one that they may not pass.
+10. **`ignore` changes no key.** A word that has a key keeps that key when I add an `ignore` line.
+11. **An ignored mark makes no difference.** A word with one has the same key as the word without it.
 
 ## Other rules
 - A word is taken as it's typed, with no Unicode normalization or trimming.
-- A word with a variant mark that no rule mentions is refused, though a font would ignore the mark.
+- A word with a variant mark that no rule fits is refused, unless an `ignore` line names the mark.
+- A mark on a separator or an invisible letter is ignored like one on any other letter.
+- If no rule fits a letter with its mark or without it, the refusal names the mark, even if `ignore` does too.
+- A word with several ignored marks has the spelling with none of them as an alternative, and not those with some.
+- A mark that a rule fits isn't ignored, even if it changes no shape, so its spelling is still listed.
 - The library has no dictionary, so most alternatives aren't real words.
 - A limit of 0 lists nothing, and still says whether there are other spellings.
 - A table needs no closing line. A rule that an earlier one hides is accepted.
