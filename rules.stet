@@ -32,6 +32,8 @@ pub data Look { sought: List<Char?>, passed: List<Char?> }
 pub data Rules {
   // Variant marks, each of which belongs to the letter before it.
   marks: List<Char> = [],
+  // The marks that a letter does without, where no rule fits it with them.
+  ignored: List<Char> = [],
   // Letters that join neither neighbor, such as the vowel separator.
   separators: List<Char> = [],
   // Where several apply, the first one wins.

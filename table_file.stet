@@ -123,7 +123,9 @@ fn Reader.read(edit self, words: [Text]) fails TableProblem {
     "group" => @declare_group(rest)
     "shapes" => @declare_shapes(rest)
     "rule" => @add_rule(rest)
-    else => fail unexpected("`letter`, `separator`, `mark`, `group`, `shapes` or `rule`", first)
+    "ignore" => @ignore_marks(rest)
+    else =>
+      fail unexpected("`letter`, `separator`, `mark`, `group`, `shapes`, `rule` or `ignore`", first)
   }
 }
 
@@ -197,6 +199,22 @@ fn Reader.declare_shapes(edit self, names: [Text]) fails TableProblem {
     if is_reserved(name) { fail unexpected("a name that isn't a reserved word", name) }
     if @shapes.has(name) { fail :declared_twice(name) }
     @shapes[name] = Shape.of(name) else fail unexpected("a name with no `.` in it", name)
+  }
+}
+
+fn Reader.ignore_marks(edit self, names: [Text]) fails TableProblem {
+  proved require @knows(@above)
+
+  claim succeeds == format.is_good_ignore(old @above, bytes_of(names))
+  claim if succeeds { @knows(old @above + [["ignore".bytes] + bytes_of(names)]) }
+
+  marks = @members(names, [:mark], "a declared mark after `ignore`, or a group of only marks")
+  if @first_with_none(names) is some(name) {
+    fail unexpected("a mark after `ignore`, or a group with no `none` in it", name)
+  }
+
+  for member in marks {
+    if member is some(mark) { @rules.ignored.push_unique(mark) }
   }
 }
 
@@ -338,8 +356,7 @@ fn Reader.look(self, keyword: Str, words: [Text]) -> Look fails TableProblem {
 
   sought = @members(words[..past], [:letter, :separator], "a letter or `none` after `{keyword}`")
   passed = @members(words[past + 1..], [:letter, :separator], "a letter after `past`")
-  if words[past + 1..].first_where(name => @names.get(name) is some(members) and members.has(none))
-      is some(name) {
+  if @first_with_none(words[past + 1..]) is some(name) {
     fail unexpected("a letter after `past`, or a group with no `none` in it", name)
   }
 
@@ -386,6 +403,11 @@ fn Reader.members(self, names: [Text], kinds: [Kind], expected: Str) -> Set<Char
   }
 
   all
+}
+
+// Returns the first name that is `none`, or is a group that has it.
+fn Reader.first_with_none(self, names: [Text]) -> Text? {
+  names.first_where(name => @names.get(name) is some(members) and members.has(none))
 }
 
 fn Reader.kind_of(self, char: Char) -> Kind {

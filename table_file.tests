@@ -98,6 +98,38 @@ test "a look is the same however its names are written" {
     == [Rule { letter: 'a', earlier: look, shapes: ["dot"] }]
 }
 
+test "`ignore` lines add up, and may name a mark twice" {
+  marks = "mark one 1\nmark two 2\nmark three 3"
+  lines = each(
+    "ignore one two",
+    "ignore one\nignore two",
+    "ignore one one\nignore two one",
+    "group inner two\ngroup outer one inner\nignore outer",
+  )
+
+  expect parse("{marks}\n{lines}").ignored == ['1', '2']
+}
+
+test "`ignore` takes only marks that are declared above, and a refusal says what to correct" {
+  only_marks = "expected a declared mark after `ignore`, or a group of only marks"
+  no_none = "expected a mark after `ignore`, or a group with no `none` in it"
+  expect refusal("ignore") == only_marks
+  expect refusal("ignore tooth") == "{only_marks}, but found `tooth`"
+  expect refusal("ignore two\nmark two 2") == "{only_marks}, but found `two`"
+
+  (name, reason) = each(("a", only_marks), ("gap", only_marks), ("none", no_none))
+  expect refusal("ignore {name}") == "{reason}, but found `{name}`"
+  expect refusal("ignore one {name}") == "{reason}, but found `{name}`"
+  expect refusal("group inner {name}\ngroup outer one inner\nignore outer")
+    == "line 9: {reason}, but found `outer`"
+}
+
+test "`ignore` can be a name" {
+  expect parse("mark ignore 1\nignore ignore").ignored == ['1']
+  expect rules_from("letter ignore i\nshapes ignore\nrule ignore -> ignore")
+    == [Rule { letter: 'i', shapes: ["ignore"] }]
+}
+
 test "no reserved word can be a name" {
   word = each("at", "after", "before", "with", "earlier", "later", "past", "none", "->")
   line = each(
@@ -161,7 +193,7 @@ test "a line that isn't UTF-8 is named" {
 }
 
 test refusal {
-  "lettre b b"                      => "expected `letter`, `separator`, `mark`, `group`, `shapes` or `rule`, but found `lettre`"
+  "lettre b b"                      => "expected `letter`, `separator`, `mark`, `group`, `shapes`, `rule` or `ignore`, but found `lettre`"
   "letter b"                        => "expected a name and one character, but found `b`"
   "letter b bb"                     => "expected one character, or U+ and its code, but found `bb`"
   "letter b U+D800"                 => "expected one character, or U+ and its code, but found `U+D800`"
@@ -265,9 +297,9 @@ test "every rule that an editor shows is read, or the first lone CR is refused" 
 }
 
 const vocabulary: List<Text> = [
-  "\nletter", "\nseparator", "\nmark", "\ngroup", "\nshapes", "\nrule", "at", "after", "before",
-  "with", "earlier", "later", "past", "->", "none", "medial", "a", "b", "gap", "one", "letters",
-  "tooth", "U+", "#",
+  "\nletter", "\nseparator", "\nmark", "\ngroup", "\nshapes", "\nrule", "\nignore", "at", "after",
+  "before", "with", "earlier", "later", "past", "->", "none", "medial", "a", "b", "gap", "one",
+  "letters", "tooth", "U+", "#",
 ]
 
 test "a jumble of the format's words is read, or refused at one of its lines" (choices: List<u8>) {

@@ -56,6 +56,7 @@ pub spec fn is_good_line(above: [Line], line: [Word]) -> Bool {
   if is_character_keyword(line[0]) { return is_good_character(above, line[1..]) }
   if line[0] == "group" { return is_good_group(above, line[1..]) }
   if line[0] == "shapes" { return are_new_shapes(above, line[1..]) }
+  if line[0] == "ignore" { return is_good_ignore(above, line[1..]) }
   line[0] == "rule" and is_good_rule(above, line[1..])
 }
 
@@ -214,12 +215,30 @@ pub spec fn are_shapes(above: [Line], names: [Word]) -> Bool {
 
 pub spec fn is_invisible(names: [Word]) -> Bool { names.size == 1 and names[0] == "none" }
 
+// ---- Marks to ignore ----
+
+pub spec fn is_good_ignore(above: [Line], names: [Word]) -> Bool {
+  are_marks(above, names) and not includes(above, names, none)
+}
+
+// Says whether any `ignore` line names the mark, by itself or in a group.
+pub spec fn is_ignored(lines: [Line], mark: Char) -> Bool {
+  decreases lines.size
+
+  line = lines.last() else return false
+  above = lines[..lines.size - 1]
+  is_ignored(above, mark) or (is_ignore_line(line) and includes(above, line[1..], mark))
+}
+
+pub spec fn is_ignore_line(line: [Word]) -> Bool { line.size > 0 and line[0] == "ignore" }
+
 // ---- What a good table says ----
 
-// The rules have the table's marks and separators, and give a letter the table's shapes in every
-// context.
+// The rules have the table's marks, marks to ignore and separators, and the first of them to fit a
+// letter gives it the table's shapes in every context.
 pub spec fn describes(lines: [Line], rules: Rules) -> Bool {
   (every char: Char { rules.marks.has(char) == is_declared(lines, "mark", char) })
+    and (every char: Char { rules.ignored.has(char) == is_ignored(lines, char) })
     and (every char: Char {
       rules.separators.has(char) == is_declared(lines, "separator", char)
     })
