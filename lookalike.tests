@@ -362,3 +362,63 @@ test "a look stops at a character that isn't declared" {
 
   expect with_rule("rule a later c past b -> x").key("ab?c") fails BadWord.unknown_character('?')
 }
+
+fn sample_ignoring(marks: Str) -> Table { Table.compile(concat([sample_source, "ignore {marks}"])) }
+
+fn lenient_key_of(names: Str) -> Text { sample_ignoring("fvs1 fvs2").key(typed(names)) }
+
+test lenient_key_of {
+  "n o m"                => "crown.dot.loop.m."
+  "n o m fvs1"           => "crown.dot.loop.m."
+  "n fvs2 o fvs1 m fvs2" => "crown.dot.loop.m."
+  "n fvs1 o m"           => "crown.loop.m."
+  "b a g fvs1"           => "b.tooth.tooth.tail."
+  "b a g fvs2"           => "b.tooth.bow_tail."
+  "b i ch i g fvs1"      => "b.shin.ch.shin.bow_tail."
+  "j a r l i g fvs1"     => "shin.tooth.r.l.shin.tooth.tail."
+  "j i g fvs1 s a"       => "shin.shin.tooth.tooth.s.tail."
+  "q a r mvs fvs1 a"     => "horns.tooth.r.gap.swash."
+}
+
+test "a stray mark, or a letter that no rule fits unmarked, is refused as without `ignore`" {
+  (marks, names) = each(
+    ("fvs1 fvs2", "fvs1 a"),
+    ("fvs1 fvs2", "n o m fvs1 fvs1"),
+    ("fvs1 fvs2", "ng fvs1 a"),
+    ("fvs1", "n o m fvs2"),
+  )
+
+  _ = sample_ignoring(marks).key(typed(names)) catch BadWord(failure) {
+    expect sample().key(typed(names)) fails failure
+    return
+  }
+
+  panic("the word was accepted")
+}
+
+// Line 7 is `line`. An a looks like two of b or c, and only a c has a variant.
+fn with_ignore(line: Str) -> Table {
+  Table.compile("""
+    letter a a
+    letter b b
+    letter c c
+    mark m !
+    group g m none
+    shapes x y
+    {line}
+    rule a -> x x
+    rule b c -> x
+    rule c with m -> y
+    """)
+}
+
+test "a mark is ignored unless a rule fits with it, even one below the unmarked rule" {
+  lenient = with_ignore(each("ignore m", "ignore m m"))
+  expect lenient.key("a!") == "x.x."
+  expect lenient.key("b!c!") == "x.y."
+}
+
+test "an `ignore` line that doesn't name only marks is refused" {
+  line = each("ignore", "ignore a", "ignore none", "ignore g", "ignore z")
+  expect with_ignore(line) fails BadTable { line: 7, .. }
+}

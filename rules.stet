@@ -40,6 +40,14 @@ pub data Rules {
   in_order: List<Rule>,
 }
 
+// Returns the rules to try after all of the table's own, which give a letter with a mark to ignore
+// the shapes that it would have unmarked.
+pub fn Rules.fallbacks(self) -> List<Rule> {
+  if @ignored.is_empty() { return [] }
+  marks = @ignored.map(mark => some(mark))
+  @in_order.filter(rule => rule.marks.has(none)).map(rule => Rule { ..rule, marks })
+}
+
 // This leaves out the rule's looks, which need more of the word than a setting has.
 pub fn Rule.applies_to(self, setting: Setting) -> Bool {
   @letter == setting.letter
@@ -107,8 +115,20 @@ pub spec fn without(marks: [Char], word: [Char]) -> [Char] {
   word.filter(char => not marks.has(char))
 }
 
-// The first rule whose conditions all hold.
+// A rule that fits with the letter's mark always wins. Failing that, the mark may be ignored.
 pub spec fn Rules.deciding_rule(
+  self,
+  earlier: [Char],
+  letter: Char,
+  mark: Char?,
+  later: [Char],
+) -> Rule? {
+  if @fitting_rule(earlier, letter, mark, later) is some(rule) { return rule }
+  if @ignored.has(try mark) { @fitting_rule(earlier, letter, none, later) } else { none }
+}
+
+// The first rule whose conditions all hold.
+pub spec fn Rules.fitting_rule(
   self,
   earlier: [Char],
   letter: Char,

@@ -75,8 +75,11 @@ pub data Progress {
 // How many bytes reading one character adds to the key, and the state that it leads to.
 pub data Step { length: Size, progress: Progress }
 
-pub fn Shaper.new(rules: Rules) -> Shaper {
-  claim identical(result.rules, rules)
+pub fn Shaper.new(take rules: Rules) -> Shaper {
+  claim identical(result.rules, old rules)
+
+  spec given = rules
+  rules.in_order.append(rules.fallbacks())
 
   var by_letter = Map<Char, List<Compiled>>(), by_first_shape = Map<List<u8>, List<Char>>()
   var earlier = Looks(), later = Looks()
@@ -96,7 +99,7 @@ pub fn Shaper.new(rules: Rules) -> Shaper {
   }
 
   Shaper {
-    rules: proof_only(rules),
+    rules: proof_only(given),
     marks: rules.marks,
     separators: rules.separators,
     by_letter,

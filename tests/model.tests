@@ -56,6 +56,18 @@ data Row {
   layout: Layout = :plain,
 }
 
+// An `ignore` line.
+data Ignore {
+  mark: Mark,
+  more_marks: List<Mark>,
+  // These change how it's written, and which row it's above.
+  naming: Naming,
+  place: u8,
+}
+
+// All that a table says.
+data Model { rows: List<Row>, ignores: List<Ignore> }
+
 // How a list of letters or marks is written: in the rule, as a group, or as groups inside a group.
 type Naming = listed | grouped | nested
 
@@ -69,7 +81,7 @@ table Layout | space: Str | ending: Str {
 
 fn Row.strokes(self) -> List<Stroke> { [@first, @second].filter_map(stroke => stroke) }
 
-fn table_text(rows: [Row], notations: [Notation; 5]) -> Text {
+fn table_text(model: Model, notations: [Notation; 5]) -> Text {
   var text = "shapes x xx\n"
   for at, symbol in Symbol.all {
     kind = match symbol {
@@ -87,8 +99,21 @@ fn table_text(rows: [Row], notations: [Notation; 5]) -> Text {
     text.add("{kind} {symbol.name} {written}\n")
   }
 
-  for row in rows { add_row(edit text, row) }
+  for at in 0..=model.rows.size {
+    for line in model.ignores {
+      if Int(line.place) % (model.rows.size + 1) == at { add_ignore(edit text, line) }
+    }
+
+    if model.rows.get(at) is some(row) { add_row(edit text, row) }
+  }
+
   text
+}
+
+fn add_ignore(edit text: Text, line: Ignore) {
+  marks = ([line.mark] + line.more_marks).map(mark => "{mark.name}")
+  names = names_for(marks, line.naming, edit text)
+  text.add("ignore {names.join(" ")}\n")
 }
 
 fn add_row(edit text: Text, row: Row) {
@@ -169,42 +194,56 @@ fn is_met(condition: Search?, letters: [(Letter, Mark?)], at: Int, side: Int) ->
   false
 }
 
-fn strokes_of(rows: [Row], word: Str) -> List<Stroke>? {
+fn strokes_of(model: Model, word: Str) -> List<Stroke>? {
   letters = try letters_of(word)
-  strokes_of_first(letters.size, rows, letters)
+  strokes_of_first(letters.size, model, letters)
 }
 
-fn strokes_of_first(count: Int, rows: [Row], letters: [(Letter, Mark?)]) -> List<Stroke>? {
+fn strokes_of_first(count: Int, model: Model, letters: [(Letter, Mark?)]) -> List<Stroke>? {
   var strokes = List<Stroke>()
-  for at, (letter, mark) in letters[..count] {
-    previous = letters.get(at - 1).map(pair => pair.0)
-    next = letters.get(at + 1).map(pair => pair.0)
-    begins = letter == :gap or previous is none or previous == :gap
-    ends = letter == :gap or next is none or next == :gap
-    place: Place = if begins and ends {
-      :isolated
-    } else if begins {
-      :initial
-    } else if ends {
-      :final
-    } else {
-      :medial
-    }
-
-    row = try rows.first_where(each => {
-      (each.letter == letter or each.more_letters.has(letter))
-        and (each.places.is_empty() or each.places.has(place))
-        and (each.previous.is_empty() or each.previous.has(previous))
-        and (each.next.is_empty() or each.next.has(next))
-        and (if each.marks.is_empty() { mark is none } else { each.marks.has(mark) })
-        and is_met(each.earlier, letters, at, -1)
-        and is_met(each.later, letters, at, 1)
-    })
-
-    strokes.append(row.strokes())
+  for at, (_, mark) in letters[..count] {
+    kept = if is_ignored(model, letters, at) { none } else { mark }
+    strokes.append(try strokes_at(at, kept, model.rows, letters))
   }
 
   strokes
+}
+
+// Says whether the letter has a mark that an `ignore` line names, and no row fits it with that.
+fn is_ignored(model: Model, letters: [(Letter, Mark?)], at: Int) -> Bool {
+  letters[at].1 is some(mark)
+    and model.ignores.any(line => line.mark == mark or line.more_marks.has(mark))
+    and strokes_at(at, mark, model.rows, letters) is none
+}
+
+// Returns the strokes of the first row that would fit a letter if it had this mark.
+fn strokes_at(at: Int, mark: Mark?, rows: [Row], letters: [(Letter, Mark?)]) -> List<Stroke>? {
+  letter = letters[at].0
+  previous = letters.get(at - 1).map(pair => pair.0)
+  next = letters.get(at + 1).map(pair => pair.0)
+  begins = letter == :gap or previous is none or previous == :gap
+  ends = letter == :gap or next is none or next == :gap
+  place: Place = if begins and ends {
+    :isolated
+  } else if begins {
+    :initial
+  } else if ends {
+    :final
+  } else {
+    :medial
+  }
+
+  row = try rows.first_where(each => {
+    (each.letter == letter or each.more_letters.has(letter))
+      and (each.places.is_empty() or each.places.has(place))
+      and (each.previous.is_empty() or each.previous.has(previous))
+      and (each.next.is_empty() or each.next.has(next))
+      and (if each.marks.is_empty() { mark is none } else { each.marks.has(mark) })
+      and is_met(each.earlier, letters, at, -1)
+      and is_met(each.later, letters, at, 1)
+  })
+
+  row.strokes()
 }
 
 const longest = 4
@@ -237,10 +276,10 @@ fn with_defaults(rows: [Row], defaults: [Stroke?; 3]) -> List<Row> {
 }
 
 // Returns the short words that have each sequence of strokes.
-fn look_alike_groups(rows: [Row]) -> Map<List<Stroke>, List<Text>> {
+fn look_alike_groups(model: Model) -> Map<List<Stroke>, List<Text>> {
   var groups = Map<List<Stroke>, List<Text>>()
   for word in short_strings {
-    if strokes_of(rows, word) is some(strokes) { groups.get_or_insert(strokes, []).push(word) }
+    if strokes_of(model, word) is some(strokes) { groups.get_or_insert(strokes, []).push(word) }
   }
 
   groups
@@ -248,18 +287,19 @@ fn look_alike_groups(rows: [Row]) -> Map<List<Stroke>, List<Text>> {
 
 test "words share a key exactly when they share their shapes" (
   rows: List<Row>,
+  ignores: List<Ignore>,
   defaults: [Stroke?; 3],
   notations: [Notation; 5],
 ) {
-  all_rows = with_defaults(rows, defaults)
-  compiled = Table.compile(table_text(all_rows, notations))
+  model = Model { rows: with_defaults(rows, defaults), ignores }
+  compiled = Table.compile(table_text(model, notations))
   var by_key = Map<Text, List<Text>>()
   for word in short_strings {
     key = compiled.key(word) catch _ { continue }
     by_key.get_or_insert(key, []).push(word)
   }
 
-  expect by_key.values() == look_alike_groups(all_rows).values()
+  expect by_key.values() == look_alike_groups(model).values()
 }
 
 test "the alternatives are those that trying every word finds" (
@@ -268,9 +308,9 @@ test "the alternatives are those that trying every word finds" (
   notations: [Notation; 5],
   choice: u8,
 ) {
-  all_rows = with_defaults(rows, defaults)
-  compiled = Table.compile(table_text(all_rows, notations))
-  for strokes, group in look_alike_groups(all_rows) {
+  model = Model { rows: with_defaults(rows, defaults), ignores: [] }
+  compiled = Table.compile(table_text(model, notations))
+  for strokes, group in look_alike_groups(model) {
     word = group[Int(choice) % group.size]
     expected = group.filter(other => other != word)
 
@@ -278,7 +318,7 @@ test "the alternatives are those that trying every word finds" (
     roomy = compiled.alternatives(word, u64(expected.size + 1))
     expect roomy.spellings.first_items(expected.size) == expected
     if roomy.spellings.get(expected.size) is some(extra) {
-      expect extra.char_count() > longest and strokes_of(all_rows, extra) == strokes
+      expect extra.char_count() > longest and strokes_of(model, extra) == strokes
     } else {
       expect not roomy.is_shortened
     }
@@ -292,11 +332,11 @@ test "the alternatives are those that trying every word finds" (
 }
 
 // Returns the words of up to `length` symbols that have these strokes, in the library's order.
-fn spellings_of(rows: [Row], strokes: [Stroke], length: Int) -> List<Text> {
+fn spellings_of(model: Model, strokes: [Stroke], length: Int) -> List<Text> {
   var spellings = List<Text>(), starts: List<Text> = [""]
   for _ in 0..length {
-    starts = one_longer(starts).filter(start => might_begin(rows, start, strokes))
-    spellings.extend(starts.filter(word => strokes_of(rows, word) == strokes))
+    starts = one_longer(starts).filter(start => might_begin(model, start, strokes))
+    spellings.extend(starts.filter(word => strokes_of(model, word) == strokes))
   }
 
   spellings
@@ -319,10 +359,10 @@ fn endings_from(unused: [Letter]) -> List<List<(Letter, Mark?)>> {
 }
 
 // The last letter is left out, since it may yet get a mark.
-fn might_begin(rows: [Row], start: Str, strokes: [Stroke]) -> Bool {
+fn might_begin(model: Model, start: Str, strokes: [Stroke]) -> Bool {
   letters = letters_of(start) else return false
   endings.any(ending => {
-    strokes_of_first(letters.size - 1, rows, letters + ending) is some(settled)
+    strokes_of_first(letters.size - 1, model, letters + ending) is some(settled)
       and strokes.first_items(settled.size) == settled
   })
 }
@@ -348,11 +388,12 @@ test "a longer word keeps its shortest alternatives, in order" (
     if at == 2 and mark is some(known) { word.push_char(known.symbol.char) }
   }
 
-  strokes = strokes_of(all_rows, word) else panic("every letter has a row")
-  compiled = Table.compile(table_text(all_rows, notations))
+  model = Model { rows: all_rows, ignores: [] }
+  strokes = strokes_of(model, word) else panic("every letter has a row")
+  compiled = Table.compile(table_text(model, notations))
   expect compiled.key(word) == strokes.map(stroke => "{stroke.name}.").join("")
 
-  expected = spellings_of(all_rows, strokes, 7).filter(other => other != word)
+  expected = spellings_of(model, strokes, 7).filter(other => other != word)
   for room in [min(Int(limit), expected.size), expected.size] {
     found = compiled.alternatives(word, u64(room))
     expect found.spellings == expected[..room]
