@@ -7,7 +7,7 @@
 must not panic
 must terminate
 
-import ./automaton { comes_before }
+import ./automaton { Listing, comes_before }
 import ./reversing
 import ./rules { Shape, written }
 import ./shaping { BadWord, Shaper }
@@ -17,9 +17,14 @@ import ./table_format
 part proofs/lookalike
 
 // A compiled table. No call changes it, so threads can share one.
-pub type Table { shaper: Shaper }
+pub type Table {
+  shaper: Shaper,
+  // Refuses the marks that `shaper` ignores. It's none if the table ignores no mark.
+  strict: Shaper?,
+}
 
-// Other ways to type a word. `is_shortened` says that there are more than these.
+// Other ways to type a word. `is_shortened` says that there are more than these, even if only with
+// an ignored mark.
 pub data Alternatives { spellings: List<Text>, is_shortened: Bool }
 
 // Compiles the UTF-8 text of a table. The result doesn't refer to `source`.
@@ -49,7 +54,9 @@ export fn Table.compile(source: [u8]) -> Table fails BadTable {
   claim if fails BadTable(refusal) { table_format.is_first_bad_line(source, refusal.line) }
   claim if table_file.parse(source) fails problem { fails problem }
 
-  Table { shaper: Shaper(table_file.parse(source)) }
+  described = table_file.parse(source)
+  strict = if described.ignored.is_empty() { none } else { some(Shaper(described.strict())) }
+  Table { shaper: Shaper(described), strict }
 }
 
 // Returns the key of a UTF-8 word, which is the name of each of its shapes followed by a period.
@@ -63,8 +70,8 @@ export fn Table.key(self, word: [u8]) -> Text fails BadWord {
   @shaper.key(characters_of(word))
 }
 
-// Lists at most `limit` other spellings that have the same key as a UTF-8 word. Those with the
-// fewest characters come first, and equally long ones are in code point order.
+// Lists at most `limit` other spellings that have the same key as a UTF-8 word, and no ignored
+// mark. Those with the fewest characters come first, and equally long ones are in code point order.
 export fn Table.alternatives(self, word: [u8], limit: u64) -> Alternatives fails BadWord {
   claim succeeds == (@shapes_of(word) is not none)
 
@@ -106,17 +113,13 @@ export fn Table.alternatives(self, word: [u8], limit: u64) -> Alternatives fails
 
   original = characters_of(word)
   key = @shaper.key(original)
-  spelled = reversing.spellings_of(@shaper, key)
-  prove every other: List<Char> {
-    spelled.accepts(other) == (@shaper.rules.shapes_of(other) == @shapes_of(word))
-  } by {
-    shaping.machine_follows_rules(@shaper, other)
-    if @shaper.rules.shapes_of(other) is some(first) and @shapes_of(word) is some(second) {
-      rules.keys_differ(first, second)
-    }
-  }
+  listing = search(if @strict is some(strict) { strict } else { @shaper }, key, original, limit)
 
-  listing = spelled.list(limit, original)
+  // A spelling with an ignored mark isn't listed, but it isn't left out silently.
+  is_shortened = listing.is_shortened
+    or (@strict is not none
+      and search(@shaper, key, original, u64(listing.words.size)).is_shortened)
+
   spellings = listing.words.map(spelling => Text.from_chars(spelling))
   prove every at, spelling in spellings { spelling.chars.remaining() == listing.words[at] } by {
     has_characters(spelling, listing.words[at])
@@ -133,7 +136,12 @@ export fn Table.alternatives(self, word: [u8], limit: u64) -> Alternatives fails
     }
   }
 
-  Alternatives { spellings, is_shortened: listing.is_shortened }
+  Alternatives { spellings, is_shortened }
+}
+
+// Lists the words other than `original` that the machine gives this key.
+fn search(shaper: Shaper, key: [u8], original: [Char], limit: u64) -> Listing {
+  reversing.spellings_of(shaper, key).list(limit, original)
 }
 
 // Says in English why a table was refused.

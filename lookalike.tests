@@ -422,3 +422,49 @@ test "an `ignore` line that doesn't name only marks is refused" {
   line = each("ignore", "ignore a", "ignore none", "ignore g", "ignore z")
   expect with_ignore(line) fails BadTable { line: 7, .. }
 }
+
+test "a word with an ignored mark has its spelling without the mark as an alternative" {
+  spellings = ["s a r a", "s a r e", "s a r n"].map(names => typed(names))
+  expect sample_ignoring("fvs1 fvs2").alternatives(typed("s fvs1 a r a"), 3)
+    == Alternatives { spellings, is_shortened: true }
+}
+
+test "a spelling with an ignored mark takes no room in a list" {
+  lenient = with_ignore(each("ignore m", "ignore m m"))
+  expect lenient.alternatives("a", 2)
+    == Alternatives { spellings: ["bb", "bc"], is_shortened: true }
+  expect lenient.alternatives("a!", 2)
+    == Alternatives { spellings: ["a", "bb"], is_shortened: true }
+  expect lenient.alternatives("c!", 2) == Alternatives { spellings: [], is_shortened: false }
+}
+
+test "a list that leaves out only spellings with an ignored mark says that it's shortened" {
+  expect with_ignore("ignore m").alternatives("a", each(4, 5, u64.max_value()))
+    == Alternatives { spellings: ["bb", "bc", "cb", "cc"], is_shortened: true }
+}
+
+test "a word's own ignored mark doesn't shorten its list" {
+  lenient = with_ignore("ignore m")
+  expect lenient.alternatives("b!", 2)
+    == Alternatives { spellings: ["b", "c"], is_shortened: false }
+  expect lenient.alternatives("b", 2) == Alternatives { spellings: ["c"], is_shortened: true }
+}
+
+test "a mark that a rule fits is listed, even if it changes no shape" {
+  same = Table.compile("letter a a\nmark m !\nshapes x\nrule a with none m -> x\nignore m")
+  expect same.alternatives("a", 9) == Alternatives { spellings: ["a!"], is_shortened: false }
+}
+
+test "a word's last letter can decide whether an earlier mark is ignored" {
+  far = with_ignore("ignore m\nrule b with m later c past b -> x")
+  expect far.alternatives("bb", 9).spellings == ["a", "bc", "cb", "cc", "b!c"]
+
+  longer = far.alternatives("bbb", 99).spellings
+  expect longer.has("b!bc") and not longer.has("b!bb")
+}
+
+test "the search doesn't try the 2^2000 spellings that have an ignored mark" {
+  only_a = Table.compile("letter a a\nmark m !\nshapes x\nrule a -> x\nignore m")
+  expect only_a.alternatives("a!".repeat(2000), u64.max_value())
+    == Alternatives { spellings: ["a".repeat(2000)], is_shortened: true }
+}

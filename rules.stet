@@ -40,6 +40,9 @@ pub data Rules {
   in_order: List<Rule>,
 }
 
+// Returns the same rules, with no mark to ignore.
+pub fn Rules.strict(self) -> Rules { Rules { ..self, ignored: [] } }
+
 // Returns the rules to try after all of the table's own, which give a letter with a mark to ignore
 // the shapes that it would have unmarked.
 pub fn Rules.fallbacks(self) -> List<Rule> {

@@ -216,6 +216,15 @@ fn is_ignored(model: Model, letters: [(Letter, Mark?)], at: Int) -> Bool {
     and strokes_at(at, mark, model.rows, letters) is none
 }
 
+fn has_ignored_mark(model: Model, word: Str) -> Bool {
+  letters = letters_of(word) else return false
+  for at in 0..letters.size {
+    if is_ignored(model, letters, at) { return true }
+  }
+
+  false
+}
+
 // Returns the strokes of the first row that would fit a letter if it had this mark.
 fn strokes_at(at: Int, mark: Mark?, rows: [Row], letters: [(Letter, Mark?)]) -> List<Stroke>? {
   letter = letters[at].0
@@ -291,7 +300,7 @@ test "words share a key exactly when they share their shapes" (
   defaults: [Stroke?; 3],
   notations: [Notation; 5],
 ) {
-  model = Model { rows: with_defaults(rows, defaults), ignores }
+  model = Model { rows: with_defaults(rows, defaults), ignores: each([], ignores) }
   compiled = Table.compile(table_text(model, notations))
   var by_key = Map<Text, List<Text>>()
   for word in short_strings {
@@ -304,31 +313,52 @@ test "words share a key exactly when they share their shapes" (
 
 test "the alternatives are those that trying every word finds" (
   rows: List<Row>,
+  ignores: List<Ignore>,
   defaults: [Stroke?; 3],
   notations: [Notation; 5],
   choice: u8,
 ) {
-  model = Model { rows: with_defaults(rows, defaults), ignores: [] }
+  set_time_limit(120s)
+
+  model = Model { rows: with_defaults(rows, defaults), ignores: each([], ignores) }
   compiled = Table.compile(table_text(model, notations))
   for strokes, group in look_alike_groups(model) {
     word = group[Int(choice) % group.size]
-    expected = group.filter(other => other != word)
+    expected = group.filter(other => other != word and not has_ignored_mark(model, other))
 
     // With room for one more than the model knows of, any such word is too long for the model.
     roomy = compiled.alternatives(word, u64(expected.size + 1))
     expect roomy.spellings.first_items(expected.size) == expected
     if roomy.spellings.get(expected.size) is some(extra) {
       expect extra.char_count() > longest and strokes_of(model, extra) == strokes
+      expect not has_ignored_mark(model, extra)
     } else {
-      expect not roomy.is_shortened
+      // If any spelling is left out, so is one that has at most one more mark than a short one.
+      nearby = group + group.flat_map(with_another_mark)
+      expect roomy.is_shortened == nearby.any(other => {
+        other != word and has_ignored_mark(model, other) and strokes_of(model, other) == strokes
+      })
     }
 
     for limit in [0, expected.size / 2, expected.size] {
       found = compiled.alternatives(word, u64(limit))
       expect found.spellings == expected[..limit]
-      expect found.is_shortened == (roomy.spellings.size > limit)
+      expect found.is_shortened == (roomy.spellings.size > limit or roomy.is_shortened)
     }
   }
+}
+
+// Returns each way to put one more mark in a word.
+fn with_another_mark(word: Str) -> List<Text> {
+  chars = word.char_list()
+  var marked = List<Text>()
+  for at in 1..=chars.size {
+    for mark in Mark.all {
+      marked.push(Text.from_chars(chars[..at] + [mark.symbol.char] + chars[at..]))
+    }
+  }
+
+  marked
 }
 
 // Returns the words of up to `length` symbols that have these strokes, in the library's order.
@@ -369,6 +399,7 @@ fn might_begin(model: Model, start: Str, strokes: [Stroke]) -> Bool {
 
 test "a longer word keeps its shortest alternatives, in order" (
   rows: List<Row>,
+  ignores: List<Ignore>,
   defaults: [Stroke; 3],
   notations: [Notation; 5],
   letters: [(Letter, Mark?); 5],
@@ -376,11 +407,12 @@ test "a longer word keeps its shortest alternatives, in order" (
 ) {
   set_time_limit(120s)
 
-  // These rows fit any letter and any mark, so that the word has a key.
-  var all_rows = copy rows, word = ""
+  // These rows fit any letter, and any mark that can't be ignored, so that the word has a key.
+  var model = Model { rows, ignores: each([], ignores) }, word = ""
+  var marks: List<Mark?> = [none, :low_mark, :high_mark]
+  marks.retain(mark => not model.ignores.any(line => line.mark == mark))
   for index, letter in Letter.all {
-    marks: List<Mark?> = [none, :low_mark, :high_mark]
-    all_rows.push(Row { letter, marks, first: defaults[index] })
+    model.rows.push(Row { letter, marks, first: defaults[index] })
   }
 
   for at, (letter, mark) in letters {
@@ -388,12 +420,12 @@ test "a longer word keeps its shortest alternatives, in order" (
     if at == 2 and mark is some(known) { word.push_char(known.symbol.char) }
   }
 
-  model = Model { rows: all_rows, ignores: [] }
   strokes = strokes_of(model, word) else panic("every letter has a row")
   compiled = Table.compile(table_text(model, notations))
   expect compiled.key(word) == strokes.map(stroke => "{stroke.name}.").join("")
 
-  expected = spellings_of(model, strokes, 7).filter(other => other != word)
+  expected = spellings_of(model, strokes, 7)
+    .filter(other => other != word and not has_ignored_mark(model, other))
   for room in [min(Int(limit), expected.size), expected.size] {
     found = compiled.alternatives(word, u64(room))
     expect found.spellings == expected[..room]

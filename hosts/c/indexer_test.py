@@ -238,6 +238,14 @@ class IndexerTest(unittest.TestCase):
         self.assertEqual(out[3:], ["  also typed: " + shown(word[:-2] + "ut"), "  (shortened: there are more spellings)"])
         self.assertEqual(errors, ["line 3: a word isn't indexed: no rule fits U+006F at initial before U+006F"])
 
+    def test_words_with_ignored_marks_are_found_as_they_were_typed(self):
+        table = b"letter o o\nmark m 1\nshapes loop\nrule o -> loop\nignore m\n"
+        word = "o1" * 20_000
+        text = f"{'o1o' * 1_000_000}\n{'o1o' * 10_000}\n{'o' * 20_000}"
+        status, out, errors = run(table, text.encode(), str(2**64 - 1), word)
+        self.assertEqual((status, found(out), errors), (0, [(2, "o1o" * 10_000), (3, "o" * 20_000)], []))
+        self.assertEqual(out[4:], ["  also typed: " + shown("o" * 20_000), "  (shortened: there are more spellings)"])
+
     def test_a_very_long_list(self):
         status, out, errors = run(LOOPS, b"", str(2**64 - 1), "o" * 16)
         self.assertEqual((status, errors), (0, []))
