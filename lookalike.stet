@@ -7,12 +7,12 @@
 must not panic
 must terminate
 
-import ./automaton { Listing, comes_before }
+import ./automaton { Listing, are_ascending, comes_before }
 import ./reversing
-import ./rules { Shape, written }
+import ./rules { Rules, Shape, written }
 import ./shaping { BadWord, Shaper }
 import ./table_file { BadTable }
-import ./table_format
+import ./table_format { Line }
 
 part proofs/lookalike
 
@@ -22,6 +22,11 @@ pub type Table {
   // Refuses the marks that `shaper` ignores. It's none if the table ignores no mark.
   strict: Shaper?,
 }
+  claim if @strict is some(strict) {
+    identical(strict.rules, @shaper.rules.strict()) and @shaper.rules.ignored.size > 0
+  } else {
+    @shaper.rules.ignored.size == 0
+  }
 
 // Other ways to type a word. `is_shortened` says that there are more than these, even if only with
 // an ignored mark.
@@ -80,6 +85,10 @@ export fn Table.alternatives(self, word: [u8], limit: u64) -> Alternatives fails
     every spelling in result.spellings { @is_look_alike(spelling, word) }
   }
 
+  claim if succeeds {
+    every spelling in result.spellings { not @has_ignored_mark(spelling) }
+  }
+
   // **Nothing is left out silently.**
   claim if succeeds { result.spellings.size <= limit }
   claim if succeeds {
@@ -87,7 +96,8 @@ export fn Table.alternatives(self, word: [u8], limit: u64) -> Alternatives fails
   }
 
   claim if succeeds and result.is_shortened {
-    result.spellings.size == limit and @has_another(result.spellings, word)
+    @has_another(result.spellings, word)
+      and (result.spellings.size == limit or @shaper.rules.ignored.size > 0)
   }
 
   claim if succeeds and not result.is_shortened {
@@ -96,30 +106,26 @@ export fn Table.alternatives(self, word: [u8], limit: u64) -> Alternatives fails
     }
   }
 
-  // The list is in order, and any spelling that it leaves out would have come after all of it.
+  // The list is in order.
   claim if succeeds {
     every i, later in result.spellings {
       every earlier in result.spellings[..i] { is_listed_before(earlier, later) }
     }
   }
 
+  // A spelling with no ignored mark is only left out of a full list, and would have come after it.
   claim if succeeds {
     every other: Text {
-      if @is_look_alike(other, word) and not result.spellings.has(other) {
-        every spelling in result.spellings { is_listed_before(spelling, other) }
+      if @is_look_alike(other, word)
+          and not @has_ignored_mark(other)
+          and not result.spellings.has(other) {
+        result.spellings.size == limit
+          and every spelling in result.spellings { is_listed_before(spelling, other) }
       }
     }
   }
 
-  original = characters_of(word)
-  key = @shaper.key(original)
-  listing = search(if @strict is some(strict) { strict } else { @shaper }, key, original, limit)
-
-  // A spelling with an ignored mark isn't listed, but it isn't left out silently.
-  is_shortened = listing.is_shortened
-    or (@strict is not none
-      and search(@shaper, key, original, u64(listing.words.size)).is_shortened)
-
+  listing = @look_alikes(characters_of(word), limit)
   spellings = listing.words.map(spelling => Text.from_chars(spelling))
   prove every at, spelling in spellings { spelling.chars.remaining() == listing.words[at] } by {
     has_characters(spelling, listing.words[at])
@@ -127,7 +133,10 @@ export fn Table.alternatives(self, word: [u8], limit: u64) -> Alternatives fails
 
   prove every other: Text {
     if @is_look_alike(other, word) and not spellings.has(other) {
-      listing.is_shortened and every spelling in spellings { is_listed_before(spelling, other) }
+      listing.is_shortened
+        and (@has_ignored_mark(other)
+          or spellings.size == limit
+            and every spelling in spellings { is_listed_before(spelling, other) })
     }
   } by {
     is_read_as(self, other, word)
@@ -136,12 +145,63 @@ export fn Table.alternatives(self, word: [u8], limit: u64) -> Alternatives fails
     }
   }
 
-  Alternatives { spellings, is_shortened }
+  Alternatives { spellings, is_shortened: listing.is_shortened }
+}
+
+fn Table.look_alikes(self, original: [Char], limit: u64) -> Listing fails BadWord {
+  claim succeeds == (@shaper.rules.shapes_of(original) is not none)
+  claim if succeeds { is_listing(result, @shaper.rules, original, limit) }
+
+  key = @shaper.key(original)
+  spec shapes = @shaper.rules.shapes_of(original) else []
+  listing = search(if @strict is some(strict) { strict } else { @shaper }, key, original, limit)
+  prove every other: List<Char> {
+    has_key(@shaper.rules, other, key) == (@shaper.rules.shapes_of(other) == shapes)
+  } by {
+    if @shaper.rules.shapes_of(other) is some(others) { rules.keys_differ(others, shapes) }
+  }
+
+  spec listed_by = if @strict is some(strict) { strict.rules } else { @shaper.rules }
+  prove identical(listed_by, @shaper.rules.strict())
+  prove every other: List<Char> {
+    has_key(listed_by, other, key)
+      == (has_key(@shaper.rules, other, key) and not @shaper.rules.has_ignored_mark(other))
+  } by {
+    rules.strict_refuses_ignored_marks(@shaper.rules, [], other)
+  }
+
+  if listing.is_shortened or @strict is none { return listing }
+
+  // A spelling with an ignored mark isn't listed, but it isn't left out silently. There's one
+  // exactly if the word has more spellings than these.
+  lenient = search(@shaper, key, original, u64(listing.words.size))
+  proof as_many_are_the_same(listing.words, lenient.words)
+  proof as_many_are_the_same(lenient.words, listing.words)
+  Listing { words: listing.words, is_shortened: lenient.is_shortened }
 }
 
 // Lists the words other than `original` that the machine gives this key.
 fn search(shaper: Shaper, key: [u8], original: [Char], limit: u64) -> Listing {
-  reversing.spellings_of(shaper, key).list(limit, original)
+  claim result.words.size <= limit and are_ascending(result.words)
+  claim every word in result.words { has_key(shaper.rules, word, key) and word != original }
+  claim if result.is_shortened {
+    result.words.size == limit and any other: List<Char> {
+      has_key(shaper.rules, other, key) and other != original and not result.words.has(other)
+    }
+  }
+
+  claim every other: List<Char> {
+    if has_key(shaper.rules, other, key) and other != original and not result.words.has(other) {
+      result.is_shortened and every word in result.words { comes_before(word, other) }
+    }
+  }
+
+  spelled = reversing.spellings_of(shaper, key)
+  prove every other: List<Char> { spelled.accepts(other) == has_key(shaper.rules, other, key) } by {
+    shaping.machine_follows_rules(shaper, other)
+  }
+
+  spelled.list(limit, original)
 }
 
 // Says in English why a table was refused.
@@ -164,6 +224,10 @@ pub spec fn Table.shapes_of(self, word: [u8]) -> List<Shape>? {
 // Says whether `other` is typed differently from `word`, and has the same shapes.
 pub spec fn Table.is_look_alike(self, other: Str, word: [u8]) -> Bool {
   other.bytes != word and @shapes_of(other) == @shapes_of(word)
+}
+
+pub spec fn Table.has_ignored_mark(self, word: Str) -> Bool {
+  @shaper.rules.has_ignored_mark(word.chars.remaining())
 }
 
 // Says whether some spelling with the shapes of `word` is neither that nor one of `spellings`.
@@ -189,4 +253,43 @@ pub proof fn same_look_same_key(table: Table, a: [u8], b: [u8]) {
   if table.shapes_of(a) is some(first) and table.shapes_of(b) is some(second) {
     rules.keys_differ(first, second)
   }
+}
+
+// **`ignore` changes no key,** wherever its line is added.
+pub proof fn ignore_changes_no_key(
+  before: Table,
+  after: Table,
+  lines: [Line],
+  at: Int,
+  word: [u8],
+) {
+  require 0 <= at < lines.size and table_format.is_ignore_line(lines[at])
+  require table_format.describes(lines[..at] + lines[at + 1..], before.shaper.rules)
+  require table_format.describes(lines, after.shaper.rules)
+  require before.shapes_of(word) is not none
+
+  claim after.shapes_of(word) is not none and after.key(word) == before.key(word)
+
+  table_format.ignore_line_only_ignores(lines, at, before.shaper.rules, after.shaper.rules)
+  if word.utf8() is some(text) {
+    table_format.shapes_are_kept(
+      before.shaper.rules,
+      after.shaper.rules,
+      [],
+      text.chars.remaining(),
+    )
+  }
+}
+
+// **An ignored mark makes no difference.**
+pub proof fn ignored_mark_makes_no_difference(table: Table, marked: Str, plain: Str, at: Int) {
+  spec chars = marked.chars.remaining()
+
+  require table.shapes_of(marked) is not none
+  require 0 <= at < chars.size and table.shaper.rules.ignores_at([], chars, at)
+  require plain.chars.remaining() == chars[..at] + chars[at + 1..]
+
+  claim table.shapes_of(plain) is not none and table.key(plain) == table.key(marked)
+
+  rules.ignored_mark_is_needless(table.shaper.rules, [], chars, at)
 }

@@ -1,5 +1,7 @@
 // What an archive's table says: which shapes a letter takes in each setting.
 
+part proofs/rules
+
 // Follows each shape's name in a key. No name contains it, so a key can be read in only one way.
 pub const shape_end: u8 = '.'
 
@@ -46,6 +48,8 @@ pub fn Rules.strict(self) -> Rules { Rules { ..self, ignored: [] } }
 // Returns the rules to try after all of the table's own, which give a letter with a mark to ignore
 // the shapes that it would have unmarked.
 pub fn Rules.fallbacks(self) -> List<Rule> {
+  claim identical(@in_order + result, @tried())
+
   if @ignored.is_empty() { return [] }
   marks = @ignored.map(mark => some(mark))
   @in_order.filter(rule => rule.marks.has(none)).map(rule => Rule { ..rule, marks })
@@ -111,6 +115,27 @@ pub spec fn Rules.shapes_after(self, earlier: [Char], word: [Char]) -> List<Shap
   rest = if has_mark { word[2..] } else { word[1..] }
   rule = try @deciding_rule(earlier, letter, mark, without(@marks, rest))
   rule.shapes + try @shapes_after([letter] + earlier, rest)
+}
+
+pub spec fn Rules.has_ignored_mark(self, word: [Char]) -> Bool {
+  any at in 0..word.size { @ignores_at([], word, at) }
+}
+
+// Says whether `word[at]` is a mark to ignore, on a letter that no rule fits with it. The word
+// follows the letters `earlier`.
+pub spec fn Rules.ignores_at(self, earlier: [Char], word: [Char], at: Int) -> Bool {
+  decreases word.size
+
+  if not 0 < at < word.size { return false }
+  if at > 1 {
+    behind = if @marks.has(word[0]) { earlier } else { [word[0]] + earlier }
+    return @ignores_at(behind, word[1..], at - 1)
+  }
+
+  not @marks.has(word[0])
+    and @marks.has(word[1])
+    and @ignored.has(word[1])
+    and @fitting_rule(earlier, word[0], word[1], without(@marks, word[2..])) is none
 }
 
 // A word's letters and separators, which are what a look sees.

@@ -51,7 +51,7 @@ pub type Shaper {
   pub readonly later: Looks,
 }
   claim @marks == @rules.marks and @separators == @rules.separators
-  claim is_grouped(@by_letter, @rules.in_order)
+  claim is_grouped(@by_letter, @rules.tried())
   claim is_indexed(@by_first_shape, @by_letter)
   claim are_numbered(@by_letter, @earlier.all, @later.all)
 

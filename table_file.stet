@@ -208,12 +208,17 @@ fn Reader.ignore_marks(edit self, names: [Text]) fails TableProblem {
   claim succeeds == format.is_good_ignore(old @above, bytes_of(names))
   claim if succeeds { @knows(old @above + [["ignore".bytes] + bytes_of(names)]) }
 
-  marks = @members(names, [:mark], "a declared mark after `ignore`, or a group of only marks")
+  marks =
+    @members(names, [:mark], "a declared mark after `ignore`, or a group of only marks").keys()
   if @first_with_none(names) is some(name) {
     fail unexpected("a mark after `ignore`, or a group with no `none` in it", name)
   }
 
-  for member in marks {
+  for at, member in marks {
+    invariant every char: Char {
+      @rules.ignored.has(char) == ((old @rules.ignored).has(char) or marks[..at].has(char))
+    }
+
     if member is some(mark) { @rules.ignored.push_unique(mark) }
   }
 }

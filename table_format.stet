@@ -3,7 +3,9 @@
 // Nothing here runs, and it shares no code with the reader in table_file.stet. Where the reader
 // keeps what's been declared, this asks the lines above.
 
-import ./rules { Context, Position, Rule, Rules, first_fit }
+import ./rules { Context, Position, Rule, Rules, first_fit, shapes_in, without }
+
+part proofs/table_format
 
 pub type Word = List<u8>
 pub type Line = List<Word>
@@ -313,17 +315,11 @@ pub spec fn shapes_listed(names: [Word]) -> [Word] {
 // The text alone decides each word's shapes, so `describes` leaves nothing open.
 pub proof fn text_decides_shapes(lines: [Line], a: Rules, b: Rules, earlier: [Char], word: [Char]) {
   require describes(lines, a) and describes(lines, b)
-  decreases word.size
 
   claim a.shapes_after(earlier, word) == b.shapes_after(earlier, word)
 
-  if word.size > 0 {
-    text_decides_shapes(lines, a, b, [word[0]] + earlier, word[1..])
-  }
-
-  if word.size > 1 {
-    text_decides_shapes(lines, a, b, [word[0]] + earlier, word[2..])
-  }
+  if a.shapes_after(earlier, word) is not none { shapes_are_kept(a, b, earlier, word) }
+  if b.shapes_after(earlier, word) is not none { shapes_are_kept(b, a, earlier, word) }
 }
 
 // ---- A good table is read as its author sees it ----

@@ -28,3 +28,43 @@ proof fn is_read_as(table: Table, other: Str, word: [u8]) {
 
   if word.utf8() is some(text) { same_characters(other, text) }
 }
+
+spec fn has_key(described: Rules, word: [Char], key: [u8]) -> Bool {
+  described.shapes_of(word) is some(shapes) and written(shapes) == key
+}
+
+// What `Table.alternatives` claims, for lists of characters.
+spec fn is_listing(listing: Listing, described: Rules, original: [Char], limit: u64) -> Bool {
+  words = listing.words
+  words.size <= limit
+    and are_ascending(words)
+    and (every word in words {
+      is_other(described, word, original) and not described.has_ignored_mark(word)
+    })
+    and (not listing.is_shortened or words.size == limit or described.ignored.size > 0)
+    and (not listing.is_shortened or any other: List<Char> {
+      is_other(described, other, original) and not words.has(other)
+    })
+    and every other: List<Char> {
+      if is_other(described, other, original) and not words.has(other) {
+        listing.is_shortened
+          and (described.has_ignored_mark(other)
+            or words.size == limit and every word in words { comes_before(word, other) })
+      }
+    }
+}
+
+spec fn is_other(described: Rules, other: [Char], original: [Char]) -> Bool {
+  other != original and described.shapes_of(other) == described.shapes_of(original)
+}
+
+// A list that has all the words of another, and is no longer, has no others.
+proof fn as_many_are_the_same(a: [List<Char>], b: [List<Char>]) {
+  require are_ascending(a)
+
+  claim if b.size <= a.size and (every word in a { b.has(word) }) {
+    every word in b { a.has(word) }
+  }
+
+  if every word in a { b.has(word) } { pigeonhole(a, word => word, b) }
+}

@@ -63,10 +63,11 @@ proof fn piece_follows_rules(shaper: Shaper, pending: Pending, before: [Char], a
     later: after,
   }
 
-  prove identical(
-    shaper.rules.deciding_rule(before, pending.letter, pending.mark, after),
-    rules.first_fit(shaper.rules.in_order, context),
-  )
+  prove rules.shapes_in(shaper.rules.deciding_rule(before, pending.letter, pending.mark, after))
+      == rules.shapes_in(rules.first_fit(shaper.rules.tried(), context)) by {
+    rules.fallbacks_ignore_marks(shaper.rules, context)
+  }
+
   prove every each in shaper.rules_for(pending.letter) {
     shaper.fits(each, pending, shaper.earlier.findings(before), after) == each.rule.fits(context)
   }
