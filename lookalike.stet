@@ -148,6 +148,7 @@ export fn Table.alternatives(self, word: [u8], limit: u64) -> Alternatives fails
   Alternatives { spellings, is_shortened: listing.is_shortened }
 }
 
+// Returns the alternatives of `original`, as lists of characters.
 fn Table.look_alikes(self, original: [Char], limit: u64) -> Listing fails BadWord {
   claim succeeds == (@shaper.rules.shapes_of(original) is not none)
   claim if succeeds { is_listing(result, @shaper.rules, original, limit) }

@@ -59,10 +59,6 @@ proof fn first_letter_is_passed(rules: Rules, earlier: [Char], word: [Char], use
   prove every at in used..word.size {
     rules.ignores_at(earlier, word, at) == rules.ignores_at(behind, word[used..], at - used)
   }
-
-  prove every at in 0..word.size - used {
-    rules.ignores_at(earlier, word, at + used) == rules.ignores_at(behind, word[used..], at)
-  }
 }
 
 // ---- Taking out an ignored mark ----
@@ -77,10 +73,7 @@ pub proof fn ignored_mark_is_needless(rules: Rules, earlier: [Char], word: [Char
   claim without(rules.marks, plain) == without(rules.marks, word)
   claim rules.shapes_after(earlier, plain) == rules.shapes_after(earlier, word)
 
-  if at == 1 {
-    prove plain[1..] == word[2..]
-    return
-  }
+  if at == 1 { return }
 
   used = if rules.marks.has(word[1]) { 2 } else { 1 }
   rest = word[used..]

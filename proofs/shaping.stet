@@ -71,6 +71,23 @@ proof fn piece_follows_rules(shaper: Shaper, pending: Pending, before: [Char], a
   prove every each in shaper.rules_for(pending.letter) {
     shaper.fits(each, pending, shaper.earlier.findings(before), after) == each.rule.fits(context)
   }
+
+  own_rules_are_enough(shaper.by_letter, shaper.rules.tried(), context)
+}
+
+proof fn own_rules_are_enough(
+  by_letter: Map<Char, List<Compiled>>,
+  tried: [Rule],
+  context: rules.Context,
+) {
+  require is_grouped(by_letter, tried)
+
+  claim identical(
+    rules.first_fit(tried, context),
+    (by_letter.get(context.setting.letter) else []).first_where(
+      each => each.rule.fits(context)
+    )?.rule,
+  )
 }
 
 proof fn unknown_has_no_shapes(shaper: Shaper, before: [Char], word: [Char]) {

@@ -44,10 +44,10 @@ proof fn other_lines_keep_meaning(lines: [Line], at: Int) {
   if at < above.size {
     other_lines_keep_meaning(above, at)
     next_line_keeps_meaning(above, above[..at] + above[at + 1..], lines[above.size])
+
+    // Both tables end in the same line.
     prove others == above[..at] + above[at + 1..] + [lines[above.size]]
-    prove lines == above + [lines[above.size]]
-  } else {
-    prove others == above
+      and lines == above + [lines[above.size]]
   }
 }
 
