@@ -92,6 +92,7 @@ declare `#` or CR as a character, give its code.
 | `group vowel a e i` | A name for several letters, marks or groups. It may include `none` |
 | `shapes tooth dot` | Names of shapes, with no period in them |
 | `rule n at medial before vowel -> tooth dot` | The shapes of one or more letters, when the conditions hold |
+| `ignore fvs1 fvs2` | Marks to ignore where no rule fits with them |
 
 **The first rule that fits a letter wins.** A rule can have each of these conditions, and a condition
 holds if any name in it does. They may come in any order.
@@ -108,6 +109,31 @@ holds if any name in it does. They may come in any order.
 Words look alike when their shapes come in the same order, wherever the letters divide them. So if
 one letter can look like two others, give it both of their shapes. `-> none` makes a letter invisible,
 as a zero-width joiner is, and a word may then have endless alternatives.
+
+### Ignoring a needless mark
+Typists often leave a variant mark on a letter that has no such variant. That word is refused, unless the
+table names the mark in a line like this. The sample table has no such line.
+```text
+ignore fvs1 fvs2
+```
+When no rule fits a letter with one of these marks, the mark is **ignored**, and the letter takes the shapes
+that it would have there unmarked. If no rule fits that either, the word is refused.
+- The line names one or more marks, or groups of them. It can't name a letter, a separator or `none`, even
+  through a group.
+- It holds for the whole table, wherever it stands. Several such lines add up, and naming a mark twice is
+  fine. `ignore` can still be a name.
+- A rule that fits with the mark always wins, wherever it stands. A mark that begins a word or follows another
+  mark is still refused.
+- A word with an ignored mark gets alternatives like any other, and its spelling without ignored marks is one
+  of them. Spellings with an ignored mark are never listed.
+
+**A list that leaves those out says that it's shortened,** since they do have the word's key. So don't raise
+the limit until `is_shortened` is false, which may never happen. A list that's shorter than your limit has
+every other spelling that has no ignored mark.
+
+With that line in the sample table, compiling takes about twice as long, and keys and searches that reach
+their limit cost the same. A search that runs out of spellings then looks for one with an ignored mark, and
+took four to six times the time and three times the memory.
 
 ### Looking along the word
 ```text
@@ -139,19 +165,23 @@ For any bytes that are given as a table:
 - It's accepted exactly when it follows the format. Otherwise the refusal names its first bad line.
 - If it's accepted, no word of it was cut short by a `#`, and every CR in it has an LF after it.
 - Once compiled, it has the marks and separators that its text declares, and whatever stands around a
-  letter, it takes the shapes of the first `rule` line that fits, or has none if no line does.
+  letter, it takes the shapes of the first `rule` line that fits. If no line does, and an `ignore` line names
+  its mark, it takes those of the first that fits it unmarked. Otherwise it has none.
+- If you add an `ignore` line anywhere, and the table is still accepted, every word that had a key keeps it.
 - `earlier` and `later` find their letter however many they have to pass, and nothing beyond a letter
   that they may not pass makes any difference to them.
 
 For any table and any word:
 - A word gets a key exactly when it's UTF-8, isn't empty, has each mark straight after a letter, and
-  has a rule for every letter. The same words get a list of alternatives.
+  the table shapes every letter as above. The same words get a list of alternatives.
 - Two words share a key exactly when the table gives them the same sequence of shapes.
-- Every alternative has the word's shapes, and so its key. None is the word itself, or listed twice.
+- If a word has a key, taking out an ignored mark leaves a word with the same key.
+- Every alternative has the word's shapes, and so its key. None is the word itself, has an ignored mark, or
+  is listed twice.
 - A list is never longer than the limit. If it doesn't say that it's shortened, it has every other
-  spelling. If it does, it's as long as the limit, and there really is another.
-- A list has the fewest characters first, and then is in code point order. Every spelling that it
-  leaves out would have come after all that it keeps.
+  spelling. If it does, there really is another, though perhaps only with an ignored mark.
+- A list has the fewest characters first, and then is in code point order. If it leaves out another spelling
+  that has no ignored mark, it's as long as the limit, and that one would have come after all that it keeps.
 
 No input makes a call panic or loop forever. The library can't change the caller's text, which it only
 borrows to read.
@@ -171,6 +201,7 @@ borrows to read.
 - That the rules above are the intended ones. [A slow model](tests/model.tests), which shares nothing
   with the code or its claims, checks keys and alternatives on generated tables that use the whole
   format. It tries every word of up to four characters, and longer words' spellings of up to seven.
+- That taking all the ignored marks out of a word gives a spelling that can be listed.
 - Which reason a refusal gives, and its wording.
 - That a key's time grows in step with the word's length, and that a search is quick, even when a word
   has a vast number of spellings or of dead ends. A search is slower when they come in very many lengths,
