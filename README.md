@@ -164,9 +164,9 @@ count as one, however many rules have them. The sample table has three, and ther
 For any bytes that are given as a table:
 - It's accepted exactly when it follows the format. Otherwise the refusal names its first bad line.
 - If it's accepted, no word of it was cut short by a `#`, and every CR in it has an LF after it.
-- Once compiled, it has the marks and separators that its text declares, and whatever stands around a
-  letter, it takes the shapes of the first `rule` line that fits. If no line does, and an `ignore` line names
-  its mark, it takes those of the first that fits it unmarked. Otherwise it has none.
+- Once compiled, it has the marks and separators that its text declares.
+- A letter takes the shapes of the first `rule` line that fits it. If none does, and an `ignore` line names
+  its mark, it takes those of the first that fits it unmarked. Otherwise the table can't shape it.
 - If you add an `ignore` line anywhere, and the table is still accepted, every word that had a key keeps it.
 - `earlier` and `later` find their letter however many they have to pass, and nothing beyond a letter
   that they may not pass makes any difference to them.
@@ -178,22 +178,24 @@ For any table and any word:
 - If a word has a key, taking out an ignored mark leaves a word with the same key.
 - Every alternative has the word's shapes, and so its key. None is the word itself, has an ignored mark, or
   is listed twice.
-- A list is never longer than the limit. If it doesn't say that it's shortened, it has every other
-  spelling. If it does, there really is another, though perhaps only with an ignored mark.
-- A list has the fewest characters first, and then is in code point order. If it leaves out another spelling
-  that has no ignored mark, it's as long as the limit, and that one would have come after all that it keeps.
+- Alternatives with fewer characters come first, and equally long ones are in code point order. A list has
+  all of them if they fit the limit. Otherwise it has the first ones, exactly as many as the limit.
+- A list says that it's shortened exactly when it leaves out another spelling with the word's key. That
+  includes spellings with an ignored mark, which no limit will list.
 
 No input makes a call panic or loop forever. The library can't change the caller's text, which it only
 borrows to read.
 
 **Where the proofs stop.**
 - They suppose that memory doesn't run out, and set no limit on time. A huge limit can use up the
-  memory, even on an ordinary word.
+  memory and end the process, even on an ordinary word. So can a search with a limit of 0, if the word is very
+  long, or the table has many different `earlier` or `later` conditions. An `ignore` line can make the `later`
+  ones cost far more.
 - They can't tell that a table is the one you meant. One that's empty or cut short is accepted if what's
   left follows the format. A comment runs to the next LF, even if your editor starts a new line at a form
   feed or U+2028.
-- "The format" is [table_format.stet](table_format.stet), and a word's shapes are `Rules.shapes_of` in
-  [rules.stet](rules.stet). That those say what this page does is only tested.
+- [table_format.stet](table_format.stet) defines "the format", and [rules.stet](rules.stet) defines a word's
+  shapes and which of its marks are ignored. That those definitions agree with this page is only tested.
 - They cover the Stet code, and rely on the claims of Stet's standard library. They don't cover the
   generated code that passes values to and from C, or the indexer.
 
