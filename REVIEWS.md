@@ -52,3 +52,66 @@ These gaps are still as described, and the owner has already accepted them:
   `sh a` and `s a` share a key.
 - A rule after U+2028 in a comment is part of the comment.
 - A search for *ordu* doesn't find it before a narrow space and a suffix.
+
+## 2027-01-08, at 8b8afe9
+**One bug, of speed. No wrong answer was found.** This review looked where the one above didn't.
+
+### Bug: with a table that's written out by neighbor, ordinary searches take seconds each
+**Input.** A table with a line for each letter and pair of neighbors, as a script that exports a font's shapes
+would write it. This makes `short.table`, which is the sample with the alphabet's other 12 letters, and
+`long.table`, which says the same in 91,700 rules (6 MB):
+```python
+import re
+extra = [f"x{code:X}" for code in [0x1827, *range(0x1838, 0x1843)]]
+table = "".join(f"letter {x} U+{x[1:]}\nshapes {x}\n" for x in extra)
+table += open("sample/mongolian.table").read() + "".join(f"rule {x} -> {x}\n" for x in extra)
+sides = ["none"] + re.findall(r"^(?:letter|separator) (\S+)", table, re.M)
+
+def each(keyword, lines):
+    for line in lines:
+        if line.startswith("rule") and f" {keyword} " not in line:
+            yield from (line.replace("->", f"{keyword} {side} ->") for side in sides)
+        else:
+            yield line
+
+open("short.table", "w").write(table)
+open("long.table", "w").write("\n".join(each("before", each("after", table.split("\n")))))
+```
+Then run `out/indexer long.table sample/text.txt 0 ᠮᠣᠩᠭᠣᠯ`, built as in README.md.
+
+**What it did.** The answers are right, and the same with both tables.
+
+| The indexer's queries | `short.table` | `long.table` |
+|-|-|-|
+| *mongol*, with a limit of 0 | 2 ms | 3.2 s |
+| The 14 words of sample/text.txt, with a limit of 10 | 3 ms | 12 s |
+| 100 made-up words of one to five syllables, with a limit of 10 | 11 ms | 131 s |
+
+The time grows about as the square of the table's length. With like tables for 23, 48 and 88 letters
+(49,000, 250,000 and 1.1 million lines), *mongol* took 0.3 s, 13 s and 129 s.
+
+**What's right.** Those 100 words should take a few seconds at most. `long.table` compiles in 0.2 s and gives
+*mongol* its key in 0.5 ms, and it has no more letters, looks or spellings than `short.table`. SPEC.md asks for
+"a table of shapes by position, neighboring letters and variant marks", and sets no size. README.md says that a
+search's cost "grows with the table", but warns only of long words, large limits, many looks and many lengths.
+The owner once said that "the search's speed on odd tables is enough", when the known case was an invisible
+letter that only repeats at the start. I took that not to cover this.
+
+### What else was tried
+- The sample table against the owner's own words on ö, ü and g, for 2.9 million words. Its lists for 160,000
+  keys agreed with a search of every word of up to four characters.
+- A table of 1,100 lines in the sample's style, with over 120 letters, invisible joiners and four marks, with
+  and without `ignore`. Lists were in order, and agreed across limits and from a look-alike. None took over 0.3 s.
+- The builds from before `ignore` and from before `earlier` and `later`, on 8,000 queries. The output was the
+  same, in about the same time.
+- The release build with no sanitizer: 57,000 memory caps, a failure at each of a call's allocations, results
+  freed on another thread, 9,000 reloads of a table, a 16 KB stack, and read-only input beside unmapped pages.
+  Nothing crashed or leaked, and a cap of 64 MB kept the process under 70 MB.
+- The indexer on its own output, a repeated text, a pipe, a link, UTF-16, a text cut at each byte, and a full disk.
+
+### For the owner to decide
+The four questions above still stand. These two are smaller.
+1. **Should a lone CR end a line of the indexer's text?** With each LF of sample/text.txt changed to CR, all three
+   matches for *ordu* are "on line 1", with no warning. NOTES.md says how only a table's lines are counted.
+2. **Should the indexer fail if it can't write its reports?** With standard error on a full disk, *ordu*`7` is
+   neither indexed nor reported, and the exit code is 0. A failure to write standard output gives 1.
