@@ -14,6 +14,9 @@ SAMPLE_TEXT = Path("sample/text.txt").read_bytes()
 LOOPS = b"letter o o\nletter u u\nshapes loop\nrule o u -> loop\n"
 ORDU = "\u1823\u1837\u1833\u1824"
 URTU = "\u1824\u1837\u1832\u1824"
+DU = "\u1833\u1824"
+MVS = "\u180e"
+NNBSP = "\u202f"
 
 
 def span(first, last):
@@ -123,6 +126,28 @@ class IndexerTest(unittest.TestCase):
         for query, expected in [(word, [(1, word)]), (stem, [(2, stem)])]:
             status, out, errors = run(SAMPLE_TABLE, f"{word}\n{stem}".encode(), "0", query)
             self.assertEqual((status, found(out), errors), (0, expected, []))
+
+    def test_finds_a_word_with_a_separator_at_its_edge(self):
+        text = f"{ORDU}{NNBSP}!\n«{NNBSP}{ORDU}{NNBSP}»\n{URTU}\n{ORDU}{MVS}{NNBSP}\n{ORDU}{NNBSP}{DU}"
+        hits = [(1, ORDU + NNBSP), (2, NNBSP + ORDU + NNBSP), (3, URTU), (4, ORDU + MVS + NNBSP)]
+        for query, expected in [(ORDU, hits), (ORDU + NNBSP, hits[:1])]:
+            status, out, errors = run(SAMPLE_TABLE, text.encode(), "0", query)
+            self.assertEqual((status, found(out), errors), (0, expected, []))
+
+    def test_a_suffix_is_found_alone_only_after_a_break(self):
+        for stem, expected in [(f"«{ORDU}»", [(1, NNBSP + DU)]), (ORDU, [])]:
+            for query in [NNBSP + DU, DU]:
+                status, out, errors = run(SAMPLE_TABLE, (stem + NNBSP + DU).encode(), "0", query)
+                self.assertEqual((status, found(out), errors), (0, expected, []))
+
+    def test_a_word_with_a_separator_at_its_edge_is_listed_once_or_reported_once(self):
+        table = b"letter a a\nseparator s U+202F\nshapes x\nrule a -> x\nrule s -> none"
+        status, out, errors = run(table, f"a{NNBSP}\na{MVS}\n{MVS}\na7{NNBSP}".encode(), "0", "a")
+        self.assertEqual((status, found(out)), (0, [(1, "a" + NNBSP), (2, "a" + MVS)]))
+        self.assertEqual(errors, [
+            "line 3: a word isn't indexed: the table has no rule for U+180E",
+            "line 4: a word isn't indexed: the table has no rule for U+0037",
+        ])
 
     def test_a_syllable_boundary_marker_stays_inside_its_word(self):
         table = SAMPLE_TABLE + b"letter boundary U+1807\nrule boundary at medial -> tooth"
