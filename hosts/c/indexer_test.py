@@ -149,6 +149,33 @@ class IndexerTest(unittest.TestCase):
             "line 4: a word isn't indexed: the table has no rule for U+0037",
         ])
 
+    def test_no_separator_hides_a_word_whatever_the_table_says_of_it(self):
+        words = [
+            "".join(word) for size in range(1, 6) for word in itertools.product("o7" + MVS + NNBSP, repeat=size)]
+
+        # Each separator isn't declared, is invisible, looks like the letter, or has a shape of its own.
+        for shapes in itertools.product([None, "none", "loop", "gap"], repeat=2):
+            known = {char: shape for char, shape in zip("o" + MVS + NNBSP, ["loop", *shapes]) if shape}
+            table = "shapes loop gap\n" + "".join(
+                f"{'letter' if char == 'o' else 'separator'} {char} {char}\nrule {char} -> {shape}\n"
+                for char, shape in known.items())
+
+            def look(word):
+                if word and all(char in known for char in word):
+                    return tuple(known[char] for char in word if known[char] != "none")
+
+            looks = [{look(word), look(word.strip(MVS + NNBSP))} - {None} for word in words]
+            queries = {look(word): word for word in words if look(word) is not None}
+            with self.subTest(shapes=shapes):
+                status, out, errors = run(table.encode(), "\n".join(words).encode(), "0", *queries.values())
+                self.assertEqual(status, 0)
+                self.assertEqual(found(out), [
+                    (at + 1, word) for query in queries for at, word in enumerate(words) if query in looks[at]])
+                self.assertEqual(errors, [
+                    f"line {at + 1}: a word isn't indexed: the table has no rule for "
+                    + next(f"U+{ord(char):04X}" for char in word if char not in known)
+                    for at, word in enumerate(words) if not looks[at]])
+
     def test_a_syllable_boundary_marker_stays_inside_its_word(self):
         table = SAMPLE_TABLE + b"letter boundary U+1807\nrule boundary at medial -> tooth"
         word = ORDU + "\u1807\u1822"
