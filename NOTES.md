@@ -18,7 +18,7 @@ they shouldn't count, rule 4 has to end "every other spelling with that key and 
 6. **Bad input doesn't stop my indexer.** A damaged table or word is refused with a reason, and a
    table at its first bad line.
 7. **A table isn't misread.** No word of a table is cut short by a `#`, and no line is hidden behind a CR.
-8. **The indexer never silently misses a word that's in its text.**
+8. **The indexer never silently misses a word that's in its text,** even one with a separator at its edge.
 9. **Distance doesn't matter.** `earlier` and `later` find their letter however many they have to pass, and
    never look through one that they may not pass.
 10. **`ignore` changes no key.** A word that has a key keeps that key when I add an `ignore` line.
@@ -64,7 +64,7 @@ they shouldn't count, rule 4 has to end "every other spelling with that key and 
   - U+FE10 to U+FE19, and U+FE35 to U+FE48
   - U+FF01, U+FF08, U+FF09, U+FF0C, U+FF1A, U+FF1B and U+FF1F
 - Any other character stays in its word, including the narrow space before a suffix and the Sibe syllable
-  boundary (U+1807), and so does damaged UTF-8. The indexer reports each word that has no key on standard
+  boundary (U+1807), and so does damaged UTF-8. The indexer reports each word that it can't index on standard
   error, and indexes the rest.
 - The indexer doesn't index stems, so a search for one doesn't find it before a narrow space and a suffix.
 - The indexer doesn't cap its limit.

@@ -28,6 +28,10 @@ out/indexer sample/mongolian.table sample/text.txt 2 ᠣᠷᠳᠤ
 ```
 [The sample table](sample/mongolian.table) is only illustrative, and no Mongolist has checked it. The
 indexer splits its text at white space and at the punctuation that [NOTES.md](NOTES.md) lists.
+- A word that begins or ends with U+202F or U+180E is indexed two ways, whatever the table says: as typed, and
+  with all of those taken off both ends. A search lists it once at most, as typed. If it has no key either way,
+  it's reported for what's wrong with it as typed. Separators inside a word stay, and queries are taken as typed.
+- So a suffix after a closing quote, as in `«ordu»`, U+202F, `du`, is also found as if it were a word.
 
 ## Calling it
 ```c

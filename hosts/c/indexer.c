@@ -106,6 +106,20 @@ static bool has_break(lookalike_Bytes text) {
   return false;
 }
 
+enum { SEPARATOR_SIZE = 3 };
+
+// Says whether these bytes are the narrow space (U+202F) or the vowel separator (U+180E).
+static bool is_separator(const uint8_t *bytes) {
+  return memcmp(bytes, "\xe2\x80\xaf", SEPARATOR_SIZE) == 0 || memcmp(bytes, "\xe1\xa0\x8e", SEPARATOR_SIZE) == 0;
+}
+
+static lookalike_Bytes trim_separators(lookalike_Bytes word) {
+  const uint8_t *start = word.data, *end = word.data + word.size;
+  while (end - start >= SEPARATOR_SIZE && is_separator(start)) start += SEPARATOR_SIZE;
+  while (end - start >= SEPARATOR_SIZE && is_separator(end - SEPARATOR_SIZE)) end -= SEPARATOR_SIZE;
+  return (lookalike_Bytes){start, end - start};
+}
+
 static int compare_keys(lookalike_Text a, lookalike_Text b) {
   if (a.size != b.size) return a.size < b.size ? -1 : 1;
   return a.size == 0 ? 0 : memcmp(a.data, b.data, a.size);
@@ -117,16 +131,32 @@ static int compare_entries(const void *first, const void *second) {
   return order != 0 ? order : (a->word.data > b->word.data) - (a->word.data < b->word.data);
 }
 
+static void add_entry(Index *index, Entry entry) {
+  if (index->size == index->capacity) index->entries = grow(index->entries, &index->capacity, sizeof(Entry));
+  index->entries[index->size++] = entry;
+}
+
+// A text can't show whether a separator at a word's edge was meant, so the word is indexed both ways.
 static void add_word(Index *index, const lookalike_Table *table, lookalike_Bytes word, size_t line) {
   lookalike_TextOrBadWord key = lookalike_Table_key(table, word);
-  if (key.kind == lookalike_TextOrBadWord_failed) {
-    fprintf(stderr, "line %zu: a word isn't indexed: ", line);
-    report(lookalike_bad_word_message(&key.failed));
-    return;
+  bool has_key = key.kind == lookalike_TextOrBadWord_ok;
+  if (has_key) add_entry(index, (Entry){key.ok, word, line});
+
+  lookalike_Bytes trimmed = trim_separators(word);
+  if (trimmed.size < word.size) {
+    lookalike_TextOrBadWord other = lookalike_Table_key(table, trimmed);
+    if (other.kind == lookalike_TextOrBadWord_ok) {
+      // A search would list the word twice if it had two entries with one key.
+      if (has_key && compare_keys(key.ok, other.ok) == 0) lookalike_drop_Text(&other.ok);
+      else add_entry(index, (Entry){other.ok, word, line});
+      return;
+    }
   }
 
-  if (index->size == index->capacity) index->entries = grow(index->entries, &index->capacity, sizeof(Entry));
-  index->entries[index->size++] = (Entry){key.ok, word, line};
+  if (!has_key) {
+    fprintf(stderr, "line %zu: a word isn't indexed: ", line);
+    report(lookalike_bad_word_message(&key.failed));
+  }
 }
 
 static Index index_text(const lookalike_Table *table, lookalike_Bytes text) {
