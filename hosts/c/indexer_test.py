@@ -17,6 +17,7 @@ URTU = "\u1824\u1837\u1832\u1824"
 DU = "\u1833\u1824"
 MVS = "\u180e"
 NNBSP = "\u202f"
+STDOUT, STDERR = 1, 2
 
 
 def span(first, last):
@@ -37,13 +38,13 @@ BREAKS = (
 JOINING = [0x1807, 0x180A, *range(0x1820, 0x1878 + 1), *range(0x1887, 0x18A8 + 1), 0x18AA]
 
 
-def run(table, text, *arguments):
-    """Returns the exit status and the lines of each output."""
+def run(table, text, *arguments, fault=None):
+    """Returns the exit status and the lines of each output. `fault` runs first, in the indexer's process."""
     with tempfile.TemporaryDirectory() as folder:
         Path(folder, "table").write_bytes(table)
         Path(folder, "text").write_bytes(text)
         command = [os.path.abspath(os.environ["INDEXER"]), "table", "text", *arguments]
-        done = subprocess.run(command, cwd=folder, capture_output=True, timeout=120)
+        done = subprocess.run(command, cwd=folder, capture_output=True, timeout=120, preexec_fn=fault)
         assert Path(folder, "text").read_bytes() == text, "the text was changed"
     return done.returncode, lines_of(done.stdout), lines_of(done.stderr)
 
@@ -61,6 +62,10 @@ def found(out):
     """Returns the line and the spelling of each word that was found."""
     matches = (re.match(r"  found on line (\d+): ([^ ]+) ", line) for line in out)
     return [(int(match[1]), match[2]) for match in matches if match]
+
+
+def full_disk(output=STDERR):
+    os.dup2(os.open("/dev/full", os.O_WRONLY), output)
 
 
 class IndexerTest(unittest.TestCase):
@@ -267,6 +272,11 @@ class IndexerTest(unittest.TestCase):
         for limit in ["-1", "", "1x", str(2**64)]:
             self.assertEqual(
                 run(LOOPS, b"", limit, "o"), (2, [], ["usage: indexer TABLE TEXT LIMIT WORD..."]))
+
+    def test_a_report_that_is_lost_on_a_full_disk_fails_the_run(self):
+        for text, expected in [(f"{ORDU}7\n{ORDU}", (1, [(2, ORDU)])), (ORDU, (0, [(1, ORDU)]))]:
+            status, out, _ = run(SAMPLE_TABLE, text.encode(), "0", ORDU, fault=full_disk)
+            self.assertEqual((status, found(out)), expected)
 
     def test_a_large_text(self):
         status, out, errors = run(SAMPLE_TABLE, SAMPLE_TEXT * 20_000, "0", ORDU)
