@@ -4,6 +4,8 @@ import itertools
 import os
 import random
 import re
+import resource
+import signal
 import subprocess
 import tempfile
 import unittest
@@ -66,6 +68,25 @@ def found(out):
 
 def full_disk(output=STDERR):
     os.dup2(os.open("/dev/full", os.O_WRONLY), output)
+
+
+def closed_file():
+    os.close(STDERR)
+
+
+def broken_pipe(output=STDERR):
+    reading, writing = os.pipe()
+    os.close(reading)
+    os.dup2(writing, output)
+
+
+def room_for(size):
+    """Returns a fault that lets only this many bytes be written to standard error."""
+    def limited_file():
+        os.dup2(os.open("errors", os.O_WRONLY | os.O_CREAT), STDERR)
+        resource.setrlimit(resource.RLIMIT_FSIZE, (size, size))
+
+    return limited_file
 
 
 class IndexerTest(unittest.TestCase):
@@ -277,6 +298,37 @@ class IndexerTest(unittest.TestCase):
         for text, expected in [(f"{ORDU}7\n{ORDU}", (1, [(2, ORDU)])), (ORDU, (0, [(1, ORDU)]))]:
             status, out, _ = run(SAMPLE_TABLE, text.encode(), "0", ORDU, fault=full_disk)
             self.assertEqual((status, found(out)), expected)
+
+    def test_however_a_report_is_lost_the_queries_are_answered_and_the_run_fails(self):
+        calls = {
+            "nothing to report": (0, LOOPS, b"o u", "1", "o"),
+            "a bad word": (1, LOOPS, b"x o\nu", "1", "o", "u"),
+            "many bad words": (1, LOOPS, b"x " * 5000 + b"o", "1", "o"),
+            "a query with no key": (1, LOOPS, b"o", "1", "o", "x", "u"),
+            "a query with a break": (1, LOOPS + b"letter b !\nrule b -> loop", b"o", "1", "o!", "u"),
+            "a bad table": (1, b"shapes", b"o", "1", "o"),
+            "a wrong call": (2, LOOPS, b"o", "x", "o"),
+        }
+        for name, (status, *call) in calls.items():
+            _, answers, _ = run(*call)
+            for fault in [full_disk, closed_file, broken_pipe, room_for(0)]:
+                with self.subTest(name, fault=fault.__name__):
+                    self.assertEqual(run(*call, fault=fault), (status, answers, []))
+
+    def test_the_run_fails_wherever_its_reports_are_cut_short(self):
+        call = (LOOPS, b"x o\ny", "1", "o")
+        _, answers, errors = run(*call)
+        whole = sum(len(error) + 1 for error in errors)
+        for size in range(whole + 1):
+            self.assertEqual(run(*call, fault=room_for(size)), (1 if size < whole else 0, answers, []), size)
+
+    def test_answers_that_are_lost_fail_the_run(self):
+        call = (LOOPS, b"x o", "1", "o")
+        _, _, errors = run(*call)
+        self.assertEqual(
+            run(*call, fault=lambda: full_disk(STDOUT)),
+            (1, [], errors + ["standard output: No space left on device"]))
+        self.assertEqual(run(*call, fault=lambda: broken_pipe(STDOUT)), (-signal.SIGPIPE, [], errors))
 
     def test_a_large_text(self):
         status, out, errors = run(SAMPLE_TABLE, SAMPLE_TEXT * 20_000, "0", ORDU)
