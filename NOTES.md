@@ -18,7 +18,8 @@ they shouldn't count, rule 4 has to end "every other spelling with that key and 
 6. **Bad input doesn't stop my indexer.** A damaged table or word is refused with a reason, and a
    table at its first bad line.
 7. **A table isn't misread.** No word of a table is cut short by a `#`, and no line is hidden behind a CR.
-8. **The indexer never silently misses a word that's in its text,** even one with a separator at its edge.
+8. **The indexer never silently misses a word that's in its text,** even one with a separator at its edge,
+   or one whose report can't be written.
 9. **Distance doesn't matter.** `earlier` and `later` find their letter however many they have to pass, and
    never look through one that they may not pass.
 10. **`ignore` changes no key.** A word that has a key keeps that key when I add an `ignore` line.

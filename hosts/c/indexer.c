@@ -2,9 +2,12 @@
 //
 //     indexer TABLE TEXT LIMIT WORD...
 //
-// It exits with 1 if a file, the table or a query is refused, and with 2 if it's called wrongly.
+// It exits with 1 if a file, the table or a query is refused, or if an answer or a report can't be
+// written. It exits with 2 if it's called wrongly.
 #include <errno.h>
 #include <inttypes.h>
+#include <signal.h>
+#include <stdarg.h>
 #include <stdio.h>
 #include <stdlib.h>
 #include <string.h>
@@ -24,8 +27,29 @@ typedef struct {
   size_t size, capacity;
 } Index;
 
+// Writes a line on standard error. If there's a reason, it ends the line, and is freed.
+// A line that can't be written sets ferror(stderr), and doesn't end the process by a signal.
+__attribute__((format(printf, 2, 3)))
+static void report(lookalike_Text *reason, const char *format, ...) {
+  void (*on_broken_pipe)(int) = signal(SIGPIPE, SIG_IGN);
+  void (*on_file_too_large)(int) = signal(SIGXFSZ, SIG_IGN);
+
+  va_list arguments;
+  va_start(arguments, format);
+  vfprintf(stderr, format, arguments);
+  va_end(arguments);
+  if (reason) {
+    fwrite(reason->data, 1, reason->size, stderr);
+    lookalike_drop_Text(reason);
+  }
+  fputc('\n', stderr);
+
+  signal(SIGPIPE, on_broken_pipe);
+  signal(SIGXFSZ, on_file_too_large);
+}
+
 static void give_up(const char *what) {
-  perror(what);
+  report(NULL, "%s: %s", what, strerror(errno));
   exit(1);
 }
 
@@ -49,13 +73,6 @@ static lookalike_Bytes read_file(const char *path) {
   if (ferror(file)) give_up(path);
   fclose(file);
   return (lookalike_Bytes){data, size};
-}
-
-// Finishes a line on standard error, and frees the message.
-static void report(lookalike_Text message) {
-  fwrite(message.data, 1, message.size, stderr);
-  fputc('\n', stderr);
-  lookalike_drop_Text(&message);
 }
 
 // Says whether a text is split at this character, whatever the table says.
@@ -154,8 +171,8 @@ static void add_word(Index *index, const lookalike_Table *table, lookalike_Bytes
   }
 
   if (!has_key) {
-    fprintf(stderr, "line %zu: a word isn't indexed: ", line);
-    report(lookalike_bad_word_message(&key.failed));
+    lookalike_Text reason = lookalike_bad_word_message(&key.failed);
+    report(&reason, "line %zu: a word isn't indexed: ", line);
   }
 }
 
@@ -202,14 +219,14 @@ static bool search(const lookalike_Table *table, const Index *index, const char 
   lookalike_Bytes word = {(const uint8_t *)query, strlen(query)};
   lookalike_TextOrBadWord key = lookalike_Table_key(table, word);
   if (key.kind == lookalike_TextOrBadWord_failed) {
-    fprintf(stderr, "can't search for %s: ", query);
-    report(lookalike_bad_word_message(&key.failed));
+    lookalike_Text reason = lookalike_bad_word_message(&key.failed);
+    report(&reason, "can't search for %s: ", query);
     return false;
   }
 
   // A table may have a rule for a break, but no word in the index has one.
   if (has_break(word)) {
-    fprintf(stderr, "can't search for %s: the text is split into words at one of its characters\n", query);
+    report(NULL, "can't search for %s: the text is split into words at one of its characters", query);
     lookalike_drop_Text(&key.ok);
     return false;
   }
@@ -243,9 +260,11 @@ static bool parse_limit(const char *text, uint64_t *limit) {
 }
 
 int main(int argc, char **argv) {
+  setvbuf(stderr, NULL, _IOLBF, BUFSIZ);  // A report then takes one write, and not three.
+
   uint64_t limit;
   if (argc < 5 || !parse_limit(argv[3], &limit)) {
-    fputs("usage: indexer TABLE TEXT LIMIT WORD...\n", stderr);
+    report(NULL, "usage: indexer TABLE TEXT LIMIT WORD...");
     return 2;
   }
 
@@ -253,8 +272,8 @@ int main(int argc, char **argv) {
   lookalike_TableOrBadTable table = lookalike_Table_compile(source);
   free((void *)source.data);
   if (table.kind == lookalike_TableOrBadTable_failed) {
-    fprintf(stderr, "%s: ", argv[1]);
-    report(lookalike_bad_table_message(&table.failed));
+    lookalike_Text reason = lookalike_bad_table_message(&table.failed);
+    report(&reason, "%s: ", argv[1]);
     lookalike_drop_BadTable(&table.failed);
     return 1;
   }
@@ -266,6 +285,7 @@ int main(int argc, char **argv) {
     if (!search(&table.ok, &index, argv[i], limit)) status = 1;
   }
   if (fflush(stdout) != 0 || ferror(stdout)) give_up("standard output");
+  if (ferror(stderr)) status = 1;
 
   for (size_t i = 0; i < index.size; i++) lookalike_drop_Text(&index.entries[i].key);
   free(index.entries);
