@@ -131,6 +131,12 @@ class IndexerTest(unittest.TestCase):
                 expected = [(2, "o"), (3, "u")] if char == "\n" else [(1, "o"), (1, "u")]
                 self.assertEqual((status, found(out), errors), (0, expected, []))
 
+    def test_lf_and_cr_lf_and_a_lone_cr_each_end_one_line(self):
+        text = f"{ORDU}\r{ORDU}\r\n{ORDU}\n\r{ORDU}\r\r\n7\r"
+        status, out, errors = run(SAMPLE_TABLE, text.encode(), "0", ORDU)
+        self.assertEqual((status, found(out)), (0, [(line, ORDU) for line in [1, 2, 3, 5]]))
+        self.assertEqual(errors, ["line 7: a word isn't indexed: the table has no rule for U+0037"])
+
     def test_finds_words_beside_punctuation(self):
         text = f"\u300a{ORDU}\u300b\n{URTU}?\n({ORDU})\n{URTU}\u00a0{ORDU}\n{ORDU}\ufe16"
         status, out, errors = run(SAMPLE_TABLE, text.encode(), "0", ORDU)
