@@ -128,7 +128,7 @@ class IndexerTest(unittest.TestCase):
         for char in BREAKS:
             with self.subTest(char=char):
                 status, out, errors = run(LOOPS, f"{char}o{char}u{char}".encode(), "0", "o")
-                expected = [(2, "o"), (3, "u")] if char == "\n" else [(1, "o"), (1, "u")]
+                expected = [(2, "o"), (3, "u")] if char in "\n\r" else [(1, "o"), (1, "u")]
                 self.assertEqual((status, found(out), errors), (0, expected, []))
 
     def test_lf_and_cr_lf_and_a_lone_cr_each_end_one_line(self):
@@ -136,6 +136,14 @@ class IndexerTest(unittest.TestCase):
         status, out, errors = run(SAMPLE_TABLE, text.encode(), "0", ORDU)
         self.assertEqual((status, found(out)), (0, [(line, ORDU) for line in [1, 2, 3, 5]]))
         self.assertEqual(errors, ["line 7: a word isn't indexed: the table has no rule for U+0037"])
+
+    def test_matches_and_reports_have_their_lines_among_any_line_endings(self):
+        gaps = [bytes(gap) for size in range(1, 5) for gap in itertools.product(b"\r\n\f ", repeat=size)]
+        text = b"".join(gap + b"o x" for gap in gaps)
+        lines = [number for number, line in enumerate(text.splitlines(), 1) for _ in range(line.count(b"o"))]
+        status, out, errors = run(LOOPS, text, "0", "o")
+        self.assertEqual((status, found(out)), (0, [(line, "o") for line in lines]))
+        self.assertEqual([error.split(":")[0] for error in errors], [f"line {line}" for line in lines])
 
     def test_finds_words_beside_punctuation(self):
         text = f"\u300a{ORDU}\u300b\n{URTU}?\n({ORDU})\n{URTU}\u00a0{ORDU}\n{ORDU}\ufe16"
@@ -242,8 +250,8 @@ class IndexerTest(unittest.TestCase):
             text = b"".join(map(draw.choice, kinds))
             words = [
                 (number, word)
-                for number, line in enumerate(text.decode(errors="replace").split("\n"), 1)
-                for word in re.findall(f"[^{re.escape(BREAKS)}]+", line)
+                for number, line in enumerate(text.splitlines(), 1)
+                for word in re.findall(f"[^{re.escape(BREAKS)}]+", line.decode(errors="replace"))
             ]
             good = [(number, word) for number, word in words if not word.strip("ou")]
             queries = ["o" * size for size in sorted({len(word) for _, word in good})]
