@@ -32,6 +32,7 @@ indexer splits its text at white space and at the punctuation that [NOTES.md](NO
   with all of those taken off both ends. A search lists it once at most, as typed. If it has no key either way,
   it's reported for what's wrong with it as typed. Separators inside a word stay, and queries are taken as typed.
 - So a suffix after a closing quote, as in `«ordu»`, U+202F, `du`, is also found as if it were a word.
+- In a text, LF, CR LF and a lone CR each end one line.
 - Reports go to standard error. If one can't be written, the indexer still answers the queries, and then exits with 1.
 
 ## Calling it

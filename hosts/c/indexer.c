@@ -123,6 +123,12 @@ static bool has_break(lookalike_Bytes text) {
   return false;
 }
 
+// LF, CR LF and a lone CR each end one line, at their last byte.
+static bool ends_line(lookalike_Bytes text, size_t at) {
+  bool is_before_lf = at + 1 < text.size && text.data[at + 1] == '\n';
+  return text.data[at] == '\n' || (text.data[at] == '\r' && !is_before_lf);
+}
+
 enum { SEPARATOR_SIZE = 3 };
 
 // Says whether these bytes are the narrow space (U+202F) or the vowel separator (U+180E).
@@ -183,7 +189,7 @@ static Index index_text(const lookalike_Table *table, lookalike_Bytes text) {
     while (at < text.size && break_size(text, at) == 0) at++;
     if (at > start) add_word(&index, table, (lookalike_Bytes){text.data + start, at - start}, line);
     if (at == text.size) break;
-    if (text.data[at] == '\n') line++;
+    if (ends_line(text, at)) line++;
     at += break_size(text, at);
   }
 
