@@ -353,14 +353,34 @@ test "a table may have any number of different looks" {
   }
 }
 
-test "a look stops at a character that isn't declared" {
-  expect needs_c().key("aa?c") fails BadWord.no_rule(rules.Setting {
-    letter: 'a',
-    previous: none,
-    ..,
-  })
-
+test "a character that isn't declared is blamed, and not the letter whose look it stops" {
+  expect needs_c().key("aa?c") fails BadWord.unknown_character('?')
   expect with_rule("rule a later c past b -> x").key("ab?c") fails BadWord.unknown_character('?')
+}
+
+// The letter b has no rules.
+fn key_or_refusal(word: Str) -> Text {
+  partial = Table.compile("""
+    letter a a
+    letter b b
+    letter c c
+    mark m !
+    shapes x
+    rule a later c past a -> x
+    rule c -> x
+    """)
+
+  partial.key(word) catch failure { bad_word_message(failure) }
+}
+
+test key_or_refusal {
+  "aa7c" => "the table has no rule for U+0037"
+  "aa78" => "the table has no rule for U+0037"
+  "!c7"  => "the table has no rule for U+0037"
+  "aabc" => "the table has no rule for U+0062"
+  "aac"  => "x.x.x."
+  "aa"   => "no rule fits U+0061 at initial before U+0061"
+  "!c"   => "the mark U+0021 doesn't follow a letter"
 }
 
 fn sample_ignoring(marks: Str) -> Table { Table.compile(concat([sample_source, "ignore {marks}"])) }
