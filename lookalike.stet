@@ -72,6 +72,9 @@ export fn Table.key(self, word: [u8]) -> Text fails BadWord {
     @shapes_of(word) is some(shapes) and result.bytes == written(shapes)
   }
 
+  // **A refusal names the character to correct.**
+  claim if @first_unknown(word) is some(char) { fails BadWord.unknown_character(char) }
+
   @shaper.key(characters_of(word))
 }
 
@@ -79,6 +82,7 @@ export fn Table.key(self, word: [u8]) -> Text fails BadWord {
 // mark. Those with the fewest characters come first, and equally long ones are in code point order.
 export fn Table.alternatives(self, word: [u8], limit: u64) -> Alternatives fails BadWord {
   claim succeeds == (@shapes_of(word) is not none)
+  claim if @first_unknown(word) is some(char) { fails BadWord.unknown_character(char) }
 
   // **Only true look-alikes,** and **my spelling is never replaced.**
   claim if succeeds {
@@ -220,6 +224,12 @@ fn characters_of(word: [u8]) -> List<Char> fails BadWord {
 pub spec fn Table.shapes_of(self, word: [u8]) -> List<Shape>? {
   text = try word.utf8()
   @shaper.rules.shapes_of(text.chars.remaining())
+}
+
+// The first character that the table doesn't know, if the word is text and has one.
+pub spec fn Table.first_unknown(self, word: [u8]) -> Char? {
+  text = try word.utf8()
+  @shaper.rules.first_unknown(text.chars.remaining())
 }
 
 // Says whether `other` is typed differently from `word`, and has the same shapes.

@@ -117,6 +117,11 @@ pub spec fn Rules.shapes_after(self, earlier: [Char], word: [Char]) -> List<Shap
   rule.shapes + try @shapes_after([letter] + earlier, rest)
 }
 
+// The word's first character that isn't a mark, and that no rule is for.
+pub spec fn Rules.first_unknown(self, word: [Char]) -> Char? {
+  word.first_where(char => not @marks.has(char) and not @in_order.any(rule => rule.letter == char))
+}
+
 pub spec fn Rules.has_ignored_mark(self, word: [Char]) -> Bool {
   any at in 0..word.size { @ignores_at([], word, at) }
 }
