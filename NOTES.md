@@ -24,6 +24,8 @@ they shouldn't count, rule 4 has to end "every other spelling with that key and 
    never look through one that they may not pass.
 10. **`ignore` changes no key.** A word that has a key keeps that key when I add an `ignore` line.
 11. **An ignored mark makes no difference.** A word with one has the same key as the word without it.
+12. **A refusal names the character to correct.** A UTF-8 word with a character that isn't declared, or a letter
+    or separator that has no rules, is refused for the first such character, whatever else is wrong with it.
 
 ## Other rules
 - A word is taken as it's typed, with no Unicode normalization or trimming.
@@ -40,9 +42,6 @@ they shouldn't count, rule 4 has to end "every other spelling with that key and 
   through a group. Those three conditions may also have `none`.
 - A `U+` code is any number of hexadecimal digits, in either case. `#` and ASCII whitespace other than
   a vertical tab can only be declared by code.
-- A `later` stops at a character that isn't declared. If that leaves a letter before it with no rule, the
-  word may be refused for that letter, and not for the character.
-- A declared letter that has no rules is refused like a character that isn't declared.
 - `at`, `after`, `before`, `with`, `earlier`, `later`, `past`, `none` and `->` can't be names, of shapes either.
   A shape may share a letter's name.
 - A comment runs to the next LF, even through a vertical tab, a form feed, U+0085, U+2028 or U+2029.

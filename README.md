@@ -180,6 +180,8 @@ For any bytes that are given as a table:
 For any table and any word:
 - A word gets a key exactly when it's UTF-8, isn't empty, has each mark straight after a letter, and
   the table shapes every letter as above. The same words get a list of alternatives.
+- A UTF-8 word with a character that isn't a mark, and that the compiled table has no rule for, is refused for
+  the first such character, whatever else is wrong with it.
 - Two words share a key exactly when the table gives them the same sequence of shapes.
 - If a word has a key, taking out an ignored mark leaves a word with the same key.
 - Every alternative has the word's shapes, and so its key. None is the word itself, has an ignored mark, or
@@ -210,7 +212,7 @@ borrows to read.
   with the code or its claims, checks keys and alternatives on generated tables that use the whole
   format. It tries every word of up to four characters, and longer words' spellings of up to seven.
 - That taking all the ignored marks out of a word gives a spelling that can be listed.
-- Which reason a refusal gives, and its wording.
+- Which reason any other refusal gives, and each refusal's wording.
 - That a key's time grows in step with the word's length, and that a search is quick, even when a word
   has a vast number of spellings or of dead ends. A search is slower when they come in very many lengths,
   since it starts again for each. With an invisible letter that can only repeat at the start, 2,000

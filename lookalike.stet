@@ -156,6 +156,9 @@ export fn Table.alternatives(self, word: [u8], limit: u64) -> Alternatives fails
 fn Table.look_alikes(self, original: [Char], limit: u64) -> Listing fails BadWord {
   claim succeeds == (@shaper.rules.shapes_of(original) is not none)
   claim if succeeds { is_listing(result, @shaper.rules, original, limit) }
+  claim if @shaper.rules.first_unknown(original) is some(char) {
+    fails BadWord.unknown_character(char)
+  }
 
   key = @shaper.key(original)
   spec shapes = @shaper.rules.shapes_of(original) else []

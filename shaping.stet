@@ -115,6 +115,26 @@ pub fn Shaper.key(self, word: [Char]) -> Text fails BadWord {
     @rules.shapes_of(word) is some(shapes) and result.bytes == written(shapes)
   }
 
+  claim if @rules.first_unknown(word) is some(char) { fails BadWord.unknown_character(char) }
+
+  prove every char in word {
+    @by_letter.has(char) == @rules.in_order.any(rule => rule.letter == char)
+  }
+
+  @write_key(word) catch failure {
+    // An unknown character stops a look, and so may be why a letter before it has no rule.
+    unknown = word.first_where(char => not @marks.has(char) and not @by_letter.has(char))
+    fail if unknown is some(char) { BadWord.unknown_character(char) } else { failure }
+  }
+}
+
+// Fails at the first character that it can't read, or letter that it can't shape.
+fn Shaper.write_key(self, word: [Char]) -> Text fails BadWord {
+  claim key_of(@rules.shapes_of(word)) == if succeeds { some(result.bytes) } else { none }
+  claim if succeeds {
+    every char in word { @marks.has(char) or @by_letter.has(char) }
+  }
+
   proof machine_follows_rules(self, word)
   var key = "", pending: Pending? = none
   var earlier = @earlier.at_edge(), later = @later.found_in(word, @marks)
@@ -469,7 +489,7 @@ spec fn is_grouped(by_letter: Map<Char, List<Compiled>>, rules: [Rule]) -> Bool 
   every letter: Char {
     own = rules.filter(rule => rule.letter == letter)
     if by_letter.get(letter) is some(compiled) {
-      identical(compiled.map(each => each.rule), own)
+      own.size > 0 and identical(compiled.map(each => each.rule), own)
     } else {
       own.size == 0
     }
