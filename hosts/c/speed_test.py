@@ -1,0 +1,51 @@
+"""Times searches on tables that are written out by neighbor, with the program that's in TIME_SEARCHES."""
+
+import os
+import re
+import subprocess
+import unittest
+
+from indexer_test import BREAKS, SAMPLE_TABLE, SAMPLE_TEXT, run
+
+
+def seconds_for(table, words):
+    command = [os.environ["TIME_SEARCHES"], *words]
+    return float(subprocess.check_output(command, input=table.encode(), timeout=120))
+
+
+def written_out(table):
+    """Returns a table that says the same, with a line for each neighbor that a rule left open."""
+    sides = ["none"] + re.findall(r"^(?:letter|separator) (\S+)", table, re.M)
+
+    def each(keyword, lines):
+        for line in lines:
+            if line.startswith("rule") and f" {keyword} " not in line:
+                yield from (line.replace("->", f"{keyword} {side} ->") for side in sides)
+            else:
+                yield line
+
+    return "\n".join(each("before", each("after", table.split("\n"))))
+
+
+def full_alphabet():
+    """Returns the sample table with the 12 letters that it leaves out."""
+    extra = [f"x{code:X}" for code in [0x1827, *range(0x1838, 0x1843)]]
+    letters = "".join(f"letter {name} U+{name[1:]}\nshapes {name}\n" for name in extra)
+    return letters + SAMPLE_TABLE.decode() + "".join(f"rule {name} -> {name}\n" for name in extra)
+
+
+class SpeedTest(unittest.TestCase):
+    def test_the_sample_words_are_quick_and_the_same_with_91700_rules(self):
+        words = re.findall(f"[^{re.escape(BREAKS)}]+", SAMPLE_TEXT.decode())
+        self.assertEqual(len(words), 13)
+        for ending, allowed in [("", 1), ("ignore fvs1 fvs2", 2)]:
+            with self.subTest(ending=ending):
+                short = full_alphabet() + ending
+                long = written_out(short)
+                _, answers, _ = run(short.encode(), SAMPLE_TEXT, "10", *words)
+                self.assertEqual(run(long.encode(), SAMPLE_TEXT, "10", *words), (0, answers, []))
+                self.assertLess(seconds_for(long, words), allowed)
+
+
+if __name__ == "__main__":
+    unittest.main()

@@ -1,0 +1,38 @@
+// Prints how many seconds of CPU time it takes to list ten alternatives of each word, leaving compiling aside.
+//
+//     time_searches WORD... < TABLE
+#include <stdio.h>
+#include <stdlib.h>
+#include <string.h>
+#include <time.h>
+
+#include "lookalike.h"
+
+static clock_t time_searches(const lookalike_Table *table, char **words) {
+  clock_t start = clock();
+  for (; *words; words++) {
+    lookalike_Bytes word = {(const uint8_t *)*words, strlen(*words)};
+    lookalike_AlternativesOrBadWord found = lookalike_Table_alternatives(table, word, 10);
+    if (found.kind != lookalike_AlternativesOrBadWord_ok) exit(1);
+    lookalike_drop_Alternatives(&found.ok);
+  }
+  return clock() - start;
+}
+
+int main(int argc, char **argv) {
+  char *source = NULL;
+  size_t capacity = 0;
+  ssize_t size = getdelim(&source, &capacity, '\0', stdin);
+  if (argc < 2 || size < 0) return 1;
+  lookalike_TableOrBadTable table = lookalike_Table_compile((lookalike_Bytes){(const uint8_t *)source, size});
+  if (table.kind != lookalike_TableOrBadTable_ok) return 1;
+
+  // Other work on the machine can only slow a round, so this takes the quickest in half a second.
+  clock_t end = clock() + CLOCKS_PER_SEC / 2;
+  clock_t least = time_searches(&table.ok, argv + 1);
+  while (clock() < end) {
+    clock_t taken = time_searches(&table.ok, argv + 1);
+    if (taken < least) least = taken;
+  }
+  printf("%f\n", (double)least / CLOCKS_PER_SEC);
+}
