@@ -1,6 +1,7 @@
 """Times searches on tables that are written out by neighbor, with the program that's in TIME_SEARCHES."""
 
 import os
+import random
 import re
 import subprocess
 import unittest
@@ -34,6 +35,19 @@ def full_alphabet():
     return letters + SAMPLE_TABLE.decode() + "".join(f"rule {name} -> {name}\n" for name in extra)
 
 
+def font(size, shapes_of):
+    """Returns a table with a rule for each of `size` letters and each pair of neighbors, in no order."""
+    letters = [chr(0x100 + number) for number in range(size)]
+    sides = ["none"] + letters
+    rules = [
+        f"rule {letter} after {previous} before {following} -> {shapes_of(number, previous, following)}\n"
+        for number, letter in enumerate(letters) for previous in sides for following in sides
+    ]
+    random.Random(size).shuffle(rules)
+    names = [f"letter {letter} {letter}\n" for letter in letters] + [f"shapes to_{side}\n" for side in sides]
+    return "".join(["shapes body\n"] + names + rules)
+
+
 class SpeedTest(unittest.TestCase):
     def test_the_sample_words_are_quick_and_the_same_with_91700_rules(self):
         words = re.findall(f"[^{re.escape(BREAKS)}]+", SAMPLE_TEXT.decode())
@@ -45,6 +59,20 @@ class SpeedTest(unittest.TestCase):
                 _, answers, _ = run(short.encode(), SAMPLE_TEXT, "10", *words)
                 self.assertEqual(run(long.encode(), SAMPLE_TEXT, "10", *words), (0, answers, []))
                 self.assertLess(seconds_for(long, words), allowed)
+
+    def test_time_grows_no_faster_than_the_rules(self):
+        kinds = {
+            "all letters look alike": lambda number, a, b: "body",
+            "each pair of neighbors has its own shapes": lambda number, a, b: f"body to_{a} to_{b}",
+            "half of each": lambda number, a, b: f"body to_{a} to_{b}" if number % 2 else "body",
+        }
+        for kind, shapes_of in kinds.items():
+            with self.subTest(kind):
+                tables = [font(6, shapes_of), font(48, shapes_of)]
+                small, large = [seconds_for(table, ["\u0100" * 4]) / table.count("rule") for table in tables]
+
+                # There are 390 times the rules. Each may cost a little more, since they outgrow the caches.
+                self.assertLess(large / small, 3)
 
 
 if __name__ == "__main__":
