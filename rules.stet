@@ -77,6 +77,7 @@ pub fn Look.stops_at(self, letter: Char) -> Bool { @sought.has(letter) or not @p
 // Returns the key for a sequence of shapes, such as "crown.tooth.".
 pub fn key_for(shapes: [Shape]) -> Text {
   claim result.bytes == written(shapes)
+  claim result.size == 0 or result.bytes.last() == shape_end
 
   var key = ""
   for shape in shapes {
@@ -86,9 +87,6 @@ pub fn key_for(shapes: [Shape]) -> Text {
 
   key
 }
-
-// Returns the name of a key's first shape, which is empty if it has no shapes.
-pub fn first_shape(key: [u8]) -> [u8] { key[..key.find_or_end(shape_end)] }
 
 // ---- What the rules mean, for claims ----
 

@@ -4,7 +4,8 @@
 // beginning, so there it takes a step for each answer that might change a letter's shapes.
 
 import ./looking { Looks }
-import ./rules { Look, Position, Rule, Rules, Setting, first_shape, key_for, without, written }
+import ./pieces { Pieces }
+import ./rules { Look, Position, Rule, Rules, Setting, key_for, without, written }
 
 part proofs/shaping
 
@@ -45,14 +46,13 @@ pub type Shaper {
   marks: List<Char>,
   separators: List<Char>,
   by_letter: Map<Char, List<Compiled>>,
-  // The letters that can begin with each shape. Those that can be invisible are under "".
-  by_first_shape: Map<List<u8>, List<Char>>,
+  pieces: Pieces,
   pub readonly earlier: Looks,
   pub readonly later: Looks,
 }
   claim @marks == @rules.marks and @separators == @rules.separators
   claim is_grouped(@by_letter, @rules.tried())
-  claim is_indexed(@by_first_shape, @by_letter)
+  claim is_indexed(@pieces, @by_letter)
   claim are_numbered(@by_letter, @earlier.all, @later.all)
 
 // A rule, the piece of a key that it writes, and the numbers of its looks.
@@ -81,15 +81,15 @@ pub fn Shaper.new(take rules: Rules) -> Shaper {
   spec given = rules
   rules.in_order.append(rules.fallbacks())
 
-  var by_letter = Map<Char, List<Compiled>>(), by_first_shape = Map<List<u8>, List<Char>>()
+  var by_letter = Map<Char, List<Compiled>>(), all_pieces = Pieces()
   var earlier = Looks(), later = Looks()
   for at, rule in rules.in_order {
     invariant is_grouped(by_letter, rules.in_order[..at])
-    invariant is_indexed(by_first_shape, by_letter)
+    invariant is_indexed(all_pieces, by_letter)
     invariant are_numbered(by_letter, earlier.all, later.all)
 
     piece = key_for(rule.shapes)
-    by_first_shape.get_or_insert(first_shape(piece), []).push_unique(rule.letter)
+    all_pieces.add(piece, rule.letter, rule.marks)
     by_letter.get_or_insert(rule.letter, []).push(Compiled {
       rule,
       piece,
@@ -103,7 +103,7 @@ pub fn Shaper.new(take rules: Rules) -> Shaper {
     marks: rules.marks,
     separators: rules.separators,
     by_letter,
-    by_first_shape,
+    pieces: all_pieces,
     earlier,
     later,
   }
@@ -304,44 +304,14 @@ pub fn Shaper.candidates(self, progress: Progress, rest: [u8]) -> List<Char> {
 
   var chars = List<Char>()
   if progress.pending is some(last) {
-    for at, each in @rules_for(last.letter) {
-      invariant every char: Char {
-        if any done in @rules_for(last.letter)[..at] { @suggests(done, last, rest, char) } {
-          chars.has(char)
-        }
-      }
-
-      after = rest.strip_prefix(each.piece) else continue
-      if last.mark is none { chars.append(each.rule.marks.filter_map(mark => mark)) }
-      if each.rule.marks.has(last.mark) { @add_first_letters(edit chars, after) }
-    }
+    @pieces.add_followers(edit chars, rest, last.letter, last.mark)
   } else {
-    @add_first_letters(edit chars, rest)
+    @pieces.add_first_letters(edit chars, rest)
   }
 
   chars.sort()
   chars.dedup()
   chars
-}
-
-// Adds the letters that a word with this key might begin with.
-fn Shaper.add_first_letters(self, edit chars: List<Char>, key: [u8]) {
-  claim every char: Char {
-    chars.has(char) == ((old chars).has(char) or @may_begin(key, char))
-  }
-
-  if @by_first_shape.get(first_shape(key)) is some(letters) {
-    for at, letter in letters {
-      invariant every char: Char {
-        chars.has(char)
-          == ((old chars).has(char) or letters[..at].has(char) and @has_piece_for(key, char))
-      }
-
-      if @rules_for(letter).any(each => key.starts_with(each.piece)) { chars.push(letter) }
-    }
-  }
-
-  if @by_first_shape.get("") is some(invisible) { chars.extend(invisible) }
 }
 
 fn Shaper.piece_for(self, pending: Pending, next: Char?, earlier: [Bool], later: [Bool]) -> Str
@@ -510,15 +480,10 @@ spec fn is_number_of(look: Look?, number: Size?, all: [Look]) -> Bool {
   if number is some(at) { at < all.size and look == all[at] } else { look is none }
 }
 
-spec fn is_indexed(
-  by_first_shape: Map<List<u8>, List<Char>>,
-  by_letter: Map<Char, List<Compiled>>,
-) -> Bool {
+spec fn is_indexed(all_pieces: Pieces, by_letter: Map<Char, List<Compiled>>) -> Bool {
   every letter, compiled in by_letter {
-    every each in compiled { is_listed(by_first_shape, first_shape(each.piece), letter) }
+    every each in compiled {
+      every mark in each.rule.marks { all_pieces.has(each.piece, letter, mark) }
+    }
   }
-}
-
-spec fn is_listed(by_first_shape: Map<List<u8>, List<Char>>, shape: [u8], letter: Char) -> Bool {
-  by_first_shape.get(shape) is some(letters) and letters.has(letter)
 }

@@ -214,23 +214,6 @@ proof fn rule_is_tried(
 
 // ---- Candidates ----
 
-spec fn Shaper.may_begin(self, key: [u8], letter: Char) -> Bool {
-  shape = key[..key.find_where(byte => byte == rules.shape_end) else key.size]
-  is_listed(@by_first_shape, [], letter)
-    or is_listed(@by_first_shape, shape, letter) and @has_piece_for(key, letter)
-}
-
-spec fn Shaper.has_piece_for(self, key: [u8], letter: Char) -> Bool {
-  any each in @rules_for(letter) { each.piece.bytes.is_prefix_of(key) }
-}
-
-// If this rule shapes the pending letter, `char` might come next.
-spec fn Shaper.suggests(self, each: Compiled, last: Pending, rest: [u8], char: Char) -> Bool {
-  each.piece.bytes.is_prefix_of(rest)
-    and ((last.mark is none and each.rule.marks.has(char))
-      or (each.rule.marks.has(last.mark) and @may_begin(rest[each.piece.size..], char)))
-}
-
 proof fn next_is_candidate(
   shaper: Shaper,
   pending: Pending?,
@@ -241,9 +224,9 @@ proof fn next_is_candidate(
   require word.size > 0 and shaper.key_after(pending, earlier, word) == key
 
   claim if pending is some(last) {
-    any each in shaper.rules_for(last.letter) { shaper.suggests(each, last, key, word[0]) }
+    shaper.pieces.may_follow(key, last.letter, last.mark, word[0])
   } else {
-    shaper.may_begin(key, word[0])
+    shaper.pieces.may_begin(key, word[0])
   }
 
   if shaper.read(pending, word[0]) returns next {
@@ -269,9 +252,11 @@ proof fn some_rule_writes_next(
   require shaper.key_after(pending, earlier, word) == key
   decreases word.size
 
-  claim any each in shaper.rules_for(pending.letter) {
-    each.piece.bytes.is_prefix_of(key)
-      and (pending.mark is none or each.rule.marks.has(pending.mark))
+  claim any size in 0..=key.size {
+    any mark: Char? {
+      shaper.pieces.has(key[..size], pending.letter, mark)
+        and (pending.mark is none or mark == pending.mark)
+    }
   }
 
   if word.size > 0 and shaper.marks.has(word[0]) {
@@ -288,14 +273,9 @@ proof fn letter_may_begin(
 ) {
   require shaper.key_after(pending, earlier, word) == key
 
-  claim shaper.may_begin(key, pending.letter)
+  claim shaper.pieces.may_begin(key, pending.letter)
 
   some_rule_writes_next(shaper, pending, earlier, word, key)
-  if shaper.rules_for(pending.letter).first_where(each => each.piece.bytes.is_prefix_of(key))
-      is some(each) {
-    prove is_listed(shaper.by_first_shape, first_shape(each.piece), pending.letter)
-    if each.rule.shapes.size > 0 { rules.first_is_written_first(each.rule.shapes) }
-  }
 }
 
 // ---- The machine's states ----
