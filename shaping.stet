@@ -3,9 +3,10 @@
 // Given a whole word, it knows what each `later` look finds. A search only has the word's
 // beginning, so there it takes a step for each answer that might change a letter's shapes.
 
+import ./letter_rules { Compiled, LetterRules }
 import ./looking { Looks }
 import ./pieces { Pieces }
-import ./rules { Look, Position, Rule, Rules, Setting, key_for, without, written }
+import ./rules { Look, Position, Rule, Rules, Setting, without, written }
 
 part proofs/shaping
 
@@ -45,7 +46,7 @@ pub type Shaper {
   pub readonly rules: ProofOnly<Rules>,
   marks: List<Char>,
   separators: List<Char>,
-  by_letter: Map<Char, List<Compiled>>,
+  by_letter: Map<Char, LetterRules>,
   pieces: Pieces,
   pub readonly earlier: Looks,
   pub readonly later: Looks,
@@ -54,10 +55,6 @@ pub type Shaper {
   claim is_grouped(@by_letter, @rules.tried())
   claim is_indexed(@pieces, @by_letter)
   claim are_numbered(@by_letter, @earlier.all, @later.all)
-
-// A rule, the piece of a key that it writes, and the numbers of its looks.
-type Compiled { rule: Rule, piece: Text, earlier: Size?, later: Size? }
-  claim @piece.bytes == written(@rule.shapes)
 
 // The last letter that was read. Its shapes aren't known until the next letter is, or the word
 // ends.
@@ -81,21 +78,19 @@ pub fn Shaper.new(take rules: Rules) -> Shaper {
   spec given = rules
   rules.in_order.append(rules.fallbacks())
 
-  var by_letter = Map<Char, List<Compiled>>(), all_pieces = Pieces()
+  var by_letter = Map<Char, LetterRules>(), all_pieces = Pieces()
   var earlier = Looks(), later = Looks()
   for at, rule in rules.in_order {
     invariant is_grouped(by_letter, rules.in_order[..at])
     invariant is_indexed(all_pieces, by_letter)
     invariant are_numbered(by_letter, earlier.all, later.all)
 
-    piece = key_for(rule.shapes)
-    all_pieces.add(piece, rule.letter, rule.marks)
-    by_letter.get_or_insert(rule.letter, []).push(Compiled {
-      rule,
-      piece,
-      earlier: if rule.earlier is some(look) { earlier.number_of(look) } else { none },
-      later: if rule.later is some(look) { later.number_of(look) } else { none },
-    })
+    earlier_number: Size? = if rule.earlier is some(look) { earlier.number_of(look) } else { none }
+    later_number: Size? = if rule.later is some(look) { later.number_of(look) } else { none }
+    compiled = Compiled(rule, earlier_number, later_number)
+    letter = compiled.rule.letter
+    all_pieces.add(compiled.piece, letter, compiled.rule.marks)
+    by_letter.get_or_insert(letter, LetterRules()).add(compiled)
   }
 
   Shaper {
@@ -140,6 +135,7 @@ fn Shaper.write_key(self, word: [Char]) -> Text fails BadWord {
   var earlier = @earlier.at_edge(), later = @later.found_in(word, @marks)
   for at, char in word {
     invariant earlier.size == @earlier.all.size
+    invariant if pending is some(last) { @by_letter.has(last.letter) }
     invariant later == @later.findings(without(@marks, word[at..]))
     invariant @key_after(none, @earlier.findings([]), word)
       == joined(key, @key_after(pending, earlier, word[at..]))
@@ -215,12 +211,13 @@ pub fn Shaper.find_steps(self, edit steps: List<Step>, from: Progress, char: Cha
   }
 
   setting = @setting_of(last, char)
-  var promises = copy from.promises
-  for at, each in @rules_for(last.letter) {
+  own = @by_letter[last.letter]
+  var promises = copy from.promises, tried: Size = 0
+  while own.find(setting, tried) is some(at) {
     invariant promises.size == @later.all.size and @are_steps(steps, from, char, rest)
 
     // The promises are kept by just those words that no rule so far fits.
-    invariant @rule_out(promises, from, last, char, at)
+    invariant @rule_out(promises, from, last, char, tried)
 
     // Every other word has its step.
     invariant every word: List<Char> {
@@ -229,8 +226,12 @@ pub fn Shaper.find_steps(self, edit steps: List<Step>, from: Progress, char: Cha
       }
     }
 
+    decreases own.all.size - tried
+
     proof rule_is_tried(self, from, last, next, at, promises)
-    if not (each.rule.applies_to(setting) and is_found(each.earlier, from.earlier)) { continue }
+    each = own.all[at]
+    tried = at + 1
+    if not is_found(each.earlier, from.earlier) { continue }
 
     if each.later is some(number) and promises[number] != true {
       if promises[number] == false { continue }
@@ -316,6 +317,7 @@ pub fn Shaper.candidates(self, progress: Progress, rest: [u8]) -> List<Char> {
 
 fn Shaper.piece_for(self, pending: Pending, next: Char?, earlier: [Bool], later: [Bool]) -> Str
     fails BadWord {
+  proved require @by_letter.has(pending.letter)
   proved require earlier.size == @earlier.all.size and later.size == @later.all.size
 
   claim every letters: List<Char> {
@@ -325,13 +327,23 @@ fn Shaper.piece_for(self, pending: Pending, next: Char?, earlier: [Bool], later:
   }
 
   setting = @setting_of(pending, next)
-  found = @rules_for(pending.letter).first_where(each => {
-    each.rule.applies_to(setting)
-      and is_found(each.earlier, earlier)
-      and is_found(each.later, later)
-  }) else fail :no_rule(setting)
+  own = @by_letter[pending.letter]
+  var tried: Size = 0
+  while own.find(setting, tried) is some(at) {
+    invariant every number in 0..tried {
+      not (own.fits(number, setting)
+        and is_found(own.all[number].earlier, earlier)
+        and is_found(own.all[number].later, later))
+    }
 
-  found.piece
+    decreases own.all.size - tried
+
+    each = own.all[at]
+    if is_found(each.earlier, earlier) and is_found(each.later, later) { return each.piece }
+    tried = at + 1
+  }
+
+  fail :no_rule(setting)
 }
 
 // A rule that has no look needs nothing to be found.
@@ -345,10 +357,6 @@ fn Shaper.setting_of(self, pending: Pending, next: Char?) -> Setting {
   Pending { previous, letter, mark } = pending
   position = position_of(@are_joined(previous, letter), @are_joined(letter, next))
   Setting { letter, mark, position, previous, next }
-}
-
-fn Shaper.rules_for(self, letter: Char) -> [Compiled] {
-  if @by_letter.get(letter) is some(compiled) { compiled } else { [] }
 }
 
 fn Shaper.are_joined(self, first: Char?, second: Char?) -> Bool {
@@ -399,6 +407,10 @@ spec fn Shaper.key_after(self, pending: Pending?, earlier: [Bool], rest: [Char])
   } else {
     @key_after(next, earlier, rest[1..])
   }
+}
+
+spec fn Shaper.rules_for(self, letter: Char) -> [Compiled] {
+  if @by_letter.get(letter) is some(own) { own.all } else { [] }
 }
 
 spec fn Shaper.piece_of(self, pending: Pending, earlier: [Bool], later: [Char]) -> [u8]? {
@@ -455,11 +467,11 @@ spec fn or_none(chars: [Char]) -> [Char?] { [none] + chars.map(char => some(char
 pub spec fn joined(start: [u8], rest: [u8]?) -> [u8]? { start + try rest }
 
 // Each letter has its own rules, in the table's order.
-spec fn is_grouped(by_letter: Map<Char, List<Compiled>>, rules: [Rule]) -> Bool {
+spec fn is_grouped(by_letter: Map<Char, LetterRules>, rules: [Rule]) -> Bool {
   every letter: Char {
     own = rules.filter(rule => rule.letter == letter)
     if by_letter.get(letter) is some(compiled) {
-      own.size > 0 and identical(compiled.map(each => each.rule), own)
+      own.size > 0 and identical(compiled.all.map(each => each.rule), own)
     } else {
       own.size == 0
     }
@@ -467,9 +479,9 @@ spec fn is_grouped(by_letter: Map<Char, List<Compiled>>, rules: [Rule]) -> Bool 
 }
 
 // Each rule has the number of its own look.
-spec fn are_numbered(by_letter: Map<Char, List<Compiled>>, earlier: [Look], later: [Look]) -> Bool {
+spec fn are_numbered(by_letter: Map<Char, LetterRules>, earlier: [Look], later: [Look]) -> Bool {
   every _, compiled in by_letter {
-    every each in compiled {
+    every each in compiled.all {
       is_number_of(each.rule.earlier, each.earlier, earlier)
         and is_number_of(each.rule.later, each.later, later)
     }
@@ -480,9 +492,9 @@ spec fn is_number_of(look: Look?, number: Size?, all: [Look]) -> Bool {
   if number is some(at) { at < all.size and look == all[at] } else { look is none }
 }
 
-spec fn is_indexed(all_pieces: Pieces, by_letter: Map<Char, List<Compiled>>) -> Bool {
+spec fn is_indexed(all_pieces: Pieces, by_letter: Map<Char, LetterRules>) -> Bool {
   every letter, compiled in by_letter {
-    every each in compiled {
+    every each in compiled.all {
       every mark in each.rule.marks { all_pieces.has(each.piece, letter, mark) }
     }
   }

@@ -52,7 +52,7 @@ test "a mark needs a rule that names it" {
 }
 
 test "shapes whose names run together have different keys" {
-  expect key_for(["ab", "c"]) != key_for(["a", "bc"])
+  expect rules.key_for(["ab", "c"]) != rules.key_for(["a", "bc"])
 }
 
 test "a word that can't be shaped is refused" {

@@ -76,7 +76,7 @@ proof fn piece_follows_rules(shaper: Shaper, pending: Pending, before: [Char], a
 }
 
 proof fn own_rules_are_enough(
-  by_letter: Map<Char, List<Compiled>>,
+  by_letter: Map<Char, LetterRules>,
   tried: [Rule],
   context: rules.Context,
 ) {
@@ -84,7 +84,7 @@ proof fn own_rules_are_enough(
 
   claim identical(
     rules.first_fit(tried, context),
-    (by_letter.get(context.setting.letter) else []).first_where(
+    (by_letter.get(context.setting.letter)?.all else []).first_where(
       each => each.rule.fits(context)
     )?.rule,
   )

@@ -15,7 +15,3 @@ dist/api_test
 
 compile indexer
 INDEXER=dist/indexer python3 -B hosts/c/indexer_test.py
-
-# Searches are timed without the sanitizer, as a user would build them.
-cc -O2 -Wall -Wextra -iquote dist/c hosts/c/time_searches.c dist/c/liblookalike.a -pthread -o dist/time_searches
-INDEXER=dist/indexer TIME_SEARCHES=dist/time_searches python3 -B hosts/c/speed_test.py

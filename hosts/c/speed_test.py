@@ -3,7 +3,9 @@
 import os
 import random
 import re
+import shutil
 import subprocess
+import tempfile
 import unittest
 
 from indexer_test import BREAKS, SAMPLE_TABLE, SAMPLE_TEXT, run
@@ -12,6 +14,14 @@ from indexer_test import BREAKS, SAMPLE_TABLE, SAMPLE_TEXT, run
 def seconds_for(table, words):
     command = [os.environ["TIME_SEARCHES"], *words]
     return float(subprocess.check_output(command, input=table.encode(), timeout=120))
+
+
+def instructions_for(table, words):
+    with tempfile.TemporaryDirectory() as folder:
+        command = ["valgrind", "--tool=callgrind", "--toggle-collect=search_each", f"--callgrind-out-file={folder}/out"]
+        command += [os.environ["TIME_SEARCHES"], *words]
+        done = subprocess.run(command, input=table.encode(), capture_output=True, check=True, timeout=120)
+    return int(re.search(rb"Collected : (\d+)", done.stderr)[1])
 
 
 def written_out(table):
@@ -60,7 +70,9 @@ class SpeedTest(unittest.TestCase):
                 self.assertEqual(run(long.encode(), SAMPLE_TEXT, "10", *words), (0, answers, []))
                 self.assertLess(seconds_for(long, words), allowed)
 
-    def test_time_grows_no_faster_than_the_rules(self):
+    # This counts instructions, since their time depends on whether the table fits the machine's caches.
+    @unittest.skipUnless(shutil.which("valgrind"), "counting instructions needs valgrind")
+    def test_work_grows_no_faster_than_the_rules(self):
         kinds = {
             "all letters look alike": lambda number, a, b: "body",
             "each pair of neighbors has its own shapes": lambda number, a, b: f"body to_{a} to_{b}",
@@ -68,11 +80,9 @@ class SpeedTest(unittest.TestCase):
         }
         for kind, shapes_of in kinds.items():
             with self.subTest(kind):
-                tables = [font(6, shapes_of), font(48, shapes_of)]
-                small, large = [seconds_for(table, ["\u0100" * 4]) / table.count("rule") for table in tables]
-
-                # There are 390 times the rules. Each may cost a little more, since they outgrow the caches.
-                self.assertLess(large / small, 3)
+                tables = [font(6, shapes_of), font(24, shapes_of)]  # The second has 51 times the rules.
+                small, large = [instructions_for(table, ["\u0100" * 4]) / table.count("rule") for table in tables]
+                self.assertLess(large / small, 1.5)
 
 
 if __name__ == "__main__":

@@ -8,15 +8,15 @@
 
 #include "lookalike.h"
 
-static clock_t time_searches(const lookalike_Table *table, char **words) {
-  clock_t start = clock();
+// speed_test.py counts this function's instructions, by its name.
+__attribute__((noinline))
+void search_each(const lookalike_Table *table, char **words) {
   for (; *words; words++) {
     lookalike_Bytes word = {(const uint8_t *)*words, strlen(*words)};
     lookalike_AlternativesOrBadWord found = lookalike_Table_alternatives(table, word, 10);
     if (found.kind != lookalike_AlternativesOrBadWord_ok) exit(1);
     lookalike_drop_Alternatives(&found.ok);
   }
-  return clock() - start;
 }
 
 int main(int argc, char **argv) {
@@ -27,12 +27,7 @@ int main(int argc, char **argv) {
   lookalike_TableOrBadTable table = lookalike_Table_compile((lookalike_Bytes){(const uint8_t *)source, size});
   if (table.kind != lookalike_TableOrBadTable_ok) return 1;
 
-  // Other work on the machine can only slow a round, so this takes the quickest in half a second.
-  clock_t end = clock() + CLOCKS_PER_SEC / 2;
-  clock_t least = time_searches(&table.ok, argv + 1);
-  while (clock() < end) {
-    clock_t taken = time_searches(&table.ok, argv + 1);
-    if (taken < least) least = taken;
-  }
-  printf("%f\n", (double)least / CLOCKS_PER_SEC);
+  clock_t start = clock();
+  search_each(&table.ok, argv + 1);
+  printf("%f\n", (double)(clock() - start) / CLOCKS_PER_SEC);
 }
