@@ -66,6 +66,10 @@ export fn Table.compile(source: [u8]) -> Table fails BadTable {
 
 // Returns the key of a UTF-8 word, which is the name of each of its shapes followed by a period.
 export fn Table.key(self, word: [u8]) -> Text fails BadWord {
+  // The proofs that compare two keys rely on these.
+  claim never panics
+  claim terminates
+
   // **No guessing.**
   claim succeeds == (@shapes_of(word) is not none)
   claim if succeeds {

@@ -38,9 +38,15 @@ pub fn Pieces.add_first_letters(self, edit chars: List<Char>, key: [u8]) {
     if (old chars).has(char) or @may_begin(key, char) { chars.has(char) }
   }
 
-  for size in @sizes {
+  for at, size in @sizes {
+    invariant every char: Char {
+      if (old chars).has(char) or any done in @sizes[..at] { @begins(key, done, char) } {
+        chars.has(char)
+      }
+    }
+
     letters = @writers_of(key, size) else continue
-    for letter, _ in letters { chars.push(letter) }
+    chars.append(letters.keys())
   }
 }
 
@@ -51,7 +57,11 @@ pub fn Pieces.add_followers(self, edit chars: List<Char>, key: [u8], letter: Cha
     if @may_follow(key, letter, mark, char) { chars.has(char) }
   }
 
-  for size in @sizes {
+  for at, size in @sizes {
+    invariant every char: Char {
+      if any done in @sizes[..at] { @follows(key, done, letter, mark, char) } { chars.has(char) }
+    }
+
     letters = @writers_of(key, size) else continue
     marks = letters.get(letter) else continue
     if mark is none { chars.append(marks.filter_map(each => each)) }
@@ -73,15 +83,35 @@ pub spec fn Pieces.has(self, piece: [u8], letter: Char, mark: Char?) -> Bool {
 }
 
 pub spec fn Pieces.may_begin(self, key: [u8], letter: Char) -> Bool {
-  any size in 0..=key.size {
-    any mark: Char? { @has(key[..size], letter, mark) }
-  }
+  any size in @sizes { @begins(key, size, letter) }
 }
 
-// Either `char` is a mark for the letter, or it begins what the letter leaves of the key.
+// The letter can write the key's first `size` bytes.
+spec fn Pieces.begins(self, key: [u8], size: Size, letter: Char) -> Bool {
+  size <= key.size and @writers.get(key[..size]) is some(letters) and letters.has(letter)
+}
+
 pub spec fn Pieces.may_follow(self, key: [u8], letter: Char, mark: Char?, char: Char) -> Bool {
-  any size in 0..=key.size {
-    (mark is none and @has(key[..size], letter, char))
-      or (@has(key[..size], letter, mark) and @may_begin(key[size..], char))
+  any size in @sizes { @follows(key, size, letter, mark, char) }
+}
+
+// The letter can write the key's first `size` bytes, and `char` is its mark or begins the rest.
+spec fn Pieces.follows(self, key: [u8], size: Size, letter: Char, mark: Char?, char: Char) -> Bool {
+  size <= key.size
+    and ((mark is none and @has(key[..size], letter, char))
+      or (@has(key[..size], letter, mark) and @may_begin(key[size..], char)))
+}
+
+// Each piece that a key begins with is looked up.
+pub proof fn piece_is_found(pieces: Pieces, key: [u8], piece: [u8], letter: Char, mark: Char?) {
+  require pieces.has(piece, letter, mark) and piece.is_prefix_of(key)
+
+  claim pieces.may_begin(key, letter)
+  claim if mark is some(char) { pieces.may_follow(key, letter, none, char) }
+  claim every char: Char {
+    if pieces.may_begin(key[piece.size..], char) { pieces.may_follow(key, letter, mark, char) }
   }
+
+  prove key[..piece.size] == piece
+  prove pieces.sizes.has(piece.size)
 }

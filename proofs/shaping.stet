@@ -231,36 +231,15 @@ proof fn next_is_candidate(
 
   if shaper.read(pending, word[0]) returns next {
     if shaper.marks.has(word[0]) {
-      some_rule_writes_next(shaper, next, earlier, word[1..], key)
+      letter_may_begin(shaper, next, earlier, word[1..], key)
     } else if pending is some(last)
         and shaper.piece_of(last, earlier, without(shaper.marks, word)) is some(piece) {
       found = shaper.earlier.with_nearest(earlier, last.letter)
       letter_may_begin(shaper, next, found, word[1..], key[piece.size..])
+      pieces.piece_is_found(shaper.pieces, key, piece, last.letter, last.mark)
     } else {
       letter_may_begin(shaper, next, earlier, word[1..], key)
     }
-  }
-}
-
-proof fn some_rule_writes_next(
-  shaper: Shaper,
-  pending: Pending,
-  earlier: [Bool],
-  word: [Char],
-  key: [u8],
-) {
-  require shaper.key_after(pending, earlier, word) == key
-  decreases word.size
-
-  claim any size in 0..=key.size {
-    any mark: Char? {
-      shaper.pieces.has(key[..size], pending.letter, mark)
-        and (pending.mark is none or mark == pending.mark)
-    }
-  }
-
-  if word.size > 0 and shaper.marks.has(word[0]) {
-    some_rule_writes_next(shaper, Pending { ..pending, mark: word[0] }, earlier, word[1..], key)
   }
 }
 
@@ -272,10 +251,16 @@ proof fn letter_may_begin(
   key: [u8],
 ) {
   require shaper.key_after(pending, earlier, word) == key
+  decreases word.size
 
   claim shaper.pieces.may_begin(key, pending.letter)
+  claim if pending.mark is some(mark) { shaper.pieces.may_follow(key, pending.letter, none, mark) }
 
-  some_rule_writes_next(shaper, pending, earlier, word, key)
+  if word.size > 0 and shaper.marks.has(word[0]) {
+    letter_may_begin(shaper, Pending { ..pending, mark: word[0] }, earlier, word[1..], key)
+  } else if shaper.piece_of(pending, earlier, without(shaper.marks, word)) is some(piece) {
+    pieces.piece_is_found(shaper.pieces, key, piece, pending.letter, pending.mark)
+  }
 }
 
 // ---- The machine's states ----
