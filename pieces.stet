@@ -111,7 +111,4 @@ pub proof fn piece_is_found(pieces: Pieces, key: [u8], piece: [u8], letter: Char
   claim every char: Char {
     if pieces.may_begin(key[piece.size..], char) { pieces.may_follow(key, letter, mark, char) }
   }
-
-  prove key[..piece.size] == piece
-  prove pieces.sizes.has(piece.size)
 }
