@@ -35,14 +35,13 @@ pub fn Pieces.add(edit self, piece: [u8], letter: Char, marks: [Char?]) {
 // Adds the letters that a word with this key might begin with.
 pub fn Pieces.add_first_letters(self, edit chars: List<Char>, key: [u8]) {
   claim every char: Char {
-    if (old chars).has(char) or @may_begin(key, char) { chars.has(char) }
+    chars.has(char) == ((old chars).has(char) or @may_begin(key, char))
   }
 
   for at, size in @sizes {
     invariant every char: Char {
-      if (old chars).has(char) or any done in @sizes[..at] { @begins(key, done, char) } {
-        chars.has(char)
-      }
+      chars.has(char)
+        == ((old chars).has(char) or any done in @sizes[..at] { @begins(key, done, char) })
     }
 
     letters = @writers_of(key, size) else continue
