@@ -1,10 +1,7 @@
 # Notes
 
 ## Open questions about the spec
-**Should a list say that it's shortened when all that it leaves out is spellings with an ignored mark?**
-For now it does. Those spellings have the word's key, and the ticket that left them out didn't change rule 4.
-But with `ignore fvs1 fvs2` in the sample table, nearly every list then says so, whatever its limit. If
-they shouldn't count, rule 4 has to end "every other spelling with that key and no ignored mark".
+None.
 
 ## Rules that must always hold
 1. **Same look, same key.** Two words share a key exactly when the table gives them the same

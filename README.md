@@ -68,6 +68,10 @@ int main(void) {
 - With the sample table, a six-letter word takes about 1 µs for its key and 100 µs for its
   alternatives. A key's time grows in step with the word's length. A search's cost grows with the table,
   the word and the limit, not with how many spellings or dead ends there are.
+- A table may be written out by neighbor, as a font's shapes would be. A rule whose `after` or `before` has just one
+  neighbor is looked up by it, so a search's work grows no faster than the number of such rules. With 91,700,
+  compiling took 0.15 s and 130 MB, and searches for the sample text's 13 words took 1 ms together. A letter's other
+  rules are tried in turn.
 
 **Cap the words and limits that come from strangers.** With the sample table, a word of 20 letters can
 have over ten million alternatives, and listing that many takes 3 GB. Searches for words of a million
@@ -212,11 +216,15 @@ borrows to read.
   with the code or its claims, checks keys and alternatives on generated tables that use the whole
   format. It tries every word of up to four characters, and longer words' spellings of up to seven.
 - That taking all the ignored marks out of a word gives a spelling that can be listed.
-- Which reason any other refusal gives, and each refusal's wording.
+- That the characters which a compiled table has no rule for are just those that no `rule` line is for.
+- Which reason a table is refused for, or a word with no such character, and each refusal's wording.
 - That a key's time grows in step with the word's length, and that a search is quick, even when a word
   has a vast number of spellings or of dead ends. A search is slower when they come in very many lengths,
   since it starts again for each. With an invisible letter that can only repeat at the start, 2,000
   alternatives of a 1,000-letter word took 8 s.
+- A search's speed on tables that are written out by neighbor. [test/speed.sh](test/speed.sh) measures it, and
+  skips the test of its growth if there's no valgrind.
 - The sample table, the C interface, capping a call's memory, sharing a table among threads, and the
-  indexer, including where it splits a text, which is tried at every Unicode character.
+  indexer. That includes its line numbers, separators at a word's edge, reports that can't be written, and
+  where it splits a text, which is tried at every Unicode character.
   [test/hosts.sh](test/hosts.sh) runs the C under AddressSanitizer, and needs cc and python3.
