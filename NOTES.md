@@ -25,34 +25,38 @@ None.
     or separator that has no rules, is refused for the first such character, whatever else is wrong with it.
 
 ## Other rules
+These are the ones that neither SPEC.md nor README.md gives.
+
+### Words and lists
 - A word is taken as it's typed, with no Unicode normalization or trimming.
-- A word with a variant mark that no rule fits is refused, unless an `ignore` line names the mark.
-- A mark on a separator or an invisible letter is ignored like one on any other letter.
-- If no rule fits a letter with its mark or without it, the refusal names the mark, even if `ignore` does too.
-- A word with several ignored marks has the spelling with none of them as an alternative, and not those with some.
-- A mark that a rule fits isn't ignored, even if it changes no shape, so its spelling is still listed.
 - The library has no dictionary, so most alternatives aren't real words.
-- A limit of 0 lists nothing, and still says whether there are other spellings.
-- A table needs no closing line. A rule that an earlier one hides is accepted.
-- A table is refused if it declares a character or a name twice, or gives a rule a condition twice.
+- `ignore` applies to a mark on any letter, even a separator or an invisible one, and only where it gives that
+  letter a rule. So a mark that a rule fits is still listed, even if it changes no shape, and the refusal of a
+  letter that no rule fits either way still names its mark.
+
+### Tables
+- A table may begin with a byte order mark. Its lines are counted by LF.
+- The white space between words, or before a comment, is a space, a tab or a form feed. A `#` after any other
+  character, such as a no-break space or a byte order mark that doesn't begin the table, is refused.
+- A `U+` code is any number of hexadecimal digits, in either case. ASCII whitespace other than a vertical tab
+  can only be declared by code.
+- A table is refused if it declares a character or a name twice, or gives a rule a condition twice. But a shape
+  may share a letter's name, and a rule that an earlier one hides is accepted.
+- `at`, `after`, `before`, `with`, `none` and `->` can't be names, of shapes either.
 - A rule's letters, `after` and `before` take only letters and separators, and `with` only marks, even
   through a group. Those three conditions may also have `none`.
-- A `U+` code is any number of hexadecimal digits, in either case. `#` and ASCII whitespace other than
-  a vertical tab can only be declared by code.
-- `at`, `after`, `before`, `with`, `earlier`, `later`, `past`, `none` and `->` can't be names, of shapes either.
-  A shape may share a letter's name.
-- A comment runs to the next LF, even through a vertical tab, a form feed, U+0085, U+2028 or U+2029.
-- The white space before a comment is a space, a tab or a form feed, as between words. A `#` after any
-  other character, such as a no-break space or a byte order mark that doesn't begin the table, is refused.
-- A table may begin with a byte order mark. Its lines are counted by LF.
 - A line with several faults is refused for the first of these: it isn't UTF-8, it has a CR with no LF, it has
   a `#` that's joined to a word, or its words are wrong.
-- In the sample table, a medial ö or ü is `loop shin` if it has FVS1, or if it's unmarked and only consonants
+
+### The sample table
+- A medial ö or ü is `loop shin` if it has FVS1, or if it's unmarked and only consonants
   precede it in the word. Any other unmarked one is `loop`.
-- In the sample table, an unmarked g that's straight after i, and not straight before a vowel or the vowel
+- An unmarked g that's straight after i, and not straight before a vowel or the vowel
   separator, looks like q only in a back-vowel word. Otherwise it's `bow`, or `bow_tail` when final. The nearest
   earlier vowel other than i decides, or failing that the nearest later one, and with neither it's a front-vowel
   word. That looks past the vowel separator, but never past the narrow space.
+
+### The indexer
 - The indexer splits a text at these characters, whatever the table says. The library splits nothing.
   - ASCII whitespace, the byte order mark, and Mongolian punctuation (U+1800 to U+1806, U+1808 and U+1809)
   - ASCII `! " ( ) , . : ; ? [ ]`
