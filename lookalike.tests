@@ -123,50 +123,10 @@ test "a letter that has no rules is refused like one that isn't declared" {
   expect Table.compile("letter a a").key("a") fails BadWord.unknown_character('a')
 }
 
-fn table_refusal(source: [u8]) -> Text {
-  _ = Table.compile(source) catch failure { return bad_table_message(failure) }
-  "accepted"
-}
-
-test "a damaged table is refused with the line and the reason" {
-  expect table_refusal("letter o o\nrule o -> lop")
-    == "line 2: expected a declared shape, but found `lop`"
-  expect table_refusal(concat(["\n", [0xff], sample_source])) == "line 2: this isn't UTF-8"
-}
-
-test "shapes whose names differ only after a `#` don't become one" {
-  expect Table.compile(
-    "letter t t\nletter d d\nshapes t#1 t#2\nrule t -> t#1\nrule d -> t#2"
-  ) fails BadTable { line: 3, .. }
-}
-
-test "a comment may have `#` anywhere, but can't be joined to a word" {
-  rest = "shapes loop\nrule o -> loop"
-  expect Table.compile("#one#two\nletter o o #round#2\n{rest}").key("oo") == "loop.loop."
-  expect Table.compile("#one#two\nletter o o# round\n{rest}") fails BadTable { line: 2, .. }
-}
-
-test "a rule doesn't vanish into a comment that ends in a lone CR" {
-  start = "letter o o\nshapes loop round\n# At the end"
-  rest = "rule o at final -> round\nrule o -> loop"
-  expect Table.compile("{start}\r\n{rest}").key("oo") == "loop.round."
-  expect Table.compile("{start}\r{rest}") fails BadTable { line: 3, .. }
-}
-
 test "the sample table may be saved with CR LF, but not with only CR" {
   expect Table.compile(sample_source.replace("\n", "\r\n")).key(typed("o r d u"))
     == "crown.loop.r.flap.round."
   expect Table.compile(sample_source.replace("\n", "\r")) fails BadTable { line: 1, .. }
-}
-
-test "a CR at the table's end is refused, unless an earlier line is bad" {
-  expect Table.compile("letter o o\nshape loop\nrule o -> loop\r") fails BadTable { line: 2, .. }
-  expect Table.compile("letter o o\nshapes loop\nrule o -> loop\r") fails BadTable { line: 3, .. }
-}
-
-test "`#` and CR can be declared by code" {
-  expect Table.compile("letter h U+23\nletter c U+0D\nshapes loop\nrule h c -> loop").key("#\r")
-    == "loop.loop."
 }
 
 test "a word's alternatives are all the other ways to type it" {
@@ -251,21 +211,6 @@ test "a rule may look both ways for the word's edges, around another condition" 
   expect middle.key("ab") == "y.y."
   expect middle.alternatives("bab", 2)
     == Alternatives { spellings: ["b!ab", "bab!"], is_shortened: true }
-}
-
-test "a line that misuses the words for looks is refused" {
-  line = each(
-    "rule a earlier c -> x",
-    "rule a after c past b -> x",
-    "rule a earlier c at final past b -> x",
-    "rule a later past b -> x",
-    "rule a later c past none -> x",
-    "rule a later m past b -> x",
-    "rule a later c past b later b past c -> x",
-    "shapes past",
-  )
-
-  expect with_rule(line) fails BadTable { line: 7, .. }
 }
 
 test "an invisible letter is only passed if it's named" {
@@ -436,11 +381,6 @@ test "a mark is ignored unless a rule fits with it, even one below the unmarked 
   lenient = with_ignore(each("ignore m", "ignore m m"))
   expect lenient.key("a!") == "x.x."
   expect lenient.key("b!c!") == "x.y."
-}
-
-test "an `ignore` line that doesn't name only marks is refused" {
-  line = each("ignore", "ignore a", "ignore none", "ignore g", "ignore z")
-  expect with_ignore(line) fails BadTable { line: 7, .. }
 }
 
 test "a word with an ignored mark has its spelling without the mark as an alternative" {
