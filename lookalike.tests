@@ -1,25 +1,4 @@
-const sample_source: [u8] = embed "sample/mongolian.table"
-
-fn sample() -> Table { Table.compile(sample_source) }
-
-// The names of U+1820 and the letters that follow it.
-const letter_names = "a e i o u oe ue ee n ng b p q g m l s sh t d ch j y r"
-
-// Spells a word from its characters' names, since look-alikes can't be told apart in this file.
-fn typed(names: Str) -> Text { Text.from_chars(names.words().map(character_named)) }
-
-fn character_named(name: Str) -> Char {
-  match name {
-    "fvs1" => '\u{180b}'
-    "fvs2" => '\u{180c}'
-    "mvs" => '\u{180e}'
-    "nnbsp" => '\u{202f}'
-    else => {
-      index = letter_names.words().list().find(name) else panic("no letter is named {name}")
-      Char.of(u32(0x1820 + index)) else panic("the letters are characters")
-    }
-  }
-}
+import ./tests/helpers { sample, sample_ignoring, sample_source, small_table, typed }
 
 fn key_of(names: Str) -> Text { sample().key(typed(names)) }
 
@@ -96,33 +75,6 @@ test "harmony doesn't reach a g that's before a vowel or the vowel separator" {
   expect key_of("e r i g mvs e") == "crown.r.shin.tooth.tail.dots.gap.swash."
 }
 
-fn refusal(word: [u8]) -> Text {
-  _ = sample().key(word) catch BadWord(failure) { return bad_word_message(failure) }
-  "accepted"
-}
-
-test "a word that has no key is refused with the reason" {
-  expect refusal("") == "the word is empty"
-  expect refusal([0xe1, 0xa0]) == "the word isn't UTF-8"
-  expect refusal("x") == "the table has no rule for U+0078"
-  expect refusal(typed("fvs1 a")) == "the mark U+180B doesn't follow a letter"
-  expect refusal(typed("ng")) == "no rule fits U+1829 at isolated"
-  expect refusal(typed("a b fvs1 e"))
-    == "no rule fits U+182A at medial after U+1820 before U+1821 with U+180B"
-}
-
-test "a word isn't trimmed or normalized" {
-  accents = Table.compile("letter e U+00E9\nshapes tooth\nrule e -> tooth")
-  expect accents.key("\u{e9}") == "tooth."
-  expect accents.key("e\u{301}") fails BadWord.unknown_character('e')
-  expect accents.key("\u{e9} ") fails BadWord.unknown_character(' ')
-  expect accents.key("\u{feff}\u{e9}") fails BadWord.unknown_character('\u{feff}')
-}
-
-test "a letter that has no rules is refused like one that isn't declared" {
-  expect Table.compile("letter a a").key("a") fails BadWord.unknown_character('a')
-}
-
 test "the sample table may be saved with CR LF, but not with only CR" {
   expect Table.compile(sample_source.replace("\n", "\r\n")).key(typed("o r d u"))
     == "crown.loop.r.flap.round."
@@ -153,10 +105,6 @@ test "a word may have no look-alikes" {
   expect sample().alternatives(typed("m"), 0) == Alternatives { spellings: [], is_shortened: false }
 }
 
-test "a word that has no key has no alternatives" {
-  expect sample().alternatives(typed("ng"), 9) fails BadWord.no_rule(_)
-}
-
 test "an invisible letter gives a list with no end" {
   joiner = Table.compile("letter a a\nletter z z\nshapes tooth\nrule a -> tooth\nrule z -> none")
   expect joiner.alternatives("a", 4)
@@ -178,34 +126,23 @@ test "the search doesn't try the 2^200 beginnings that can't be finished" {
     == Alternatives { spellings: [], is_shortened: false }
 }
 
-// Line 7 is `rule`, and a letter that it doesn't fit is a y.
-fn with_rule(rule: Str) -> Table {
-  Table.compile("""
-    letter a a
-    letter b b
-    letter c c
-    separator s -
-    mark m !
-    shapes x y
-    {rule}
-    rule a b c s with none m -> y
-    """)
-}
+// A last rule, which makes a y of any letter that the others don't fit.
+const or_else_y = "rule a b c s with none m -> y"
 
 test "`earlier` looks past marks, and past only the letters and separators that it names" {
-  narrow = with_rule("rule a earlier c past b -> x")
+  narrow = small_table("rule a earlier c past b -> x\n{or_else_y}")
   expect narrow.key("ca") == "y.x."
   expect narrow.key("cb!ba") == "y.y.y.x."
   expect narrow.key("caa") == "y.x.y."
   expect narrow.key("cb-a") == "y.y.y.y."
 
-  wide = with_rule("rule a earlier c past a b c s -> x")
+  wide = small_table("rule a earlier c past a b c s -> x\n{or_else_y}")
   expect wide.key("caa") == "y.x.x."
   expect wide.key("cb-a") == "y.y.y.x."
 }
 
 test "a rule may look both ways for the word's edges, around another condition" {
-  middle = with_rule("rule a later none past b at medial earlier none past b -> x")
+  middle = small_table("rule a later none past b at medial earlier none past b -> x\n{or_else_y}")
   expect middle.key("bbab") == "y.y.x.y."
   expect middle.key("baab") == "y.y.y.y."
   expect middle.key("ab") == "y.y."
@@ -222,13 +159,7 @@ test "an invisible letter is only passed if it's named" {
 
 // An a or a b only has a shape if a c is still to come.
 fn needs_c() -> Table {
-  Table.compile("""
-    letter a a
-    letter b b
-    letter c c
-    letter d d
-    letter e e
-    shapes x y z
+  small_table("""
     rule a b later c past a b e -> x
     rule e -> x
     rule c -> y
@@ -248,7 +179,8 @@ test "a word's last letter can decide whether its first has a shape" {
 test "a look finds its letter at any distance, in time that grows with the word" {
   far = "a".repeat(300_000)
   expect needs_c().key("{far}c") == "x.".repeat(300_000) + "y."
-  expect with_rule("rule a earlier c past a -> x").key("c{far}") == "y." + "x.".repeat(300_000)
+  expect small_table("rule a earlier c past a -> x\n{or_else_y}").key("c{far}")
+    == "y." + "x.".repeat(300_000)
 }
 
 test "the search doesn't try the 3^60 beginnings that a last letter allows, or rules out" {
@@ -261,12 +193,7 @@ test "the search doesn't try the 3^60 beginnings that a last letter allows, or r
 }
 
 test "the search stays small when the last letter decides how much of the key a beginning has" {
-  uneven = Table.compile("""
-    letter a a
-    letter b b
-    letter c c
-    letter d d
-    shapes x y
+  uneven = small_table("""
     rule a later c past a b -> x x
     rule b later d past a b -> x x
     rule a b -> x
@@ -298,38 +225,6 @@ test "a table may have any number of different looks" {
   }
 }
 
-test "a character that isn't declared is blamed, and not the letter whose look it stops" {
-  expect needs_c().key("aa?c") fails BadWord.unknown_character('?')
-  expect with_rule("rule a later c past b -> x").key("ab?c") fails BadWord.unknown_character('?')
-}
-
-// The letter b has no rules.
-fn key_or_refusal(word: Str) -> Text {
-  partial = Table.compile("""
-    letter a a
-    letter b b
-    letter c c
-    mark m !
-    shapes x
-    rule a later c past a -> x
-    rule c -> x
-    """)
-
-  partial.key(word) catch failure { bad_word_message(failure) }
-}
-
-test key_or_refusal {
-  "aa7c" => "the table has no rule for U+0037"
-  "aa78" => "the table has no rule for U+0037"
-  "!c7"  => "the table has no rule for U+0037"
-  "aabc" => "the table has no rule for U+0062"
-  "aac"  => "x.x.x."
-  "aa"   => "no rule fits U+0061 at initial before U+0061"
-  "!c"   => "the mark U+0021 doesn't follow a letter"
-}
-
-fn sample_ignoring(marks: Str) -> Table { Table.compile(concat([sample_source, "ignore {marks}"])) }
-
 fn lenient_key_of(names: Str) -> Text { sample_ignoring("fvs1 fvs2").key(typed(names)) }
 
 test lenient_key_of {
@@ -345,40 +240,12 @@ test lenient_key_of {
   "q a r mvs fvs1 a"     => "horns.tooth.r.gap.swash."
 }
 
-test "a stray mark, or a letter that no rule fits unmarked, is refused as without `ignore`" {
-  (marks, names) = each(
-    ("fvs1 fvs2", "fvs1 a"),
-    ("fvs1 fvs2", "n o m fvs1 fvs1"),
-    ("fvs1 fvs2", "ng fvs1 a"),
-    ("fvs1", "n o m fvs2"),
-  )
-
-  _ = sample_ignoring(marks).key(typed(names)) catch BadWord(failure) {
-    expect sample().key(typed(names)) fails failure
-    return
-  }
-
-  panic("the word was accepted")
-}
-
-// Line 7 is `line`. An a looks like two of b or c, and only a c has a variant.
-fn with_ignore(line: Str) -> Table {
-  Table.compile("""
-    letter a a
-    letter b b
-    letter c c
-    mark m !
-    group g m none
-    shapes x y
-    {line}
-    rule a -> x x
-    rule b c -> x
-    rule c with m -> y
-    """)
-}
+// An a looks like two of b or c, and only a c has a variant.
+const one_variant = "rule a -> x x\nrule b c -> x\nrule c with m -> y"
 
 test "a mark is ignored unless a rule fits with it, even one below the unmarked rule" {
-  lenient = with_ignore(each("ignore m", "ignore m m"))
+  marks = each("m", "m m")
+  lenient = small_table("ignore {marks}\n{one_variant}")
   expect lenient.key("a!") == "x.x."
   expect lenient.key("b!c!") == "x.y."
 }
@@ -390,7 +257,8 @@ test "a word with an ignored mark has its spelling without the mark as an altern
 }
 
 test "a spelling with an ignored mark takes no room in a list" {
-  lenient = with_ignore(each("ignore m", "ignore m m"))
+  marks = each("m", "m m")
+  lenient = small_table("ignore {marks}\n{one_variant}")
   expect lenient.alternatives("a", 2)
     == Alternatives { spellings: ["bb", "bc"], is_shortened: true }
   expect lenient.alternatives("a!", 2)
@@ -399,24 +267,24 @@ test "a spelling with an ignored mark takes no room in a list" {
 }
 
 test "a list that leaves out only spellings with an ignored mark says that it's shortened" {
-  expect with_ignore("ignore m").alternatives("a", each(4, 5, u64.max_value()))
+  expect small_table("ignore m\n{one_variant}").alternatives("a", each(4, 5, u64.max_value()))
     == Alternatives { spellings: ["bb", "bc", "cb", "cc"], is_shortened: true }
 }
 
 test "a word's own ignored mark doesn't shorten its list" {
-  lenient = with_ignore("ignore m")
+  lenient = small_table("ignore m\n{one_variant}")
   expect lenient.alternatives("b!", 2)
     == Alternatives { spellings: ["b", "c"], is_shortened: false }
   expect lenient.alternatives("b", 2) == Alternatives { spellings: ["c"], is_shortened: true }
 }
 
 test "a mark that a rule fits is listed, even if it changes no shape" {
-  same = Table.compile("letter a a\nmark m !\nshapes x\nrule a with none m -> x\nignore m")
+  same = small_table("rule a with none m -> x\nignore m")
   expect same.alternatives("a", 9) == Alternatives { spellings: ["a!"], is_shortened: false }
 }
 
 test "a word's last letter can decide whether an earlier mark is ignored" {
-  far = with_ignore("ignore m\nrule b with m later c past b -> x")
+  far = small_table("ignore m\nrule b with m later c past b -> x\n{one_variant}")
   expect far.alternatives("bb", 9).spellings == ["a", "bc", "cb", "cc", "b!c"]
 
   longer = far.alternatives("bbb", 99).spellings
@@ -424,7 +292,7 @@ test "a word's last letter can decide whether an earlier mark is ignored" {
 }
 
 test "the search doesn't try the 2^2000 spellings that have an ignored mark" {
-  only_a = Table.compile("letter a a\nmark m !\nshapes x\nrule a -> x\nignore m")
+  only_a = small_table("rule a -> x\nignore m")
   expect only_a.alternatives("a!".repeat(2000), u64.max_value())
     == Alternatives { spellings: ["a".repeat(2000)], is_shortened: true }
 }

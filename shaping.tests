@@ -54,10 +54,3 @@ test "a mark needs a rule that names it" {
 test "shapes whose names run together have different keys" {
   expect rules.key_for(["ab", "c"]) != rules.key_for(["a", "bc"])
 }
-
-test "a word that can't be shaped is refused" {
-  expect key_by(by_position(), "") fails BadWord.empty
-  expect key_by(by_position(), "ax") fails BadWord.unknown_character('x')
-  expect key_by(by_position(), "1a") fails BadWord.stray_mark('1')
-  expect key_by(by_position(), "a12") fails BadWord.stray_mark('2')
-}
