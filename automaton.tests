@@ -1,10 +1,9 @@
-// Each state is whether it's final, and where `a` and `b` lead.
-fn automaton(rows: [(Bool, Size?, Size?)]) -> Automaton {
-  states = rows.map(((is_final, on_a, on_b)) => {
-    var edges = List<Edge>()
-    if on_a is some(target) { edges.push(Edge { char: 'a', target }) }
-    if on_b is some(target) { edges.push(Edge { char: 'b', target }) }
-    State { is_final, edges }
+// Each state is whether it's final, and every state that `a` and `b` lead to.
+fn automaton(rows: [(Bool, List<Size>, List<Size>)]) -> Automaton {
+  states = rows.map(((is_final, on_a, on_b)) => State {
+    is_final,
+    edges: on_a.map(target => Edge { char: 'a', target })
+      + on_b.map(target => Edge { char: 'b', target }),
   })
 
   Automaton { states }
@@ -16,12 +15,12 @@ fn shown(listing: Listing) -> Text {
 }
 
 test "words come shortest first, and then in order" {
-  endless = automaton([(false, 1, 1), (true, 1, 1)])
+  endless = automaton([(false, [1], [1]), (true, [1], [1])])
   expect shown(endless.list(7, [])) == "a b aa ab ba bb aaa ..."
 }
 
 test "a list is shortened only if a word is left out" {
-  two_words = automaton([(false, 1, 1), (true, none, none)])
+  two_words = automaton([(false, [1], [1]), (true, [], [])])
   expect shown(two_words.list(0, [])) == " ..."
   expect shown(two_words.list(1, [])) == "a ..."
   expect shown(two_words.list(2, [])) == "a b"
@@ -29,34 +28,24 @@ test "a list is shortened only if a word is left out" {
 }
 
 test "the skipped word takes no room, and doesn't count as left out" {
-  two_words = automaton([(false, 1, 1), (true, none, none)])
+  two_words = automaton([(false, [1], [1]), (true, [], [])])
   expect shown(two_words.list(1, ['a'])) == "b"
   expect shown(two_words.list(1, ['b'])) == "a"
 }
 
 test "a cycle that never finishes a word isn't followed" {
-  expect shown(automaton([(false, 1, 2), (false, 1, 1), (true, none, none)]).list(9, [])) == "b"
-  expect shown(automaton([(false, 0, 0)]).list(9, [])) == ""
+  dead_end = automaton([(false, [1], [2]), (false, [1], [1]), (true, [], [])])
+  expect shown(dead_end.list(9, [])) == "b"
+  expect shown(automaton([(false, [0], [0])]).list(9, [])) == ""
 }
 
 test "lengths that have no words are passed over" {
-  every_third = automaton([(false, 1, none), (true, 2, none), (false, 0, none)])
+  every_third = automaton([(false, [1], []), (true, [2], []), (false, [0], [])])
   expect shown(every_third.list(3, [])) == "a aaaa aaaaaaa ..."
 }
 
-// Each state is whether it's final, and every state that `a` and `b` lead to.
-fn forking(rows: [(Bool, List<Size>, List<Size>)]) -> Automaton {
-  states = rows.map(((is_final, on_a, on_b)) => State {
-    is_final,
-    edges: on_a.map(target => Edge { char: 'a', target })
-      + on_b.map(target => Edge { char: 'b', target }),
-  })
-
-  Automaton { states }
-}
-
 test "words on different paths are listed in order, and once each" {
-  fork = forking([(false, [1, 2], []), (false, [], [3]), (false, [3], [3]), (true, [], [])])
+  fork = automaton([(false, [1, 2], []), (false, [], [3]), (false, [3], [3]), (true, [], [])])
   expect shown(fork.list(9, [])) == "aa ab"
 }
 
@@ -68,5 +57,5 @@ test "the search doesn't follow each of the 2^200 paths that spell one word" {
   }
 
   rows.extend([(true, [], []), (true, [], [])])
-  expect forking(rows).list(9, []) == Listing { words: [word], is_shortened: false }
+  expect automaton(rows).list(9, []) == Listing { words: [word], is_shortened: false }
 }
