@@ -1,4 +1,4 @@
-"""Runs the built indexer, whose path is in INDEXER, from the project's folder."""
+"""Tests the built indexer, whose path is in INDEXER. test/hosts.sh runs this from the project's folder."""
 
 import itertools
 import os
@@ -6,54 +6,21 @@ import random
 import re
 import resource
 import signal
-import subprocess
-import tempfile
 import unittest
-from pathlib import Path
 
-SAMPLE_TABLE = Path("sample/mongolian.table").read_bytes()
-SAMPLE_TEXT = Path("sample/text.txt").read_bytes()
+from harness import BREAKS, SAMPLE_TABLE, SAMPLE_TEXT, run
+
 LOOPS = b"letter o o\nletter u u\nshapes loop\nrule o u -> loop\n"
 ORDU = "\u1823\u1837\u1833\u1824"
 URTU = "\u1824\u1837\u1832\u1824"
 DU = "\u1833\u1824"
 MVS = "\u180e"
 NNBSP = "\u202f"
+SHORTENED = "  (shortened: there are more spellings)"
 STDOUT, STDERR = 1, 2
-
-
-def span(first, last):
-    return "".join(map(chr, range(first, last + 1)))
-
-
-# Where NOTES.md says that a text is split.
-BREAKS = (
-    " \t\n\v\f\r\ufeff" + span(0x1800, 0x1806) + "\u1808\u1809"
-    + '!"(),.:;?[]'
-    + "\u00a0\u00ab\u00bb\u201c\u201d\u2026\u2048\u2049"
-    + span(0x3000, 0x3002) + span(0x3008, 0x3011) + "\u3014\u3015"
-    + span(0xFE10, 0xFE19) + span(0xFE35, 0xFE48)
-    + "\uff01\uff08\uff09\uff0c\uff1a\uff1b\uff1f"
-)
 
 # The characters of the Mongolian block that join their neighbors, by Unicode's ArabicShaping.txt.
 JOINING = [0x1807, 0x180A, *range(0x1820, 0x1878 + 1), *range(0x1887, 0x18A8 + 1), 0x18AA]
-
-
-def run(table, text, *arguments, fault=None):
-    """Returns the exit status and the lines of each output. `fault` runs first, in the indexer's process."""
-    with tempfile.TemporaryDirectory() as folder:
-        Path(folder, "table").write_bytes(table)
-        Path(folder, "text").write_bytes(text)
-        command = [os.path.abspath(os.environ["INDEXER"]), "table", "text", *arguments]
-        done = subprocess.run(command, cwd=folder, capture_output=True, timeout=120, preexec_fn=fault)
-        assert Path(folder, "text").read_bytes() == text, "the text was changed"
-    return done.returncode, lines_of(done.stdout), lines_of(done.stderr)
-
-
-def lines_of(output):
-    """Splits at line feeds alone, since a word may hold the other characters that can end a line."""
-    return output.decode().removesuffix("\n").split("\n") if output else []
 
 
 def shown(word):
@@ -66,30 +33,26 @@ def found(out):
     return [(int(match[1]), match[2]) for match in matches if match]
 
 
-def full_disk(output=STDERR):
-    os.dup2(os.open("/dev/full", os.O_WRONLY), output)
-
-
-def closed_file():
-    os.close(STDERR)
-
-
-def broken_pipe(output=STDERR):
-    reading, writing = os.pipe()
-    os.close(reading)
-    os.dup2(writing, output)
-
-
-def room_for(size):
-    """Returns a fault that lets only this many bytes be written to standard error."""
-    def limited_file():
-        os.dup2(os.open("errors", os.O_WRONLY | os.O_CREAT), STDERR)
-        resource.setrlimit(resource.RLIMIT_FSIZE, (size, size))
-
-    return limited_file
+def unknown(line, char):
+    """Returns the report of a word that has an unknown character."""
+    return f"line {line}: a word isn't indexed: the table has no rule for U+{ord(char):04X}"
 
 
 class IndexerTest(unittest.TestCase):
+    def answers(self, table, text, limit, *queries, status=0, reports=()):
+        """Runs the indexer, checks its exit status and its reports, and returns the lines that it printed."""
+        exited, out, errors = run(table, text, limit, *queries)
+        # There may be a million reports, which is too many for unittest to show the difference of.
+        for error, report in itertools.zip_longest(errors, reports):
+            self.assertEqual(error, report)
+        self.assertEqual(exited, status)
+        return out
+
+    def assert_finds(self, table, text, queries, expected, status=0, reports=()):
+        self.assertEqual(found(self.answers(table, text, "0", *queries, status=status, reports=reports)), expected)
+
+
+class AnswerTest(IndexerTest):
     def test_finds_look_alikes_as_they_were_typed(self):
         expected = [
             shown(ORDU),
@@ -98,7 +61,7 @@ class IndexerTest(unittest.TestCase):
             "  found on line 2: " + shown("\u1824\u1837\u1832\u1824"),
             "  found on line 3: " + shown("\u1823\u1837\u1833\u1823"),
             "  also typed: " + shown("\u1823\u1837\u1832\u1823"),
-            "  (shortened: there are more spellings)",
+            SHORTENED,
         ]
         self.assertEqual(run(SAMPLE_TABLE, SAMPLE_TEXT, "1", ORDU), (0, expected, []))
 
@@ -106,56 +69,42 @@ class IndexerTest(unittest.TestCase):
         expected = ["o 006F", "  key: loop.", "  also typed: u 0075"]
         self.assertEqual(run(LOOPS, b"", "1", "o"), (0, expected, []))
 
-    def test_damaged_words_are_reported_and_the_rest_are_indexed(self):
-        status, out, errors = run(LOOPS, b"\xef\xbb\xbfo ox\r\n\xe1\xa0 u", "0", "o")
-        self.assertEqual(status, 0)
-        self.assertEqual(out[2:4], ["  found on line 1: o 006F", "  found on line 2: u 0075"])
-        self.assertEqual(errors, [
-            "line 1: a word isn't indexed: the table has no rule for U+0078",
-            "line 2: a word isn't indexed: the word isn't UTF-8",
-        ])
+    def test_finds_every_look_alike_in_order_and_nothing_else(self):
+        # Some of these keys begin with others, some are equally long, and some are empty.
+        table = LOOPS + b"letter t t\nletter z z\nshapes tail\nrule t -> tail\nrule z -> none"
+        words = ["".join(word) for size in (3, 1, 2) for word in itertools.product("zuto", repeat=size)]
 
+        def look(word):
+            return word.replace("u", "o").replace("z", "")
+
+        expected = [
+            (line, word) for query in words for line, word in enumerate(words, 1)
+            if look(word) == look(query)
+        ]
+        self.assert_finds(table, "\n".join(words).encode(), words, expected)
+
+
+class SplittingTest(IndexerTest):
     def test_splits_at_the_breaks_and_at_no_other_character(self):
         codes = itertools.chain(range(0xD800), range(0xE000, 0x110000))
         others = [char for char in map(chr, codes) if char not in BREAKS + "ou"]
         text = " ".join(f"o{char}u" for char in others)
-        status, out, errors = run(LOOPS, text.encode(), "0", "o")
-        self.assertEqual((status, found(out)[:1], len(errors)), (0, [], len(others)))
-        for char, error in zip(others, errors):
-            self.assertEqual(
-                error, f"line 1: a word isn't indexed: the table has no rule for U+{ord(char):04X}")
+        self.assert_finds(LOOPS, text.encode(), ["o"], [], reports=[unknown(1, char) for char in others])
 
         for char in BREAKS:
             with self.subTest(char=char):
-                status, out, errors = run(LOOPS, f"{char}o{char}u{char}".encode(), "0", "o")
                 expected = [(2, "o"), (3, "u")] if char in "\n\r" else [(1, "o"), (1, "u")]
-                self.assertEqual((status, found(out), errors), (0, expected, []))
-
-    def test_lf_and_cr_lf_and_a_lone_cr_each_end_one_line(self):
-        text = f"{ORDU}\r{ORDU}\r\n{ORDU}\n\r{ORDU}\r\r\n7\r"
-        status, out, errors = run(SAMPLE_TABLE, text.encode(), "0", ORDU)
-        self.assertEqual((status, found(out)), (0, [(line, ORDU) for line in [1, 2, 3, 5]]))
-        self.assertEqual(errors, ["line 7: a word isn't indexed: the table has no rule for U+0037"])
-
-    def test_matches_and_reports_have_their_lines_among_any_line_endings(self):
-        gaps = [bytes(gap) for size in range(1, 5) for gap in itertools.product(b"\r\n\f ", repeat=size)]
-        text = b"".join(gap + b"o x" for gap in gaps)
-        lines = [number for number, line in enumerate(text.splitlines(), 1) for _ in range(line.count(b"o"))]
-        status, out, errors = run(LOOPS, text, "0", "o")
-        self.assertEqual((status, found(out)), (0, [(line, "o") for line in lines]))
-        self.assertEqual([error.split(":")[0] for error in errors], [f"line {line}" for line in lines])
+                self.assert_finds(LOOPS, f"{char}o{char}u{char}".encode(), ["o"], expected)
 
     def test_finds_words_beside_punctuation(self):
         text = f"\u300a{ORDU}\u300b\n{URTU}?\n({ORDU})\n{URTU}\u00a0{ORDU}\n{ORDU}\ufe16"
-        status, out, errors = run(SAMPLE_TABLE, text.encode(), "0", ORDU)
         expected = [(1, ORDU), (2, URTU), (3, ORDU), (4, URTU), (4, ORDU), (5, ORDU)]
-        self.assertEqual((status, found(out), errors), (0, expected, []))
+        self.assert_finds(SAMPLE_TABLE, text.encode(), [ORDU], expected)
 
     def test_a_digit_or_a_suffix_is_not_punctuation(self):
         text = f"{ORDU}7\n{ORDU}\u202f\u1833\u1824".encode()
-        unindexed = "line 1: a word isn't indexed: the table has no rule for U+0037"
-        status, out, errors = run(SAMPLE_TABLE, text, "0", ORDU)
-        self.assertEqual((status, found(out), errors), (0, [], [unindexed]))
+        unindexed = unknown(1, "7")
+        self.assert_finds(SAMPLE_TABLE, text, [ORDU], [], reports=[unindexed])
 
         refused = f"can't search for {ORDU}?: the table has no rule for U+003F"
         self.assertEqual(run(SAMPLE_TABLE, text, "0", ORDU + "?"), (1, [], [unindexed, refused]))
@@ -164,30 +113,55 @@ class IndexerTest(unittest.TestCase):
         stem = "\u182d\u1821\u1837"
         word = stem + "\u202f\u1826\u1828"
         for query, expected in [(word, [(1, word)]), (stem, [(2, stem)])]:
-            status, out, errors = run(SAMPLE_TABLE, f"{word}\n{stem}".encode(), "0", query)
-            self.assertEqual((status, found(out), errors), (0, expected, []))
+            self.assert_finds(SAMPLE_TABLE, f"{word}\n{stem}".encode(), [query], expected)
 
+    def test_a_syllable_boundary_marker_stays_inside_its_word(self):
+        table = SAMPLE_TABLE + b"letter boundary U+1807\nrule boundary at medial -> tooth"
+        word = ORDU + "\u1807\u1822"
+        for query, expected in [(word, [(1, word)]), (ORDU, [])]:
+            with self.subTest(query=query):
+                self.assert_finds(table, word.encode(), [query], expected)
+
+    def test_a_rule_for_a_break_changes_nothing(self):
+        table = LOOPS + "".join(f"letter c{n} U+{n:X}\nrule c{n} -> loop\n" for n in map(ord, BREAKS)).encode()
+        words = [f"o{char}u" for char in BREAKS]
+        refusals = "\n".join(
+            f"can't search for {word}: the text is split into words at one of its characters" for word in words)
+        out = self.answers(table, " ".join(words).encode(), "0", "o", *words, status=1, reports=refusals.split("\n"))
+        self.assertEqual([word for _, word in found(out)], ["o", "u"] * len(BREAKS))
+
+
+class LineNumberTest(IndexerTest):
+    def test_lf_and_cr_lf_and_a_lone_cr_each_end_one_line(self):
+        text = f"{ORDU}\r{ORDU}\r\n{ORDU}\n\r{ORDU}\r\r\n7\r"
+        expected = [(line, ORDU) for line in [1, 2, 3, 5]]
+        self.assert_finds(SAMPLE_TABLE, text.encode(), [ORDU], expected, reports=[unknown(7, "7")])
+
+    def test_matches_and_reports_have_their_lines_among_any_line_endings(self):
+        gaps = [bytes(gap) for size in range(1, 5) for gap in itertools.product(b"\r\n\f ", repeat=size)]
+        text = b"".join(gap + b"o x" for gap in gaps)
+        lines = [number for number, line in enumerate(text.splitlines(), 1) for _ in range(line.count(b"o"))]
+        reports = [unknown(line, "x") for line in lines]
+        self.assert_finds(LOOPS, text, ["o"], [(line, "o") for line in lines], reports=reports)
+
+
+class EdgeSeparatorTest(IndexerTest):
     def test_finds_a_word_with_a_separator_at_its_edge(self):
         text = f"{ORDU}{NNBSP}!\n«{NNBSP}{ORDU}{NNBSP}»\n{URTU}\n{ORDU}{MVS}{NNBSP}\n{ORDU}{NNBSP}{DU}"
         hits = [(1, ORDU + NNBSP), (2, NNBSP + ORDU + NNBSP), (3, URTU), (4, ORDU + MVS + NNBSP)]
         for query, expected in [(ORDU, hits), (ORDU + NNBSP, hits[:1])]:
-            status, out, errors = run(SAMPLE_TABLE, text.encode(), "0", query)
-            self.assertEqual((status, found(out), errors), (0, expected, []))
+            self.assert_finds(SAMPLE_TABLE, text.encode(), [query], expected)
 
     def test_a_suffix_is_found_alone_only_after_a_break(self):
         for stem, expected in [(f"«{ORDU}»", [(1, NNBSP + DU)]), (ORDU, [])]:
             for query in [NNBSP + DU, DU]:
-                status, out, errors = run(SAMPLE_TABLE, (stem + NNBSP + DU).encode(), "0", query)
-                self.assertEqual((status, found(out), errors), (0, expected, []))
+                self.assert_finds(SAMPLE_TABLE, (stem + NNBSP + DU).encode(), [query], expected)
 
     def test_a_word_with_a_separator_at_its_edge_is_listed_once_or_reported_once(self):
         table = b"letter a a\nseparator s U+202F\nshapes x\nrule a -> x\nrule s -> none"
-        status, out, errors = run(table, f"a{NNBSP}\na{MVS}\n{MVS}\na7{NNBSP}".encode(), "0", "a")
-        self.assertEqual((status, found(out)), (0, [(1, "a" + NNBSP), (2, "a" + MVS)]))
-        self.assertEqual(errors, [
-            "line 3: a word isn't indexed: the table has no rule for U+180E",
-            "line 4: a word isn't indexed: the table has no rule for U+0037",
-        ])
+        text = f"a{NNBSP}\na{MVS}\n{MVS}\na7{NNBSP}"
+        expected = [(1, "a" + NNBSP), (2, "a" + MVS)]
+        self.assert_finds(table, text.encode(), ["a"], expected, reports=[unknown(3, MVS), unknown(4, "7")])
 
     def test_no_separator_hides_a_word_whatever_the_table_says_of_it(self):
         words = [
@@ -206,23 +180,23 @@ class IndexerTest(unittest.TestCase):
 
             looks = [{look(word), look(word.strip(MVS + NNBSP))} - {None} for word in words]
             queries = {look(word): word for word in words if look(word) is not None}
+            expected = [(at + 1, word) for query in queries for at, word in enumerate(words) if query in looks[at]]
+            reports = [
+                unknown(at + 1, next(char for char in word if char not in known))
+                for at, word in enumerate(words) if not looks[at]
+            ]
             with self.subTest(shapes=shapes):
-                status, out, errors = run(table.encode(), "\n".join(words).encode(), "0", *queries.values())
-                self.assertEqual(status, 0)
-                self.assertEqual(found(out), [
-                    (at + 1, word) for query in queries for at, word in enumerate(words) if query in looks[at]])
-                self.assertEqual(errors, [
-                    f"line {at + 1}: a word isn't indexed: the table has no rule for "
-                    + next(f"U+{ord(char):04X}" for char in word if char not in known)
-                    for at, word in enumerate(words) if not looks[at]])
+                text = "\n".join(words)
+                self.assert_finds(table.encode(), text.encode(), queries.values(), expected, reports=reports)
 
-    def test_a_syllable_boundary_marker_stays_inside_its_word(self):
-        table = SAMPLE_TABLE + b"letter boundary U+1807\nrule boundary at medial -> tooth"
-        word = ORDU + "\u1807\u1822"
-        for query, expected in [(word, [(1, word)]), (ORDU, [])]:
-            with self.subTest(query=query):
-                status, out, errors = run(table, word.encode(), "0", query)
-                self.assertEqual((status, found(out), errors), (0, expected, []))
+
+class NoSilentMissTest(IndexerTest):
+    def test_damaged_words_are_reported_and_the_rest_are_indexed(self):
+        out = self.answers(LOOPS, b"\xef\xbb\xbfo ox\r\n\xe1\xa0 u", "0", "o", reports=[
+            "line 1: a word isn't indexed: the table has no rule for U+0078",
+            "line 2: a word isn't indexed: the word isn't UTF-8",
+        ])
+        self.assertEqual(out[2:4], ["  found on line 1: o 006F", "  found on line 2: u 0075"])
 
     def test_a_word_that_is_in_the_text_is_never_missed_silently(self):
         # Each character up to the end of CJK punctuation, and from U+FE00 to U+FFFF, has its own shape.
@@ -264,25 +238,21 @@ class IndexerTest(unittest.TestCase):
                     [error.split(": a word isn't indexed")[0] for error in errors],
                     [f"line {number}" for number, word in words if word.strip("ou")])
 
-    def test_finds_every_look_alike_in_order_and_nothing_else(self):
-        # Some of these keys begin with others, some are equally long, and some are empty.
-        table = LOOPS + b"letter t t\nletter z z\nshapes tail\nrule t -> tail\nrule z -> none"
-        words = ["".join(word) for size in (3, 1, 2) for word in itertools.product("zuto", repeat=size)]
 
-        def look(word):
-            return word.replace("u", "o").replace("z", "")
+class RefusalTest(IndexerTest):
+    def test_a_wrong_call_gets_the_usage(self):
+        for limit in ["-1", "", "1x", str(2**64)]:
+            self.assertEqual(
+                run(LOOPS, b"", limit, "o"), (2, [], ["usage: indexer TABLE TEXT LIMIT WORD..."]))
 
-        status, out, errors = run(table, "\n".join(words).encode(), "0", *words)
-        expected = [
-            (line, word) for query in words for line, word in enumerate(words, 1)
-            if look(word) == look(query)
-        ]
-        self.assertEqual((status, found(out), errors), (0, expected, []))
+    def test_a_bad_table_is_refused(self):
+        self.assertEqual(
+            run(b"shapes", b"", "1", "o"), (1, [], ["table: line 1: expected a shape's name"]))
 
-    def test_a_refused_query_does_not_stop_the_others(self):
-        status, out, errors = run(LOOPS, b"u", "0", "x", "o")
-        self.assertEqual((status, found(out)), (1, [(1, "u")]))
-        self.assertEqual(errors, ["can't search for x: the table has no rule for U+0078"])
+    def test_a_query_with_no_key_is_refused(self):
+        self.assertEqual(
+            run(LOOPS, b"", "1", "x"),
+            (1, [], ["can't search for x: the table has no rule for U+0078"]))
 
     def test_a_query_that_the_text_would_be_split_in_is_refused(self):
         table = LOOPS + b"separator stop U+1803\nshapes dots\nrule stop -> dots"
@@ -290,24 +260,35 @@ class IndexerTest(unittest.TestCase):
             error = f"can't search for {query}: the text is split into words at one of its characters"
             self.assertEqual(run(table, query.encode(), "0", query), (1, [], [error]))
 
-    def test_a_rule_for_a_break_changes_nothing(self):
-        table = LOOPS + "".join(f"letter c{n} U+{n:X}\nrule c{n} -> loop\n" for n in map(ord, BREAKS)).encode()
-        words = [f"o{char}u" for char in BREAKS]
-        status, out, errors = run(table, " ".join(words).encode(), "0", "o", *words)
-        self.assertEqual((status, [word for _, word in found(out)]), (1, ["o", "u"] * len(BREAKS)))
-        self.assertEqual("\n".join(errors), "\n".join(
-            f"can't search for {word}: the text is split into words at one of its characters" for word in words))
+    def test_a_refused_query_does_not_stop_the_others(self):
+        refused = "can't search for x: the table has no rule for U+0078"
+        self.assert_finds(LOOPS, b"u", ["x", "o"], [(1, "u")], status=1, reports=[refused])
 
-    def test_refusals(self):
-        self.assertEqual(
-            run(b"shapes", b"", "1", "o"), (1, [], ["table: line 1: expected a shape's name"]))
-        self.assertEqual(
-            run(LOOPS, b"", "1", "x"),
-            (1, [], ["can't search for x: the table has no rule for U+0078"]))
-        for limit in ["-1", "", "1x", str(2**64)]:
-            self.assertEqual(
-                run(LOOPS, b"", limit, "o"), (2, [], ["usage: indexer TABLE TEXT LIMIT WORD..."]))
 
+def full_disk(output=STDERR):
+    os.dup2(os.open("/dev/full", os.O_WRONLY), output)
+
+
+def closed_file():
+    os.close(STDERR)
+
+
+def broken_pipe(output=STDERR):
+    reading, writing = os.pipe()
+    os.close(reading)
+    os.dup2(writing, output)
+
+
+def room_for(size):
+    """Returns a fault that lets only this many bytes be written to standard error."""
+    def limited_file():
+        os.dup2(os.open("errors", os.O_WRONLY | os.O_CREAT), STDERR)
+        resource.setrlimit(resource.RLIMIT_FSIZE, (size, size))
+
+    return limited_file
+
+
+class LostOutputTest(IndexerTest):
     def test_a_report_that_is_lost_on_a_full_disk_fails_the_run(self):
         for text, expected in [(f"{ORDU}7\n{ORDU}", (1, [(2, ORDU)])), (ORDU, (0, [(1, ORDU)]))]:
             status, out, _ = run(SAMPLE_TABLE, text.encode(), "0", ORDU, fault=full_disk)
@@ -344,39 +325,38 @@ class IndexerTest(unittest.TestCase):
             (1, [], errors + ["standard output: No space left on device"]))
         self.assertEqual(run(*call, fault=lambda: broken_pipe(STDOUT)), (-signal.SIGPIPE, [], errors))
 
+
+class LargeInputTest(IndexerTest):
     def test_a_large_text(self):
-        status, out, errors = run(SAMPLE_TABLE, SAMPLE_TEXT * 20_000, "0", ORDU)
-        self.assertEqual((status, errors), (0, []))
+        out = self.answers(SAMPLE_TABLE, SAMPLE_TEXT * 20_000, "0", ORDU)
         self.assertEqual(sum(line.startswith("  found") for line in out), 60_000)
 
     def test_a_very_long_word(self):
         word = "o" * 100_000
-        status, out, errors = run(LOOPS, b"", "2", word)
-        self.assertEqual((status, errors), (0, []))
+        out = self.answers(LOOPS, b"", "2", word)
         self.assertEqual([line.split()[2] for line in out[2:4]], [word[1:] + "u", word[2:] + "uo"])
-        self.assertEqual(out[4:], ["  (shortened: there are more spellings)"])
+        self.assertEqual(out[4:], [SHORTENED])
 
     def test_looks_along_a_very_long_word(self):
         table = b"letter o o\nletter u u\nletter t t\nshapes loop tail\nrule t -> tail\n"
         table += b"rule o u earlier none past o u later t past o u -> loop\n"
         word = "o" * 20_000 + "t"
         text = f"{'ou' * 1_500_000}t\n{'u' * 20_000}t\n{'o' * 3_000_000}"
-        status, out, errors = run(table, text.encode(), "1", word)
-        self.assertEqual((status, found(out)), (0, [(2, "u" * 20_000 + "t")]))
-        self.assertEqual(out[3:], ["  also typed: " + shown(word[:-2] + "ut"), "  (shortened: there are more spellings)"])
-        self.assertEqual(errors, ["line 3: a word isn't indexed: no rule fits U+006F at initial before U+006F"])
+        unindexed = "line 3: a word isn't indexed: no rule fits U+006F at initial before U+006F"
+        out = self.answers(table, text.encode(), "1", word, reports=[unindexed])
+        self.assertEqual(found(out), [(2, "u" * 20_000 + "t")])
+        self.assertEqual(out[3:], ["  also typed: " + shown(word[:-2] + "ut"), SHORTENED])
 
     def test_words_with_ignored_marks_are_found_as_they_were_typed(self):
         table = b"letter o o\nmark m 1\nshapes loop\nrule o -> loop\nignore m\n"
         word = "o1" * 20_000
         text = f"{'o1o' * 1_000_000}\n{'o1o' * 10_000}\n{'o' * 20_000}"
-        status, out, errors = run(table, text.encode(), str(2**64 - 1), word)
-        self.assertEqual((status, found(out), errors), (0, [(2, "o1o" * 10_000), (3, "o" * 20_000)], []))
-        self.assertEqual(out[4:], ["  also typed: " + shown("o" * 20_000), "  (shortened: there are more spellings)"])
+        out = self.answers(table, text.encode(), str(2**64 - 1), word)
+        self.assertEqual(found(out), [(2, "o1o" * 10_000), (3, "o" * 20_000)])
+        self.assertEqual(out[4:], ["  also typed: " + shown("o" * 20_000), SHORTENED])
 
     def test_a_very_long_list(self):
-        status, out, errors = run(LOOPS, b"", str(2**64 - 1), "o" * 16)
-        self.assertEqual((status, errors), (0, []))
+        out = self.answers(LOOPS, b"", str(2**64 - 1), "o" * 16)
         self.assertEqual((len(out[2:]), len(set(out[2:]))), (2**16 - 1, 2**16 - 1))
 
 

@@ -1,4 +1,8 @@
-"""Times searches on tables that are written out by neighbor, with the program that's in TIME_SEARCHES."""
+"""Times searches on tables that are written out by neighbor.
+
+It needs the paths of two built programs, in INDEXER and TIME_SEARCHES. test/speed.sh builds them, and runs this from
+the project's folder.
+"""
 
 import os
 import random
@@ -8,7 +12,7 @@ import subprocess
 import tempfile
 import unittest
 
-from indexer_test import BREAKS, SAMPLE_TABLE, SAMPLE_TEXT, run
+from harness import BREAKS, SAMPLE_TABLE, SAMPLE_TEXT, run
 
 
 def seconds_for(table, words):
