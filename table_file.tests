@@ -173,6 +173,10 @@ test "a code may be that of any character" {
     == ['\0', '#', '\u{11660}', '\u{10ffff}']
 }
 
+test "a code may have any number of digits" {
+  expect Table.compile("letter a U+0000000061\nshapes x\nrule a -> x").key("a") == "x."
+}
+
 test "`#` and CR can be declared by code" {
   compiled = Table.compile("letter h U+23\nletter c U+0D\nshapes loop\nrule h c -> loop")
   expect compiled.key("#\r") == "loop.loop."
@@ -279,6 +283,21 @@ test refusal {
   "rule a before -> tooth"          => "expected a letter"
   "rule a with letters -> tooth"    => "expected a mark, but found `letters`"
   "rule a after a after n -> tooth" => "the rule has `after` twice"
+}
+
+test "a rule's faults are named in a fixed order" {
+  no_none = "expected a letter, but found `none`"
+  no_end = "expected `isolated`, `initial`, `medial` or `final`, but found `end`"
+  (line, reason) = each(
+    ("rule g -> x", no_none),
+    ("rule none at end -> x", no_none),
+    ("rule a none at end -> x", no_end),
+    ("rule g at end -> x", no_end),
+    ("rule a before p after q -> x", "expected a letter, but found `p`"),
+    ("rule p -> y", "expected a declared shape, but found `y`"),
+  )
+
+  expect message_for("letter a a\ngroup g a none\nshapes x\n{line}") == "line 4: {reason}"
 }
 
 // ---- `earlier` and `later` ----

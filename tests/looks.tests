@@ -83,6 +83,35 @@ test "the search stays small when the last letter decides how much of the key a 
     == Alternatives { spellings: ["b".repeat(2000) + "d", start[1..] + "bbc"], is_shortened: true }
 }
 
+test "the first rule that fits wins, however many above it don't fit" {
+  // letter_rules.stet tries 16 rules in turn, and looks the others up.
+  unfitting = "rule a after c before c -> z\n".repeat(each(0, 15, 16, 40))
+  lines = """
+    {unfitting}
+    rule a after b later c past b -> y
+    rule a before b c -> x
+    rule a after b before b -> z
+    rule a -> y
+    rule b c -> x
+    """
+
+  strict = small_table(lines)
+  expect strict.key("babc") == "x.y.x.x."
+  expect strict.key("babb") == "x.x.x.x."
+  expect strict.key("ba") == "x.y."
+  expect strict.alternatives("babc", 9) == Alternatives {
+    spellings: ["baab", "baac", "bacb", "bacc", "caab", "caac"],
+    is_shortened: false,
+  }
+
+  lenient = small_table("{lines}\nignore m")
+  expect lenient.key("ba!bc") == "x.y.x.x."
+  expect lenient.alternatives("ba!bc", 9) == Alternatives {
+    spellings: ["baab", "baac", "babc", "bacb", "bacc", "caab", "caac"],
+    is_shortened: true,
+  }
+}
+
 test "a table may have any number of different looks" {
   letters = List.filled_by(100, at => Char.of(u32(0x100 + at)) else panic("these are characters"))
   (keyword, start, end) = each(("earlier", "", "ab"), ("later", "ab", ""))

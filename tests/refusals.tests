@@ -26,6 +26,19 @@ test "a word that can't be shaped is refused" {
   expect only_a.key("a!?") fails BadWord.stray_mark('?')
 }
 
+test "a word with two faults is refused for the one that's met first" {
+  final_a = small_table("rule a at final -> x\nrule b -> x")
+  expect key_or_refusal(final_a, "ab!!") == "no rule fits U+0061 at initial before U+0062"
+  expect key_or_refusal(final_a, "a!!b") == "the mark U+0021 doesn't follow a letter"
+  expect key_or_refusal(final_a, ['7', 0xff]) == "the word isn't UTF-8"
+}
+
+test "a table of no bytes refuses every word" {
+  empty = Table.compile("")
+  expect key_or_refusal(empty, "a") == "the table has no rule for U+0061"
+  expect key_or_refusal(empty, "") == "the word is empty"
+}
+
 test "a word that has no key has no alternatives" {
   expect sample().alternatives(typed("ng"), 9) fails BadWord.no_rule(_)
 }

@@ -25,13 +25,17 @@ BREAKS = (
 
 
 def run(table, text, *arguments, fault=None):
-    """Returns the exit status and the lines of each output. `fault` runs first, in the indexer's process."""
+    """Returns the exit status and the lines of each output.
+
+    A table or a text that's None has no file. `fault` runs first, in the indexer's process.
+    """
     with tempfile.TemporaryDirectory() as folder:
-        Path(folder, "table").write_bytes(table)
-        Path(folder, "text").write_bytes(text)
+        for name, contents in [("table", table), ("text", text)]:
+            if contents is not None:
+                Path(folder, name).write_bytes(contents)
         command = [os.path.abspath(os.environ["INDEXER"]), "table", "text", *arguments]
         done = subprocess.run(command, cwd=folder, capture_output=True, timeout=120, preexec_fn=fault)
-        assert Path(folder, "text").read_bytes() == text, "the text was changed"
+        assert text is None or Path(folder, "text").read_bytes() == text, "the text was changed"
     return done.returncode, lines_of(done.stdout), lines_of(done.stderr)
 
 

@@ -69,6 +69,17 @@ class AnswerTest(IndexerTest):
         expected = ["o 006F", "  key: loop.", "  also typed: u 0075"]
         self.assertEqual(run(LOOPS, b"", "1", "o"), (0, expected, []))
 
+    def test_a_key_may_be_empty(self):
+        expected = [
+            shown("zz"),
+            "  key: ",
+            "  found on line 1: " + shown("z"),
+            "  also typed: " + shown("z"),
+            "  also typed: " + shown("zzz"),
+            SHORTENED,
+        ]
+        self.assertEqual(run(b"letter z z\nrule z -> none", b"z", "2", "zz"), (0, expected, []))
+
     def test_finds_every_look_alike_in_order_and_nothing_else(self):
         # Some of these keys begin with others, some are equally long, and some are empty.
         table = LOOPS + b"letter t t\nletter z z\nshapes tail\nrule t -> tail\nrule z -> none"
@@ -241,9 +252,18 @@ class NoSilentMissTest(IndexerTest):
 
 class RefusalTest(IndexerTest):
     def test_a_wrong_call_gets_the_usage(self):
+        usage = (2, [], ["usage: indexer TABLE TEXT LIMIT WORD..."])
+        self.assertEqual(run(LOOPS, b"", "1"), usage)
         for limit in ["-1", "", "1x", str(2**64)]:
-            self.assertEqual(
-                run(LOOPS, b"", limit, "o"), (2, [], ["usage: indexer TABLE TEXT LIMIT WORD..."]))
+            self.assertEqual(run(LOOPS, b"", limit, "o"), usage)
+
+    def test_a_missing_file_is_named_unless_the_table_is_bad(self):
+        for table, text, error in [
+            (None, b"o", "table: No such file or directory"),
+            (LOOPS, None, "text: No such file or directory"),
+            (b"shapes", None, "table: line 1: expected a shape's name"),
+        ]:
+            self.assertEqual(run(table, text, "1", "o"), (1, [], [error]))
 
     def test_a_bad_table_is_refused(self):
         self.assertEqual(
