@@ -75,6 +75,36 @@ static lookalike_Bytes read_file(const char *path) {
   return (lookalike_Bytes){data, size};
 }
 
+// A code point, and how many bytes it takes.
+typedef struct {
+  uint32_t code;
+  size_t size;
+} Character;
+
+// Reads the UTF-8 character that begins at `at`. A byte that begins none is read as U+FFFD, which is neither a
+// break nor a separator. So damage stays in its word, and the library refuses that.
+static inline Character character_at(lookalike_Bytes text, size_t at) {
+  const Character damaged = {0xfffd, 1};
+  const uint8_t *bytes = text.data + at;
+  if (bytes[0] < 0x80) return (Character){bytes[0], 1};
+
+  // The first of two, three or four bytes is 110xxxxx, 1110xxxx or 11110xxx, where each x is a bit of the code.
+  if (bytes[0] < 0xc0 || bytes[0] >= 0xf8) return damaged;
+  size_t size = bytes[0] < 0xe0 ? 2 : bytes[0] < 0xf0 ? 3 : 4;
+  if (text.size - at < size) return damaged;
+  uint32_t code = bytes[0] & (0x7f >> size);
+
+  // Each of the others is 10xxxxxx.
+  for (size_t i = 1; i < size; i++) {
+    if ((bytes[i] & 0xc0) != 0x80) return damaged;
+    code = code << 6 | (bytes[i] & 0x3f);
+  }
+
+  // A code may not take more bytes than it needs.
+  static const uint32_t lowest_code[] = {[2] = 0x80, [3] = 0x800, [4] = 0x10000};
+  return code < lowest_code[size] ? damaged : (Character){code, size};
+}
+
 // Says whether a text is split at this character, whatever the table says.
 static bool is_break(uint32_t code) {
   switch (code) {
@@ -98,29 +128,14 @@ static bool is_break(uint32_t code) {
   }
 }
 
-// Returns the size of the break at `at`, or 0 if there's none. Damaged UTF-8 is never a break, so it
-// stays in its word, which is then reported.
-static size_t break_size(lookalike_Bytes text, size_t at) {
-  const uint8_t *next = text.data + at;
-  if (next[0] < 0x80) return is_break(next[0]) ? 1 : 0;
-  if (next[0] < 0xc0 || next[0] >= 0xf0) return 0;  // No break takes four bytes.
-
-  size_t size = next[0] < 0xe0 ? 2 : 3;
-  if (text.size - at < size) return 0;
-  uint32_t code = next[0] & 0x1f;
-  for (size_t i = 1; i < size; i++) {
-    if ((next[i] & 0xc0) != 0x80) return 0;
-    code = code << 6 | (next[i] & 0x3f);
+// Returns where the first break from `at` on begins, or else where the text ends.
+static size_t next_break(lookalike_Bytes text, size_t at) {
+  while (at < text.size) {
+    Character next = character_at(text, at);
+    if (is_break(next.code)) break;
+    at += next.size;
   }
-  bool is_overlong = code < (size == 2 ? 0x80 : 0x800);
-  return !is_overlong && is_break(code) ? size : 0;
-}
-
-static bool has_break(lookalike_Bytes text) {
-  for (size_t at = 0; at < text.size; at++) {
-    if (break_size(text, at) > 0) return true;
-  }
-  return false;
+  return at;
 }
 
 // LF, CR LF and a lone CR each end one line, at their last byte.
@@ -129,18 +144,15 @@ static bool ends_line(lookalike_Bytes text, size_t at) {
   return text.data[at] == '\n' || (text.data[at] == '\r' && !is_before_lf);
 }
 
-enum { SEPARATOR_SIZE = 3 };
-
-// Says whether these bytes are the narrow space (U+202F) or the vowel separator (U+180E).
-static bool is_separator(const uint8_t *bytes) {
-  return memcmp(bytes, "\xe2\x80\xaf", SEPARATOR_SIZE) == 0 || memcmp(bytes, "\xe1\xa0\x8e", SEPARATOR_SIZE) == 0;
-}
+// Says whether this is the narrow space or the vowel separator.
+static bool is_separator(uint32_t code) { return code == 0x202f || code == 0x180e; }
 
 static lookalike_Bytes trim_separators(lookalike_Bytes word) {
-  const uint8_t *start = word.data, *end = word.data + word.size;
-  while (end - start >= SEPARATOR_SIZE && is_separator(start)) start += SEPARATOR_SIZE;
-  while (end - start >= SEPARATOR_SIZE && is_separator(end - SEPARATOR_SIZE)) end -= SEPARATOR_SIZE;
-  return (lookalike_Bytes){start, end - start};
+  const size_t size = 3;  // Each separator takes this many bytes.
+  size_t start = 0, end = word.size;
+  while (end - start >= size && is_separator(character_at(word, start).code)) start += size;
+  while (end - start >= size && is_separator(character_at(word, end - size).code)) end -= size;
+  return (lookalike_Bytes){word.data + start, end - start};
 }
 
 static int compare_keys(lookalike_Text a, lookalike_Text b) {
@@ -186,11 +198,11 @@ static Index index_text(const lookalike_Table *table, lookalike_Bytes text) {
   Index index = {0};
   for (size_t at = 0, line = 1; at < text.size;) {
     size_t start = at;
-    while (at < text.size && break_size(text, at) == 0) at++;
+    at = next_break(text, start);
     if (at > start) add_word(&index, table, (lookalike_Bytes){text.data + start, at - start}, line);
     if (at == text.size) break;
     if (ends_line(text, at)) line++;
-    at += break_size(text, at);
+    at += character_at(text, at).size;
   }
 
   if (index.size > 0) qsort(index.entries, index.size, sizeof(Entry), compare_entries);
@@ -208,15 +220,13 @@ static size_t first_entry(const Index *index, lookalike_Text key) {
   return low;
 }
 
-// Prints a word of valid UTF-8 and then its code points, since only those tell look-alikes apart.
-static void print_word(const void *word, size_t size) {
-  const uint8_t *bytes = word;
-  fwrite(bytes, 1, size, stdout);
+// Prints a word and then its code points, since only those tell look-alikes apart.
+static void print_word(const void *data, size_t size) {
+  fwrite(data, 1, size, stdout);
   for (size_t at = 0; at < size;) {
-    int following = (bytes[at] >= 0xc0) + (bytes[at] >= 0xe0) + (bytes[at] >= 0xf0);
-    uint32_t code = bytes[at++] & (0x7f >> following);
-    while (following-- > 0) code = code << 6 | (bytes[at++] & 0x3f);
-    printf(" %04" PRIX32, code);
+    Character next = character_at((lookalike_Bytes){data, size}, at);
+    printf(" %04" PRIX32, next.code);
+    at += next.size;
   }
   putchar('\n');
 }
@@ -231,7 +241,7 @@ static bool search(const lookalike_Table *table, const Index *index, const char 
   }
 
   // A table may have a rule for a break, but no word in the index has one.
-  if (has_break(word)) {
+  if (next_break(word, 0) < word.size) {
     report(NULL, "can't search for %s: the text is split into words at one of its characters", query);
     lookalike_drop_Text(&key.ok);
     return false;
