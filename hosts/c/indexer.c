@@ -171,24 +171,29 @@ static void add_entry(Index *index, Entry entry) {
   index->entries[index->size++] = entry;
 }
 
+// Indexes a word by the key that it has without the separators at its edges. Returns false if it has no such
+// separators, or no such key. `typed_key` is the word's key as it was typed, or NULL if it has none.
+static bool add_trimmed(Index *index, const lookalike_Table *table, lookalike_Bytes word, size_t line,
+                        const lookalike_Text *typed_key) {
+  lookalike_Bytes trimmed = trim_separators(word);
+  if (trimmed.size == word.size) return false;
+  lookalike_TextOrBadWord key = lookalike_Table_key(table, trimmed);
+  if (key.kind != lookalike_TextOrBadWord_ok) return false;
+
+  // A search would list the word twice if it had two entries with one key.
+  if (typed_key && compare_keys(*typed_key, key.ok) == 0) lookalike_drop_Text(&key.ok);
+  else add_entry(index, (Entry){key.ok, word, line});
+  return true;
+}
+
 // A text can't show whether a separator at a word's edge was meant, so the word is indexed both ways.
 static void add_word(Index *index, const lookalike_Table *table, lookalike_Bytes word, size_t line) {
   lookalike_TextOrBadWord key = lookalike_Table_key(table, word);
   bool has_key = key.kind == lookalike_TextOrBadWord_ok;
   if (has_key) add_entry(index, (Entry){key.ok, word, line});
+  bool has_trimmed_key = add_trimmed(index, table, word, line, has_key ? &key.ok : NULL);
 
-  lookalike_Bytes trimmed = trim_separators(word);
-  if (trimmed.size < word.size) {
-    lookalike_TextOrBadWord other = lookalike_Table_key(table, trimmed);
-    if (other.kind == lookalike_TextOrBadWord_ok) {
-      // A search would list the word twice if it had two entries with one key.
-      if (has_key && compare_keys(key.ok, other.ok) == 0) lookalike_drop_Text(&other.ok);
-      else add_entry(index, (Entry){other.ok, word, line});
-      return;
-    }
-  }
-
-  if (!has_key) {
+  if (!has_key && !has_trimmed_key) {
     lookalike_Text reason = lookalike_bad_word_message(&key.failed);
     report(&reason, "line %zu: a word isn't indexed: ", line);
   }
@@ -231,11 +236,14 @@ static void print_word(const void *data, size_t size) {
   putchar('\n');
 }
 
-static bool search(const lookalike_Table *table, const Index *index, const char *query, uint64_t limit) {
-  lookalike_Bytes word = {(const uint8_t *)query, strlen(query)};
-  lookalike_TextOrBadWord key = lookalike_Table_key(table, word);
-  if (key.kind == lookalike_TextOrBadWord_failed) {
-    lookalike_Text reason = lookalike_bad_word_message(&key.failed);
+static lookalike_Bytes bytes_of(const char *text) { return (lookalike_Bytes){(const uint8_t *)text, strlen(text)}; }
+
+// Sets `key` to the query's, which the caller frees. If the query is refused, this reports why and returns false.
+static bool check_query(const lookalike_Table *table, const char *query, lookalike_Text *key) {
+  lookalike_Bytes word = bytes_of(query);
+  lookalike_TextOrBadWord found = lookalike_Table_key(table, word);
+  if (found.kind == lookalike_TextOrBadWord_failed) {
+    lookalike_Text reason = lookalike_bad_word_message(&found.failed);
     report(&reason, "can't search for %s: ", query);
     return false;
   }
@@ -243,20 +251,24 @@ static bool search(const lookalike_Table *table, const Index *index, const char 
   // A table may have a rule for a break, but no word in the index has one.
   if (next_break(word, 0) < word.size) {
     report(NULL, "can't search for %s: the text is split into words at one of its characters", query);
-    lookalike_drop_Text(&key.ok);
+    lookalike_drop_Text(&found.ok);
     return false;
   }
 
-  print_word(word.data, word.size);
-  printf("  key: %.*s\n", (int)key.ok.size, key.ok.data);
-  for (size_t at = first_entry(index, key.ok); at < index->size; at++) {
+  *key = found.ok;
+  return true;
+}
+
+static void print_matches(const Index *index, lookalike_Text key) {
+  for (size_t at = first_entry(index, key); at < index->size; at++) {
     const Entry *entry = &index->entries[at];
-    if (compare_keys(entry->key, key.ok) != 0) break;
+    if (compare_keys(entry->key, key) != 0) break;
     printf("  found on line %zu: ", entry->line);
     print_word(entry->word.data, entry->word.size);
   }
-  lookalike_drop_Text(&key.ok);
+}
 
+static void print_alternatives(const lookalike_Table *table, lookalike_Bytes word, uint64_t limit) {
   lookalike_AlternativesOrBadWord others = lookalike_Table_alternatives(table, word, limit);
   if (others.kind != lookalike_AlternativesOrBadWord_ok) abort();  // A word with a key has a list.
   for (size_t i = 0; i < others.ok.spellings.size; i++) {
@@ -265,6 +277,19 @@ static bool search(const lookalike_Table *table, const Index *index, const char 
   }
   if (others.ok.is_shortened) puts("  (shortened: there are more spellings)");
   lookalike_drop_Alternatives(&others.ok);
+}
+
+// Returns false if the query is refused.
+static bool answer_query(const lookalike_Table *table, const Index *index, const char *query, uint64_t limit) {
+  lookalike_Text key;
+  if (!check_query(table, query, &key)) return false;
+
+  lookalike_Bytes word = bytes_of(query);
+  print_word(word.data, word.size);
+  printf("  key: %.*s\n", (int)key.size, key.data);
+  print_matches(index, key);
+  lookalike_drop_Text(&key);
+  print_alternatives(table, word, limit);
   return true;
 }
 
@@ -298,7 +323,7 @@ int main(int argc, char **argv) {
   Index index = index_text(&table.ok, text);
   int status = 0;
   for (int i = 4; i < argc; i++) {
-    if (!search(&table.ok, &index, argv[i], limit)) status = 1;
+    if (!answer_query(&table.ok, &index, argv[i], limit)) status = 1;
   }
   if (fflush(stdout) != 0 || ferror(stdout)) give_up("standard output");
   if (ferror(stderr)) status = 1;
