@@ -9,26 +9,7 @@
 import ./rules { Look, without }
 
 // The different looks that a table has in one direction. A list of findings is in the same order.
-pub type Looks { pub readonly all: List<Look>, numbers: Map<Look, Size> }
-  claim every look, number in @numbers { @all.get(number) == look }
-
-pub fn Looks.new() -> Looks {
-  claim result.all.size == 0
-
-  Looks { all: [], numbers: Map() }
-}
-
-// Adds the look if it's new.
-pub fn Looks.number_of(edit self, look: Look) -> Size {
-  claim @all.get(result) == look
-  claim @all == old @all or @all == old @all + [look]
-
-  if @numbers.get(look) is some(known) { return known }
-  number = @all.size
-  @all.push(look)
-  @numbers[look] = number
-  number
-}
+pub data Looks { all: List<Look> }
 
 // Returns the findings when there's no letter to look at.
 pub fn Looks.at_edge(self) -> List<Bool> {

@@ -5,6 +5,7 @@
 // grows with the key's length, and not with the number of spellings.
 
 import ./automaton { Automaton, Edge, State, are_in_order }
+import ./numbering { Numbering }
 import ./shaping { Pending, Progress, Shaper, Step }
 
 part proofs/reversing
@@ -12,10 +13,8 @@ part proofs/reversing
 // The machine's state, and how many bytes of the key it has written.
 type Place { progress: Progress, written: Size }
 
-// The places that have been reached. Each one's position is the number of its state.
-type Places { all: List<Place> = [], numbers: Map<Place, Size> = Map() }
-  claim every place, number in @numbers { @all.get(number) == place }
-  claim every number, place in @all { @numbers.get(place) == number }
+// The places that have been reached. Each one's number is that of its state.
+type Places = Numbering<Place>
 
 // Returns an automaton that accepts exactly the words that have this key.
 pub fn spellings_of(shaper: Shaper, key: [u8]) -> Automaton {
@@ -24,7 +23,7 @@ pub fn spellings_of(shaper: Shaper, key: [u8]) -> Automaton {
     result.accepts(word) == (shaper.key_from(shaper.start(), word) == key)
   }
 
-  var places = Places {}, states = List<State>()
+  var places = Places(), states = List<State>()
   _ = places.number_of(Place { progress: shaper.start(), written: 0 })
   while states.size < places.all.size {
     invariant states.size <= places.all.size
@@ -94,16 +93,4 @@ fn state_for(place: Place, shaper: Shaper, key: [u8], edit places: Places) -> St
   }
 
   State { is_final: shaper.ends_with(place.progress, rest), edges }
-}
-
-// Adds the place if it's new.
-fn Places.number_of(edit self, place: Place) -> Size {
-  claim @all.get(result) == place
-  claim @all == old @all or @all == old @all + [place]
-
-  if @numbers.get(place) is some(known) { return known }
-  number = @all.size
-  @all.push(place)
-  @numbers[place] = number
-  number
 }

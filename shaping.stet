@@ -5,6 +5,7 @@
 
 import ./letter_rules { Compiled, LetterRules }
 import ./looking { Looks }
+import ./numbering { Numbering }
 import ./pieces { Pieces }
 import ./rules { Look, Position, Rule, Rules, Setting, without, written }
 
@@ -79,7 +80,7 @@ pub fn Shaper.new(take rules: Rules) -> Shaper {
   rules.in_order.append(rules.fallbacks())
 
   var by_letter = Map<Char, LetterRules>(), all_pieces = Pieces()
-  var earlier = Looks(), later = Looks()
+  var earlier = Numbering<Look>(), later = Numbering<Look>()
   for at, rule in rules.in_order {
     invariant is_grouped(by_letter, rules.in_order[..at])
     invariant is_indexed(all_pieces, by_letter)
@@ -99,8 +100,8 @@ pub fn Shaper.new(take rules: Rules) -> Shaper {
     separators: rules.separators,
     by_letter,
     pieces: all_pieces,
-    earlier,
-    later,
+    earlier: Looks { all: earlier.all },
+    later: Looks { all: later.all },
   }
 }
 
