@@ -29,7 +29,7 @@ pub type Neighbors = any | among(Set<Char?>)
 
 // A condition that looks along the word for one of `sought`, past any of `passed`. None is the
 // word's edge. The lists are sorted, so looks are equal however their names were written.
-pub data Look { sought: List<Char?>, passed: List<Char?> }
+pub data Look { sought: List<Char?>, passed: List<Char> }
 
 pub data Rules {
   // Variant marks, each of which belongs to the letter before it.

@@ -37,6 +37,9 @@ const byte_order_mark = "\u{feff}"
 type Kind = letter | separator | mark
 type Condition = at | after | before | with_mark | earlier | later
 
+// A separator may stand wherever a rule takes a letter.
+const letter_kinds: [Kind; 2] = [:letter, :separator]
+
 // What the lines so far have said.
 type Reader {
   kinds: Map<Char, Kind> = Map(),
@@ -208,18 +211,14 @@ fn Reader.ignore_marks(edit self, names: [Text]) fails TableProblem {
   claim succeeds == format.is_good_ignore(old @above, bytes_of(names))
   claim if succeeds { @knows(old @above + [["ignore".bytes] + bytes_of(names)]) }
 
-  marks =
-    @members(names, [:mark], "a declared mark after `ignore`, or a group of only marks").keys()
-  if @first_with_none(names) is some(name) {
-    fail unexpected("a mark after `ignore`, or a group with no `none` in it", name)
-  }
-
-  for at, member in marks {
+  members = @members(names, [:mark], "a declared mark after `ignore`, or a group of only marks")
+  marks = only_characters(members) else fail @unexpected_none("a mark after `ignore`", names)
+  for at, mark in marks {
     invariant every char: Char {
       @rules.ignored.has(char) == ((old @rules.ignored).has(char) or marks[..at].has(char))
     }
 
-    if member is some(mark) { @rules.ignored.push_unique(mark) }
+    @rules.ignored.push_unique(mark)
   }
 }
 
@@ -239,22 +238,25 @@ fn Reader.add_rule(edit self, words: [Text]) fails TableProblem {
     and bytes_of(words[arrow + 1..]) == bytes_of(words)[arrow + 1..]
   proof conditions_are_good(@above, head, subjects, conditions)
 
-  letters = @members(subjects, [:letter, :separator], "a letter").keys()
-
-  // The steps keep this proof from needing a long search.
-  prove every member: Char? {
-    letters.has(member) == format.includes(@above, format.up_to_condition(head), member)
-  } by {
-    prove bytes_of(subjects) == format.up_to_condition(head)
-    prove letters.has(member) == format.includes(@above, bytes_of(subjects), member)
+  members = @members(subjects, letter_kinds, "a letter")
+  letters = only_characters(members) else {
+    // A bad condition is the reason instead, unless `none` is the rule's first letter.
+    if members.key_at(0) is some(first) { _ = @rule_for(first, conditions, shapes) }
+    fail unexpected("a letter", "none")
   }
 
-  for at, subject in letters {
+  // The steps keep this proof from needing a long search.
+  prove every char: Char {
+    letters.has(char) == format.includes(@above, format.up_to_condition(head), char)
+  } by {
+    prove bytes_of(subjects) == format.up_to_condition(head)
+    prove letters.has(char) == format.includes(@above, bytes_of(subjects), char)
+  }
+
+  for at, letter in letters {
     invariant at == 0 or are_good(conditions, @above)
-    invariant not letters[..at].has(none)
     invariant are_added(old @rules.in_order, @rules.in_order, letters[..at], shapes, @above, head)
 
-    letter = subject else fail unexpected("a letter", "none")
     rule = @rule_for(letter, conditions, shapes)
     proof fits_head(rule, @above, head, subjects, conditions)
     @rules.in_order.push(rule)
@@ -344,7 +346,7 @@ fn Reader.neighbors(self, names: [Text]) -> Neighbors fails TableProblem {
     result is :among(letters) and is_set_of(letters, @above, names)
   }
 
-  :among(@members(names, [:letter, :separator], "a letter"))
+  :among(@members(names, letter_kinds, "a letter"))
 }
 
 // Reads the words that follow `keyword`: what's sought, `past`, and what may be passed.
@@ -359,13 +361,12 @@ fn Reader.look(self, keyword: Str, words: [Text]) -> Look fails TableProblem {
     "",
   )
 
-  sought = @members(words[..past], [:letter, :separator], "a letter or `none` after `{keyword}`")
-  passed = @members(words[past + 1..], [:letter, :separator], "a letter after `past`")
-  if @first_with_none(words[past + 1..]) is some(name) {
-    fail unexpected("a letter after `past`, or a group with no `none` in it", name)
-  }
-
-  Look { sought: sorted(sought), passed: sorted(passed) }
+  sought = @members(words[..past], letter_kinds, "a letter or `none` after `{keyword}`")
+  names = words[past + 1..]
+  members = @members(names, letter_kinds, "a letter after `past`")
+  var passed = only_characters(members) else fail @unexpected_none("a letter after `past`", names)
+  passed.sort()
+  Look { sought: sorted(sought), passed }
 }
 
 fn sorted(members: Set<Char?>) -> List<Char?> {
@@ -410,9 +411,26 @@ fn Reader.members(self, names: [Text], kinds: [Kind], expected: Str) -> Set<Char
   all
 }
 
-// Returns the first name that is `none`, or is a group that has it.
-fn Reader.first_with_none(self, names: [Text]) -> Text? {
-  names.first_where(name => @names.get(name) is some(members) and members.has(none))
+// Returns the members as characters, unless `none` is one of them.
+fn only_characters(members: Set<Char?>) -> List<Char>? {
+  claim (result is none) == members.has(none)
+  claim if result is some(chars) {
+    chars.size == members.size and every char: Char { chars.has(char) == members.has(char) }
+  }
+
+  if members.has(none) { none } else { members.filter_map(member => member) }
+}
+
+// Blames the first name that is `none`, or is a group that has it.
+fn Reader.unexpected_none(self, expected: Str, names: [Text]) -> TableProblem {
+  proved require names.any(name => @has_none(name))
+
+  found = names.first_where(name => @has_none(name)) else panic("one of the names has `none`")
+  unexpected("{expected}, or a group with no `none` in it", found)
+}
+
+fn Reader.has_none(self, name: Str) -> Bool {
+  @names.get(name) is some(members) and members.has(none)
 }
 
 fn Reader.kind_of(self, char: Char) -> Kind {

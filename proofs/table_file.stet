@@ -168,7 +168,8 @@ spec fn is_look_of(look: Look, above: [Line], words: [Text]) -> Bool {
   past = bytes_of(words).find_where(word => word == "past") else return false
   every member: Char? {
     look.sought.has(member) == format.includes(above, bytes_of(words)[..past], member)
-      and look.passed.has(member) == format.includes(above, bytes_of(words)[past + 1..], member)
+      and (member is some(char) and look.passed.has(char))
+        == format.includes(above, bytes_of(words)[past + 1..], member)
   }
 }
 
@@ -232,7 +233,7 @@ proof fn fits_head(
 spec fn are_added(
   before: [Rule],
   after: [Rule],
-  letters: [Char?],
+  letters: [Char],
   shapes: [Shape],
   above: [Line],
   head: [Word],
@@ -248,7 +249,7 @@ spec fn are_added(
 proof fn rule_is_described(
   before: [Rule],
   after: [Rule],
-  letters: [Char?],
+  letters: [Char],
   shapes: [Shape],
   above: [Line],
   words: [Word],
@@ -256,8 +257,8 @@ proof fn rule_is_described(
 ) {
   require words.find_where(word => word == "->") == arrow
   require are_added(before, after, letters, shapes, above, words[..arrow])
-  require every member: Char? {
-    letters.has(member) == format.includes(above, format.up_to_condition(words[..arrow]), member)
+  require every char: Char {
+    letters.has(char) == format.includes(above, format.up_to_condition(words[..arrow]), char)
   }
 
   require names_of(shapes) == format.shapes_listed(words[arrow + 1..])
@@ -275,7 +276,7 @@ proof fn rule_is_described(
 proof fn first_fit_is_kept(
   before: [Rule],
   after: [Rule],
-  letters: [Char?],
+  letters: [Char],
   shapes: [Shape],
   above: [Line],
   head: [Word],
