@@ -6,9 +6,9 @@
 
 import ./automaton { Automaton, Edge, State, are_in_order }
 import ./numbering { Numbering }
-import ./shaping { Pending, Progress, Shaper, Step }
+import ./shaping { Pending, Progress, Shaper, Step, or_none }
 
-part proofs/reversing
+part proofs/counting, proofs/reversing
 
 // The machine's state, and how many bytes of the key it has written.
 type Place { progress: Progress, written: Size }
@@ -18,7 +18,7 @@ type Places = Numbering<Place>
 
 // Returns an automaton that accepts exactly the words that have this key.
 pub fn spellings_of(shaper: Shaper, key: [u8]) -> Automaton {
-  claim result.is_valid() and result.states.size <= (key.size + 1) * shaper.state_count()
+  claim result.is_valid() and result.states.size <= (key.size + 1) * state_count(shaper)
   claim every word: List<Char> {
     result.accepts(word) == (shaper.key_from(shaper.start(), word) == key)
   }
@@ -36,7 +36,7 @@ pub fn spellings_of(shaper: Shaper, key: [u8]) -> Automaton {
 
     // No place is reached twice, and the table and the key allow only so many.
     invariant are_possible(places.all, shaper, key)
-    decreases (key.size + 1) * shaper.state_count() - states.size
+    decreases (key.size + 1) * state_count(shaper) - states.size
 
     proof are_few(places, shaper, key)
     states.push(state_for(places.all[states.size], shaper, key, edit places))

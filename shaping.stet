@@ -8,40 +8,9 @@ import ./looking { Looks }
 import ./numbering { Numbering }
 import ./pieces { Pieces }
 import ./rules { Look, Position, Rule, Rules, Setting, without, written }
+import ./bad_word
 
 part proofs/shaping
-
-// Why a word has no key.
-pub type BadWord =
-  | empty
-  | not_utf8
-  // The table has neither a rule for this character nor a mark by it.
-  | unknown_character(Char)
-  // This mark begins the word, or follows another mark.
-  | stray_mark(Char)
-  | no_rule(Setting)
-
-BadWord is Shown {
-  fn text(self) -> Text {
-    match self {
-      :empty => "the word is empty"
-      :not_utf8 => "the word isn't UTF-8"
-      :unknown_character(char) => "the table has no rule for {code_of(char)}"
-      :stray_mark(mark) => "the mark {code_of(mark)} doesn't follow a letter"
-      :no_rule(Setting { letter, mark, position, previous, next }) => {
-        var text = "no rule fits {code_of(letter)} at {position.name}"
-        for (word, char) in [("after", previous), ("before", next), ("with", mark)] {
-          if char is some(known) { text.add(" {word} {code_of(known)}") }
-        }
-
-        text
-      }
-    }
-  }
-}
-
-// Messages give a character's code, since it may be invisible or look just like another.
-fn code_of(char: Char) -> Text { "U+{Int(char).hex(4).upper_ascii()}" }
 
 pub type Shaper {
   pub readonly rules: ProofOnly<Rules>,
@@ -105,13 +74,15 @@ pub fn Shaper.new(take rules: Rules) -> Shaper {
   }
 }
 
-pub fn Shaper.key(self, word: [Char]) -> Text fails BadWord {
+pub fn Shaper.key(self, word: [Char]) -> Text fails bad_word.BadWord {
   claim succeeds == (@rules.shapes_of(word) is not none)
   claim if succeeds {
     @rules.shapes_of(word) is some(shapes) and result.bytes == written(shapes)
   }
 
-  claim if @rules.first_unknown(word) is some(char) { fails BadWord.unknown_character(char) }
+  claim if @rules.first_unknown(word) is some(char) {
+    fails bad_word.BadWord.unknown_character(char)
+  }
 
   prove every char in word {
     @by_letter.has(char) == @rules.in_order.any(rule => rule.letter == char)
@@ -120,12 +91,12 @@ pub fn Shaper.key(self, word: [Char]) -> Text fails BadWord {
   @write_key(word) catch failure {
     // An unknown character stops a look, and so may be why a letter before it has no rule.
     unknown = word.first_where(char => not @marks.has(char) and not @by_letter.has(char))
-    fail if unknown is some(char) { BadWord.unknown_character(char) } else { failure }
+    fail if unknown is some(char) { bad_word.BadWord.unknown_character(char) } else { failure }
   }
 }
 
 // Fails at the first character that it can't read, or letter that it can't shape.
-fn Shaper.write_key(self, word: [Char]) -> Text fails BadWord {
+fn Shaper.write_key(self, word: [Char]) -> Text fails bad_word.BadWord {
   claim key_of(@rules.shapes_of(word)) == if succeeds { some(result.bytes) } else { none }
   claim if succeeds {
     every char in word { @marks.has(char) or @by_letter.has(char) }
@@ -160,7 +131,7 @@ fn Shaper.write_key(self, word: [Char]) -> Text fails BadWord {
 }
 
 // Returns the letter that's pending once this character is read.
-fn Shaper.read(self, pending: Pending?, char: Char) -> Pending fails BadWord {
+fn Shaper.read(self, pending: Pending?, char: Char) -> Pending fails bad_word.BadWord {
   claim never panics
 
   if @marks.has(char) {
@@ -317,7 +288,7 @@ pub fn Shaper.candidates(self, progress: Progress, rest: [u8]) -> List<Char> {
 }
 
 fn Shaper.piece_for(self, pending: Pending, next: Char?, earlier: [Bool], later: [Bool]) -> Str
-    fails BadWord {
+    fails bad_word.BadWord {
   proved require @by_letter.has(pending.letter)
   proved require earlier.size == @earlier.all.size and later.size == @later.all.size
 
@@ -445,25 +416,9 @@ spec fn Shaper.can_be_pending(self, pending: Pending) -> Bool {
     and or_none(@marks).has(pending.mark)
 }
 
-// Lists what those states can have pending. It depends on the table, and not on the word.
-pub spec fn Shaper.all_pending(self) -> [Pending?] {
-  [none] + @letters().flat_map(letter => {
-    or_none(@letters()).flat_map(previous => with_marks(previous, letter, or_none(@marks)))
-  })
-}
+pub spec fn Shaper.letters(self) -> [Char] { @by_letter.entry_list().map(entry => entry.key) }
 
-// How many of those states there are.
-pub spec fn Shaper.state_count(self) -> Int {
-  @all_pending().size * 2.power(@earlier.all.size) * 3.power(@later.all.size)
-}
-
-spec fn with_marks(previous: Char?, letter: Char, marks: [Char?]) -> [Pending?] {
-  marks.map(mark => some(Pending { previous, letter, mark }))
-}
-
-spec fn Shaper.letters(self) -> [Char] { @by_letter.entry_list().map(entry => entry.key) }
-
-spec fn or_none(chars: [Char]) -> [Char?] { [none] + chars.map(char => some(char)) }
+pub spec fn or_none(chars: [Char]) -> [Char?] { [none] + chars.map(char => some(char)) }
 
 pub spec fn joined(start: [u8], rest: [u8]?) -> [u8]? { start + try rest }
 

@@ -262,20 +262,3 @@ proof fn letter_may_begin(
     pieces.piece_is_found(shaper.pieces, key, piece, pending.letter, pending.mark)
   }
 }
-
-// ---- The machine's states ----
-
-pub proof fn is_in_all_pending(shaper: Shaper, progress: Progress) {
-  require shaper.can_hold(progress)
-
-  claim shaper.all_pending().has(progress.pending)
-
-  pending = progress.pending
-  if pending is some(last) {
-    prove shaper.letters().has(last.letter)
-    prove with_marks(last.previous, last.letter, or_none(shaper.marks)).has(pending)
-    prove or_none(shaper.letters())
-      .flat_map(previous => with_marks(previous, last.letter, or_none(shaper.marks)))
-      .has(pending)
-  }
-}
