@@ -1,7 +1,7 @@
 // Compiles rules into a machine that reads a word one character at a time, and writes its key.
 //
-// Given a whole word, it knows what each `later` look finds. A search only has the word's
-// beginning, so there it takes a step for each answer that might change a letter's shapes.
+// This file builds the machine, and reads and shapes one letter. shaping/keys.stet runs it over a
+// whole word, and shaping/steps.stet runs it for a search.
 
 import ./letter_rules { Compiled, LetterRules }
 import ./looking { Looks }
@@ -10,7 +10,7 @@ import ./pieces { Pieces }
 import ./rules { Look, Position, Rule, Rules, Setting, without, written }
 import ./bad_word
 
-part proofs/shaping
+part shaping/keys, shaping/steps, proofs/shaping
 
 pub type Shaper {
   pub readonly rules: ProofOnly<Rules>,
@@ -29,18 +29,6 @@ pub type Shaper {
 // The last letter that was read. Its shapes aren't known until the next letter is, or the word
 // ends.
 pub data Pending { previous: Char?, letter: Char, mark: Char? }
-
-// All that the machine keeps of what it has read. Nothing is pending at the start of a word.
-pub data Progress {
-  pending: Pending?,
-  // What each `earlier` look finds from the pending letter.
-  earlier: List<Bool>,
-  // What each `later` look has to find in the rest of the word, if a piece so far relied on that.
-  promises: List<Bool?>,
-}
-
-// How many bytes reading one character adds to the key, and the state that it leads to.
-pub data Step { length: Size, progress: Progress }
 
 pub fn Shaper.new(take rules: Rules) -> Shaper {
   claim identical(result.rules, old rules)
@@ -74,62 +62,6 @@ pub fn Shaper.new(take rules: Rules) -> Shaper {
   }
 }
 
-pub fn Shaper.key(self, word: [Char]) -> Text fails bad_word.BadWord {
-  claim succeeds == (@rules.shapes_of(word) is not none)
-  claim if succeeds {
-    @rules.shapes_of(word) is some(shapes) and result.bytes == written(shapes)
-  }
-
-  claim if @rules.first_unknown(word) is some(char) {
-    fails bad_word.BadWord.unknown_character(char)
-  }
-
-  prove every char in word {
-    @by_letter.has(char) == @rules.in_order.any(rule => rule.letter == char)
-  }
-
-  @write_key(word) catch failure {
-    // An unknown character stops a look, and so may be why a letter before it has no rule.
-    unknown = word.first_where(char => not @marks.has(char) and not @by_letter.has(char))
-    fail if unknown is some(char) { bad_word.BadWord.unknown_character(char) } else { failure }
-  }
-}
-
-// Fails at the first character that it can't read, or letter that it can't shape.
-fn Shaper.write_key(self, word: [Char]) -> Text fails bad_word.BadWord {
-  claim key_of(@rules.shapes_of(word)) == if succeeds { some(result.bytes) } else { none }
-  claim if succeeds {
-    every char in word { @marks.has(char) or @by_letter.has(char) }
-  }
-
-  proof machine_follows_rules(self, word)
-  var key = "", pending: Pending? = none
-  var earlier = @earlier.at_edge(), later = @later.found_in(word, @marks)
-  for at, char in word {
-    invariant earlier.size == @earlier.all.size
-    invariant if pending is some(last) { @by_letter.has(last.letter) }
-    invariant later == @later.findings(without(@marks, word[at..]))
-    invariant @key_after(none, @earlier.findings([]), word)
-      == joined(key, @key_after(pending, earlier, word[at..]))
-
-    next = @read(pending, char)
-    if next.mark is none {
-      if pending is some(last) {
-        key.add(@piece_for(last, char, earlier, later))
-        @earlier.add_nearest(edit earlier, last.letter)
-      }
-
-      @later.drop_nearest(edit later, char, word[at + 1..], @marks)
-    }
-
-    pending = next
-  }
-
-  last = pending else fail :empty
-  key.add(@piece_for(last, none, earlier, later))
-  key
-}
-
 // Returns the letter that's pending once this character is read.
 fn Shaper.read(self, pending: Pending?, char: Char) -> Pending fails bad_word.BadWord {
   claim never panics
@@ -142,149 +74,6 @@ fn Shaper.read(self, pending: Pending?, char: Char) -> Pending fails bad_word.Ba
 
   if not @by_letter.has(char) { fail :unknown_character(char) }
   Pending { previous: pending?.letter, letter: char, mark: none }
-}
-
-pub fn Shaper.start(self) -> Progress {
-  claim @can_hold(result)
-  claim every word: List<Char> {
-    @key_from(result, word) == @key_after(none, @earlier.findings([]), word)
-  }
-
-  Progress {
-    pending: none,
-    earlier: @earlier.at_edge(),
-    promises: List.filled(@later.all.size, none),
-  }
-}
-
-// Replaces `steps` with each way to read one character that writes a beginning of `rest`.
-//
-// A rule with a `later` look wins if that's promised to hold, and the rules below it can only win
-// if it's promised not to. So however the word goes on, it keeps the promises of at most one step.
-pub fn Shaper.find_steps(self, edit steps: List<Step>, from: Progress, char: Char, rest: [u8]) {
-  proved require @can_hold(from)
-
-  claim @are_steps(steps, from, char, rest)
-  claim every word: List<Char> {
-    if @key_from(from, [char] + word) == rest { @one_goes_on(steps, word) }
-  }
-
-  steps.clear()
-  next = @read(from.pending, char) catch _ { return }
-  if next.mark is not none {
-    steps.push(Step { length: 0, progress: Progress { ..from, pending: next } })
-    return
-  }
-
-  last = from.pending else {
-    proof first_letter_writes_nothing(self, from, next)
-    @add_step(edit steps, from, next, "", from.promises, rest)
-    return
-  }
-
-  setting = @setting_of(last, char)
-  own = @by_letter[last.letter]
-  var promises = copy from.promises, tried: Size = 0
-  while own.find(setting, tried) is some(at) {
-    invariant promises.size == @later.all.size and @are_steps(steps, from, char, rest)
-
-    // The promises are kept by just those words that no rule so far fits.
-    invariant @rule_out(promises, from, last, char, tried)
-
-    // Every other word has its step.
-    invariant every word: List<Char> {
-      if @key_from(from, [char] + word) == rest and not @keeps(char, word, promises) {
-        @one_goes_on(steps, word)
-      }
-    }
-
-    decreases own.all.size - tried
-
-    proof rule_is_tried(self, from, last, next, at, promises)
-    each = own.all[at]
-    tried = at + 1
-    if not is_found(each.earlier, from.earlier) { continue }
-
-    if each.later is some(number) and promises[number] != true {
-      if promises[number] == false { continue }
-      promises[number] = true
-      @add_step(edit steps, from, next, each.piece, promises, rest)
-      promises[number] = false
-    } else {
-      @add_step(edit steps, from, next, each.piece, promises, rest)
-      return
-    }
-  }
-
-  prove every word: List<Char> {
-    if @keeps(char, word, promises) { @key_from(from, [char] + word) is none }
-  } by {
-    letter_is_read(self, from, next, word)
-  }
-}
-
-// Adds the step to the letter `next`, if `rest` begins with its piece and it breaks no promise.
-fn Shaper.add_step(
-  self,
-  edit steps: List<Step>,
-  from: Progress,
-  next: Pending,
-  piece: Str,
-  promises: [Bool?],
-  rest: [u8],
-) {
-  proved require @can_hold(from) and @can_be_pending(next) and promises.size == @later.all.size
-  proved require @writes(from, next, piece, promises) and @are_steps(steps, from, next.letter, rest)
-
-  claim (old steps).is_prefix_of(steps) and @are_steps(steps, from, next.letter, rest)
-  claim every word: List<Char> {
-    if @keeps(next.letter, word, promises) and @key_from(from, [next.letter] + word) == rest {
-      @one_goes_on(steps, word)
-    }
-  }
-
-  if not rest.starts_with(piece) { return }
-  var progress = Progress { pending: next, earlier: from.earlier, promises }
-  if not @later.settle(edit progress.promises, next.letter) { return }
-  if from.pending is some(last) { @earlier.add_nearest(edit progress.earlier, last.letter) }
-  steps.push(Step { length: piece.size, progress })
-}
-
-// Says whether ending the word here writes exactly `rest`.
-pub fn Shaper.ends_with(self, progress: Progress, rest: [u8]) -> Bool {
-  proved require @can_hold(progress)
-
-  claim result == (@key_from(progress, []) == rest)
-
-  last = progress.pending else return false
-  if not @later.may_end(progress.promises) { return false }
-  piece = @piece_for(last, none, progress.earlier, @later.at_edge()) catch _ { return false }
-  piece.bytes == rest
-}
-
-// Returns the characters that are worth trying next, if the rest of the key has to be `rest`.
-// They're in code point order, and some may lead nowhere.
-pub fn Shaper.candidates(self, progress: Progress, rest: [u8]) -> List<Char> {
-  claim every i in 0..result.size {
-    every j in 0..i { result[j] < result[i] }
-  }
-
-  claim every word: List<Char> {
-    if word.size > 0 and @key_from(progress, word) == rest { result.has(word[0]) }
-  } by {
-    next_is_candidate(self, progress.pending, progress.earlier, word, rest)
-  }
-
-  var chars = List<Char>()
-  if progress.pending is some(last) {
-    @pieces.add_followers(edit chars, rest, last.letter, last.mark)
-  } else {
-    @pieces.add_first_letters(edit chars, rest)
-  }
-
-  chars.sort()
-  chars.dedup()
-  chars
 }
 
 fn Shaper.piece_for(self, pending: Pending, next: Char?, earlier: [Bool], later: [Bool]) -> Str
@@ -342,31 +131,7 @@ table position_of(joins_previous: Bool, joins_next: Bool) -> Position {
   true  | false => :final
 }
 
-// What the machine writes if it goes on from here to read `rest`, or none if it fails or that
-// breaks a promise.
-pub spec fn Shaper.key_from(self, progress: Progress, rest: [Char]) -> [u8]? {
-  if not @later.are_kept(progress.promises, without(@marks, rest)) { return none }
-  @key_after(progress.pending, progress.earlier, rest)
-}
-
-// The step writes a beginning of `rest`, and so does the machine for any word that goes on from it.
-pub spec fn Shaper.is_step(self, step: Step, from: Progress, char: Char, rest: [u8]) -> Bool {
-  @can_hold(step.progress) and step.length <= rest.size and every word: List<Char> {
-    if @key_from(step.progress, word) is some(key) {
-      @key_from(from, [char] + word) == rest[..step.length] + key
-    } else {
-      true
-    }
-  }
-}
-
-pub spec fn Shaper.are_steps(self, steps: [Step], from: Progress, char: Char, rest: [u8]) -> Bool {
-  every step in steps { @is_step(step, from, char, rest) }
-}
-
-pub spec fn Shaper.one_goes_on(self, steps: [Step], word: [Char]) -> Bool {
-  any step in steps { @key_from(step.progress, word) is not none }
-}
+// ---- What the machine writes, for claims ----
 
 spec fn Shaper.key_after(self, pending: Pending?, earlier: [Bool], rest: [Char]) -> [u8]? {
   decreases rest.size
@@ -402,25 +167,9 @@ spec fn Shaper.fits(
     and rules.holds(each.rule.later, later)
 }
 
-// Says whether the machine could be in this state, which holds only the table's own characters, and
-// a finding or a promise for each of its looks.
-pub spec fn Shaper.can_hold(self, progress: Progress) -> Bool {
-  progress.earlier.size == @earlier.all.size
-    and progress.promises.size == @later.all.size
-    and if progress.pending is some(last) { @can_be_pending(last) } else { true }
-}
-
-spec fn Shaper.can_be_pending(self, pending: Pending) -> Bool {
-  @by_letter.has(pending.letter)
-    and or_none(@letters()).has(pending.previous)
-    and or_none(@marks).has(pending.mark)
-}
-
-pub spec fn Shaper.letters(self) -> [Char] { @by_letter.entry_list().map(entry => entry.key) }
-
-pub spec fn or_none(chars: [Char]) -> [Char?] { [none] + chars.map(char => some(char)) }
-
 pub spec fn joined(start: [u8], rest: [u8]?) -> [u8]? { start + try rest }
+
+// ---- How it keeps the rules, for claims ----
 
 // Each letter has its own rules, in the table's order.
 spec fn is_grouped(by_letter: Map<Char, LetterRules>, rules: [Rule]) -> Bool {
