@@ -1,6 +1,6 @@
 // The reasons to refuse a word, and their wording.
 
-import ./rules
+import ./rules { Setting }
 
 // Why a word has no key.
 pub type BadWord =
@@ -10,7 +10,7 @@ pub type BadWord =
   | unknown_character(Char)
   // This mark begins the word, or follows another mark.
   | stray_mark(Char)
-  | no_rule(rules.Setting)
+  | no_rule(Setting)
 
 BadWord is Shown {
   fn text(self) -> Text {
@@ -19,7 +19,7 @@ BadWord is Shown {
       :not_utf8 => "the word isn't UTF-8"
       :unknown_character(char) => "the table has no rule for {code_of(char)}"
       :stray_mark(mark) => "the mark {code_of(mark)} doesn't follow a letter"
-      :no_rule(rules.Setting { letter, mark, position, previous, next }) => {
+      :no_rule(Setting { letter, mark, position, previous, next }) => {
         var text = "no rule fits {code_of(letter)} at {position.name}"
         for (word, char) in [("after", previous), ("before", next), ("with", mark)] {
           if char is some(known) { text.add(" {word} {code_of(known)}") }

@@ -8,12 +8,12 @@ must not panic
 must terminate
 
 import ./automaton { Listing, are_ascending, comes_before }
+import ./bad_word { BadWord }
 import ./reversing
 import ./rules { Rules, Shape, written }
 import ./shaping { Shaper }
 import ./table_file { BadTable }
 import ./table_format { Line }
-import ./bad_word
 
 part proofs/lookalike
 
@@ -66,7 +66,7 @@ export fn Table.compile(source: [u8]) -> Table fails BadTable {
 }
 
 // Returns the key of a UTF-8 word, which is the name of each of its shapes followed by a period.
-export fn Table.key(self, word: [u8]) -> Text fails bad_word.BadWord {
+export fn Table.key(self, word: [u8]) -> Text fails BadWord {
   // The proofs that compare two keys rely on these.
   claim never panics
   claim terminates
@@ -78,16 +78,16 @@ export fn Table.key(self, word: [u8]) -> Text fails bad_word.BadWord {
   }
 
   // **A refusal names the character to correct.**
-  claim if @first_unknown(word) is some(char) { fails bad_word.BadWord.unknown_character(char) }
+  claim if @first_unknown(word) is some(char) { fails BadWord.unknown_character(char) }
 
   @shaper.key(characters_of(word))
 }
 
 // Lists at most `limit` other spellings that have the same key as a UTF-8 word, and no ignored
 // mark. Those with the fewest characters come first, and equally long ones are in code point order.
-export fn Table.alternatives(self, word: [u8], limit: u64) -> Alternatives fails bad_word.BadWord {
+export fn Table.alternatives(self, word: [u8], limit: u64) -> Alternatives fails BadWord {
   claim succeeds == (@shapes_of(word) is not none)
-  claim if @first_unknown(word) is some(char) { fails bad_word.BadWord.unknown_character(char) }
+  claim if @first_unknown(word) is some(char) { fails BadWord.unknown_character(char) }
 
   // **Only true look-alikes,** and **my spelling is never replaced.**
   claim if succeeds {
@@ -158,11 +158,11 @@ export fn Table.alternatives(self, word: [u8], limit: u64) -> Alternatives fails
 }
 
 // Returns the alternatives of `original`, as lists of characters.
-fn Table.look_alikes(self, original: [Char], limit: u64) -> Listing fails bad_word.BadWord {
+fn Table.look_alikes(self, original: [Char], limit: u64) -> Listing fails BadWord {
   claim succeeds == (@shaper.rules.shapes_of(original) is not none)
   claim if succeeds { is_listing(result, @shaper.rules, original, limit) }
   claim if @shaper.rules.first_unknown(original) is some(char) {
-    fails bad_word.BadWord.unknown_character(char)
+    fails BadWord.unknown_character(char)
   }
 
   key = @shaper.key(original)
@@ -221,9 +221,9 @@ fn search(shaper: Shaper, key: [u8], original: [Char], limit: u64) -> Listing {
 export fn bad_table_message(failure: BadTable) -> Text { "{failure}" }
 
 // Says in English why a word has no key.
-export fn bad_word_message(failure: bad_word.BadWord) -> Text { "{failure}" }
+export fn bad_word_message(failure: BadWord) -> Text { "{failure}" }
 
-fn characters_of(word: [u8]) -> List<Char> fails bad_word.BadWord {
+fn characters_of(word: [u8]) -> List<Char> fails BadWord {
   text = word.utf8() else fail :not_utf8
   text.char_list()
 }

@@ -3,12 +3,12 @@
 // This file builds the machine, and reads and shapes one letter. shaping/keys.stet runs it over a
 // whole word, and shaping/steps.stet runs it for a search.
 
+import ./bad_word { BadWord }
 import ./letter_rules { Compiled, LetterRules }
 import ./looking { Looks }
 import ./numbering { Numbering }
 import ./pieces { Pieces }
 import ./rules { Look, Position, Rule, Rules, Setting, without, written }
-import ./bad_word
 
 part shaping/keys, shaping/steps, proofs/shaping
 
@@ -63,7 +63,7 @@ pub fn Shaper.new(take rules: Rules) -> Shaper {
 }
 
 // Returns the letter that's pending once this character is read.
-fn Shaper.read(self, pending: Pending?, char: Char) -> Pending fails bad_word.BadWord {
+fn Shaper.read(self, pending: Pending?, char: Char) -> Pending fails BadWord {
   claim never panics
 
   if @marks.has(char) {
@@ -77,7 +77,7 @@ fn Shaper.read(self, pending: Pending?, char: Char) -> Pending fails bad_word.Ba
 }
 
 fn Shaper.piece_for(self, pending: Pending, next: Char?, earlier: [Bool], later: [Bool]) -> Str
-    fails bad_word.BadWord {
+    fails BadWord {
   proved require @by_letter.has(pending.letter)
   proved require earlier.size == @earlier.all.size and later.size == @later.all.size
 

@@ -1,5 +1,3 @@
-import ./bad_word
-
 // Latin letters stand in for Mongolian ones here. 1 and 2 are marks, and a hyphen is a separator.
 fn key_by(in_order: [Rule], word: Str) -> Text {
   Shaper(Rules { marks: ['1', '2'], separators: ['-'], in_order }).key(word.char_list())
@@ -44,7 +42,7 @@ test "a mark needs a rule that names it" {
   ]
 
   expect key_by(in_order, "a1a") == "variant.plain."
-  expect key_by(in_order, "aa2") fails bad_word.BadWord.no_rule(Setting {
+  expect key_by(in_order, "aa2") fails BadWord.no_rule(Setting {
     letter: 'a',
     mark: '2',
     position: :final,

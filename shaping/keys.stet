@@ -2,15 +2,13 @@
 
 part of shaping
 
-pub fn Shaper.key(self, word: [Char]) -> Text fails bad_word.BadWord {
+pub fn Shaper.key(self, word: [Char]) -> Text fails BadWord {
   claim succeeds == (@rules.shapes_of(word) is not none)
   claim if succeeds {
     @rules.shapes_of(word) is some(shapes) and result.bytes == written(shapes)
   }
 
-  claim if @rules.first_unknown(word) is some(char) {
-    fails bad_word.BadWord.unknown_character(char)
-  }
+  claim if @rules.first_unknown(word) is some(char) { fails BadWord.unknown_character(char) }
 
   prove every char in word {
     @by_letter.has(char) == @rules.in_order.any(rule => rule.letter == char)
@@ -19,12 +17,12 @@ pub fn Shaper.key(self, word: [Char]) -> Text fails bad_word.BadWord {
   @write_key(word) catch failure {
     // An unknown character stops a look, and so may be why a letter before it has no rule.
     unknown = word.first_where(char => not @marks.has(char) and not @by_letter.has(char))
-    fail if unknown is some(char) { bad_word.BadWord.unknown_character(char) } else { failure }
+    fail if unknown is some(char) { BadWord.unknown_character(char) } else { failure }
   }
 }
 
 // Fails at the first character that it can't read, or letter that it can't shape.
-fn Shaper.write_key(self, word: [Char]) -> Text fails bad_word.BadWord {
+fn Shaper.write_key(self, word: [Char]) -> Text fails BadWord {
   claim key_of(@rules.shapes_of(word)) == if succeeds { some(result.bytes) } else { none }
   claim if succeeds {
     every char in word { @marks.has(char) or @by_letter.has(char) }

@@ -1,8 +1,8 @@
 // Tests of what `earlier` and `later` do to keys and lists.
 
+import ../bad_word { BadWord }
 import ../lookalike { Alternatives, Table }
 import ./helpers { small_table }
-import ../bad_word
 
 // A last rule, which makes a y of any letter that the others don't fit.
 const or_else_y = "rule a b c s with none m -> y"
@@ -50,8 +50,8 @@ test "a word's last letter can decide whether its first has a shape" {
   expect needs_c().alternatives("ac", 2)
     == Alternatives { spellings: ["bc", "ec"], is_shortened: false }
 
-  expect needs_c().key("ad") fails bad_word.BadWord.no_rule(_)
-  expect needs_c().alternatives("ad", 2) fails bad_word.BadWord.no_rule(_)
+  expect needs_c().key("ad") fails BadWord.no_rule(_)
+  expect needs_c().alternatives("ad", 2) fails BadWord.no_rule(_)
 }
 
 test "a look finds its letter at any distance, in time that grows with the word" {

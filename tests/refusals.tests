@@ -1,8 +1,8 @@
 // Tests of which words are refused, and why. Those of a table's refusals are in table_file.tests.
 
+import ../bad_word { BadWord }
 import ../lookalike { Table, bad_word_message }
 import ./helpers { sample, sample_ignoring, small_table, typed }
-import ../bad_word
 
 fn key_or_refusal(compiled: Table, word: [u8]) -> Text {
   compiled.key(word) catch failure { bad_word_message(failure) }
@@ -20,10 +20,10 @@ test "a word that has no key is refused with the reason" {
 
 test "a word that can't be shaped is refused" {
   only_a = small_table("mark n ?\nrule a -> x")
-  expect only_a.key("") fails bad_word.BadWord.empty
-  expect only_a.key("ax") fails bad_word.BadWord.unknown_character('x')
-  expect only_a.key("!a") fails bad_word.BadWord.stray_mark('!')
-  expect only_a.key("a!?") fails bad_word.BadWord.stray_mark('?')
+  expect only_a.key("") fails BadWord.empty
+  expect only_a.key("ax") fails BadWord.unknown_character('x')
+  expect only_a.key("!a") fails BadWord.stray_mark('!')
+  expect only_a.key("a!?") fails BadWord.stray_mark('?')
 }
 
 test "a word with two faults is refused for the one that's met first" {
@@ -40,7 +40,7 @@ test "a table of no bytes refuses every word" {
 }
 
 test "a word that has no key has no alternatives" {
-  expect sample().alternatives(typed("ng"), 9) fails bad_word.BadWord.no_rule(_)
+  expect sample().alternatives(typed("ng"), 9) fails BadWord.no_rule(_)
 }
 
 test "a stray mark, or a letter that no rule fits unmarked, is refused as without `ignore`" {
@@ -51,7 +51,7 @@ test "a stray mark, or a letter that no rule fits unmarked, is refused as withou
     ("fvs1", "n o m fvs2"),
   )
 
-  _ = sample_ignoring(marks).key(typed(names)) catch bad_word.BadWord(failure) {
+  _ = sample_ignoring(marks).key(typed(names)) catch BadWord(failure) {
     expect sample().key(typed(names)) fails failure
     return
   }
@@ -64,19 +64,19 @@ test "a stray mark, or a letter that no rule fits unmarked, is refused as withou
 test "a word isn't trimmed or normalized" {
   accents = Table.compile("letter e U+00E9\nshapes tooth\nrule e -> tooth")
   expect accents.key("\u{e9}") == "tooth."
-  expect accents.key("e\u{301}") fails bad_word.BadWord.unknown_character('e')
-  expect accents.key("\u{e9} ") fails bad_word.BadWord.unknown_character(' ')
-  expect accents.key("\u{feff}\u{e9}") fails bad_word.BadWord.unknown_character('\u{feff}')
+  expect accents.key("e\u{301}") fails BadWord.unknown_character('e')
+  expect accents.key("\u{e9} ") fails BadWord.unknown_character(' ')
+  expect accents.key("\u{feff}\u{e9}") fails BadWord.unknown_character('\u{feff}')
 }
 
 test "a letter that has no rules is refused like one that isn't declared" {
-  expect Table.compile("letter a a").key("a") fails bad_word.BadWord.unknown_character('a')
+  expect Table.compile("letter a a").key("a") fails BadWord.unknown_character('a')
 }
 
 test "a character that isn't declared is blamed, and not the letter whose look it stops" {
   fallback = each("", "rule a b -> y")
   looking = small_table("rule a b later c past a b -> x\nrule c -> y\n{fallback}")
-  expect looking.key(each("aa?c", "ab?c")) fails bad_word.BadWord.unknown_character('?')
+  expect looking.key(each("aa?c", "ab?c")) fails BadWord.unknown_character('?')
 }
 
 test "a word is refused for its first unknown character, whatever else is wrong" {
