@@ -62,7 +62,9 @@ pub fn Shaper.new(take rules: Rules) -> Shaper {
   }
 }
 
-// Returns the letter that's pending once this character is read.
+fn Shaper.knows(self, char: Char) -> Bool { @by_letter.has(char) or @marks.has(char) }
+
+// Returns the letter that's pending once this character is read. Fails only for a stray mark.
 fn Shaper.read(self, pending: Pending?, char: Char) -> Pending fails BadWord {
   claim never panics
 
@@ -72,7 +74,6 @@ fn Shaper.read(self, pending: Pending?, char: Char) -> Pending fails BadWord {
     return Pending { ..last, mark: char }
   }
 
-  if not @by_letter.has(char) { fail :unknown_character(char) }
   Pending { previous: pending?.letter, letter: char, mark: none }
 }
 
@@ -137,6 +138,7 @@ spec fn Shaper.key_after(self, pending: Pending?, earlier: [Bool], rest: [Char])
   decreases rest.size
 
   if rest.size == 0 { return @piece_of(try pending, earlier, []) }
+  if not @knows(rest[0]) { return none }
   next = @read(pending, rest[0]) catch _ { return none }
   if pending is some(last) and next.mark is none {
     piece = try @piece_of(last, earlier, without(@marks, rest))

@@ -1,5 +1,16 @@
 part of rules
 
+// A word with an unknown character has no shapes, wherever that stands.
+pub proof fn unknown_is_never_shaped(rules: Rules, earlier: [Char], word: [Char]) {
+  decreases word.size
+
+  claim if rules.first_unknown(word) is not none { rules.shapes_after(earlier, word) is none }
+
+  if word.size == 0 { return }
+  used = if word.size > 1 and rules.marks.has(word[1]) { 2 } else { 1 }
+  unknown_is_never_shaped(rules, [word[0]] + earlier, word[used..])
+}
+
 // ---- The fallbacks ----
 
 // The table's own rules, and then its fallbacks.

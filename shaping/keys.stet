@@ -10,23 +10,25 @@ pub fn Shaper.key(self, word: [Char]) -> Text fails BadWord {
 
   claim if @rules.first_unknown(word) is some(char) { fails BadWord.unknown_character(char) }
 
+  proof rules.unknown_is_never_shaped(@rules, [], word)
   prove every char in word {
     @by_letter.has(char) == @rules.in_order.any(rule => rule.letter == char)
   }
 
-  @write_key(word) catch failure {
-    // An unknown character stops a look, and so may be why a letter before it has no rule.
-    unknown = word.first_where(char => not @marks.has(char) and not @by_letter.has(char))
-    fail if unknown is some(char) { BadWord.unknown_character(char) } else { failure }
+  // This comes first, since an unknown character stops a look, and so may be why a letter before it
+  // has no rule.
+  for char in word {
+    if not @knows(char) { fail :unknown_character(char) }
   }
+
+  @write_key(word)
 }
 
-// Fails at the first character that it can't read, or letter that it can't shape.
+// Fails at the first stray mark, or letter that it can't shape.
 fn Shaper.write_key(self, word: [Char]) -> Text fails BadWord {
+  proved require every char in word { @knows(char) }
+
   claim key_of(@rules.shapes_of(word)) == if succeeds { some(result.bytes) } else { none }
-  claim if succeeds {
-    every char in word { @marks.has(char) or @by_letter.has(char) }
-  }
 
   proof machine_follows_rules(self, word)
   var key = "", pending: Pending? = none

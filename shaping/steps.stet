@@ -68,6 +68,7 @@ pub fn Shaper.find_steps(self, edit steps: List<Step>, from: Progress, char: Cha
   }
 
   steps.clear()
+  if not @knows(char) { return }
   next = @read(from.pending, char) catch _ { return }
   if next.mark is not none {
     steps.push(Step { length: 0, progress: Progress { ..from, pending: next } })
