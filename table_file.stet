@@ -418,7 +418,10 @@ fn only_characters(members: Set<Char?>) -> List<Char>? {
     chars.size == members.size and every char: Char { chars.has(char) == members.has(char) }
   }
 
-  if members.has(none) { none } else { members.filter_map(member => member) }
+  var chars = List<Char>()
+  chars.reserve(members.size)
+  for member in members { chars.push(try member) }
+  chars
 }
 
 // Blames the first name that is `none`, or is a group that has it.
