@@ -10,13 +10,13 @@ import ./rules { Neighbors, Rule, Setting, written }
 pub type Compiled {
   pub readonly rule: Rule,
   pub readonly piece: Text,
-  pub readonly earlier: Size?,
-  pub readonly later: Size?,
+  pub readonly earlier_number: Size?,
+  pub readonly later_number: Size?,
 }
   claim @piece.bytes == written(@rule.shapes)
 
-pub fn Compiled.new(take rule: Rule, earlier: Size?, later: Size?) -> Compiled {
-  Compiled { piece: rules.key_for(rule.shapes), rule, earlier, later }
+pub fn Compiled.new(take rule: Rule, earlier_number: Size?, later_number: Size?) -> Compiled {
+  Compiled { piece: rules.key_for(rule.shapes), rule, earlier_number, later_number }
 }
 
 // The neighbors that a rule allows on one side.
@@ -49,8 +49,8 @@ pub fn LetterRules.add(edit self, take compiled: Compiled) {
 
 // Returns the number of the first rule that applies to the setting, from the number `from` on.
 pub fn LetterRules.find(self, setting: Setting, from: Size) -> Size? {
-  claim if result is some(found) { from <= found < @all.size and @fits(found, setting) }
-  claim every number in from..(result else @all.size) { not @fits(number, setting) }
+  claim if result is some(found) { from <= found < @all.size and @fits_setting(found, setting) }
+  claim every number in from..(result else @all.size) { not @fits_setting(number, setting) }
 
   for number in from..@all.size {
     if number == from + few { return @look_up(setting, number) }
@@ -62,8 +62,8 @@ pub fn LetterRules.find(self, setting: Setting, from: Size) -> Size? {
 
 // Does the same, but tries only the rules that are filed where the setting's neighbors allow.
 fn LetterRules.look_up(self, setting: Setting, from: Size) -> Size? {
-  claim if result is some(found) { from <= found < @all.size and @fits(found, setting) }
-  claim every number in from..(result else @all.size) { not @fits(number, setting) }
+  claim if result is some(found) { from <= found < @all.size and @fits_setting(found, setting) }
+  claim every number in from..(result else @all.size) { not @fits_setting(number, setting) }
 
   var first: Size = @all.size
   for previous in [Side.only(setting.previous), :several] {
@@ -80,9 +80,9 @@ fn LetterRules.look_up(self, setting: Setting, from: Size) -> Size? {
 fn LetterRules.first_among(self, numbers: [Size], setting: Setting, from: Size, end: Size) -> Size {
   proved require numbers.is_sorted() and end <= @all.size
 
-  claim result == end or (from <= result < end and @fits(result, setting))
+  claim result == end or (from <= result < end and @fits_setting(result, setting))
   claim every number in numbers {
-    if from <= number < result { not @fits(number, setting) }
+    if from <= number < result { not @fits_setting(number, setting) }
   }
 
   for number in numbers[numbers.partition_point(each => each < from)..] {
@@ -93,7 +93,8 @@ fn LetterRules.first_among(self, numbers: [Size], setting: Setting, from: Size, 
   end
 }
 
-pub spec fn LetterRules.fits(self, number: Int, setting: Setting) -> Bool {
+// Like `Rule.fits_setting`, this leaves out the rule's looks.
+pub spec fn LetterRules.fits_setting(self, number: Int, setting: Setting) -> Bool {
   @all.get(number) is some(each) and each.rule.fits_setting(setting)
 }
 

@@ -60,8 +60,8 @@ fn state_for(place: Place, shaper: Shaper, key: [u8], edit places: Places) -> St
   claim are_possible(places.all, shaper, key)
   claim stands_for(result, place, shaper, key, places.all)
 
-  rest = key[place.written..]
-  candidates = shaper.candidates(place.progress, rest)
+  key_left = key[place.written..]
+  candidates = shaper.candidates(place.progress, key_left)
   var edges = List<Edge>(), steps = List<Step>()
   for at, char in candidates {
     invariant are_in_order(edges)
@@ -72,12 +72,12 @@ fn state_for(place: Place, shaper: Shaper, key: [u8], edit places: Places) -> St
       }
     }
 
-    shaper.find_steps(edit steps, place.progress, char, rest)
+    shaper.find_steps(edit steps, place.progress, char, key_left)
     while steps.pop() is some(step) {
       invariant are_in_order(edges) and every edge in edges { edge.char <= char }
       invariant (old places.all).is_prefix_of(places.all) and are_possible(places.all, shaper, key)
       invariant every edge in edges { is_step(edge, place, shaper, key, places.all) }
-      invariant shaper.are_steps(steps, place.progress, char, rest)
+      invariant shaper.are_steps(steps, place.progress, char, key_left)
       invariant every word: List<Char> {
         if word.size > 0
             and finishes(word, place, shaper, key)
@@ -92,5 +92,5 @@ fn state_for(place: Place, shaper: Shaper, key: [u8], edit places: Places) -> St
     }
   }
 
-  State { is_final: shaper.ends_with(place.progress, rest), edges }
+  State { is_final: shaper.ends_with(place.progress, key_left), edges }
 }

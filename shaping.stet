@@ -18,13 +18,13 @@ pub type Shaper {
   separators: List<Char>,
   by_letter: Map<Char, LetterRules>,
   pieces: Pieces,
-  pub readonly earlier: Looks,
-  pub readonly later: Looks,
+  pub readonly earlier_looks: Looks,
+  pub readonly later_looks: Looks,
 }
   claim @marks == @rules.marks and @separators == @rules.separators
   claim is_grouped(@by_letter, @rules.tried())
   claim is_indexed(@pieces, @by_letter)
-  claim are_numbered(@by_letter, @earlier.all, @later.all)
+  claim are_numbered(@by_letter, @earlier_looks.all, @later_looks.all)
 
 // The last letter that was read. Its shapes aren't known until the next letter is, or the word
 // ends.
@@ -37,14 +37,19 @@ pub fn Shaper.new(take rules: Rules) -> Shaper {
   rules.in_order.append(rules.fallbacks())
 
   var by_letter = Map<Char, LetterRules>(), all_pieces = Pieces()
-  var earlier = Numbering<Look>(), later = Numbering<Look>()
+  var earlier_looks = Numbering<Look>(), later_looks = Numbering<Look>()
   for at, rule in rules.in_order {
     invariant is_grouped(by_letter, rules.in_order[..at])
     invariant is_indexed(all_pieces, by_letter)
-    invariant are_numbered(by_letter, earlier.all, later.all)
+    invariant are_numbered(by_letter, earlier_looks.all, later_looks.all)
 
-    earlier_number: Size? = if rule.earlier is some(look) { earlier.number_of(look) } else { none }
-    later_number: Size? = if rule.later is some(look) { later.number_of(look) } else { none }
+    earlier_number: Size? = if rule.earlier is some(look) {
+      earlier_looks.number_of(look)
+    } else {
+      none
+    }
+
+    later_number: Size? = if rule.later is some(look) { later_looks.number_of(look) } else { none }
     compiled = Compiled(rule, earlier_number, later_number)
     letter = compiled.rule.letter
     all_pieces.add(compiled.piece, letter, compiled.rule.marks)
@@ -57,8 +62,8 @@ pub fn Shaper.new(take rules: Rules) -> Shaper {
     separators: rules.separators,
     by_letter,
     pieces: all_pieces,
-    earlier: Looks { all: earlier.all },
-    later: Looks { all: later.all },
+    earlier_looks: Looks { all: earlier_looks.all },
+    later_looks: Looks { all: later_looks.all },
   }
 }
 
@@ -77,14 +82,21 @@ fn Shaper.read(self, pending: Pending?, char: Char) -> Pending fails BadWord {
   Pending { previous: pending?.letter, letter: char, mark: none }
 }
 
-fn Shaper.piece_for(self, pending: Pending, next: Char?, earlier: [Bool], later: [Bool]) -> Str
-    fails BadWord {
+fn Shaper.piece_for(
+  self,
+  pending: Pending,
+  next: Char?,
+  found_earlier: [Bool],
+  found_later: [Bool],
+) -> Str fails BadWord {
   proved require @by_letter.has(pending.letter)
-  proved require earlier.size == @earlier.all.size and later.size == @later.all.size
+  proved require found_earlier.size == @earlier_looks.all.size
+    and found_later.size == @later_looks.all.size
 
-  claim every letters: List<Char> {
-    if letters.first() == next and later == @later.findings(letters) {
-      @piece_of(pending, earlier, letters) == if succeeds { some(result.bytes) } else { none }
+  claim every later_letters: List<Char> {
+    if later_letters.first() == next and found_later == @later_looks.findings(later_letters) {
+      @piece_of(pending, found_earlier, later_letters)
+        == if succeeds { some(result.bytes) } else { none }
     }
   }
 
@@ -93,15 +105,18 @@ fn Shaper.piece_for(self, pending: Pending, next: Char?, earlier: [Bool], later:
   var tried: Size = 0
   while own.find(setting, tried) is some(at) {
     invariant every number in 0..tried {
-      not (own.fits(number, setting)
-        and is_found(own.all[number].earlier, earlier)
-        and is_found(own.all[number].later, later))
+      not (own.fits_setting(number, setting)
+        and is_found(own.all[number].earlier_number, found_earlier)
+        and is_found(own.all[number].later_number, found_later))
     }
 
     decreases own.all.size - tried
 
     each = own.all[at]
-    if is_found(each.earlier, earlier) and is_found(each.later, later) { return each.piece }
+    if is_found(each.earlier_number, found_earlier) and is_found(each.later_number, found_later) {
+      return each.piece
+    }
+
     tried = at + 1
   }
 
@@ -134,17 +149,20 @@ table position_of(joins_previous: Bool, joins_next: Bool) -> Position {
 
 // ---- What the machine writes, for claims ----
 
-spec fn Shaper.key_after(self, pending: Pending?, earlier: [Bool], rest: [Char]) -> [u8]? {
-  decreases rest.size
+spec fn Shaper.key_after(self, pending: Pending?, found_earlier: [Bool], word: [Char]) -> [u8]? {
+  decreases word.size
 
-  if rest.size == 0 { return @piece_of(try pending, earlier, []) }
-  if not @knows(rest[0]) { return none }
-  next = @read(pending, rest[0]) catch _ { return none }
+  if word.size == 0 { return @piece_of(try pending, found_earlier, []) }
+  if not @knows(word[0]) { return none }
+  next = @read(pending, word[0]) catch _ { return none }
   if pending is some(last) and next.mark is none {
-    piece = try @piece_of(last, earlier, without(@marks, rest))
-    joined(piece, @key_after(next, @earlier.with_nearest(earlier, last.letter), rest[1..]))
+    piece = try @piece_of(last, found_earlier, without(@marks, word))
+    joined(
+      piece,
+      @key_after(next, @earlier_looks.with_nearest(found_earlier, last.letter), word[1..]),
+    )
   } else {
-    @key_after(next, earlier, rest[1..])
+    @key_after(next, found_earlier, word[1..])
   }
 }
 
@@ -152,21 +170,27 @@ spec fn Shaper.rules_for(self, letter: Char) -> [Compiled] {
   if @by_letter.get(letter) is some(own) { own.all } else { [] }
 }
 
-spec fn Shaper.piece_of(self, pending: Pending, earlier: [Bool], later: [Char]) -> [u8]? {
-  found = try @rules_for(pending.letter).first_where(each => @fits(each, pending, earlier, later))
-  found.piece.bytes
+spec fn Shaper.piece_of(
+  self,
+  pending: Pending,
+  found_earlier: [Bool],
+  later_letters: [Char],
+) -> [u8]? {
+  first = try @rules_for(pending.letter)
+    .first_where(each => @fits(each, pending, found_earlier, later_letters))
+  first.piece.bytes
 }
 
 spec fn Shaper.fits(
   self,
   each: Compiled,
   pending: Pending,
-  earlier: [Bool],
-  later: [Char],
+  found_earlier: [Bool],
+  later_letters: [Char],
 ) -> Bool {
-  each.rule.fits_setting(@setting_of(pending, later.first()))
-    and (if each.earlier is some(number) { earlier.get(number) == true } else { true })
-    and rules.holds(each.rule.later, later)
+  each.rule.fits_setting(@setting_of(pending, later_letters.first()))
+    and (if each.earlier_number is some(number) { found_earlier.get(number) == true } else { true })
+    and rules.holds(each.rule.later, later_letters)
 }
 
 pub spec fn joined(start: [u8], rest: [u8]?) -> [u8]? { start + try rest }
@@ -176,21 +200,25 @@ pub spec fn joined(start: [u8], rest: [u8]?) -> [u8]? { start + try rest }
 // Each letter has its own rules, in the table's order.
 spec fn is_grouped(by_letter: Map<Char, LetterRules>, rules: [Rule]) -> Bool {
   every letter: Char {
-    own = rules.filter(rule => rule.letter == letter)
-    if by_letter.get(letter) is some(compiled) {
-      own.size > 0 and identical(compiled.all.map(each => each.rule), own)
+    expected = rules.filter(rule => rule.letter == letter)
+    if by_letter.get(letter) is some(own) {
+      expected.size > 0 and identical(own.all.map(each => each.rule), expected)
     } else {
-      own.size == 0
+      expected.size == 0
     }
   }
 }
 
 // Each rule has the number of its own look.
-spec fn are_numbered(by_letter: Map<Char, LetterRules>, earlier: [Look], later: [Look]) -> Bool {
-  every _, compiled in by_letter {
-    every each in compiled.all {
-      is_number_of(each.rule.earlier, each.earlier, earlier)
-        and is_number_of(each.rule.later, each.later, later)
+spec fn are_numbered(
+  by_letter: Map<Char, LetterRules>,
+  earlier_looks: [Look],
+  later_looks: [Look],
+) -> Bool {
+  every _, own in by_letter {
+    every each in own.all {
+      is_number_of(each.rule.earlier, each.earlier_number, earlier_looks)
+        and is_number_of(each.rule.later, each.later_number, later_looks)
     }
   }
 }
@@ -200,8 +228,8 @@ spec fn is_number_of(look: Look?, number: Size?, all: [Look]) -> Bool {
 }
 
 spec fn is_indexed(all_pieces: Pieces, by_letter: Map<Char, LetterRules>) -> Bool {
-  every letter, compiled in by_letter {
-    every each in compiled.all {
+  every letter, own in by_letter {
+    every each in own.all {
       every mark in each.rule.marks { all_pieces.has(each.piece, letter, mark) }
     }
   }

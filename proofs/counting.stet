@@ -4,7 +4,8 @@ part of reversing
 
 // How many states the machine can hold.
 spec fn state_count(shaper: Shaper) -> Int {
-  all_pending(shaper).size * 2.power(shaper.earlier.all.size) * 3.power(shaper.later.all.size)
+  all_pending(shaper).size * 2.power(shaper.earlier_looks.all.size)
+    * 3.power(shaper.later_looks.all.size)
 }
 
 // Lists what those states can have pending. It depends on the table, and not on the word.
@@ -45,12 +46,12 @@ proof fn are_few(places: Places, shaper: Shaper, key: [u8]) {
 
   claim places.all.size <= (key.size + 1) * state_count(shaper)
 
-  findings = lists_of([false, true], shaper.earlier.all.size)
-  promises = lists_of([none, some(false), some(true)], shaper.later.all.size)
+  findings = lists_of([false, true], shaper.earlier_looks.all.size)
+  promises = lists_of([none, some(false), some(true)], shaper.later_looks.all.size)
   states = pairs(pairs(all_pending(shaper), findings), promises)
   prove every place in places.all { states.has(parts_of(place.progress)) } by {
     is_in_all_pending(shaper, place.progress)
-    is_in_lists([false, true], place.progress.earlier)
+    is_in_lists([false, true], place.progress.found_earlier)
     is_in_lists([none, some(false), some(true)], place.progress.promises)
   }
 
@@ -65,7 +66,7 @@ proof fn are_few(places: Places, shaper: Shaper, key: [u8]) {
 }
 
 spec fn parts_of(progress: Progress) -> ((Pending?, List<Bool>), List<Bool?>) {
-  ((progress.pending, progress.earlier), progress.promises)
+  ((progress.pending, progress.found_earlier), progress.promises)
 }
 
 // Pairs each of the first with each of the second.

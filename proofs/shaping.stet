@@ -2,7 +2,7 @@ part of shaping
 
 // Reading a word one character at a time writes the key of the shapes that the rules give it.
 pub proof fn machine_follows_rules(shaper: Shaper, word: [Char]) {
-  claim shaper.key_after(none, shaper.earlier.findings([]), word)
+  claim shaper.key_after(none, shaper.earlier_looks.findings([]), word)
     == key_of(shaper.rules.shapes_of(word))
 
   if word.size > 0 and not shaper.marks.has(word[0]) {
@@ -22,13 +22,13 @@ proof fn pending_follows_rules(shaper: Shaper, pending: Pending, before: [Char],
   require if pending.mark is some(mark) { shaper.marks.has(mark) }
   decreases rest.size
 
-  claim shaper.key_after(pending, shaper.earlier.findings(before), rest)
+  claim shaper.key_after(pending, shaper.earlier_looks.findings(before), rest)
     == key_of(shaper.rules.shapes_after(before, typed(pending) + rest))
 
   word = typed(pending) + rest
   behind = [pending.letter] + before
   piece_follows_rules(shaper, pending, before, without(shaper.marks, rest))
-  looking.nearest_is_added(shaper.earlier, pending.letter, before)
+  looking.nearest_is_added(shaper.earlier_looks, pending.letter, before)
   if rest.size == 0 { return }
   char = rest[0]
   if not shaper.marks.has(char) {
@@ -50,7 +50,7 @@ proof fn pending_follows_rules(shaper: Shaper, pending: Pending, before: [Char],
 proof fn piece_follows_rules(shaper: Shaper, pending: Pending, before: [Char], after: [Char]) {
   require pending.previous == before.first()
 
-  claim shaper.piece_of(pending, shaper.earlier.findings(before), after)
+  claim shaper.piece_of(pending, shaper.earlier_looks.findings(before), after)
     == if shaper.rules.deciding_rule(before, pending.letter, pending.mark, after) is some(rule) {
       some(written(rule.shapes))
     } else {
@@ -69,7 +69,8 @@ proof fn piece_follows_rules(shaper: Shaper, pending: Pending, before: [Char], a
   }
 
   prove every each in shaper.rules_for(pending.letter) {
-    shaper.fits(each, pending, shaper.earlier.findings(before), after) == each.rule.fits(context)
+    shaper.fits(each, pending, shaper.earlier_looks.findings(before), after)
+      == each.rule.fits(context)
   }
 
   own_rules_are_enough(shaper.by_letter, shaper.rules.tried(), context)
@@ -100,13 +101,13 @@ proof fn unknown_has_no_shapes(shaper: Shaper, before: [Char], word: [Char]) {
 
 // A word that goes on with `letter` and then `word` keeps the promises.
 spec fn Shaper.keeps(self, letter: Char, word: [Char], promises: [Bool?]) -> Bool {
-  @later.are_kept(promises, [letter] + without(@marks, word))
+  @later_looks.are_kept(promises, [letter] + without(@marks, word))
 }
 
 // What the machine writes for `word`, once it has gone on to the letter `next`.
 spec fn Shaper.key_beyond(self, from: Progress, next: Pending, word: [Char]) -> [u8]? {
-  last = from.pending else return @key_after(next, from.earlier, word)
-  @key_after(next, @earlier.with_nearest(from.earlier, last.letter), word)
+  last = from.pending else return @key_after(next, from.found_earlier, word)
+  @key_after(next, @earlier_looks.with_nearest(from.found_earlier, last.letter), word)
 }
 
 // Going on to `next` writes this piece in every word that keeps these promises.
@@ -130,7 +131,7 @@ spec fn Shaper.rule_out(
   every word: List<Char> {
     @keeps(letter, word, promises)
       == (@keeps(letter, word, from.promises) and every at, each in @rules_for(last.letter) {
-        at >= count or not @fits(each, last, from.earlier, [letter] + without(@marks, word))
+        at >= count or not @fits(each, last, from.found_earlier, [letter] + without(@marks, word))
       })
   }
 }
@@ -150,7 +151,7 @@ proof fn letter_is_read(shaper: Shaper, from: Progress, next: Pending, word: [Ch
       none
     } else if from.pending is not some(last) {
       shaper.key_beyond(from, next, word)
-    } else if shaper.piece_of(last, from.earlier, [next.letter] + without(shaper.marks, word))
+    } else if shaper.piece_of(last, from.found_earlier, [next.letter] + without(shaper.marks, word))
         is some(piece) {
           joined(piece, shaper.key_beyond(from, next, word))
         } else {
@@ -175,17 +176,22 @@ proof fn rule_is_tried(
 ) {
   require from.pending == last
     and shaper.is_next(from, next)
-    and promises.size == shaper.later.all.size
+    and promises.size == shaper.later_looks.all.size
   require 0 <= at < shaper.rules_for(last.letter).size
   require shaper.rule_out(promises, from, last, next.letter, at)
 
   spec each = shaper.rules_for(last.letter)[at]
   spec is_open = each.rule.fits_setting(shaper.setting_of(last, next.letter))
-    and (if each.earlier is some(number) { from.earlier.get(number) == true } else { true })
+    and (if each.earlier_number is some(number) {
+      from.found_earlier.get(number) == true
+    } else {
+      true
+    })
 
-  claim if not is_open or each.later is some(number) and promises.get(number) == some(some(false)) {
+  claim if not is_open
+      or each.later_number is some(number) and promises.get(number) == some(some(false)) {
     shaper.rule_out(promises, from, last, next.letter, at + 1)
-  } else if each.later is some(look) and promises.get(look) is some(none) {
+  } else if each.later_number is some(look) and promises.get(look) is some(none) {
     shaper.writes(from, next, each.piece, promises.with_item_at(look, true))
       and shaper.rule_out(promises.with_item_at(look, false), from, last, next.letter, at + 1)
       and every word: List<Char> {
@@ -197,17 +203,22 @@ proof fn rule_is_tried(
     shaper.writes(from, next, each.piece, promises)
   }
 
-  prove is_number_of(each.rule.later, each.later, shaper.later.all)
+  prove is_number_of(each.rule.later, each.later_number, shaper.later_looks.all)
   prove every word: List<Char> {
     if shaper.keeps(next.letter, word, promises)
-        and shaper.fits(each, last, from.earlier, [next.letter] + without(shaper.marks, word)) {
+        and shaper.fits(
+          each,
+          last,
+          from.found_earlier,
+          [next.letter] + without(shaper.marks, word),
+        ) {
       shaper.key_from(from, [next.letter] + word)
         == joined(each.piece, shaper.key_beyond(from, next, word))
     }
   }
 
   prove every word: List<Char> {
-    shaper.fits(each, last, from.earlier, [next.letter] + without(shaper.marks, word))
+    shaper.fits(each, last, from.found_earlier, [next.letter] + without(shaper.marks, word))
       == (is_open and rules.holds(each.rule.later, [next.letter] + without(shaper.marks, word)))
   }
 }
@@ -217,11 +228,11 @@ proof fn rule_is_tried(
 proof fn next_is_candidate(
   shaper: Shaper,
   pending: Pending?,
-  earlier: [Bool],
+  found_earlier: [Bool],
   word: [Char],
   key: [u8],
 ) {
-  require word.size > 0 and shaper.key_after(pending, earlier, word) == key
+  require word.size > 0 and shaper.key_after(pending, found_earlier, word) == key
 
   claim if pending is some(last) {
     shaper.pieces.may_follow(key, last.letter, last.mark, word[0])
@@ -231,14 +242,14 @@ proof fn next_is_candidate(
 
   if shaper.read(pending, word[0]) returns next {
     if shaper.marks.has(word[0]) {
-      letter_may_begin(shaper, next, earlier, word[1..], key)
+      letter_may_begin(shaper, next, found_earlier, word[1..], key)
     } else if pending is some(last)
-        and shaper.piece_of(last, earlier, without(shaper.marks, word)) is some(piece) {
-      found = shaper.earlier.with_nearest(earlier, last.letter)
+        and shaper.piece_of(last, found_earlier, without(shaper.marks, word)) is some(piece) {
+      found = shaper.earlier_looks.with_nearest(found_earlier, last.letter)
       letter_may_begin(shaper, next, found, word[1..], key[piece.size..])
       pieces.piece_is_found(shaper.pieces, key, piece, last.letter, last.mark)
     } else {
-      letter_may_begin(shaper, next, earlier, word[1..], key)
+      letter_may_begin(shaper, next, found_earlier, word[1..], key)
     }
   }
 }
@@ -246,19 +257,19 @@ proof fn next_is_candidate(
 proof fn letter_may_begin(
   shaper: Shaper,
   pending: Pending,
-  earlier: [Bool],
+  found_earlier: [Bool],
   word: [Char],
   key: [u8],
 ) {
-  require shaper.key_after(pending, earlier, word) == key
+  require shaper.key_after(pending, found_earlier, word) == key
   decreases word.size
 
   claim shaper.pieces.may_begin(key, pending.letter)
   claim if pending.mark is some(mark) { shaper.pieces.may_follow(key, pending.letter, none, mark) }
 
   if word.size > 0 and shaper.marks.has(word[0]) {
-    letter_may_begin(shaper, Pending { ..pending, mark: word[0] }, earlier, word[1..], key)
-  } else if shaper.piece_of(pending, earlier, without(shaper.marks, word)) is some(piece) {
+    letter_may_begin(shaper, Pending { ..pending, mark: word[0] }, found_earlier, word[1..], key)
+  } else if shaper.piece_of(pending, found_earlier, without(shaper.marks, word)) is some(piece) {
     pieces.piece_is_found(shaper.pieces, key, piece, pending.letter, pending.mark)
   }
 }

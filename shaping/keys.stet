@@ -32,28 +32,28 @@ fn Shaper.write_key(self, word: [Char]) -> Text fails BadWord {
 
   proof machine_follows_rules(self, word)
   var key = "", pending: Pending? = none
-  var earlier = @earlier.at_edge(), later = @later.found_in(word, @marks)
+  var found_earlier = @earlier_looks.at_edge(), found_later = @later_looks.found_in(word, @marks)
   for at, char in word {
-    invariant earlier.size == @earlier.all.size
+    invariant found_earlier.size == @earlier_looks.all.size
     invariant if pending is some(last) { @by_letter.has(last.letter) }
-    invariant later == @later.findings(without(@marks, word[at..]))
-    invariant @key_after(none, @earlier.findings([]), word)
-      == joined(key, @key_after(pending, earlier, word[at..]))
+    invariant found_later == @later_looks.findings(without(@marks, word[at..]))
+    invariant @key_after(none, @earlier_looks.findings([]), word)
+      == joined(key, @key_after(pending, found_earlier, word[at..]))
 
     next = @read(pending, char)
     if next.mark is none {
       if pending is some(last) {
-        key.add(@piece_for(last, char, earlier, later))
-        @earlier.add_nearest(edit earlier, last.letter)
+        key.add(@piece_for(last, char, found_earlier, found_later))
+        @earlier_looks.add_nearest(edit found_earlier, last.letter)
       }
 
-      @later.drop_nearest(edit later, char, word[at + 1..], @marks)
+      @later_looks.drop_nearest(edit found_later, char, word[at + 1..], @marks)
     }
 
     pending = next
   }
 
   last = pending else fail :empty
-  key.add(@piece_for(last, none, earlier, later))
+  key.add(@piece_for(last, none, found_earlier, found_later))
   key
 }
