@@ -167,7 +167,8 @@ fn Table.look_alikes(self, original: [Char], limit: u64) -> Listing fails BadWor
 
   key = @shaper.key(original)
   spec shapes = @shaper.rules.shapes_of(original) else []
-  listing = search(if @strict is some(strict) { strict } else { @shaper }, key, original, limit)
+  listing =
+    words_with_key(if @strict is some(strict) { strict } else { @shaper }, key, original, limit)
   prove every other: List<Char> {
     has_key(@shaper.rules, other, key) == (@shaper.rules.shapes_of(other) == shapes)
   } by {
@@ -187,14 +188,14 @@ fn Table.look_alikes(self, original: [Char], limit: u64) -> Listing fails BadWor
 
   // A spelling with an ignored mark isn't listed, but it isn't left out silently. There's one
   // exactly if the word has more spellings than these.
-  lenient = search(@shaper, key, original, u64(listing.words.size))
+  lenient = words_with_key(@shaper, key, original, u64(listing.words.size))
   proof as_many_are_the_same(listing.words, lenient.words)
   proof as_many_are_the_same(lenient.words, listing.words)
   Listing { words: listing.words, is_shortened: lenient.is_shortened }
 }
 
 // Lists the words other than `original` that the machine gives this key.
-fn search(shaper: Shaper, key: [u8], original: [Char], limit: u64) -> Listing {
+fn words_with_key(shaper: Shaper, key: [u8], original: [Char], limit: u64) -> Listing {
   claim result.words.size <= limit and are_ascending(result.words)
   claim every word in result.words { has_key(shaper.rules, word, key) and word != original }
   claim if result.is_shortened {

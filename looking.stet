@@ -33,7 +33,7 @@ pub fn Looks.add_nearest(self, edit found: [Bool], letter: Char) {
 pub fn Looks.found_in(self, word: [Char], marks: [Char]) -> List<Bool> {
   claim result == @findings(without(marks, word))
 
-  @all.map(look => search(look, word, marks))
+  @all.map(look => finding_of(look, word, marks))
 }
 
 // Brings the findings up to date when the nearest letter goes out of view, and leaves `rest`. Only
@@ -44,11 +44,11 @@ pub fn Looks.drop_nearest(self, edit found: [Bool], letter: Char, rest: [Char], 
   claim found == @findings(without(marks, rest))
 
   for number, look in @all {
-    if look.stops_at(letter) { found[number] = search(look, rest, marks) }
+    if look.stops_at(letter) { found[number] = finding_of(look, rest, marks) }
   }
 }
 
-fn search(look: Look, word: [Char], marks: [Char]) -> Bool {
+fn finding_of(look: Look, word: [Char], marks: [Char]) -> Bool {
   claim result == look.finds(without(marks, word))
 
   look.sought.has(word.first_where(char => not marks.has(char) and look.stops_at(char)))

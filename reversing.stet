@@ -31,7 +31,7 @@ pub fn spellings_of(shaper: Shaper, key: [u8]) -> Automaton {
 
     // Each state so far does what the machine does at its place.
     invariant every number, state in states {
-      stands_for(state, places.all[number], shaper, key, places.all)
+      is_state_of(state, places.all[number], shaper, key, places.all)
     }
 
     // No place is reached twice, and the table and the key allow only so many.
@@ -58,7 +58,7 @@ fn state_for(place: Place, shaper: Shaper, key: [u8], edit places: Places) -> St
 
   claim (old places.all).is_prefix_of(places.all)
   claim are_possible(places.all, shaper, key)
-  claim stands_for(result, place, shaper, key, places.all)
+  claim is_state_of(result, place, shaper, key, places.all)
 
   key_left = key[place.written..]
   candidates = shaper.candidates(place.progress, key_left)
@@ -76,7 +76,7 @@ fn state_for(place: Place, shaper: Shaper, key: [u8], edit places: Places) -> St
     while steps.pop() is some(step) {
       invariant are_in_order(edges) and every edge in edges { edge.char <= char }
       invariant (old places.all).is_prefix_of(places.all) and are_possible(places.all, shaper, key)
-      invariant every edge in edges { is_step(edge, place, shaper, key, places.all) }
+      invariant every edge in edges { is_real_edge(edge, place, shaper, key, places.all) }
       invariant shaper.are_steps(steps, place.progress, char, key_left)
       invariant every word: List<Char> {
         if word.size > 0

@@ -1,7 +1,7 @@
 part of reversing
 
 // Any word that finishes the key after the edge also finishes it from this place, by the edge.
-spec fn is_step(edge: Edge, place: Place, shaper: Shaper, key: [u8], places: [Place]) -> Bool {
+spec fn is_real_edge(edge: Edge, place: Place, shaper: Shaper, key: [u8], places: [Place]) -> Bool {
   places.get(edge.target) is some(next) and every rest: List<Char> {
     if finishes(rest, next, shaper, key) { finishes([edge.char] + rest, place, shaper, key) }
   }
@@ -12,11 +12,17 @@ spec fn finishes(word: [Char], place: Place, shaper: Shaper, key: [u8]) -> Bool 
 }
 
 // The state has only real steps, and has the first step of every word that finishes the key.
-spec fn stands_for(state: State, place: Place, shaper: Shaper, key: [u8], places: [Place]) -> Bool {
+spec fn is_state_of(
+  state: State,
+  place: Place,
+  shaper: Shaper,
+  key: [u8],
+  places: [Place],
+) -> Bool {
   place.written <= key.size
     and state.is_final == (shaper.key_from(place.progress, []) == key[place.written..])
     and are_in_order(state.edges)
-    and (every edge in state.edges { is_step(edge, place, shaper, key, places) })
+    and (every edge in state.edges { is_real_edge(edge, place, shaper, key, places) })
     and every word: List<Char> {
       if word.size > 0 and shaper.key_from(place.progress, word) == key[place.written..] {
         has_edge_for(state.edges, word, shaper, key, places)
@@ -51,7 +57,7 @@ proof fn accepts_spellings(
     and 0 <= number < places.size
     and word.size <= 1 << 48
   require every each, state in automaton.states {
-    stands_for(state, places[each], shaper, key, places)
+    is_state_of(state, places[each], shaper, key, places)
   }
 
   decreases word.size
