@@ -179,7 +179,7 @@ fn Table.look_alikes(self, original: [Char], limit: u64) -> Listing fails BadWor
   prove identical(listed_by, @shaper.rules.strict())
   prove every other: List<Char> {
     has_key(listed_by, other, key)
-      == (has_key(@shaper.rules, other, key) and not @shaper.rules.has_ignored_mark(other))
+      == (has_key(@shaper.rules, other, key) and not @shaper.rules.has_ignored_mark([], other))
   } by {
     rules.strict_refuses_ignored_marks(@shaper.rules, [], other)
   }
@@ -247,7 +247,7 @@ pub spec fn Table.is_look_alike(self, other: Str, word: [u8]) -> Bool {
 }
 
 pub spec fn Table.has_ignored_mark(self, word: Str) -> Bool {
-  @shaper.rules.has_ignored_mark(word.chars.remaining())
+  @shaper.rules.has_ignored_mark([], word.chars.remaining())
 }
 
 // Says whether some spelling with the shapes of `word` is neither that nor one of `spellings`.

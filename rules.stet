@@ -120,8 +120,9 @@ pub spec fn Rules.first_unknown(self, word: [Char]) -> Char? {
   word.first_where(char => not @marks.has(char) and not @in_order.any(rule => rule.letter == char))
 }
 
-pub spec fn Rules.has_ignored_mark(self, word: [Char]) -> Bool {
-  any at in 0..word.size { @ignores_at([], word, at) }
+// Says whether any of the word's marks is ignored, when it follows the letters `earlier`.
+pub spec fn Rules.has_ignored_mark(self, earlier: [Char], word: [Char]) -> Bool {
+  any at in 0..word.size { @ignores_at(earlier, word, at) }
 }
 
 // Says whether `word[at]` is a mark to ignore, on a letter that no rule fits with it. The word

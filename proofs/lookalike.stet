@@ -39,7 +39,7 @@ spec fn is_listing(listing: Listing, described: Rules, original: [Char], limit: 
   words.size <= limit
     and are_ascending(words)
     and (every word in words {
-      is_other(described, word, original) and not described.has_ignored_mark(word)
+      is_other(described, word, original) and not described.has_ignored_mark([], word)
     })
     and (not listing.is_shortened or words.size == limit or described.ignored.size > 0)
     and (not listing.is_shortened or any other: List<Char> {
@@ -48,7 +48,7 @@ spec fn is_listing(listing: Listing, described: Rules, original: [Char], limit: 
     and every other: List<Char> {
       if is_other(described, other, original) and not words.has(other) {
         listing.is_shortened
-          and (described.has_ignored_mark(other)
+          and (described.has_ignored_mark([], other)
             or words.size == limit and every word in words { comes_before(word, other) })
       }
     }

@@ -45,16 +45,12 @@ pub proof fn strict_refuses_ignored_marks(rules: Rules, earlier: [Char], word: [
   decreases word.size
 
   claim rules.strict().shapes_after(earlier, word)
-    == if rules.ignores_any(earlier, word) { none } else { rules.shapes_after(earlier, word) }
+    == if rules.has_ignored_mark(earlier, word) { none } else { rules.shapes_after(earlier, word) }
 
   if word.size == 0 or rules.marks.has(word[0]) { return }
   used = if word.size > 1 and rules.marks.has(word[1]) { 2 } else { 1 }
   strict_refuses_ignored_marks(rules, [word[0]] + earlier, word[used..])
   first_letter_is_passed(rules, earlier, word, used)
-}
-
-pub spec fn Rules.ignores_any(self, earlier: [Char], word: [Char]) -> Bool {
-  any at in 0..word.size { @ignores_at(earlier, word, at) }
 }
 
 // An ignored mark is on the first letter, which takes up `used` characters, or it's in the rest.
@@ -64,8 +60,8 @@ proof fn first_letter_is_passed(rules: Rules, earlier: [Char], word: [Char], use
 
   spec behind = [word[0]] + earlier
 
-  claim rules.ignores_any(earlier, word)
-    == (rules.ignores_at(earlier, word, 1) or rules.ignores_any(behind, word[used..]))
+  claim rules.has_ignored_mark(earlier, word)
+    == (rules.ignores_at(earlier, word, 1) or rules.has_ignored_mark(behind, word[used..]))
 
   prove every at in used..word.size {
     rules.ignores_at(earlier, word, at) == rules.ignores_at(behind, word[used..], at - used)
