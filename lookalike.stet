@@ -19,14 +19,15 @@ part proofs/lookalike
 
 // A compiled table. No call changes it, so threads can share one.
 pub type Table {
-  shaper: Shaper,
-  // Refuses the marks that `shaper` ignores. It's none if the table ignores no mark.
-  strict: Shaper?,
+  for_keys: Shaper,
+  // A list has no spelling with an ignored mark, so this refuses the marks that `for_keys` ignores.
+  // It's none if the table ignores no mark, and `for_keys` then makes the lists too.
+  for_lists: Shaper?,
 }
-  claim if @strict is some(strict) {
-    identical(strict.rules, @shaper.rules.strict()) and @shaper.rules.ignored.size > 0
+  claim if @for_lists is some(strict) {
+    identical(strict.rules, @for_keys.rules.strict()) and @for_keys.rules.ignored.size > 0
   } else {
-    @shaper.rules.ignored.size == 0
+    @for_keys.rules.ignored.size == 0
   }
 
 // Other ways to type a word. `is_shortened` says that there are more than these, even if only with
@@ -36,12 +37,12 @@ pub data Alternatives { spellings: List<Text>, is_shortened: Bool }
 // Compiles the UTF-8 text of a table. The result doesn't refer to `source`.
 export fn Table.compile(source: [u8]) -> Table fails BadTable {
   claim if table_file.parse(source) returns parsed {
-    succeeds and identical(result.shaper.rules, parsed)
+    succeeds and identical(result.for_keys.rules, parsed)
   }
 
   // The rules, which the other calls' claims start from, say just what the text does.
   claim if succeeds {
-    table_format.describes(table_format.lines_of(source), result.shaper.rules)
+    table_format.describes(table_format.lines_of(source), result.for_keys.rules)
   }
 
   // **A table isn't misread.**
@@ -61,8 +62,8 @@ export fn Table.compile(source: [u8]) -> Table fails BadTable {
   claim if table_file.parse(source) fails problem { fails problem }
 
   described = table_file.parse(source)
-  strict = if described.ignored.is_empty() { none } else { some(Shaper(described.strict())) }
-  Table { shaper: Shaper(described), strict }
+  for_lists = if described.ignored.is_empty() { none } else { some(Shaper(described.strict())) }
+  Table { for_keys: Shaper(described), for_lists }
 }
 
 // Returns the key of a UTF-8 word, which is the name of each of its shapes followed by a period.
@@ -80,7 +81,7 @@ export fn Table.key(self, word: [u8]) -> Text fails BadWord {
   // **A refusal names the character to correct.**
   claim if @first_unknown(word) is some(char) { fails BadWord.unknown_character(char) }
 
-  @shaper.key(characters_of(word))
+  @for_keys.key(characters_of(word))
 }
 
 // Lists at most `limit` other spellings that have the same key as a UTF-8 word, and no ignored
@@ -106,7 +107,7 @@ export fn Table.alternatives(self, word: [u8], limit: u64) -> Alternatives fails
 
   claim if succeeds and result.is_shortened {
     @has_another(result.spellings, word)
-      and (result.spellings.size == limit or @shaper.rules.ignored.size > 0)
+      and (result.spellings.size == limit or @for_keys.rules.ignored.size > 0)
   }
 
   claim if succeeds and not result.is_shortened {
@@ -157,38 +158,38 @@ export fn Table.alternatives(self, word: [u8], limit: u64) -> Alternatives fails
   Alternatives { spellings, is_shortened: listing.is_shortened }
 }
 
+// Says in English why a table was refused.
+export fn bad_table_message(failure: BadTable) -> Text { "{failure}" }
+
+// Says in English why a word has no key.
+export fn bad_word_message(failure: BadWord) -> Text { "{failure}" }
+
+// ---- Helpers ----
+
+fn characters_of(word: [u8]) -> List<Char> fails BadWord {
+  text = word.utf8() else fail :not_utf8
+  text.char_list()
+}
+
 // Returns the alternatives of `original`, as lists of characters.
 fn Table.look_alikes(self, original: [Char], limit: u64) -> Listing fails BadWord {
-  claim succeeds == (@shaper.rules.shapes_of(original) is not none)
-  claim if succeeds { is_listing(result, @shaper.rules, original, limit) }
-  claim if @shaper.rules.first_unknown(original) is some(char) {
+  claim succeeds == (@for_keys.rules.shapes_of(original) is not none)
+  claim if succeeds { is_listing(result, @for_keys.rules, original, limit) }
+  claim if @for_keys.rules.first_unknown(original) is some(char) {
     fails BadWord.unknown_character(char)
   }
 
-  key = @shaper.key(original)
-  spec shapes = @shaper.rules.shapes_of(original) else []
-  listing =
-    words_with_key(if @strict is some(strict) { strict } else { @shaper }, key, original, limit)
-  prove every other: List<Char> {
-    has_key(@shaper.rules, other, key) == (@shaper.rules.shapes_of(other) == shapes)
-  } by {
-    if @shaper.rules.shapes_of(other) is some(others) { rules.keys_differ(others, shapes) }
-  }
+  key = @for_keys.key(original)
+  proof key_decides_shapes(@for_keys.rules, original, key)
+  for_lists = @for_lists else return words_with_key(@for_keys, key, original, limit)
 
-  spec listed_by = if @strict is some(strict) { strict.rules } else { @shaper.rules }
-  prove identical(listed_by, @shaper.rules.strict())
-  prove every other: List<Char> {
-    has_key(listed_by, other, key)
-      == (has_key(@shaper.rules, other, key) and not @shaper.rules.has_ignored_mark([], other))
-  } by {
-    rules.strict_refuses_ignored_marks(@shaper.rules, [], other)
-  }
-
-  if listing.is_shortened or @strict is none { return listing }
+  proof strict_keeps_other_keys(@for_keys.rules, key)
+  listing = words_with_key(for_lists, key, original, limit)
+  if listing.is_shortened { return listing }
 
   // A spelling with an ignored mark isn't listed, but it isn't left out silently. There's one
   // exactly if the word has more spellings than these.
-  lenient = words_with_key(@shaper, key, original, u64(listing.words.size))
+  lenient = words_with_key(@for_keys, key, original, u64(listing.words.size))
   proof as_many_are_the_same(listing.words, lenient.words)
   proof as_many_are_the_same(lenient.words, listing.words)
   Listing { words: listing.words, is_shortened: lenient.is_shortened }
@@ -218,27 +219,18 @@ fn words_with_key(shaper: Shaper, key: [u8], original: [Char], limit: u64) -> Li
   spelled.list(limit, original)
 }
 
-// Says in English why a table was refused.
-export fn bad_table_message(failure: BadTable) -> Text { "{failure}" }
-
-// Says in English why a word has no key.
-export fn bad_word_message(failure: BadWord) -> Text { "{failure}" }
-
-fn characters_of(word: [u8]) -> List<Char> fails BadWord {
-  text = word.utf8() else fail :not_utf8
-  text.char_list()
-}
+// ---- What the calls mean, for claims ----
 
 // The shapes that the table gives a word, or none if it isn't text that the table can shape.
 pub spec fn Table.shapes_of(self, word: [u8]) -> List<Shape>? {
   text = try word.utf8()
-  @shaper.rules.shapes_of(text.chars.remaining())
+  @for_keys.rules.shapes_of(text.chars.remaining())
 }
 
 // The first character that the table doesn't know, if the word is text and has one.
 pub spec fn Table.first_unknown(self, word: [u8]) -> Char? {
   text = try word.utf8()
-  @shaper.rules.first_unknown(text.chars.remaining())
+  @for_keys.rules.first_unknown(text.chars.remaining())
 }
 
 // Says whether `other` is typed differently from `word`, and has the same shapes.
@@ -247,13 +239,13 @@ pub spec fn Table.is_look_alike(self, other: Str, word: [u8]) -> Bool {
 }
 
 pub spec fn Table.has_ignored_mark(self, word: Str) -> Bool {
-  @shaper.rules.has_ignored_mark([], word.chars.remaining())
+  @for_keys.rules.has_ignored_mark([], word.chars.remaining())
 }
 
 // Says whether some spelling with the shapes of `word` is neither that nor one of `spellings`.
 pub spec fn Table.has_another(self, spellings: [Text], word: [u8]) -> Bool {
   word.utf8() is some(text) and any other: List<Char> {
-    @shaper.rules.shapes_of(other) == @shapes_of(word)
+    @for_keys.rules.shapes_of(other) == @shapes_of(word)
       and other != text.chars.remaining()
       and every spelling in spellings { spelling.chars.remaining() != other }
   }
@@ -263,6 +255,8 @@ pub spec fn Table.has_another(self, spellings: [Text], word: [u8]) -> Bool {
 pub spec fn is_listed_before(a: Str, b: Str) -> Bool {
   comes_before(a.chars.remaining(), b.chars.remaining())
 }
+
+// ---- Claims that compare two keys ----
 
 // **Same look, same key.**
 pub proof fn same_look_same_key(table: Table, a: [u8], b: [u8]) {
@@ -284,17 +278,17 @@ pub proof fn ignore_changes_no_key(
   word: [u8],
 ) {
   require 0 <= at < lines.size and table_format.is_ignore_line(lines[at])
-  require table_format.describes(lines[..at] + lines[at + 1..], before.shaper.rules)
-  require table_format.describes(lines, after.shaper.rules)
+  require table_format.describes(lines[..at] + lines[at + 1..], before.for_keys.rules)
+  require table_format.describes(lines, after.for_keys.rules)
   require before.shapes_of(word) is not none
 
   claim after.shapes_of(word) is not none and after.key(word) == before.key(word)
 
-  table_format.ignore_line_only_ignores(lines, at, before.shaper.rules, after.shaper.rules)
+  table_format.ignore_line_only_ignores(lines, at, before.for_keys.rules, after.for_keys.rules)
   if word.utf8() is some(text) {
     table_format.shapes_are_kept(
-      before.shaper.rules,
-      after.shaper.rules,
+      before.for_keys.rules,
+      after.for_keys.rules,
       [],
       text.chars.remaining(),
     )
@@ -306,10 +300,10 @@ pub proof fn ignored_mark_makes_no_difference(table: Table, marked: Str, plain: 
   spec chars = marked.chars.remaining()
 
   require table.shapes_of(marked) is not none
-  require 0 <= at < chars.size and table.shaper.rules.ignores_at([], chars, at)
+  require 0 <= at < chars.size and table.for_keys.rules.ignores_at([], chars, at)
   require plain.chars.remaining() == chars[..at] + chars[at + 1..]
 
   claim table.shapes_of(plain) is not none and table.key(plain) == table.key(marked)
 
-  rules.ignored_mark_is_needless(table.shaper.rules, [], chars, at)
+  rules.ignored_mark_is_needless(table.for_keys.rules, [], chars, at)
 }

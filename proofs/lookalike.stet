@@ -21,7 +21,7 @@ proof fn same_characters(a: Str, b: Str) {
 }
 
 proof fn is_read_as(table: Table, other: Str, word: [u8]) {
-  claim table.shapes_of(other) == table.shaper.rules.shapes_of(other.chars.remaining())
+  claim table.shapes_of(other) == table.for_keys.rules.shapes_of(other.chars.remaining())
   claim if word.utf8() is some(text) {
     (other.bytes == word) == (other.chars.remaining() == text.chars.remaining())
   }
@@ -31,6 +31,29 @@ proof fn is_read_as(table: Table, other: Str, word: [u8]) {
 
 spec fn has_key(described: Rules, word: [Char], key: [u8]) -> Bool {
   described.shapes_of(word) is some(shapes) and written(shapes) == key
+}
+
+// The words that have a word's key are those that have its shapes.
+proof fn key_decides_shapes(described: Rules, original: [Char], key: [u8]) {
+  require has_key(described, original, key)
+
+  claim every other: List<Char> {
+    has_key(described, other, key) == (described.shapes_of(other) == described.shapes_of(original))
+  } by {
+    if described.shapes_of(other) is some(a) and described.shapes_of(original) is some(b) {
+      rules.keys_differ(a, b)
+    }
+  }
+}
+
+// The strict rules give a key to the same words, apart from those that have an ignored mark.
+proof fn strict_keeps_other_keys(described: Rules, key: [u8]) {
+  claim every word: List<Char> {
+    has_key(described.strict(), word, key)
+      == (has_key(described, word, key) and not described.has_ignored_mark([], word))
+  } by {
+    rules.strict_refuses_ignored_marks(described, [], word)
+  }
 }
 
 // What `Table.alternatives` claims, for lists of characters.
