@@ -1,15 +1,61 @@
 # lookalike
 
-A library for C that finds differently typed Mongolian words that look the same on the page.
+This is a library for C that finds differently typed Mongolian words that look the same on the page.
 
 In traditional Mongolian script, *ordu* (palace) and *urtu* (long) are written alike, so a typist may
 enter either. An archive gives the library a table of the shapes that each letter takes. The library
 runs it forward to give a word a **key** for searching, and backward to list the word's
 **alternatives**, which are the other spellings with that key. The archive keeps its own texts.
 
-## Try it
-This builds the library and [a small indexer](hosts/c/indexer.c), and searches a text for *ordu*,
-listing at most 2 alternatives.
+## Calling it from C
+This program compiles a table in which o and u look alike. It prints a word's key, and how many alternatives
+it got with a limit of 2. Save it as example.c in this folder.
+
+```c
+#include <stdio.h>
+#include "lookalike.h"
+
+#define BYTES(literal) ((lookalike_Bytes){(const uint8_t *)literal, sizeof literal - 1})
+
+int main(void) {
+  lookalike_TableOrBadTable table =
+      lookalike_Table_compile(BYTES("letter o ᠣ\nletter u ᠤ\nshapes loop\nrule o u -> loop"));
+  if (table.kind != lookalike_TableOrBadTable_ok) return 1;
+
+  lookalike_TextOrBadWord key = lookalike_Table_key(&table.ok, BYTES("ᠣᠤ"));
+  if (key.kind != lookalike_TextOrBadWord_ok) return 1;
+  printf("%.*s\n", (int)key.ok.size, key.ok.data);
+
+  lookalike_AlternativesOrBadWord others = lookalike_Table_alternatives(&table.ok, BYTES("ᠣᠤ"), 2);
+  if (others.kind != lookalike_AlternativesOrBadWord_ok) return 1;
+  printf("%zu%s\n", others.ok.spellings.size, others.ok.is_shortened ? " and more" : "");
+
+  lookalike_drop_Alternatives(&others.ok);
+  lookalike_drop_Text(&key.ok);
+  lookalike_drop_Table(&table.ok);
+}
+```
+These commands build the library, and then build and run the program.
+
+```sh
+stet release lookalike.stet --lib c -o out
+cc -O2 -iquote out example.c out/liblookalike.a -pthread -o out/example
+out/example
+```
+```text
+loop.loop.
+2 and more
+```
+- Text is UTF-8 with a size, and results have no zero byte after them. Threads can share a table.
+- A refusal is in the result's `failed`. `lookalike_bad_table_message` and
+  `lookalike_bad_word_message` put it in words. Free a table's with `lookalike_drop_BadTable`.
+- A key is the name of each shape, followed by a period. Index again when the table changes.
+- Alternatives with fewer characters come first, and equally long ones are in code point order.
+- A search can use up the memory, so [cap it](#capping-a-search) if its word or its limit comes from a stranger.
+
+## Searching a text
+[The indexer](hosts/c/indexer.c) is a small caller, which finds the words of a text that look like a query.
+These commands build it, and search a text for *ordu*, listing at most 2 alternatives.
 
 ```sh
 stet release lookalike.stet --lib c -o out
@@ -26,67 +72,15 @@ out/indexer sample/mongolian.table sample/text.txt 2 ᠣᠷᠳᠤ
   also typed: ᠣᠷᠲᠤ 1823 1837 1832 1824
   (shortened: there are more spellings)
 ```
-[The sample table](sample/mongolian.table) is only illustrative, and no Mongolist has checked it. The
-indexer splits its text at white space and at the punctuation that [NOTES.md](NOTES.md) lists.
+[The sample table](sample/mongolian.table) is only illustrative, and no Mongolist has checked it.
+
+The indexer splits its text at white space and at the punctuation that [NOTES.md](NOTES.md) lists.
 - A word that begins or ends with U+202F or U+180E is indexed two ways, whatever the table says: as typed, and
   with all of those taken off both ends. A search lists it once at most, as typed. If it has no key either way,
   it's reported for what's wrong with it as typed. Separators inside a word stay, and queries are taken as typed.
 - So a suffix after a closing quote, as in `«ordu»`, U+202F, `du`, is also found as if it were a word.
 - In a text, LF, CR LF and a lone CR each end one line.
 - Reports go to standard error. If one can't be written, the indexer still answers the queries, and then exits with 1.
-
-## Calling it
-```c
-#include <stdio.h>
-#include "lookalike.h"
-
-#define BYTES(literal) ((lookalike_Bytes){(const uint8_t *)literal, sizeof literal - 1})
-
-int main(void) {
-  lookalike_TableOrBadTable table =
-      lookalike_Table_compile(BYTES("letter o ᠣ\nletter u ᠤ\nshapes loop\nrule o u -> loop"));
-  if (table.kind != lookalike_TableOrBadTable_ok) return 1;
-
-  lookalike_TextOrBadWord key = lookalike_Table_key(&table.ok, BYTES("ᠣᠤ"));
-  if (key.kind != lookalike_TextOrBadWord_ok) return 1;
-  printf("%.*s\n", (int)key.ok.size, key.ok.data);  // loop.loop.
-
-  lookalike_AlternativesOrBadWord others = lookalike_Table_alternatives(&table.ok, BYTES("ᠣᠤ"), 2);
-  if (others.kind != lookalike_AlternativesOrBadWord_ok) return 1;
-  printf("%zu%s\n", others.ok.spellings.size, others.ok.is_shortened ? " and more" : "");  // 2 and more
-
-  lookalike_drop_Alternatives(&others.ok);
-  lookalike_drop_Text(&key.ok);
-  lookalike_drop_Table(&table.ok);
-}
-```
-- Text is UTF-8 with a size, and results have no zero byte after them. Threads can share a table.
-- A refusal is in the result's `failed`. `lookalike_bad_table_message` and
-  `lookalike_bad_word_message` put it in words. Free a table's with `lookalike_drop_BadTable`.
-- A key is the name of each shape, followed by a period. Index again when the table changes.
-- Alternatives with fewer characters come first, and equally long ones are in code point order.
-- With the sample table, a six-letter word takes about 1 µs for its key and 100 µs for its
-  alternatives. A key's time grows in step with the word's length. A search's cost grows with the table,
-  the word and the limit, not with how many spellings or dead ends there are.
-- A table may be written out by neighbor, as a font's shapes would be. A rule whose `after` or `before` has just one
-  neighbor is looked up by it, so a search's work grows no faster than the number of such rules. With 91,700,
-  compiling took 0.15 s and 130 MB, and searches for the sample text's 13 words took 1 ms together. A letter's other
-  rules are tried in turn.
-
-**Cap the words and limits that come from strangers.** With the sample table, a word of 20 letters can
-have over ten million alternatives, and listing that many takes 3 GB. Searches for words of a million
-letters took from 19 s and 4 GB to 2 minutes and 15 GB. Running out of memory ends the process, unless you give the call a heap with a `limit`:
-
-```c
-lookalike_Heap heap = {.limit = 64 << 20};
-lookalike_AlternativesOrBadWord others;
-if (lookalike_TRY(&heap, others = lookalike_Table_alternatives(&table.ok, word, limit)) == lookalike_RETURNED) {
-  // Use `others` here.
-}
-lookalike_free_heap(&heap);  // This frees `others`. Don't drop it as well.
-```
-Use a new heap for each search, and compile the table outside it, since a call that runs out of memory
-loses all that its heap holds.
 
 ## Writing a table
 A table is lines of words. Declare each name above where it's used. A `#` begins a comment at the start
@@ -141,10 +135,6 @@ that it would have there unmarked. If no rule fits that either, the word is refu
 the limit until `is_shortened` is false, which may never happen. A list that's shorter than your limit has
 every other spelling that has no ignored mark.
 
-With that line in the sample table, compiling takes about twice as long, and keys and searches that reach
-their limit cost the same. A search that runs out of spellings then looks for one with an ignored mark, and
-took four to six times the time and three times the memory.
-
 ### Looking along the word
 ```text
 rule oe ue at medial earlier none past consonant -> loop shin
@@ -160,7 +150,49 @@ word's end, so changing a word's last letter may change the shape of its first.
 - `past` is required, straight after A, and is allowed nowhere else. `earlier`, `later` and `past` can't
   be names, of shapes either.
 
-**What many different ones cost.** Conditions with the same keyword, and the same letters in A and in B,
+## What it costs
+With the sample table, a six-letter word takes about 1 µs for its key and 100 µs for its alternatives.
+A key's time grows in step with the word's length. A search's cost grows with the table, the word and the
+limit, not with how many spellings or dead ends there are.
+
+### Capping a search
+**Cap the words and limits that come from strangers.**
+- A huge limit can use up the memory, even on an ordinary word. With the sample table, a word of 20 letters can
+  have over ten million alternatives, and listing that many takes 3 GB.
+- So can a search with a limit of 0, if the word is very long, or the table has many different `earlier` or
+  `later` conditions. Searches for words of a million letters took from 19 s and 4 GB to 2 minutes and 15 GB.
+
+Running out of memory ends the process, unless you give the call a heap with a `limit`:
+
+```c
+lookalike_Heap heap = {.limit = 64 << 20};
+lookalike_AlternativesOrBadWord others;
+if (lookalike_TRY(&heap, others = lookalike_Table_alternatives(&table.ok, word, limit)) == lookalike_RETURNED) {
+  // Use `others` here.
+}
+lookalike_free_heap(&heap);  // This frees `others`. Don't drop it as well.
+```
+Use a new heap for each search, and compile the table outside it, since a call that runs out of memory
+loses all that its heap holds.
+
+### Tables with many rules
+A table may be written out by neighbor, as a font's shapes would be. A rule whose `after` or `before` has just one
+neighbor is looked up by it, so a search's work grows no faster than the number of such rules. With 91,700,
+compiling took 0.15 s and 130 MB, and searches for the sample text's 13 words took 1 ms together. A letter's other
+rules are tried in turn.
+
+### Tables with an invisible letter
+A search is slower when a word's spellings come in very many lengths, since it starts again for each. With an
+invisible letter that can only repeat at the start, 2,000 alternatives of a 1,000-letter word took 8 s.
+
+### Tables with `ignore`
+With `ignore fvs1 fvs2` in the sample table, compiling takes about twice as long, and keys and searches that reach
+their limit cost the same. A search that runs out of spellings then looks for one with an ignored mark, and
+took four to six times the time and three times the memory. In a table with many different `later` conditions,
+an `ignore` line can make a search cost far more.
+
+### Tables with many `earlier` or `later` conditions
+Conditions with the same keyword, and the same letters in A and in B,
 count as one, however many rules have them. The sample table has three, and there's no limit.
 - A key takes a little longer per letter for each one. With 1,000, that was 5 µs per letter.
 - A search has to tell apart beginnings that give the conditions different answers. At worst, each
@@ -199,10 +231,7 @@ No input makes a call panic or loop forever. The library can't change the caller
 borrows to read.
 
 **Where the proofs stop.**
-- They suppose that memory doesn't run out, and set no limit on time. A huge limit can use up the
-  memory and end the process, even on an ordinary word. So can a search with a limit of 0, if the word is very
-  long, or the table has many different `earlier` or `later` conditions. An `ignore` line can make the `later`
-  ones cost far more.
+- They suppose that memory doesn't run out, and set no limit on time. See [What it costs](#what-it-costs).
 - They can't tell that a table is the one you meant. One that's empty or cut short is accepted if what's
   left follows the format. A comment runs to the next LF, even if your editor starts a new line at a form
   feed or U+2028.
@@ -212,19 +241,34 @@ borrows to read.
   generated code that passes values to and from C, or the indexer.
 
 ## What's only tested
-- That the rules above are the intended ones. [A slow model](tests/model.tests), which shares nothing
-  with the code or its claims, checks keys and alternatives on generated tables that use the whole
+- [A slow model](tests/model.tests) tests that the rules above are the intended ones. It shares nothing
+  with the code or its claims, and checks keys and alternatives on generated tables that use the whole
   format. It tries every word of up to four characters, and longer words' spellings of up to seven.
-- That taking all the ignored marks out of a word gives a spelling that can be listed.
-- That the characters which a compiled table has no rule for are just those that no `rule` line is for.
-- Which reason a table is refused for, or a word with no such character, and each refusal's wording.
-- That a key's time grows in step with the word's length, and that a search is quick, even when a word
-  has a vast number of spellings or of dead ends. A search is slower when they come in very many lengths,
-  since it starts again for each. With an invisible letter that can only repeat at the start, 2,000
-  alternatives of a 1,000-letter word took 8 s.
-- A search's speed on tables that are written out by neighbor. [test/speed.sh](test/speed.sh) measures it, and
+- Tests check that taking all the ignored marks out of a word gives a spelling that can be listed.
+- They check that the characters which a compiled table has no rule for are just those that no `rule` line is for.
+- They check which reason a table is refused for, or a word with no such character, and each refusal's wording.
+- They check that a key's time grows in step with the word's length, and that a search is quick, even when
+  a word has a vast number of spellings or of dead ends.
+- [test/speed.sh](test/speed.sh) measures a search's speed on tables that are written out by neighbor, and
   skips the test of its growth if there's no valgrind.
 - The sample table, the C interface, capping a call's memory, sharing a table among threads, and the
-  indexer. That includes its line numbers, separators at a word's edge, reports that can't be written, and
-  where it splits a text, which is tried at every Unicode character.
+  indexer are all only tested. That includes its line numbers, separators at a word's edge, reports that can't
+  be written, and where it splits a text, which is tried at every Unicode character.
   [test/hosts.sh](test/hosts.sh) runs the C under AddressSanitizer, and needs cc and python3.
+
+## Finding your way in the code
+| File | What it does |
+|-|-|
+| lookalike.stet | It has the calls that C sees, and their claims. Start here. |
+| table_file.stet | It reads a table's text into rules. table_format.stet states the format for its claims. |
+| rules.stet | It defines the rules, and the shapes that they give a word. |
+| shaping.stet | It compiles the rules into a machine, with letter_rules.stet, looking.stet and pieces.stet. |
+| shaping/keys.stet | It runs that machine to write a word's key. bad_word.stet words the refusals. |
+| shaping/steps.stet | It runs the machine one step at a time, for a search. |
+| reversing.stet | It takes those steps to build an automaton of a key's spellings. |
+| automaton.stet | It lists an automaton's words, shortest first. |
+| proofs/ | It holds the lemmas that the claims need. |
+| tests/ | It tests keys, lists and a word's refusals, by subject. table_file.tests tests the format. |
+| hosts/c/ | It holds the indexer and the tests from C, which the scripts in test/ run. |
+
+To check a change, run `stet prove --thorough`, and then `stet test --thorough --scripts`.
