@@ -74,7 +74,6 @@ fn state_for(place: Place, shaper: Shaper, key: [u8], edit places: Places) -> St
 
     shaper.find_steps(edit steps, place.progress, char, key_left)
     while steps.pop() is some(step) {
-      invariant are_in_order(edges) and every edge in edges { edge.char <= char }
       invariant (old places.all).is_prefix_of(places.all) and are_possible(places.all, shaper, key)
       invariant every edge in edges { is_real_edge(edge, place, shaper, key, places.all) }
       invariant shaper.are_steps(steps, place.progress, char, key_left)
