@@ -252,8 +252,8 @@ borrows to read.
 - [test/speed.sh](test/speed.sh) measures a search's speed on tables that are written out by neighbor, and
   skips the test of its growth if there's no valgrind.
 - The sample table, the C interface, capping a call's memory, sharing a table among threads, and the
-  indexer are all only tested. That includes its line numbers, separators at a word's edge, reports that can't
-  be written, and where it splits a text, which is tried at every Unicode character.
+  indexer are all only tested. That includes the indexer's line numbers, separators at a word's edge, reports
+  that can't be written, and where it splits a text, which is tried at every Unicode character.
   [test/hosts.sh](test/hosts.sh) runs the C under AddressSanitizer, and needs cc and python3.
 
 ## Finding your way in the code
