@@ -43,7 +43,15 @@ pub fn Looks.drop_nearest(self, edit found: [Bool], letter: Char, rest: [Char], 
 
   claim found == @findings(without(marks, rest))
 
+  spec beyond = without(marks, rest)
   for number, look in @all {
+    // These steps keep the proof from needing a long search.
+    invariant every at, each in @all {
+      found[at] == each.finds(if at < number { beyond } else { [letter] + beyond })
+    }
+
+    // A look that doesn't stop at the letter keeps its finding.
+    proof letter_is_passed(look, letter, beyond)
     if look.stops_at(letter) { found[number] = finding_of(look, rest, marks) }
   }
 }
@@ -110,4 +118,8 @@ pub spec fn Looks.with_nearest(self, found: [Bool], letter: Char) -> [Bool] {
 
 pub proof fn nearest_is_added(looks: Looks, letter: Char, letters: [Char]) {
   claim looks.with_nearest(looks.findings(letters), letter) == looks.findings([letter] + letters)
+}
+
+proof fn letter_is_passed(look: Look, letter: Char, beyond: [Char]) {
+  claim if not look.stops_at(letter) { look.finds([letter] + beyond) == look.finds(beyond) }
 }
